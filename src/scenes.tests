@@ -1,0 +1,18 @@
+// Helpers for the tests that run the real server on a simulated network, disk and clock.
+import json
+import server/scenarios { TestClient, as_user }
+import ./main
+
+const staff_token = "a-long-token-for-the-staff"
+
+pub fn with_server(scene: fn()) {
+  scenarios.run(main.main, settings: ["STAFF_TOKENS=mia:{staff_token}"], scene)
+}
+
+pub fn staff() -> TestClient {
+  as_user("mia").with_header("authorization", "Bearer {staff_token}")
+}
+
+pub fn add_list(name: Str) {
+  expect staff().post("/lists", json.object().put("name", name).finish()).status() == 201
+}

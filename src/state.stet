@@ -1,0 +1,29 @@
+// The stored data. Rows are kept in memory, and each change is synced to disk before its reply.
+import server/saved_state { Tx }
+import server/store
+import ./access
+
+// Names have one spelling, so that "Ads" and "ads" can't be taken for two purposes or partners.
+pub type Name = Text
+  where is_name(it), "must be 1 to 64 lower-case letters, digits, hyphens or underscores"
+
+fn is_name(text: Str) -> Bool {
+  1 <= text.size <= 64 and text.bytes.all(byte => byte is 'a'..='z' | '0'..='9' | '-' | '_')
+}
+
+pub data CustomerList { created_at: Moment }
+
+pub type State { pub lists: store.Table<Text, CustomerList> = store.Table() }
+pub State is store.Tables
+
+pub const database = saved_state.Database<State>.new()
+
+pub State is saved_state.Stored {
+  fn rules(before: State, after: State, edit tx: Tx) {
+    // A new table won't compile until it's listed here.
+    State { lists } = after
+
+    is_staff = tx.role >= access.staff_role
+    tx.guard_rule("only staff make lists", lists.all_changes(before.lists, (_, _, _) => is_staff))
+  }
+}
