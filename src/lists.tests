@@ -1,5 +1,5 @@
 import server/scenarios { anonymous, kill, start }
-import ./scenes { add_list, staff, with_server }
+import ./scenes { add_list, change_list, staff, with_server }
 
 with scenarios
 
@@ -19,5 +19,29 @@ test "a list needs a plain name, and a caller from the staff" {
     }
 
     expect anonymous().post("/lists", `{"name":"buyers"}`).status() == 401
+  })
+}
+
+test "members are added and removed, and repeats change nothing" {
+  with_server(() => {
+    add_list("buyers")
+    expect change_list("buyers", add: ["cy", "ann", "bo", "ann"]).int_at("size") == 3
+    expect change_list("buyers", add: ["ann"], remove: ["bo", "nobody"]).int_at("size") == 2
+    expect staff().get("/lists").int_at("items.0.size") == 2
+
+    first = staff().get("/lists/buyers/members?limit=1")
+    second = staff().get("/lists/buyers/members?limit=1&from={first.text_at("next")}")
+    expect first.json_at("items") == `["ann"]`
+    expect second.body == `{"items":["cy"],"next":null}`
+  })
+}
+
+test "a change that's unclear, or is for no list, is refused" {
+  with_server(() => {
+    add_list("buyers")
+    expect staff().post("/lists/buyers/members", `{"add":["a"],"remove":["a"]}`).status() == 400
+    expect staff().post("/lists/buyers/members", `{"add":[""]}`).status() == 400
+    expect staff().post("/lists/byers/members", `{"remove":["a"]}`).status() == 404
+    expect staff().get("/lists/byers/members").status() == 404
   })
 }

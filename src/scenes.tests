@@ -1,6 +1,6 @@
 // Helpers for the tests that run the real server on a simulated network, disk and clock.
 import json
-import server/scenarios { TestClient, as_user }
+import server/scenarios { Reply, TestClient, as_user }
 import ./main
 
 const staff_token = "a-long-token-for-the-staff"
@@ -15,4 +15,11 @@ pub fn staff() -> TestClient {
 
 pub fn add_list(name: Str) {
   expect staff().post("/lists", json.object().put("name", name).finish()).status() == 201
+}
+
+pub fn change_list(name: Str, add: List<Text> = [], remove: List<Text> = []) -> Reply {
+  body = json.object().put("add", add).put("remove", remove).finish()
+  reply = staff().post("/lists/{name}/members", body)
+  expect reply.status() == 200
+  reply
 }

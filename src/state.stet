@@ -11,9 +11,20 @@ fn is_name(text: Str) -> Bool {
   1 <= text.size <= 64 and text.bytes.all(byte => byte is 'a'..='z' | '0'..='9' | '-' | '_')
 }
 
+// The retailer's own identifier, which is compared exactly as it's written.
+pub type Customer = Text where 1 <= it.size <= 128, "must have 1 to 128 bytes"
+
+// As many as one request may name.
+pub type Customers = List<Customer> where it.size <= 10_000, "must have at most 10,000 customers"
+
 pub data CustomerList { created_at: Moment }
 
-pub type State { pub lists: store.Table<Text, CustomerList> = store.Table() }
+pub type State {
+  pub lists: store.Table<Text, CustomerList> = store.Table(),
+  // When each was added, by list and customer.
+  pub members: store.Table<(Text, Text), Moment> = store.Table(),
+}
+
 pub State is store.Tables
 
 pub const database = saved_state.Database<State>.new()
@@ -21,9 +32,11 @@ pub const database = saved_state.Database<State>.new()
 pub State is saved_state.Stored {
   fn rules(before: State, after: State, edit tx: Tx) {
     // A new table won't compile until it's listed here.
-    State { lists } = after
+    State { lists, members } = after
 
     is_staff = tx.role >= access.staff_role
-    tx.guard_rule("only staff make lists", lists.all_changes(before.lists, (_, _, _) => is_staff))
+    only_staff = lists.all_changes(before.lists, (_, _, _) => is_staff)
+      and members.all_changes(before.members, (_, _, _) => is_staff)
+    tx.guard_rule("only staff change lists", only_staff)
   }
 }
