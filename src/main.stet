@@ -8,10 +8,12 @@ import server/http
 import server/saved_state
 import ./access
 import ./lists
+import ./audiences
 import ./state { database }
 
 fn add_routes(edit router: http.Router<Text>) {
   lists.add_routes(edit router)
+  audiences.add_routes(edit router)
   router.health("/healthz", () => true)
 }
 

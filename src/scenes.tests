@@ -23,3 +23,7 @@ pub fn change_list(name: Str, add: List<Text> = [], remove: List<Text> = []) -> 
   expect reply.status() == 200
   reply
 }
+
+pub fn define_audience(name: Str, formula: Str) -> Reply {
+  staff().post("/audiences", "\{\"name\":\"{name}\",\"formula\":{formula}}")
+}

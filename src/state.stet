@@ -2,6 +2,7 @@
 import server/saved_state { Tx }
 import server/store
 import ./access
+import ./formula { Formula }
 
 // Names have one spelling, so that "Ads" and "ads" can't be taken for two purposes or partners.
 pub type Name = Text
@@ -19,10 +20,13 @@ pub type Customers = List<Customer> where it.size <= 10_000, "must have at most 
 
 pub data CustomerList { created_at: Moment }
 
+pub data Audience { formula: Formula }
+
 pub type State {
   pub lists: store.Table<Text, CustomerList> = store.Table(),
   // When each was added, by list and customer.
   pub members: store.Table<(Text, Text), Moment> = store.Table(),
+  pub audiences: store.Table<Text, Audience> = store.Table(),
 }
 
 pub State is store.Tables
@@ -32,11 +36,13 @@ pub const database = saved_state.Database<State>.new()
 pub State is saved_state.Stored {
   fn rules(before: State, after: State, edit tx: Tx) {
     // A new table won't compile until it's listed here.
-    State { lists, members } = after
+    State { lists, members, audiences } = after
 
     is_staff = tx.role >= access.staff_role
     only_staff = lists.all_changes(before.lists, (_, _, _) => is_staff)
       and members.all_changes(before.members, (_, _, _) => is_staff)
-    tx.guard_rule("only staff change lists", only_staff)
+      and audiences.all_changes(before.audiences, (_, _, _) => is_staff)
+    tx.guard_rule("only staff change lists and audiences", only_staff)
+    tx.guard_rule("an audience never changes", audiences.all_old_rows(before.audiences, _ => false))
   }
 }
