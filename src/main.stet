@@ -9,11 +9,13 @@ import server/saved_state
 import ./access
 import ./lists
 import ./audiences
+import ./partners
 import ./state { database }
 
 fn add_routes(edit router: http.Router<Text>) {
   lists.add_routes(edit router)
   audiences.add_routes(edit router)
+  partners.add_routes(edit router)
   router.health("/healthz", () => true)
 }
 

@@ -27,3 +27,13 @@ pub fn change_list(name: Str, add: List<Text> = [], remove: List<Text> = []) -> 
 pub fn define_audience(name: Str, formula: Str) -> Reply {
   staff().post("/audiences", "\{\"name\":\"{name}\",\"formula\":{formula}}")
 }
+
+// Returns the partner's client. It has an hour to acknowledge each update.
+pub fn add_partner(name: Str, min_batch: Int = 1) -> TestClient {
+  terms = json.object()
+    .put("name", name)
+    .put("min_batch", min_batch)
+    .put("acknowledge_within_seconds", 3_600)
+  key = staff().post("/partners", terms.finish()).text_at("key")
+  as_user(name).with_header("authorization", "Bearer {key}")
+}

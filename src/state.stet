@@ -22,11 +22,21 @@ pub data CustomerList { created_at: Moment }
 
 pub data Audience { formula: Formula }
 
+pub type MinBatch = Int where 1 <= it <= 5_000
+
+pub data Partner { min_batch: MinBatch, acknowledge_within: Duration, key_hash: Text }
+pub data PartnerIndexes { key: store.Index<Text> }
+
+pub PartnerIndexes is store.Indexes<Text, Partner> {
+  fn add_keys(edit self, _name: Text, partner: Partner) { @key.add_unique(partner.key_hash) }
+}
+
 pub type State {
   pub lists: store.Table<Text, CustomerList> = store.Table(),
   // When each was added, by list and customer.
   pub members: store.Table<(Text, Text), Moment> = store.Table(),
   pub audiences: store.Table<Text, Audience> = store.Table(),
+  pub partners: store.Table<Text, Partner, store.InMemory, PartnerIndexes> = store.Table(),
 }
 
 pub State is store.Tables
@@ -34,15 +44,18 @@ pub State is store.Tables
 pub const database = saved_state.Database<State>.new()
 
 pub State is saved_state.Stored {
+  fn check_caller(self, user: saved_state.AppUser, _now: Moment) { access.check_key(self, user) }
+
   fn rules(before: State, after: State, edit tx: Tx) {
     // A new table won't compile until it's listed here.
-    State { lists, members, audiences } = after
+    State { lists, members, audiences, partners } = after
 
-    is_staff = tx.role >= access.staff_role
+    is_staff = access.is_staff(tx)
     only_staff = lists.all_changes(before.lists, (_, _, _) => is_staff)
       and members.all_changes(before.members, (_, _, _) => is_staff)
       and audiences.all_changes(before.audiences, (_, _, _) => is_staff)
-    tx.guard_rule("only staff change lists and audiences", only_staff)
+      and partners.all_changes(before.partners, (_, _, _) => is_staff)
+    tx.guard_rule("only staff change lists, audiences and partners", only_staff)
     tx.guard_rule("an audience never changes", audiences.all_old_rows(before.audiences, _ => false))
   }
 }

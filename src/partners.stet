@@ -1,0 +1,75 @@
+// The advertising partners, their terms and their keys.
+import codec
+import error
+import json { Json }
+import server/auth
+import server/http { Created, Reply, Request, Response, Staff }
+import server/verbs { Verbs }
+import ./access { AsPartner }
+import ./paging { Page, Wanted }
+import ./state { MinBatch, Name, Partner, State, database }
+
+pub fn add_routes(edit router: http.Router<Text>) {
+  router.write("POST /partners", create)
+  router.write("POST /partners/:name/key", replace_key)
+  router.read("GET /partners", show_all)
+  router.read("GET /partners/:name", show)
+  router.read("GET /feed", show_own)
+}
+
+type Seconds = Int where 1 <= it <= 366 * 24 * 3_600
+
+data NewPartner is Json { name: Name, min_batch: MinBatch, acknowledge_within_seconds: Seconds }
+
+// The partner itself is shown this too.
+data PartnerView is Json { name: Text, min_batch: Int, acknowledge_within_seconds: Int }
+
+fn view(name: Str, partner: Partner) -> PartnerView {
+  PartnerView {
+    name,
+    min_batch: partner.min_batch,
+    acknowledge_within_seconds: partner.acknowledge_within.seconds(),
+  }
+}
+
+fn create(caller: Staff<Text>, request: Request, new: NewPartner) -> Response {
+  key = auth.new_token()
+  database.write(request, caller, (state, _) => {
+    if state.partners.has(new.name) {
+      fail error.conflict("A partner has that name.", code: "taken")
+    }
+
+    partner = Partner {
+      min_batch: new.min_batch,
+      acknowledge_within: Duration.from_seconds(new.acknowledge_within_seconds),
+      key_hash: codec.hex(key.hash),
+    }
+
+    state.partners.insert(new.name, partner)
+    Created(view(new.name, partner)).respond().with_token("key", key)
+  })
+}
+
+fn replace_key(caller: Staff<Text>, request: Request, name: Str) -> Response {
+  key = auth.new_token()
+  database.write(request, caller, (state, tx) => {
+    tx.allow_when_full()
+    is_known = state.partners.update(name, partner => { partner.key_hash = codec.hex(key.hash) })
+    if not is_known { fail error.not_found() }
+    http.empty(204).with_token("key", key)
+  })
+}
+
+fn show_all(_: Staff<Text>, request: Request, wanted: Wanted) -> Page<PartnerView> {
+  database.read(request, state => {
+    rows = state.partners.all()
+    paging.reply(rows.page(wanted.from, wanted.limit, (name, partner) => view(name, partner)))
+  })
+}
+
+fn show(_: Staff<Text>, request: Request, name: Str) -> PartnerView { look_up(request, name) }
+fn show_own(caller: AsPartner, request: Request) -> PartnerView { look_up(request, caller.name) }
+
+fn look_up(request: Request, name: Str) -> PartnerView {
+  database.read(request, state => view(name, error.found(state.partners.get(name))))
+}
