@@ -10,12 +10,16 @@ import ./access
 import ./lists
 import ./audiences
 import ./partners
+import ./consents
+import ./withdrawals
 import ./state { database }
 
 fn add_routes(edit router: http.Router<Text>) {
   lists.add_routes(edit router)
   audiences.add_routes(edit router)
   partners.add_routes(edit router)
+  consents.add_routes(edit router)
+  withdrawals.add_routes(edit router)
   router.health("/healthz", () => true)
 }
 

@@ -1,6 +1,6 @@
 // Helpers for the tests that run the real server on a simulated network, disk and clock.
 import json
-import server/scenarios { Reply, TestClient, as_user }
+import server/scenarios { Reply, TestClient, as_user, checkpoint }
 import ./main
 
 const staff_token = "a-long-token-for-the-staff"
@@ -36,4 +36,24 @@ pub fn add_partner(name: Str, min_batch: Int = 1) -> TestClient {
     .put("acknowledge_within_seconds", 3_600)
   key = staff().post("/partners", terms.finish()).text_at("key")
   as_user(name).with_header("authorization", "Bearer {key}")
+}
+
+// The server's time.
+pub fn now() -> Moment { Moment.from_ms(checkpoint().at) }
+
+pub fn grant_as_of(
+  as_of: Moment,
+  partner: Str,
+  customers: List<Text>,
+  purpose: Str = "ads",
+) -> Reply {
+  body = json.object().put("partner", partner).put("purpose", purpose).put("as_of", as_of)
+  staff().post("/consents", body.put("customers", customers).finish())
+}
+
+pub fn withdraw(customer: Str, partner: Text? = none, purpose: Text? = none) -> Reply {
+  body = json.object().put("customer", customer).put("partner", partner).put("purpose", purpose)
+  reply = staff().post("/withdrawals", body.finish())
+  expect reply.status() == 201
+  reply
 }

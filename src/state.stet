@@ -31,12 +31,38 @@ pub PartnerIndexes is store.Indexes<Text, Partner> {
   fn add_keys(edit self, _name: Text, partner: Partner) { @key.add_unique(partner.key_hash) }
 }
 
+// A consent's key is its customer, partner and purpose.
+pub type ConsentKey = (Text, Text, Text)
+pub data ConsentIndexes { partner_and_purpose: store.Index<(Text, Text)> }
+
+pub ConsentIndexes is store.Indexes<ConsentKey, Moment> {
+  fn add_keys(edit self, key: ConsentKey, _as_of: Moment) {
+    @partner_and_purpose.add((key.1, key.2))
+  }
+}
+
+// What a customer withdraws from. None stands for every partner, or every purpose.
+pub data Scope { partner: Text?, purpose: Text? }
+
+pub fn Scope.covers(self, partner: Str, purpose: Str) -> Bool {
+  (@partner is none or @partner == partner) and (@purpose is none or @purpose == purpose)
+}
+
+pub data Withdrawal { customer: Text, scope: Scope, at: Moment, consents_ended: Int }
+pub data WithdrawalIndexes { customer: store.Index<Text> }
+
+pub WithdrawalIndexes is store.Indexes<Text, Withdrawal> {
+  fn add_keys(edit self, _id: Text, withdrawal: Withdrawal) { @customer.add(withdrawal.customer) }
+}
+
 pub type State {
   pub lists: store.Table<Text, CustomerList> = store.Table(),
   // When each was added, by list and customer.
   pub members: store.Table<(Text, Text), Moment> = store.Table(),
   pub audiences: store.Table<Text, Audience> = store.Table(),
   pub partners: store.Table<Text, Partner, store.InMemory, PartnerIndexes> = store.Table(),
+  pub consents: store.Table<ConsentKey, Moment, store.InMemory, ConsentIndexes> = store.Table(),
+  pub withdrawals: store.Table<Text, Withdrawal, store.InMemory, WithdrawalIndexes> = store.Table(),
 }
 
 pub State is store.Tables
@@ -48,14 +74,19 @@ pub State is saved_state.Stored {
 
   fn rules(before: State, after: State, edit tx: Tx) {
     // A new table won't compile until it's listed here.
-    State { lists, members, audiences, partners } = after
+    State { lists, members, audiences, partners, consents, withdrawals } = after
 
     is_staff = access.is_staff(tx)
     only_staff = lists.all_changes(before.lists, (_, _, _) => is_staff)
       and members.all_changes(before.members, (_, _, _) => is_staff)
       and audiences.all_changes(before.audiences, (_, _, _) => is_staff)
       and partners.all_changes(before.partners, (_, _, _) => is_staff)
-    tx.guard_rule("only staff change lists, audiences and partners", only_staff)
+      and consents.all_changes(before.consents, (_, _, _) => is_staff)
+    tx.guard_rule("only staff change lists, audiences, partners and consents", only_staff)
+    tx.guard_rule(
+      "a withdrawal never changes",
+      withdrawals.all_old_rows(before.withdrawals, _ => false),
+    )
     tx.guard_rule("an audience never changes", audiences.all_old_rows(before.audiences, _ => false))
   }
 }

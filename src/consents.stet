@@ -1,0 +1,40 @@
+// Customers' consent, which is to one partner for one purpose.
+import error
+import json { Json }
+import server/http { Request, Response, Staff }
+import server/verbs { Verbs }
+import ./state { Customers, Name, State, database }
+
+pub fn add_routes(edit router: http.Router<Text>) {
+  router.with(http.Options { max_body: 4 << 20 }, group => group.write("POST /consents", grant))
+}
+
+// `as_of` is when these customers were last known to consent. Without it, an old export or a late
+// retry would undo a withdrawal.
+data Grant is Json { partner: Name, purpose: Name, as_of: Moment, customers: Customers }
+data Outcome is Json { granted: Int, withdrawn_since: List<Text> }
+
+fn grant(caller: Staff<Text>, request: Request, wanted: Grant) -> Response {
+  database.write(request, caller, (state, tx) => {
+    error.check(state.partners.has(wanted.partner), "No partner has that name.")
+    error.check(wanted.as_of <= tx.now, "as_of can't be in the future.")
+
+    var granted = List<Text>(), withdrawn_since = List<Text>()
+    for customer in Set.of(wanted.customers) {
+      if has_withdrawn_since(state, customer, wanted) {
+        withdrawn_since.push(customer)
+      } else {
+        state.consents.put((customer, wanted.partner, wanted.purpose), wanted.as_of)
+        granted.push(customer)
+      }
+    }
+
+    http.json_of(200, Outcome { granted: granted.size, withdrawn_since })
+  })
+}
+
+fn has_withdrawn_since(state: State, customer: Str, wanted: Grant) -> Bool {
+  state.withdrawals.all_with_key(it => it.customer, customer).values().any(withdrawal => {
+    withdrawal.at >= wanted.as_of and withdrawal.scope.covers(wanted.partner, wanted.purpose)
+  })
+}

@@ -1,0 +1,47 @@
+import time
+import server/scenarios { wait }
+import ./scenes { add_partner, grant_as_of, now, staff, with_server, withdraw }
+
+with scenarios
+
+test "a withdrawal ends just the consents that it names" {
+  (partner, purpose): (Text?, Text?) = (each(none, some("acme")), each(none, some("ads")))
+  with_server(() => {
+    for name in ["acme", "bolt"] {
+      _ = add_partner(name)
+      for wanted in ["ads", "survey"] { _ = grant_as_of(now(), name, ["ann", "bo"], wanted) }
+    }
+
+    ended = (if partner is none { 2 } else { 1 }) * (if purpose is none { 2 } else { 1 })
+    expect withdraw("ann", partner, purpose).int_at("consents_ended") == ended
+    expect withdraw("ann").int_at("consents_ended") == 4 - ended
+    expect withdraw("bo").int_at("consents_ended") == 4
+  })
+}
+
+test "only a later consent undoes a withdrawal" {
+  with_server(() => {
+    _ = add_partner("acme")
+    withdrawal = withdraw("ann", purpose: "ads")
+    at = time.parse(withdrawal.text_at("at")) else panic("it has a time")
+    wait(1m)
+
+    for as_of in [at - 1h, at] {
+      expect grant_as_of(as_of, "acme", ["ann", "bo"]).body
+        == `{"granted":1,"withdrawn_since":["ann"]}`
+    }
+
+    expect grant_as_of(at, "acme", ["ann"], "survey").int_at("granted") == 1
+    expect grant_as_of(at + 1ms, "acme", ["ann"]).int_at("granted") == 1
+    expect staff().get("/withdrawals/{withdrawal.text_at("id")}").body == withdrawal.body
+  })
+}
+
+test "a consent from the future, or for an unknown partner, is refused" {
+  with_server(() => {
+    _ = add_partner("acme")
+    expect grant_as_of(now() + 1h, "acme", ["ann"]).status() == 400
+    expect grant_as_of(now(), "acne", ["ann"]).status() == 400
+    expect staff().post("/withdrawals", `{"customer":"ann","partner":"acne"}`).status() == 400
+  })
+}
