@@ -3,7 +3,8 @@ import error
 import json { Json }
 import server/http { Request, Response, Staff }
 import server/verbs { Verbs }
-import ./state { Customers, Name, State, database }
+import ./placements
+import ./state { Customers, LoanKey, Name, State, database }
 
 pub fn add_routes(edit router: http.Router<Text>) {
   router.with(http.Options { max_body: 4 << 20 }, group => group.write("POST /consents", grant))
@@ -29,6 +30,7 @@ fn grant(caller: Staff<Text>, request: Request, wanted: Grant) -> Response {
       }
     }
 
+    placements.reconcile_all(edit state, loans_for(state, wanted.partner, wanted.purpose), granted)
     http.json_of(200, Outcome { granted: granted.size, withdrawn_since })
   })
 }
@@ -36,5 +38,11 @@ fn grant(caller: Staff<Text>, request: Request, wanted: Grant) -> Response {
 fn has_withdrawn_since(state: State, customer: Str, wanted: Grant) -> Bool {
   state.withdrawals.all_with_key(it => it.customer, customer).values().any(withdrawal => {
     withdrawal.at >= wanted.as_of and withdrawal.scope.covers(wanted.partner, wanted.purpose)
+  })
+}
+
+fn loans_for(state: State, partner: Str, purpose: Str) -> List<LoanKey> {
+  state.loans.all_with_key(it => it.open, partner).to_list().filter_map(((key, loan)) => {
+    if loan.purpose == purpose { some(key) } else { none }
   })
 }

@@ -4,7 +4,8 @@ import json { Json }
 import server/http { Created, Reply, Request, Response, Staff }
 import server/verbs { Verbs }
 import ./paging { Page, Wanted }
-import ./state { CustomerList, Customers, Name, State, database }
+import ./placements
+import ./state { CustomerList, Customers, LoanKey, Name, State, database }
 
 pub fn add_routes(edit router: http.Router<Text>) {
   router.write("POST /lists", create)
@@ -66,6 +67,13 @@ fn change_members(
       if not state.members.has((name, customer)) { state.members.insert((name, customer), tx.now) }
     }
 
+    placements.reconcile_all(edit state, loans_that_use(state, name), changes.add + changes.remove)
     http.json_of(200, view(state, name, list))
+  })
+}
+
+fn loans_that_use(state: State, list: Str) -> List<LoanKey> {
+  state.loans.all_by(it => it.open).to_list().filter_map(((key, loan)) => {
+    if placements.formula_of(state, loan).lists().has(list) { some(key) } else { none }
   })
 }

@@ -12,6 +12,7 @@ import ./audiences
 import ./partners
 import ./consents
 import ./withdrawals
+import ./loans
 import ./state { database }
 
 fn add_routes(edit router: http.Router<Text>) {
@@ -20,6 +21,7 @@ fn add_routes(edit router: http.Router<Text>) {
   partners.add_routes(edit router)
   consents.add_routes(edit router)
   withdrawals.add_routes(edit router)
+  loans.add_routes(edit router)
   router.health("/healthz", () => true)
 }
 

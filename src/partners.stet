@@ -1,4 +1,5 @@
 // The advertising partners, their terms and their keys.
+import clock
 import codec
 import error
 import json { Json }
@@ -43,6 +44,7 @@ fn create(caller: Staff<Text>, request: Request, new: NewPartner) -> Response {
       min_batch: new.min_batch,
       acknowledge_within: Duration.from_seconds(new.acknowledge_within_seconds),
       key_hash: codec.hex(key.hash),
+      secret: reveal clock.random_key(),
     }
 
     state.partners.insert(new.name, partner)

@@ -1,6 +1,6 @@
 // Helpers for the tests that run the real server on a simulated network, disk and clock.
 import json
-import server/scenarios { Reply, TestClient, as_user, checkpoint }
+import server/scenarios { Reply, TestClient, as_user, checkpoint, wait }
 import ./main
 
 const staff_token = "a-long-token-for-the-staff"
@@ -56,4 +56,29 @@ pub fn withdraw(customer: Str, partner: Text? = none, purpose: Text? = none) -> 
   reply = staff().post("/withdrawals", body.finish())
   expect reply.status() == 201
   reply
+}
+
+pub fn grant(partner: Str, customers: List<Text>, purpose: Str = "ads") {
+  wait(1ms)  // A withdrawal in the same millisecond would win.
+  expect grant_as_of(now(), partner, customers, purpose).int_at("granted") == customers.size
+}
+
+pub fn numbered(count: Size) -> List<Text> { List.filled_by(count, i => "customer-{i}") }
+
+// Makes the list "buyers", and an audience of just that list, with the same name.
+pub fn set_up_buyers(customers: List<Text>) {
+  add_list("buyers")
+  _ = change_list("buyers", add: customers)
+  expect define_audience("buyers", `{"list":"buyers"}`).status() == 201
+}
+
+pub fn lend(
+  partner: Str,
+  campaign: Str,
+  audience: Str = "buyers",
+  purpose: Str = "ads",
+  lasts: Duration = 720h,
+) -> Reply {
+  body = json.object().put("campaign", campaign).put("audience", audience).put("purpose", purpose)
+  staff().post("/partners/{partner}/loans", body.put("ends_at", now() + lasts).finish())
 }

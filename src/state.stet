@@ -24,7 +24,13 @@ pub data Audience { formula: Formula }
 
 pub type MinBatch = Int where 1 <= it <= 5_000
 
-pub data Partner { min_batch: MinBatch, acknowledge_within: Duration, key_hash: Text }
+pub data Partner {
+  min_batch: MinBatch,
+  acknowledge_within: Duration,
+  key_hash: Text,
+  secret: [u8; 32],  // Its stand-ins are made with this.
+}
+
 pub data PartnerIndexes { key: store.Index<Text> }
 
 pub PartnerIndexes is store.Indexes<Text, Partner> {
@@ -55,6 +61,44 @@ pub WithdrawalIndexes is store.Indexes<Text, Withdrawal> {
   fn add_keys(edit self, _id: Text, withdrawal: Withdrawal) { @customer.add(withdrawal.customer) }
 }
 
+// A loan's key is its partner and campaign.
+pub type LoanKey = (Text, Text)
+
+// While a loan is filling, the customers who sort later than `after` have yet to be looked at.
+pub type Stage = filling(after: Text) | active
+
+pub data Loan {
+  audience: Text,
+  purpose: Text,
+  ends_at: Moment,
+  stage: Stage,
+  next_step_at: Moment?,
+}
+
+pub data LoanIndexes { open: store.Index<Text>, due: store.Due }
+
+pub LoanIndexes is store.Indexes<LoanKey, Loan> {
+  fn add_keys(edit self, key: LoanKey, loan: Loan) {
+    @open.add(key.0)
+    @due.add(loan.next_step_at)
+  }
+}
+
+// A placement is one customer's place in one loan. Its key is the customer, partner and campaign.
+pub type PlacementKey = (Text, Text, Text)
+pub type Status = waiting | out
+pub data Placement { stand_in: Text, status: Status }
+
+// A loan's customers are taken in the order of their stand-ins. In an order that was the same for
+// two partners, they could line their lists up.
+pub data PlacementIndexes { loan: store.Index<(Text, Text, Text, Text)> }
+
+pub PlacementIndexes is store.Indexes<PlacementKey, Placement> {
+  fn add_keys(edit self, key: PlacementKey, placement: Placement) {
+    @loan.add((key.1, key.2, placement.status.name, placement.stand_in))
+  }
+}
+
 pub type State {
   pub lists: store.Table<Text, CustomerList> = store.Table(),
   // When each was added, by list and customer.
@@ -63,6 +107,9 @@ pub type State {
   pub partners: store.Table<Text, Partner, store.InMemory, PartnerIndexes> = store.Table(),
   pub consents: store.Table<ConsentKey, Moment, store.InMemory, ConsentIndexes> = store.Table(),
   pub withdrawals: store.Table<Text, Withdrawal, store.InMemory, WithdrawalIndexes> = store.Table(),
+  pub loans: store.Table<LoanKey, Loan, store.InMemory, LoanIndexes> = store.Table(),
+  pub placements: store.Table<PlacementKey, Placement, store.InMemory, PlacementIndexes> =
+    store.Table(),
 }
 
 pub State is store.Tables
@@ -74,7 +121,8 @@ pub State is saved_state.Stored {
 
   fn rules(before: State, after: State, edit tx: Tx) {
     // A new table won't compile until it's listed here.
-    State { lists, members, audiences, partners, consents, withdrawals } = after
+    State { lists, members, audiences, partners, consents, withdrawals, loans, placements: _ } =
+      after
 
     is_staff = access.is_staff(tx)
     only_staff = lists.all_changes(before.lists, (_, _, _) => is_staff)
@@ -82,7 +130,8 @@ pub State is saved_state.Stored {
       and audiences.all_changes(before.audiences, (_, _, _) => is_staff)
       and partners.all_changes(before.partners, (_, _, _) => is_staff)
       and consents.all_changes(before.consents, (_, _, _) => is_staff)
-    tx.guard_rule("only staff change lists, audiences, partners and consents", only_staff)
+      and loans.all_changes(before.loans, (_, was, _) => is_staff or was is not none)
+    tx.guard_rule("only staff change lists, partners and consents, or lend", only_staff)
     tx.guard_rule(
       "a withdrawal never changes",
       withdrawals.all_old_rows(before.withdrawals, _ => false),

@@ -3,6 +3,7 @@ import error
 import json { Json }
 import server/http { Created, Reply, Request, Response, Staff }
 import server/verbs { Verbs }
+import ./placements
 import ./state { Customer, Name, Scope, State, Withdrawal, database }
 
 pub fn add_routes(edit router: http.Router<Text>) {
@@ -33,6 +34,10 @@ fn withdraw(edit state: State, customer: Str, scope: Scope, now: Moment) -> With
     if not scope.covers(partner, purpose) { continue }
     state.consents.remove((customer, partner, purpose))
     consents_ended += 1
+  }
+
+  for (_, partner, campaign) in state.placements.keys_in(:under(customer)) {
+    placements.reconcile(edit state, (partner, campaign), [customer])
   }
 
   Withdrawal { customer, scope, at: now, consents_ended }

@@ -1,0 +1,121 @@
+// A loan lends one audience to one partner, for one campaign and purpose.
+import error
+import json { Json }
+import server/http { Created, Reply, Request, Response, Staff }
+import server/jobs
+import server/saved_state { Tx }
+import server/verbs { Verbs }
+import ./paging { Page, Wanted }
+import ./placements
+import ./state { Loan, LoanKey, Name, State, database }
+
+pub fn add_routes(edit router: http.Router<Text>) {
+  router.write("POST /partners/:partner/loans", create)
+  router.read("GET /partners/:partner/loans", show_all)
+  router.read("GET /partners/:partner/loans/:campaign", show)
+  router.background(() => jobs.when_due(database, state => state.loans.times(it => it.due), step))
+}
+
+const max_open_loans = 1_000
+const rows_per_step = 1_000
+
+data NewLoan is Json { campaign: Name, audience: Name, purpose: Name, ends_at: Moment }
+
+fn create(caller: Staff<Text>, request: Request, partner: Str, new: NewLoan) -> Response {
+  database.write(request, caller, (state, tx) => {
+    if not state.partners.has(partner) { fail error.not_found() }
+    key: LoanKey = (partner, new.campaign)
+    if state.loans.has(key) {
+      fail error.conflict("That campaign has a loan.", code: "taken")
+    }
+
+    error.check(state.audiences.has(new.audience), "No audience has that name.")
+    error.check(new.ends_at > tx.now, "ends_at has to be in the future.")
+    if state.loans.all_by(it => it.open).count() >= max_open_loans {
+      fail error.conflict("At most 1,000 loans may be open.", code: "too_many_loans")
+    }
+
+    state.loans.insert(key, Loan {
+      audience: new.audience,
+      purpose: new.purpose,
+      ends_at: new.ends_at,
+      stage: :filling(after: ""),
+      next_step_at: some(tx.now),
+    })
+
+    step(edit state, edit tx, key)  // A small loan is then ready at once.
+    Created(view(state, key)).respond()
+  })
+}
+
+// Does some of the work that's too much for one change.
+fn step(edit state: State, edit tx: Tx, key: LoanKey) {
+  loan = state.loans.get(key) else panic("a row that's due is there")
+  match loan.stage {
+    :filling(after) => fill(edit state, key, loan, after, tx.now)
+    :active => panic("an active loan is never due")
+  }
+}
+
+// Looks at the next customers who consent. Any change to one who was passed reconciles them again.
+fn fill(edit state: State, key: LoanKey, loan: Loan, after: Str, now: Moment) {
+  consents = state.consents.all_with_key(it => it.partner_and_purpose, (key.0, loan.purpose))
+  customers = consents.after(after).limit(rows_per_step).keys().map(consent => copy consent.0)
+  placements.reconcile(edit state, key, customers)
+
+  state.loans.put(
+    key,
+    if customers.size < rows_per_step {
+      Loan { ..loan, stage: :active, next_step_at: none }
+    } else {
+      Loan {
+        ..loan,
+        stage: :filling(after: customers[rows_per_step - 1]),
+        next_step_at: some(soon(loan, now)),
+      }
+    },
+  )
+}
+
+// A step has to give its row a new time, even if the clock hasn't moved.
+fn soon(loan: Loan, now: Moment) -> Moment {
+  if loan.next_step_at == now { now + 1ms } else { now }
+}
+
+data LoanView is Json {
+  partner: Text,
+  campaign: Text,
+  audience: Text,
+  purpose: Text,
+  ends_at: Moment,
+  status: Text,
+  waiting: Int,
+}
+
+fn view(state: State, key: LoanKey) -> LoanView {
+  loan = error.found(state.loans.get(key))
+  LoanView {
+    partner: key.0,
+    campaign: key.1,
+    audience: loan.audience,
+    purpose: loan.purpose,
+    ends_at: loan.ends_at,
+    status: match loan.stage {
+      :filling(_) => "filling"
+      :active => "active"
+    },
+    waiting: placements.count(state, key, :waiting),
+  }
+}
+
+fn show(_: Staff<Text>, request: Request, partner: Str, campaign: Str) -> LoanView {
+  database.read(request, state => view(state, (partner, campaign)))
+}
+
+fn show_all(_: Staff<Text>, request: Request, partner: Str, wanted: Wanted) -> Page<LoanView> {
+  database.read(request, state => {
+    if not state.partners.has(partner) { fail error.not_found() }
+    rows = state.loans.all().under(partner)
+    paging.reply(rows.page(wanted.from, wanted.limit, (key, _) => view(state, key)))
+  })
+}

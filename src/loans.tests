@@ -1,0 +1,73 @@
+import server/scenarios { becomes_true, kill, start }
+import ./scenes {
+  add_list, add_partner, change_list, define_audience, grant, lend, now, numbered, set_up_buyers,
+  staff, with_server, withdraw,
+}
+
+with scenarios
+
+fn waiting() -> Int { staff().get("/partners/acme/loans/spring").int_at("waiting") }
+
+test "a loan takes those in the audience who consent to its partner and purpose" {
+  with_server(() => {
+    for name in ["acme", "bolt"] { _ = add_partner(name) }
+    set_up_buyers(["ann", "bo", "cy", "di"])
+    add_list("returns")
+    _ = change_list("returns", add: ["bo"])
+    _ = define_audience("keepers", `{"difference":[{"list":"buyers"},{"list":"returns"}]}`)
+    grant("acme", ["ann", "bo", "stranger"])
+    grant("acme", ["cy"], "survey")
+    grant("bolt", ["di"])
+    expect lend("acme", "spring", "keepers").int_at("waiting") == 1
+
+    _ = change_list("returns", remove: ["bo"])
+    expect waiting() == 2
+    grant("acme", ["cy"])
+    expect waiting() == 3
+    _ = withdraw("ann")
+    expect waiting() == 2
+    _ = change_list("returns", add: ["bo", "cy"])
+    expect waiting() == 0
+  })
+}
+
+test "a large loan goes on filling after a crash" {
+  with_server(() => {
+    _ = add_partner("acme")
+    customers = numbered(3_000)
+    set_up_buyers(customers)
+    grant("acme", customers)
+    expect lend("acme", "spring").text_at("status") == "filling"
+    kill()
+    start([])
+    expect becomes_true(
+      10s,
+      () => staff().get("/partners/acme/loans").text_at("items.0.status") == "active",
+    )
+    expect waiting() == 3_000
+  })
+}
+
+test "a loan needs a partner, an audience, a new campaign and an end in the future" {
+  with_server(() => {
+    _ = add_partner("acme")
+    set_up_buyers([])
+    expect lend("nobody", "spring").status() == 404
+    expect lend("acme", "spring", "nobody").status() == 400
+    expect lend("acme", "spring", lasts: -1s).status() == 400
+    expect lend("acme", "spring").status() == 201
+    expect lend("acme", "spring").status() == 409
+  })
+}
+
+test "a change that's too large for its loans saves nothing, and says what would fit" {
+  with_server(() => {
+    _ = add_partner("acme")
+    set_up_buyers([])
+    for campaign in numbered(11) { expect lend("acme", campaign).status() == 201 }
+    reply = staff().post("/lists/buyers/members", json.object().put("add", numbered(910)).finish())
+    expect reply.status() == 413 and reply.contains("at most 909 customers")
+    expect staff().get("/lists").int_at("items.0.size") == 0
+    expect change_list("buyers", add: numbered(909)).int_at("size") == 909
+  })
+}

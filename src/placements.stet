@@ -1,0 +1,75 @@
+// Keeps each loan's customers in step with the lists and the consents. Whatever changes either of
+// those calls this module in the same change.
+import codec
+import error
+import sha256
+import ./formula { Formula }
+import ./state { Loan, LoanKey, Partner, Placement, State, Status }
+
+// Nobody can work this out without the partner's secret, which never leaves the service.
+fn stand_in_for(partner: Partner, customer: Str) -> Text {
+  codec.hex(sha256.hmac(partner.secret, customer).to_send()[..16])
+}
+
+pub fn formula_of(state: State, loan: Loan) -> Formula {
+  state.audiences.get(loan.audience)?.formula else panic("an audience is never removed")
+}
+
+fn is_in_audience(state: State, formula: Formula, customer: Str) -> Bool {
+  formula.includes(Set.of(formula.lists().filter(list => state.members.has((list, customer)))))
+}
+
+// Whether the loan may have this customer.
+pub fn is_eligible(state: State, partner: Str, loan: Loan, customer: Str) -> Bool {
+  state.consents.has((customer, partner, loan.purpose))
+    and is_in_audience(state, formula_of(state, loan), customer)
+}
+
+// Queues each of these customers who has become eligible, and takes out each who no longer is.
+pub fn reconcile(edit state: State, loan_key: LoanKey, customers: [Text]) {
+  (name, campaign) = loan_key
+  loan = state.loans.get(loan_key) else panic("the caller found this loan")
+  partner = state.partners.get(name) else panic("a partner is never removed")
+
+  for customer in customers {
+    key = (customer, name, campaign)
+    is_wanted = is_eligible(state, name, loan, customer)
+    var placement = state.placements.get(key) else {
+      if is_wanted {
+        state.placements.insert(key, Placement {
+          stand_in: stand_in_for(partner, customer),
+          status: :waiting,
+        })
+      }
+
+      continue
+    }
+
+    match (placement.status, is_wanted) {
+      (:out, true) => placement.status = :waiting
+      (:waiting, false) => placement.status = :out
+      (:out, false) | (:waiting, true) => continue
+    }
+
+    state.placements.put(key, placement)
+  }
+}
+
+// Other changes wait for this one, and withdrawals are among them, so its size is limited.
+const max_pairs = 10_000
+
+pub fn reconcile_all(edit state: State, loans: [LoanKey], customers: [Text]) {
+  if customers.size * loans.size > max_pairs {
+    fail error.new(
+      413,
+      "This affects {loans.size} loans, so send at most {max_pairs / loans.size} customers at a time.",
+      code: "too_many_customers",
+    )
+  }
+
+  for loan_key in loans { reconcile(edit state, loan_key, customers) }
+}
+
+pub fn count(state: State, loan_key: LoanKey, status: Status) -> Size {
+  state.placements.all_by(it => it.loan).under((loan_key.0, loan_key.1, status.name)).count()
+}
