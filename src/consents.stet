@@ -30,7 +30,8 @@ fn grant(caller: Staff<Text>, request: Request, wanted: Grant) -> Response {
       }
     }
 
-    placements.reconcile_all(edit state, loans_for(state, wanted.partner, wanted.purpose), granted)
+    loans = loans_for(state, wanted.partner, wanted.purpose)
+    placements.reconcile_all(edit state, loans, granted, tx.now)
     http.json_of(200, Outcome { granted: granted.size, withdrawn_since })
   })
 }

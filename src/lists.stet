@@ -67,7 +67,12 @@ fn change_members(
       if not state.members.has((name, customer)) { state.members.insert((name, customer), tx.now) }
     }
 
-    placements.reconcile_all(edit state, loans_that_use(state, name), changes.add + changes.remove)
+    placements.reconcile_all(
+      edit state,
+      loans_that_use(state, name),
+      changes.add + changes.remove,
+      tx.now,
+    )
     http.json_of(200, view(state, name, list))
   })
 }

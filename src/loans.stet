@@ -61,7 +61,7 @@ fn step(edit state: State, edit tx: Tx, key: LoanKey) {
 fn fill(edit state: State, key: LoanKey, loan: Loan, after: Str, now: Moment) {
   consents = state.consents.all_with_key(it => it.partner_and_purpose, (key.0, loan.purpose))
   customers = consents.after(after).limit(rows_per_step).keys().map(consent => copy consent.0)
-  placements.reconcile(edit state, key, customers)
+  placements.reconcile(edit state, key, customers, now)
 
   state.loans.put(
     key,
@@ -90,6 +90,7 @@ data LoanView is Json {
   ends_at: Moment,
   status: Text,
   waiting: Int,
+  sent: Int,
 }
 
 fn view(state: State, key: LoanKey) -> LoanView {
@@ -105,6 +106,7 @@ fn view(state: State, key: LoanKey) -> LoanView {
       :active => "active"
     },
     waiting: placements.count(state, key, :waiting),
+    sent: placements.count(state, key, :sent),
   }
 }
 

@@ -13,6 +13,7 @@ import ./partners
 import ./consents
 import ./withdrawals
 import ./loans
+import ./feed
 import ./state { database }
 
 fn add_routes(edit router: http.Router<Text>) {
@@ -22,6 +23,7 @@ fn add_routes(edit router: http.Router<Text>) {
   consents.add_routes(edit router)
   withdrawals.add_routes(edit router)
   loans.add_routes(edit router)
+  feed.add_routes(edit router)
   router.health("/healthz", () => true)
 }
 

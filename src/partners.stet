@@ -8,7 +8,8 @@ import server/http { Created, Reply, Request, Response, Staff }
 import server/verbs { Verbs }
 import ./access { AsPartner }
 import ./paging { Page, Wanted }
-import ./state { MinBatch, Name, Partner, State, database }
+import ./state { Feed, MinBatch, Name, Partner, State, database }
+import ./updates
 
 pub fn add_routes(edit router: http.Router<Text>) {
   router.write("POST /partners", create)
@@ -23,13 +24,23 @@ type Seconds = Int where 1 <= it <= 366 * 24 * 3_600
 data NewPartner is Json { name: Name, min_batch: MinBatch, acknowledge_within_seconds: Seconds }
 
 // The partner itself is shown this too.
-data PartnerView is Json { name: Text, min_batch: Int, acknowledge_within_seconds: Int }
+data PartnerView is Json {
+  name: Text,
+  min_batch: Int,
+  acknowledge_within_seconds: Int,
+  last_update: Int,
+  acknowledged: Int,
+}
 
-fn view(name: Str, partner: Partner) -> PartnerView {
+fn view(state: State, name: Str) -> PartnerView {
+  partner = error.found(state.partners.get(name))
+  feed = updates.feed_of(state, name)
   PartnerView {
     name,
     min_batch: partner.min_batch,
     acknowledge_within_seconds: partner.acknowledge_within.seconds(),
+    last_update: feed.last,
+    acknowledged: feed.acknowledged,
   }
 }
 
@@ -48,7 +59,8 @@ fn create(caller: Staff<Text>, request: Request, new: NewPartner) -> Response {
     }
 
     state.partners.insert(new.name, partner)
-    Created(view(new.name, partner)).respond().with_token("key", key)
+    state.feeds.insert(new.name, Feed {})
+    Created(view(state, new.name)).respond().with_token("key", key)
   })
 }
 
@@ -65,7 +77,7 @@ fn replace_key(caller: Staff<Text>, request: Request, name: Str) -> Response {
 fn show_all(_: Staff<Text>, request: Request, wanted: Wanted) -> Page<PartnerView> {
   database.read(request, state => {
     rows = state.partners.all()
-    paging.reply(rows.page(wanted.from, wanted.limit, (name, partner) => view(name, partner)))
+    paging.reply(rows.page(wanted.from, wanted.limit, (name, _) => view(state, name)))
   })
 }
 
@@ -73,5 +85,5 @@ fn show(_: Staff<Text>, request: Request, name: Str) -> PartnerView { look_up(re
 fn show_own(caller: AsPartner, request: Request) -> PartnerView { look_up(request, caller.name) }
 
 fn look_up(request: Request, name: Str) -> PartnerView {
-  database.read(request, state => view(name, error.found(state.partners.get(name))))
+  database.read(request, state => view(state, name))
 }

@@ -4,7 +4,8 @@ import codec
 import error
 import sha256
 import ./formula { Formula }
-import ./state { Loan, LoanKey, Partner, Placement, State, Status }
+import ./state { Loan, LoanKey, Partner, Placement, State, Status, Update }
+import ./updates
 
 // Nobody can work this out without the partner's secret, which never leaves the service.
 fn stand_in_for(partner: Partner, customer: Str) -> Text {
@@ -25,12 +26,15 @@ pub fn is_eligible(state: State, partner: Str, loan: Loan, customer: Str) -> Boo
     and is_in_audience(state, formula_of(state, loan), customer)
 }
 
-// Queues each of these customers who has become eligible, and takes out each who no longer is.
-pub fn reconcile(edit state: State, loan_key: LoanKey, customers: [Text]) {
+// Queues each of these customers who has become eligible, and takes out each who no longer is. If
+// the partner was sent any of those, their removal is published now.
+pub fn reconcile(edit state: State, loan_key: LoanKey, customers: [Text], now: Moment) {
   (name, campaign) = loan_key
   loan = state.loans.get(loan_key) else panic("the caller found this loan")
   partner = state.partners.get(name) else panic("a partner is never removed")
+  number = updates.next_number(state, name)
 
+  var removed = Set<Text>()
   for customer in customers {
     key = (customer, name, campaign)
     is_wanted = is_eligible(state, name, loan, customer)
@@ -48,17 +52,31 @@ pub fn reconcile(edit state: State, loan_key: LoanKey, customers: [Text]) {
     match (placement.status, is_wanted) {
       (:out, true) => placement.status = :waiting
       (:waiting, false) => placement.status = :out
-      (:out, false) | (:waiting, true) => continue
+      (:sent, false) => {
+        placement.status = :out
+        placement.last_removal = number
+        removed.add(placement.stand_in)
+      }
+      (:out, false) | (:waiting, true) | (:sent, true) => continue
     }
 
     state.placements.put(key, placement)
+  }
+
+  if not removed.is_empty() {
+    updates.publish(edit state, name, Update {
+      campaign,
+      kind: :remove,
+      stand_ins: removed,
+      at: now,
+    })
   }
 }
 
 // Other changes wait for this one, and withdrawals are among them, so its size is limited.
 const max_pairs = 10_000
 
-pub fn reconcile_all(edit state: State, loans: [LoanKey], customers: [Text]) {
+pub fn reconcile_all(edit state: State, loans: [LoanKey], customers: [Text], now: Moment) {
   if customers.size * loans.size > max_pairs {
     fail error.new(
       413,
@@ -67,9 +85,23 @@ pub fn reconcile_all(edit state: State, loans: [LoanKey], customers: [Text]) {
     )
   }
 
-  for loan_key in loans { reconcile(edit state, loan_key, customers) }
+  for loan_key in loans { reconcile(edit state, loan_key, customers, now) }
 }
 
 pub fn count(state: State, loan_key: LoanKey, status: Status) -> Size {
   state.placements.all_by(it => it.loan).under((loan_key.0, loan_key.1, status.name)).count()
+}
+
+// Publishes the addition of this many of the loan's waiting customers.
+pub fn send(edit state: State, loan_key: LoanKey, size: Size, now: Moment) {
+  (name, campaign) = loan_key
+  waiting = state.placements.all_by(it => it.loan).under((name, campaign, Status.waiting.name))
+
+  var added = Set<Text>()
+  for (key, placement) in waiting.limit(size).to_list() {
+    state.placements.put(key, Placement { ..placement, status: :sent })
+    added.add(placement.stand_in)
+  }
+
+  updates.publish(edit state, name, Update { campaign, kind: :add, stand_ins: added, at: now })
 }

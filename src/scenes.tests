@@ -1,5 +1,5 @@
 // Helpers for the tests that run the real server on a simulated network, disk and clock.
-import json
+import json { Json }
 import server/scenarios { Reply, TestClient, as_user, checkpoint, wait }
 import ./main
 
@@ -81,4 +81,44 @@ pub fn lend(
 ) -> Reply {
   body = json.object().put("campaign", campaign).put("audience", audience).put("purpose", purpose)
   staff().post("/partners/{partner}/loans", body.put("ends_at", now() + lasts).finish())
+}
+
+// Lends these buyers, who all consent, to a new partner for the campaign "spring".
+pub fn lend_buyers(
+  partner: Str,
+  customers: List<Text>,
+  min_batch: Int = 1,
+  lasts: Duration = 720h,
+) -> TestClient {
+  client = add_partner(partner, min_batch)
+  set_up_buyers(customers)
+  grant(partner, customers)
+  expect lend(partner, "spring", lasts: lasts).status() == 201
+  client
+}
+
+pub data Received is Json { number: Int, campaign: Text, kind: Text, stand_ins: List<Text> }
+
+pub fn collect(partner: TestClient) -> List<Received> {
+  json.decode<List<Received>>(partner.post("/feed/collect", "").json_at("updates"))
+}
+
+pub fn acknowledge(partner: TestClient, through: Int) {
+  expect partner.post("/feed/acknowledge", json.object().put("through", through).finish()).status()
+    == 204
+}
+
+// Collects and acknowledges until there's nothing more.
+pub fn catch_up(partner: TestClient) -> List<Received> {
+  var all = List<Received>()
+  loop {
+    page = collect(partner)
+    acknowledge(partner, page.last()?.number else return all)
+    all += page
+  }
+}
+
+// Each update's number, kind and size, as in "1 add 3, 2 remove 1".
+pub fn summary(updates: [Received]) -> Text {
+  updates.map(update => "{update.number} {update.kind} {update.stand_ins.size}").join(", ")
 }

@@ -1,4 +1,5 @@
 // The stored data. Rows are kept in memory, and each change is synced to disk before its reply.
+import json { Json }
 import server/saved_state { Tx }
 import server/store
 import ./access
@@ -86,8 +87,10 @@ pub LoanIndexes is store.Indexes<LoanKey, Loan> {
 
 // A placement is one customer's place in one loan. Its key is the customer, partner and campaign.
 pub type PlacementKey = (Text, Text, Text)
-pub type Status = waiting | out
-pub data Placement { stand_in: Text, status: Status }
+pub type Status = waiting | sent | out
+
+// `last_removal` is the number of the latest update that removed this customer, or else 0.
+pub data Placement { stand_in: Text, status: Status, last_removal: Int = 0 }
 
 // A loan's customers are taken in the order of their stand-ins. In an order that was the same for
 // two partners, they could line their lists up.
@@ -98,6 +101,15 @@ pub PlacementIndexes is store.Indexes<PlacementKey, Placement> {
     @loan.add((key.1, key.2, placement.status.name, placement.stand_in))
   }
 }
+
+// How far a partner has come through its updates, which are numbered from 1.
+pub data Feed { acknowledged: Int = 0, collected: Int = 0, last: Int = 0 }
+  where 0 <= acknowledged <= collected <= last
+
+pub type Kind = add | remove
+pub Kind is Json
+
+pub data Update { campaign: Text, kind: Kind, stand_ins: Set<Text>, at: Moment }
 
 pub type State {
   pub lists: store.Table<Text, CustomerList> = store.Table(),
@@ -110,6 +122,8 @@ pub type State {
   pub loans: store.Table<LoanKey, Loan, store.InMemory, LoanIndexes> = store.Table(),
   pub placements: store.Table<PlacementKey, Placement, store.InMemory, PlacementIndexes> =
     store.Table(),
+  pub feeds: store.Table<Text, Feed> = store.Table(),             // by partner
+  pub updates: store.Table<(Text, Int), Update> = store.Table(),  // by partner and number
 }
 
 pub State is store.Tables
@@ -121,8 +135,18 @@ pub State is saved_state.Stored {
 
   fn rules(before: State, after: State, edit tx: Tx) {
     // A new table won't compile until it's listed here.
-    State { lists, members, audiences, partners, consents, withdrawals, loans, placements: _ } =
-      after
+    State {
+      lists,
+      members,
+      audiences,
+      partners,
+      consents,
+      withdrawals,
+      loans,
+      placements: _,
+      feeds: _,
+      updates: _,
+    } = after
 
     is_staff = access.is_staff(tx)
     only_staff = lists.all_changes(before.lists, (_, _, _) => is_staff)

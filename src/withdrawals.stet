@@ -37,7 +37,7 @@ fn withdraw(edit state: State, customer: Str, scope: Scope, now: Moment) -> With
   }
 
   for (_, partner, campaign) in state.placements.keys_in(:under(customer)) {
-    placements.reconcile(edit state, (partner, campaign), [customer])
+    placements.reconcile(edit state, (partner, campaign), [customer], now)
   }
 
   Withdrawal { customer, scope, at: now, consents_ended }

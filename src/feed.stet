@@ -1,0 +1,115 @@
+// A partner collects its updates, and acknowledges them once it has applied them.
+import error
+import json { Json }
+import server/http { Request, Response }
+import server/rules
+import server/verbs { Verbs }
+import ./access { AsPartner }
+import ./placements
+import ./state { Feed, Kind, State, Update, database }
+import ./updates { feed_of }
+
+pub fn add_routes(edit router: http.Router<Text>) {
+  router.write("POST /feed/collect", collect_updates)
+  router.write("POST /feed/acknowledge", acknowledge_updates)
+}
+
+// The most stand-ins in one reply. Any one update fits, and so do two batches of any minimum size.
+const page_size = 10_000
+
+data UpdateView is Json {
+  number: Int,
+  campaign: Text,
+  purpose: Text,
+  kind: Kind,
+  stand_ins: List<Text>,
+}
+
+data Collected is Json { updates: List<UpdateView> }
+
+fn collect_updates(caller: AsPartner, request: Request) -> Response {
+  // A stored reply could show a customer again after their withdrawal was complete.
+  by = rules.caller(caller.signed_in).ignore_idempotency_key()
+  database.write(request, by, (state, tx) => {
+    tx.allow_when_full()
+    http.json_of(200, next_page(edit state, caller.name, tx.now))
+  })
+}
+
+// An addition is only numbered for the reply that carries it. So a customer who withdraws before
+// then is never sent, and a removal never queues behind additions that haven't been collected.
+fn next_page(edit state: State, name: Str, now: Moment) -> Collected {
+  var (through, room) = (feed_of(state, name).acknowledged, page_size)
+  for row in state.updates.all().under(name) {
+    size = max(row.value().stand_ins.size, 1)
+    if size > room { break }
+    room -= size
+    through = row.key().1
+  }
+
+  if through == feed_of(state, name).last {
+    release_additions(edit state, name, room, now)
+    through = feed_of(state, name).last
+  }
+
+  feed = feed_of(state, name)
+  if through > feed.collected { state.feeds.put(name, Feed { ..feed, collected: through }) }
+  page = state.updates.all().under(name).through((name, through))
+  Collected { updates: page.map(row => view(state, name, row.key().1, row.value())) }
+}
+
+fn release_additions(edit state: State, name: Str, room: Int, now: Moment) {
+  partner = state.partners.get(name) else panic("a partner is never removed")
+  var room_left = room
+  for key in state.loans.all_with_key(it => it.open, name).keys() {
+    size = batch_size(placements.count(state, key, :waiting), partner.min_batch, room_left)
+    if size > 0 { placements.send(edit state, key, size, now) }
+    room_left -= size
+  }
+}
+
+// How many of the waiting customers to send now.
+fn batch_size(waiting: Size, minimum: Size, room: Size) -> Size {
+  claim result == 0 or minimum <= result <= min(waiting, room)
+
+  // Everyone goes if they can, and a full reply never leaves too few behind to make a batch.
+  claim if minimum <= waiting <= room { result == waiting }
+  claim if 0 < result < waiting { waiting - result >= minimum }
+  claim if 0 < minimum <= waiting and 2 * minimum <= room { result > 0 }
+
+  size = if waiting <= room { waiting } else { min(room, waiting - minimum) }
+  if size >= minimum { size } else { 0 }
+}
+
+fn view(state: State, name: Str, number: Int, update: Update) -> UpdateView {
+  loan = state.loans.get((name, update.campaign)) else panic("a loan is never removed")
+  UpdateView {
+    number,
+    campaign: update.campaign,
+    purpose: loan.purpose,
+    kind: update.kind,
+    stand_ins: update.stand_ins.keys().sorted(),  // The order of a staff request mustn't show.
+  }
+}
+
+data Acknowledgement is Json { through: Size }
+
+fn acknowledge_updates(caller: AsPartner, request: Request, sent: Acknowledgement) -> Response {
+  database.write(request, caller.signed_in, (state, tx) => {
+    tx.allow_when_full()
+    feed = feed_of(state, caller.name)
+    if sent.through > feed.collected {
+      fail error.conflict("That update hasn't been collected.", code: "not_collected")
+    }
+
+    if sent.through > feed.acknowledged {
+      for number in feed.acknowledged + 1..=sent.through {
+        state.updates.remove((caller.name, number))
+      }
+
+      state.feeds.put(caller.name, Feed { ..feed, acknowledged: sent.through })
+    }
+
+    http.empty(204)
+  })
+}
