@@ -25,7 +25,7 @@ data UpdateView is Json {
   stand_ins: List<Text>,
 }
 
-data Collected is Json { updates: List<UpdateView> }
+data Collected is Json { updates: List<UpdateView>, is_suspended: Bool }
 
 fn collect_updates(caller: AsPartner, request: Request) -> Response {
   // A stored reply could show a customer again after their withdrawal was complete.
@@ -47,7 +47,8 @@ fn next_page(edit state: State, name: Str, now: Moment) -> Collected {
     through = row.key().1
   }
 
-  if through == feed_of(state, name).last {
+  is_suspended = updates.is_suspended(state, name, now)
+  if through == feed_of(state, name).last and not is_suspended {
     release_additions(edit state, name, room, now)
     through = feed_of(state, name).last
   }
@@ -55,7 +56,7 @@ fn next_page(edit state: State, name: Str, now: Moment) -> Collected {
   feed = feed_of(state, name)
   if through > feed.collected { state.feeds.put(name, Feed { ..feed, collected: through }) }
   page = state.updates.all().under(name).through((name, through))
-  Collected { updates: page.map(row => view(state, name, row.key().1, row.value())) }
+  Collected { updates: page.map(row => view(state, name, row.key().1, row.value())), is_suspended }
 }
 
 fn release_additions(edit state: State, name: Str, room: Int, now: Moment) {

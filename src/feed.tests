@@ -1,4 +1,4 @@
-import server/scenarios
+import server/scenarios { move_clock }
 import ./scenes {
   acknowledge, add_partner, catch_up, change_list, collect, grant, lend, lend_buyers, numbered,
   staff, summary, with_server, withdraw,
@@ -76,4 +76,35 @@ test "partners get different stand-ins, in sorted order, and no real identifier"
 test "a full reply leaves enough customers for the next batch" {
   expect batch_size(10_050, minimum: 100, room: 10_000) == 9_950
   expect batch_size(150, minimum: 100, room: 120) == 0
+}
+
+test "a partner who falls behind gets removals but no additions, until it catches up" {
+  with_server(() => {
+    acme = lend_buyers("acme", ["ann", "bo"])
+    grant("acme", ["cy", "di"])
+    _ = catch_up(acme)
+    _ = withdraw("ann")
+
+    move_clock(59m)
+    _ = change_list("buyers", add: ["cy"])
+    expect summary(collect(acme)) == "2 remove 1, 3 add 1"
+
+    move_clock(1m)
+    _ = change_list("buyers", add: ["di"], remove: ["bo"])
+    expect staff().get("/partners/acme").json_at("is_suspended") == "true"
+    expect summary(collect(acme)) == "2 remove 1, 3 add 1, 4 remove 1"
+
+    acknowledge(acme, 2)
+    expect acme.get("/feed").json_at("is_suspended") == "false"
+    expect summary(collect(acme)) == "3 add 1, 4 remove 1, 5 add 1"
+  })
+}
+
+test "a partner who owes nothing is never behind, however long it stays away" {
+  with_server(() => {
+    acme = lend_buyers("acme", ["ann"])
+    move_clock(100h)
+    expect acme.get("/feed").json_at("acknowledge_by") == "null"
+    expect summary(collect(acme)) == "1 add 1"
+  })
 }

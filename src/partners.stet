@@ -24,15 +24,19 @@ type Seconds = Int where 1 <= it <= 366 * 24 * 3_600
 data NewPartner is Json { name: Name, min_batch: MinBatch, acknowledge_within_seconds: Seconds }
 
 // The partner itself is shown this too.
-data PartnerView is Json {
+data PartnerView {
   name: Text,
   min_batch: Int,
   acknowledge_within_seconds: Int,
   last_update: Int,
   acknowledged: Int,
+  acknowledge_by: Moment?,
+  is_suspended: Bool,
 }
 
-fn view(state: State, name: Str) -> PartnerView {
+PartnerView is Json { writes_null = true }
+
+fn view(state: State, name: Str, now: Moment) -> PartnerView {
   partner = error.found(state.partners.get(name))
   feed = updates.feed_of(state, name)
   PartnerView {
@@ -41,12 +45,14 @@ fn view(state: State, name: Str) -> PartnerView {
     acknowledge_within_seconds: partner.acknowledge_within.seconds(),
     last_update: feed.last,
     acknowledged: feed.acknowledged,
+    acknowledge_by: updates.deadline(state, name),
+    is_suspended: updates.is_suspended(state, name, now),
   }
 }
 
 fn create(caller: Staff<Text>, request: Request, new: NewPartner) -> Response {
   key = auth.new_token()
-  database.write(request, caller, (state, _) => {
+  database.write(request, caller, (state, tx) => {
     if state.partners.has(new.name) {
       fail error.conflict("A partner has that name.", code: "taken")
     }
@@ -60,7 +66,7 @@ fn create(caller: Staff<Text>, request: Request, new: NewPartner) -> Response {
 
     state.partners.insert(new.name, partner)
     state.feeds.insert(new.name, Feed {})
-    Created(view(state, new.name)).respond().with_token("key", key)
+    Created(view(state, new.name, tx.now)).respond().with_token("key", key)
   })
 }
 
@@ -75,9 +81,10 @@ fn replace_key(caller: Staff<Text>, request: Request, name: Str) -> Response {
 }
 
 fn show_all(_: Staff<Text>, request: Request, wanted: Wanted) -> Page<PartnerView> {
+  now = Clock.now()
   database.read(request, state => {
     rows = state.partners.all()
-    paging.reply(rows.page(wanted.from, wanted.limit, (name, _) => view(state, name)))
+    paging.reply(rows.page(wanted.from, wanted.limit, (name, _) => view(state, name, now)))
   })
 }
 
@@ -85,5 +92,6 @@ fn show(_: Staff<Text>, request: Request, name: Str) -> PartnerView { look_up(re
 fn show_own(caller: AsPartner, request: Request) -> PartnerView { look_up(request, caller.name) }
 
 fn look_up(request: Request, name: Str) -> PartnerView {
-  database.read(request, state => view(state, name))
+  now = Clock.now()
+  database.read(request, state => view(state, name, now))
 }

@@ -12,3 +12,15 @@ pub fn publish(edit state: State, partner: Str, take update: Update) {
   state.updates.insert((partner, feed.last + 1), update)
   state.feeds.put(partner, Feed { ..feed, last: feed.last + 1 })
 }
+
+// When the partner has to have acknowledged its oldest update, or none if it owes nothing.
+pub fn deadline(state: State, name: Str) -> Moment? {
+  partner = state.partners.get(name) else panic("a partner is never removed")
+  oldest = (name, feed_of(state, name).acknowledged + 1)
+  state.updates.read(oldest, update => update.at + partner.acknowledge_within)
+}
+
+// This is worked out on each use, so it starts on time and ends with the acknowledgement.
+pub fn is_suspended(state: State, name: Str, now: Moment) -> Bool {
+  deadline(state, name) is some(due) and now >= due
+}
