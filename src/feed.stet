@@ -5,6 +5,7 @@ import server/http { Request, Response }
 import server/rules
 import server/verbs { Verbs }
 import ./access { AsPartner }
+import ./loans
 import ./placements
 import ./state { Feed, Kind, State, Update, database }
 import ./updates { feed_of }
@@ -32,6 +33,7 @@ fn collect_updates(caller: AsPartner, request: Request) -> Response {
   by = rules.caller(caller.signed_in).ignore_idempotency_key()
   database.write(request, by, (state, tx) => {
     tx.allow_when_full()
+    loans.end_expired(edit state, caller.name, tx.now)
     http.json_of(200, next_page(edit state, caller.name, tx.now))
   })
 }
@@ -105,6 +107,11 @@ fn acknowledge_updates(caller: AsPartner, request: Request, sent: Acknowledgemen
 
     if sent.through > feed.acknowledged {
       for number in feed.acknowledged + 1..=sent.through {
+        update = state.updates.get((caller.name, number)) else panic("it isn't acknowledged yet")
+        if update.kind is :end {
+          loans.start_clearing(edit state, (caller.name, update.campaign), tx.now)
+        }
+
         state.updates.remove((caller.name, number))
       }
 

@@ -7,12 +7,14 @@ import server/saved_state { Tx }
 import server/verbs { Verbs }
 import ./paging { Page, Wanted }
 import ./placements
-import ./state { Loan, LoanKey, Name, State, database }
+import ./state { Loan, LoanKey, Name, State, Update, database }
+import ./updates
 
 pub fn add_routes(edit router: http.Router<Text>) {
   router.write("POST /partners/:partner/loans", create)
   router.read("GET /partners/:partner/loans", show_all)
   router.read("GET /partners/:partner/loans/:campaign", show)
+  router.write("POST /partners/:partner/loans/:campaign/end", end_early)
   router.background(() => jobs.when_due(database, state => state.loans.times(it => it.due), step))
 }
 
@@ -48,12 +50,47 @@ fn create(caller: Staff<Text>, request: Request, partner: Str, new: NewLoan) -> 
   })
 }
 
-// Does some of the work that's too much for one change.
+fn end_early(caller: Staff<Text>, request: Request, partner: Str, campaign: Str) -> Response {
+  database.write(request, caller, (state, tx) => {
+    tx.allow_when_full()
+    key: LoanKey = (partner, campaign)
+    loan = error.found(state.loans.get(key))
+    if loan.is_open() { end(edit state, key, loan, tx.now) }
+    http.json_of(200, view(state, key))
+  })
+}
+
+fn end(edit state: State, key: LoanKey, loan: Loan, now: Moment) {
+  number = updates.next_number(state, key.0)
+  updates.publish(edit state, key.0, Update {
+    campaign: key.1,
+    kind: :end,
+    stand_ins: Set(),
+    at: now,
+  })
+
+  state.loans.put(key, Loan { ..loan, stage: :ended(update: number), next_step_at: none })
+}
+
+// A step may run late, so this is called before a partner is sent anything.
+pub fn end_expired(edit state: State, partner: Str, now: Moment) {
+  for (key, loan) in state.loans.all_with_key(it => it.open, partner).to_list() {
+    if now >= loan.ends_at { end(edit state, key, loan, now) }
+  }
+}
+
+// Call this when the partner acknowledges the loan's end.
+pub fn start_clearing(edit state: State, key: LoanKey, now: Moment) {
+  _ = state.loans.update(key, loan => { loan.next_step_at = some(now) })
+}
+
+// Ends a loan on time, or does some of the work that's too much for one change.
 fn step(edit state: State, edit tx: Tx, key: LoanKey) {
   loan = state.loans.get(key) else panic("a row that's due is there")
   match loan.stage {
-    :filling(after) => fill(edit state, key, loan, after, tx.now)
-    :active => panic("an active loan is never due")
+    :filling(after) if tx.now < loan.ends_at => fill(edit state, key, loan, after, tx.now)
+    :filling(_) | :active => end(edit state, key, loan, tx.now)
+    :ended(_) => clear(edit state, key, loan, tx.now)
   }
 }
 
@@ -66,7 +103,7 @@ fn fill(edit state: State, key: LoanKey, loan: Loan, after: Str, now: Moment) {
   state.loans.put(
     key,
     if customers.size < rows_per_step {
-      Loan { ..loan, stage: :active, next_step_at: none }
+      Loan { ..loan, stage: :active, next_step_at: some(loan.ends_at) }
     } else {
       Loan {
         ..loan,
@@ -75,6 +112,13 @@ fn fill(edit state: State, key: LoanKey, loan: Loan, after: Str, now: Moment) {
       }
     },
   )
+}
+
+fn clear(edit state: State, key: LoanKey, loan: Loan, now: Moment) {
+  rows = state.placements.all_by(it => it.loan).under(key).limit(rows_per_step).keys()
+  for row in rows { state.placements.remove(row) }
+  next_step_at = if rows.size < rows_per_step { none } else { some(soon(loan, now)) }
+  state.loans.put(key, Loan { ..loan, next_step_at })
 }
 
 // A step has to give its row a new time, even if the clock hasn't moved.
@@ -104,9 +148,11 @@ fn view(state: State, key: LoanKey) -> LoanView {
     status: match loan.stage {
       :filling(_) => "filling"
       :active => "active"
+      :ended(update) if update > updates.feed_of(state, key.0).acknowledged => "ending"
+      :ended(_) => "ended"
     },
-    waiting: placements.count(state, key, :waiting),
-    sent: placements.count(state, key, :sent),
+    waiting: if loan.is_open() { placements.count(state, key, :waiting) } else { 0 },
+    sent: if loan.is_open() { placements.count(state, key, :sent) } else { 0 },
   }
 }
 

@@ -1,7 +1,7 @@
-import server/scenarios { becomes_true, kill, start }
+import server/scenarios { becomes_true, kill, move_clock, start, stored_rows, wait }
 import ./scenes {
-  add_list, add_partner, change_list, define_audience, grant, lend, now, numbered, set_up_buyers,
-  staff, with_server, withdraw,
+  add_list, add_partner, catch_up, collect, lend_buyers, summary, change_list, define_audience,
+  grant, lend, now, numbered, set_up_buyers, staff, with_server, withdraw,
 }
 
 with scenarios
@@ -69,5 +69,45 @@ test "a change that's too large for its loans saves nothing, and says what would
     expect reply.status() == 413 and reply.contains("at most 909 customers")
     expect staff().get("/lists").int_at("items.0.size") == 0
     expect change_list("buyers", add: numbered(909)).int_at("size") == 909
+  })
+}
+
+fn status() -> Text { staff().get("/partners/acme/loans/spring").text_at("status") }
+
+test "a loan ends on time, and its customers are forgotten once the partner acknowledges that" {
+  with_server(() => {
+    acme = lend_buyers("acme", numbered(1_500), lasts: 5m)
+    wait(1s)
+    expect summary(catch_up(acme)) == "1 add 1500"
+    wait(5m)
+    expect status() == "ending"
+    expect stored_rows("placements").size == 1_500
+
+    _ = change_list("buyers", remove: ["customer-1"])
+    expect summary(catch_up(acme)) == "2 end 0"
+    expect status() == "ended"
+    wait(5s)
+    expect stored_rows("placements").is_empty()
+  })
+}
+
+test "nobody is added after a loan's end, even before its step has run" {
+  with_server(() => {
+    acme = lend_buyers("acme", ["ann"], lasts: 1h)
+    move_clock(1h)
+    expect summary(collect(acme)) == "1 end 0"
+  })
+}
+
+test "staff can end a loan early, and doing that twice makes one update" {
+  with_server(() => {
+    acme = lend_buyers("acme", ["ann"])
+    _ = catch_up(acme)
+    for _ in 0..2 {
+      expect staff().post("/partners/acme/loans/spring/end", "").int_at("sent") == 0
+    }
+
+    expect summary(collect(acme)) == "2 end 0"
+    expect staff().post("/partners/acme/loans/fall/end", "").status() == 404
   })
 }

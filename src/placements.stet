@@ -31,6 +31,7 @@ pub fn is_eligible(state: State, partner: Str, loan: Loan, customer: Str) -> Boo
 pub fn reconcile(edit state: State, loan_key: LoanKey, customers: [Text], now: Moment) {
   (name, campaign) = loan_key
   loan = state.loans.get(loan_key) else panic("the caller found this loan")
+  if not loan.is_open() { return }
   partner = state.partners.get(name) else panic("a partner is never removed")
   number = updates.next_number(state, name)
 

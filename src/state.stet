@@ -66,7 +66,9 @@ pub WithdrawalIndexes is store.Indexes<Text, Withdrawal> {
 pub type LoanKey = (Text, Text)
 
 // While a loan is filling, the customers who sort later than `after` have yet to be looked at.
-pub type Stage = filling(after: Text) | active
+// Once it has ended, one update removes everyone, and its placements stay as they were until that's
+// acknowledged, to show whom the partner may still hold.
+pub type Stage = filling(after: Text) | active | ended(update: Int)
 
 pub data Loan {
   audience: Text,
@@ -76,11 +78,13 @@ pub data Loan {
   next_step_at: Moment?,
 }
 
+pub fn Loan.is_open(self) -> Bool { @stage is not :ended(_) }
+
 pub data LoanIndexes { open: store.Index<Text>, due: store.Due }
 
 pub LoanIndexes is store.Indexes<LoanKey, Loan> {
   fn add_keys(edit self, key: LoanKey, loan: Loan) {
-    @open.add(key.0)
+    if loan.is_open() { @open.add(key.0) }
     @due.add(loan.next_step_at)
   }
 }
@@ -106,7 +110,8 @@ pub PlacementIndexes is store.Indexes<PlacementKey, Placement> {
 pub data Feed { acknowledged: Int = 0, collected: Int = 0, last: Int = 0 }
   where 0 <= acknowledged <= collected <= last
 
-pub type Kind = add | remove
+// An `end` removes everyone in its campaign, and lists nobody.
+pub type Kind = add | remove | end
 pub Kind is Json
 
 pub data Update { campaign: Text, kind: Kind, stand_ins: Set<Text>, at: Moment }
