@@ -116,6 +116,7 @@ fn acknowledge_updates(caller: AsPartner, request: Request, sent: Acknowledgemen
       }
 
       state.feeds.put(caller.name, Feed { ..feed, acknowledged: sent.through })
+      state.acknowledgements.insert((caller.name, sent.through), tx.now)
     }
 
     http.empty(204)

@@ -55,11 +55,22 @@ pub fn Scope.covers(self, partner: Str, purpose: Str) -> Bool {
   (@partner is none or @partner == partner) and (@purpose is none or @purpose == purpose)
 }
 
-pub data Withdrawal { customer: Text, scope: Scope, at: Moment, consents_ended: Int }
-pub data WithdrawalIndexes { customer: store.Index<Text> }
+pub data Withdrawal {
+  customer: Text,
+  scope: Scope,
+  at: Moment,
+  consents_ended: Int,
+  // Each partner that might have held the customer then, and the update that it has to acknowledge.
+  awaited: Map<Text, Int>,
+}
+
+pub data WithdrawalIndexes { customer: store.Index<Text>, awaited: store.Index<(Text, Int)> }
 
 pub WithdrawalIndexes is store.Indexes<Text, Withdrawal> {
-  fn add_keys(edit self, _id: Text, withdrawal: Withdrawal) { @customer.add(withdrawal.customer) }
+  fn add_keys(edit self, _id: Text, withdrawal: Withdrawal) {
+    @customer.add(withdrawal.customer)
+    for partner, update in withdrawal.awaited { @awaited.add((partner, update)) }
+  }
 }
 
 // A loan's key is its partner and campaign.
@@ -129,6 +140,8 @@ pub type State {
     store.Table(),
   pub feeds: store.Table<Text, Feed> = store.Table(),             // by partner
   pub updates: store.Table<(Text, Int), Update> = store.Table(),  // by partner and number
+  // When each was made, by partner and the number that it went up to.
+  pub acknowledgements: store.Table<(Text, Int), Moment> = store.Table(),
 }
 
 pub State is store.Tables
@@ -151,6 +164,7 @@ pub State is saved_state.Stored {
       placements: _,
       feeds: _,
       updates: _,
+      acknowledgements: _,
     } = after
 
     is_staff = access.is_staff(tx)

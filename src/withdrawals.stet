@@ -1,14 +1,19 @@
-// A customer takes back their consent.
+// A customer takes back their consent, and we follow that until every partner has confirmed it.
 import error
 import json { Json }
 import server/http { Created, Reply, Request, Response, Staff }
 import server/verbs { Verbs }
+import ./holders
+import ./paging { Page, Wanted }
 import ./placements
 import ./state { Customer, Name, Scope, State, Withdrawal, database }
+import ./updates
 
 pub fn add_routes(edit router: http.Router<Text>) {
   router.write("POST /withdrawals", create)
   router.read("GET /withdrawals/:id", show)
+  router.read("GET /withdrawals", show_all)
+  router.read("GET /partners/:partner/withdrawals", show_unconfirmed)
 }
 
 data NewWithdrawal is Json { customer: Customer, partner: Name?, purpose: Name? }
@@ -22,13 +27,13 @@ fn create(caller: Staff<Text>, request: Request, new: NewWithdrawal) -> Response
 
     id = tx.new_id()
     scope = Scope { partner: new.partner, purpose: new.purpose }
-    withdrawal = withdraw(edit state, new.customer, scope, tx.now)
+    withdrawal = carry_out(edit state, new.customer, scope, tx.now)
     state.withdrawals.insert(id, withdrawal)
-    Created(view(id, withdrawal)).respond()
+    Created(view(state, id, withdrawal)).respond()
   })
 }
 
-fn withdraw(edit state: State, customer: Str, scope: Scope, now: Moment) -> Withdrawal {
+fn carry_out(edit state: State, customer: Str, scope: Scope, now: Moment) -> Withdrawal {
   var consents_ended = 0
   for (_, partner, purpose) in state.consents.keys_in(:under(customer)) {
     if not scope.covers(partner, purpose) { continue }
@@ -40,21 +45,49 @@ fn withdraw(edit state: State, customer: Str, scope: Scope, now: Moment) -> With
     placements.reconcile(edit state, (partner, campaign), [customer], now)
   }
 
-  Withdrawal { customer, scope, at: now, consents_ended }
+  var awaited = Map<Text, Int>()
+  for holder in holders.holders_of(state, customer) {
+    if not scope.covers(holder.partner, holder.purpose) { continue }
+    :until(update) = holder.hold else panic("nobody stays on loan without consent")
+    awaited[holder.partner] = max(update, awaited.get(holder.partner) else update)
+  }
+
+  Withdrawal { customer, scope, at: now, consents_ended, awaited }
 }
 
-data WithdrawalView {
+fn is_complete(state: State, withdrawal: Withdrawal) -> Bool {
+  withdrawal.awaited.all(
+    (partner, update) => updates.feed_of(state, partner).acknowledged >= update
+  )
+}
+
+type Progress = pending | complete
+
+data Confirmation { name: Text, update: Int, acknowledged_at: Moment? }
+Confirmation is Json { writes_null = true }
+
+pub data WithdrawalView {
   id: Text,
   customer: Text,
   partner: Text?,
   purpose: Text?,
   at: Moment,
   consents_ended: Int,
+  status: Progress,
+  completed_at: Moment?,
+  partners: List<Confirmation>,
 }
 
-WithdrawalView is Json { writes_null = true }
+pub WithdrawalView is Json { writes_null = true }
 
-fn view(id: Str, withdrawal: Withdrawal) -> WithdrawalView {
+pub fn view(state: State, id: Str, withdrawal: Withdrawal) -> WithdrawalView {
+  partners = withdrawal.awaited.map((name, update) => {
+    covering = state.acknowledgements.all().under(name).from((name, update))
+    Confirmation { name, update, acknowledged_at: covering.limit(1).values().first() }
+  })
+
+  is_done = is_complete(state, withdrawal)
+  last_heard = partners.filter_map(partner => partner.acknowledged_at).max() else withdrawal.at
   WithdrawalView {
     id,
     customer: withdrawal.customer,
@@ -62,9 +95,36 @@ fn view(id: Str, withdrawal: Withdrawal) -> WithdrawalView {
     purpose: withdrawal.scope.purpose,
     at: withdrawal.at,
     consents_ended: withdrawal.consents_ended,
+    status: if is_done { :complete } else { :pending },
+    completed_at: if is_done { last_heard } else { none },
+    partners,
   }
 }
 
 fn show(_: Staff<Text>, request: Request, id: Str) -> WithdrawalView {
-  database.read(request, state => view(id, error.found(state.withdrawals.get(id))))
+  database.read(request, state => view(state, id, error.found(state.withdrawals.get(id))))
+}
+
+fn show_all(_: Staff<Text>, request: Request, wanted: Wanted) -> Page<WithdrawalView> {
+  database.read(request, state => {
+    rows = state.withdrawals.all()
+    paging.reply(
+      rows.page(wanted.from, wanted.limit, (id, withdrawal) => view(state, id, withdrawal))
+    )
+  })
+}
+
+fn show_unconfirmed(
+  _: Staff<Text>,
+  request: Request,
+  partner: Str,
+  wanted: Wanted,
+) -> Page<WithdrawalView> {
+  database.read(request, state => {
+    acknowledged = error.found(state.feeds.get(partner)).acknowledged
+    rows = state.withdrawals.all_by(it => it.awaited).under(partner).after((partner, acknowledged))
+    paging.reply(
+      rows.page(wanted.from, wanted.limit, (id, withdrawal) => view(state, id, withdrawal))
+    )
+  })
 }

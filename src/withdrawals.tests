@@ -1,0 +1,90 @@
+import server/scenarios { wait }
+import ./scenes {
+  acknowledge, add_partner, catch_up, change_list, collect, grant, lend, lend_buyers, staff,
+  with_server, withdraw,
+}
+
+with scenarios
+
+fn report(withdrawal: scenarios.Reply) -> scenarios.Reply {
+  staff().get("/withdrawals/{withdrawal.text_at("id")}")
+}
+
+fn status(withdrawal: scenarios.Reply) -> Text { report(withdrawal).text_at("status") }
+
+test "a withdrawal is complete when every partner that received the customer has acknowledged" {
+  with_server(() => {
+    (acme, bolt, _) = (lend_buyers("acme", ["ann"]), add_partner("bolt"), add_partner("cove"))
+    for partner in ["bolt", "cove"] {
+      grant(partner, ["ann"])
+      _ = lend(partner, "spring")
+    }
+
+    _ = catch_up(acme)
+    _ = collect(bolt)  // It hasn't acknowledged the addition, and cove never received it.
+    withdrawal = withdraw("ann")
+    expect withdrawal.int_at("partners.size") == 2
+
+    _ = catch_up(acme)
+    _ = collect(bolt)
+    acknowledge(bolt, 1)
+    expect status(withdrawal) == "pending"
+    expect report(withdrawal).json_at("partners.1")
+      == `{"name":"bolt","update":2,"acknowledged_at":null}`
+    expect staff().get("/partners/acme/withdrawals").int_at("items.size") == 0
+    expect staff().get("/partners/bolt/withdrawals").text_at("items.0.customer") == "ann"
+
+    wait(1m)
+    acknowledge(bolt, 2)
+    done = report(withdrawal)
+    expect done.text_at("status") == "complete"
+    expect done.text_at("completed_at") == done.text_at("partners.1.acknowledged_at")
+    expect staff().get("/withdrawals").json_at("items.0") == done.body
+  })
+}
+
+type Earlier = left_the_list | left_and_came_back | loan_ended | withdrew
+
+test "a withdrawal waits for an earlier removal that hasn't been acknowledged" {
+  earlier = each(Earlier.all)
+  with_server(() => {
+    acme = lend_buyers("acme", ["ann"])
+    _ = catch_up(acme)
+    match earlier {
+      :left_the_list | :left_and_came_back => _ = change_list("buyers", remove: ["ann"])
+      :loan_ended => _ = staff().post("/partners/acme/loans/spring/end", "")
+      :withdrew => _ = withdraw("ann")
+    }
+
+    if earlier is :left_and_came_back { _ = change_list("buyers", add: ["ann"]) }
+    withdrawal = withdraw("ann")
+    expect status(withdrawal) == "pending"
+    _ = catch_up(acme)
+    expect status(withdrawal) == "complete"
+  })
+}
+
+test "a withdrawal waits for each of a partner's campaigns, but not for another purpose" {
+  with_server(() => {
+    acme = lend_buyers("acme", ["ann"])
+    grant("acme", ["ann"], "survey")
+    _ = lend("acme", "summer")
+    _ = lend("acme", "poll", purpose: "survey")
+    _ = catch_up(acme)
+
+    withdrawal = withdraw("ann", purpose: "ads")
+    expect collect(acme).map(update => copy update.campaign) == ["spring", "summer"]
+    acknowledge(acme, 4)
+    expect status(withdrawal) == "pending"
+    acknowledge(acme, 5)
+    expect status(withdrawal) == "complete"
+  })
+}
+
+test "a withdrawal by someone whom nobody received is complete at once" {
+  with_server(() => {
+    withdrawal = withdraw("stranger")
+    expect withdrawal.text_at("status") == "complete"
+    expect withdrawal.text_at("completed_at") == withdrawal.text_at("at")
+  })
+}
