@@ -14,6 +14,7 @@ import ./consents
 import ./withdrawals
 import ./loans
 import ./feed
+import ./customers
 import ./state { database }
 
 fn add_routes(edit router: http.Router<Text>) {
@@ -24,6 +25,7 @@ fn add_routes(edit router: http.Router<Text>) {
   withdrawals.add_routes(edit router)
   loans.add_routes(edit router)
   feed.add_routes(edit router)
+  customers.add_routes(edit router)
   router.health("/healthz", () => true)
 }
 

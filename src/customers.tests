@@ -1,0 +1,21 @@
+import server/scenarios
+import ./scenes { catch_up, lend_buyers, staff, with_server, withdraw }
+
+test "staff see who may hold a customer, until the removal is acknowledged" with scenarios {
+  customer = each("ann", "eu/17", "Zoë & Co?", "100%")
+  with_server(() => {
+    path = "/customers/{customer.percent_encode()}"
+    acme = lend_buyers("acme", [customer])
+    expect staff().get(path).text_at("consents.0.partner") == "acme"
+    expect staff().get(path).int_at("holders.size") == 0
+
+    stand_in = copy catch_up(acme)[0].stand_ins[0]
+    expect staff().get(path).text_at("holders.0.stand_in") == stand_in
+    expect staff().get(path).json_at("holders.0.removed_by") == "null"
+
+    id = withdraw(customer).text_at("id")
+    expect staff().get(path).int_at("holders.0.removed_by") == 2
+    _ = catch_up(acme)
+    expect staff().get(path).body == "\{\"consents\":[],\"holders\":[],\"withdrawals\":[\"{id}\"]}"
+  })
+}
