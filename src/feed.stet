@@ -6,13 +6,15 @@ import server/rules
 import server/verbs { Verbs }
 import ./access { AsPartner }
 import ./loans
+import ./paging { Wanted }
 import ./placements
-import ./state { Feed, Kind, State, Update, database }
+import ./state { Feed, Kind, State, Status, Update, database }
 import ./updates { feed_of }
 
 pub fn add_routes(edit router: http.Router<Text>) {
   router.write("POST /feed/collect", collect_updates)
   router.write("POST /feed/acknowledge", acknowledge_updates)
+  router.read("GET /feed/campaigns/:campaign", show_permitted)
 }
 
 // The most stand-ins in one reply. Any one update fits, and so do two batches of any minimum size.
@@ -120,5 +122,33 @@ fn acknowledge_updates(caller: AsPartner, request: Request, sent: Acknowledgemen
     }
 
     http.empty(204)
+  })
+}
+
+// What applying every update up to `last_update` gives.
+data PermittedList { last_update: Int, items: List<Text>, next: Text? }
+PermittedList is Json { writes_null = true }
+
+// A partner can check its copy against this, or start again from it.
+fn show_permitted(
+  caller: AsPartner,
+  request: Request,
+  campaign: Str,
+  wanted: Wanted,
+) -> PermittedList {
+  database.read(request, state => {
+    loan = error.found(state.loans.get((caller.name, campaign)))
+    last_update = feed_of(state, caller.name).last
+    if not loan.is_open() { return PermittedList { last_update, items: [], next: none } }
+
+    // The store's own cursor would show a customer's identifier, so this one is a stand-in.
+    sent = state.placements.all_by(it => it.loan).under((caller.name, campaign, Status.sent.name))
+    rest = sent.after((caller.name, campaign, Status.sent.name, wanted.from))
+    items = rest.limit(wanted.limit).map(row => copy row.value().stand_in)
+    PermittedList {
+      last_update,
+      next: if items.size == wanted.limit { items.last() } else { none },
+      items,
+    }
   })
 }
