@@ -1,0 +1,248 @@
+// Runs generated actions on the server, and on a plain model that's written from SPEC.md. The model
+// works every audience out from nothing after each action, and calls none of the server's code.
+import json
+import random
+import server/scenarios { TestClient, kill, move_clock, start }
+import ./scenes {
+  Received, acknowledge, add_list, add_partner, change_list, collect, define_audience, grant, lend,
+  staff, with_server, withdraw,
+}
+
+type Person = ann | bo | cy
+type Source = buyers | returns
+type Purpose = ads | survey
+
+table Company | min_batch: Int {
+  acme        | 1
+  bolt        | 2
+}
+
+table Campaign | audience: Str | purpose: Purpose {
+  fall         | "keepers"     | :ads
+  poll         | "keepers"     | :survey
+  spring       | "everyone"    | :ads
+}
+
+// A removal and an end both list the people whom they take away.
+data Expected { number: Int, campaign: Campaign, kind: Text, people: List<Person>, minute: Int }
+
+data Borrower {
+  client: TestClient,
+  open: Map<Campaign, List<Person>> = Map(),  // those who have been added, and not removed
+  ended: Set<Campaign> = Set(),
+  updates: List<Expected> = [],
+  collected: Int = 0,
+  acknowledged: Int = 0,
+  stand_ins: Map<Person, Text> = Map(),
+}
+
+data Promise { id: Text, awaited: List<(Company, Int)> }
+
+data Model {
+  borrowers: List<Borrower>,
+  members: Set<(Source, Person)> = Set(),
+  consents: Set<(Person, Company, Purpose)> = Set(),
+  promises: List<Promise> = [],
+  minute: Int = 0,
+}
+
+fn Model.may_have(self, company: Company, campaign: Campaign, person: Person) -> Bool {
+  (bought, returned) = (@members.has((:buyers, person)), @members.has((:returns, person)))
+  is_in = if campaign.audience == "keepers" { bought and not returned } else { bought or returned }
+  is_in and @consents.has((person, company, campaign.purpose))
+}
+
+fn Borrower.announce(edit self, campaign: Campaign, kind: Str, people: List<Person>, minute: Int) {
+  @updates.push(Expected { number: @updates.size + 1, campaign, kind, people, minute })
+}
+
+fn Model.remove_the_ineligible(edit self) {
+  for company in Company.all {
+    for campaign in Campaign.all {
+      held = copy @borrowers[Int(company)].open.get(campaign) else continue
+      gone = held.filter(person => not @may_have(company, campaign, person))
+      edit borrower = @borrowers[Int(company)]
+      if not gone.is_empty() { borrower.announce(campaign, "remove", gone, @minute) }
+      borrower.open[campaign] = held.filter(person => not gone.has(person))
+    }
+  }
+}
+
+fn Model.change(edit self, list: Source, people: List<Person>, is_adding: Bool) {
+  names = people.map(person => "{person.name}")
+  _ = if is_adding {
+    change_list(list.name, add: names)
+  } else {
+    change_list(list.name, remove: names)
+  }
+
+  for person in people {
+    if is_adding { @members.add((list, person)) } else { @members.swap_remove((list, person)) }
+  }
+}
+
+fn Model.consent(edit self, people: List<Person>, company: Company, purpose: Purpose) {
+  grant(company.name, people.map(person => "{person.name}"), purpose.name)
+  for person in people { @consents.add((person, company, purpose)) }
+}
+
+fn Model.withdraw(edit self, person: Person, from: Company?, purpose: Purpose?) {
+  id = withdraw(person.name, from.map(it => "{it.name}"), purpose.map(it => "{it.name}"))
+    .text_at("id")
+  @consents.retain(((who, company, why)) => {
+    who != person or (from else company) != company or (purpose else why) != why
+  })
+
+  @remove_the_ineligible()
+
+  // It waits for every update so far that takes this person away.
+  var awaited = List<(Company, Int)>()
+  for company in Company.all.filter(company => (from else company) == company) {
+    for update in @borrowers[Int(company)].updates {
+      is_covered = purpose is none or purpose == update.campaign.purpose
+      if is_covered and update.kind != "add" and update.people.has(person) {
+        awaited.push((company, update.number))
+      }
+    }
+  }
+
+  @promises.push(Promise { id, awaited })
+}
+
+fn Model.lend(edit self, company: Company, campaign: Campaign) {
+  edit borrower = @borrowers[Int(company)]
+  is_new = not borrower.open.has(campaign) and not borrower.ended.has(campaign)
+  reply = lend(company.name, campaign.name, campaign.audience, campaign.purpose.name)
+  expect reply.status() == if is_new { 201 } else { 409 }
+  if is_new { borrower.open[campaign] = [] }
+}
+
+fn Model.end(edit self, company: Company, campaign: Campaign) {
+  edit borrower = @borrowers[Int(company)]
+  _ = staff().post("/partners/{company.name}/loans/{campaign.name}/end", "")
+  held = borrower.open.swap_remove(campaign) else return
+  borrower.ended.add(campaign)
+  borrower.announce(campaign, "end", held, @minute)
+}
+
+fn Model.collect(edit self, company: Company) {
+  var borrower = copy @borrowers[Int(company)]
+  is_behind = borrower.updates[borrower.acknowledged..].any(update => @minute - update.minute >= 60)
+  for campaign in Campaign.all {
+    held = copy borrower.open.get(campaign) else continue
+    waiting = Person.all.filter(it => @may_have(company, campaign, it) and not held.has(it))
+    if is_behind or waiting.size < company.min_batch { continue }
+    borrower.announce(campaign, "add", waiting, @minute)
+    borrower.open[campaign] = held + waiting
+  }
+
+  received = collect(borrower.client)
+  for update in borrower.updates[borrower.acknowledged..] {
+    for person in update.people {
+      if not borrower.stand_ins.has(person) {
+        borrower.stand_ins[person] = look_up(person, company)
+      }
+    }
+  }
+
+  expect received == borrower.updates[borrower.acknowledged..].map(update => Received {
+    number: update.number,
+    campaign: update.campaign.name,
+    kind: update.kind,
+    stand_ins: if update.kind == "end" { [] } else { borrower.disguise(update.people) },
+  })
+
+  for campaign, held in borrower.open {
+    permitted = borrower.client.get("/feed/campaigns/{campaign.name}").json_at("items")
+    expect permitted == json.encode(borrower.disguise(held))
+  }
+
+  borrower.collected = borrower.updates.size
+  @borrowers[Int(company)] = borrower
+}
+
+fn Borrower.disguise(self, people: [Person]) -> List<Text> {
+  people.map(person => @stand_ins.get(person) else panic("it was looked up")).sorted()
+}
+
+data Holder is json.Json { partner: Text, stand_in: Text }
+
+fn look_up(person: Person, company: Company) -> Text {
+  holders = json.decode<List<Holder>>(staff().get("/customers/{person.name}").json_at("holders"))
+  holders.first_where(holder => holder.partner == company.name)?.stand_in else panic("no holder")
+}
+
+fn Model.acknowledge(edit self, company: Company, count: Int) {
+  edit borrower = @borrowers[Int(company)]
+  borrower.acknowledged = min(borrower.acknowledged + count, borrower.collected)
+  acknowledge(borrower.client, borrower.acknowledged)
+}
+
+fn Model.check_promises(self) {
+  for promise in @promises {
+    is_kept = promise.awaited.all(((it, number)) => @borrowers[Int(it)].acknowledged >= number)
+    status = staff().get("/withdrawals/{promise.id}").text_at("status")
+    expect status == if is_kept { "complete" } else { "pending" }
+  }
+}
+
+fn pick<T: Copy>(edit rng: random.Rng, choices: [T]) -> T { choices[rng.below(choices.size)] }
+
+fn Model.act(edit self, edit rng: random.Rng) {
+  (company, campaign) = (pick(edit rng, Company.all), pick(edit rng, Campaign.all))
+  (purpose, list) = (pick(edit rng, Purpose.all), pick(edit rng, Source.all))
+  person = pick(edit rng, Person.all)
+  people = if rng.below(2) == 0 { Person.all.filter(it => it != person) } else { [person] }
+
+  match rng.below(24) {
+    0..=3 => @change(list, people, is_adding: (rng.below(3) > 0) == (list is :buyers))
+    4..=7 => @consent(people, company, purpose)
+    8 | 9 => @withdraw(
+      person,
+      pick(edit rng, [none, some(company)]),
+      pick(edit rng, [none, some(purpose)]),
+    )
+    10 | 11 => @lend(company, campaign)
+    12 => @end(company, campaign)
+    13..=17 => @collect(company)
+    18..=20 => @acknowledge(company, pick(edit rng, [1, 2, 99]))
+    21 | 22 => {
+      move_clock(40m)
+      @minute += 40
+    }
+    else => {
+      kill()
+      start([])
+    }
+  }
+
+  @remove_the_ineligible()
+}
+
+test "the server agrees with a plain model" (seed: u64) with scenarios {
+  set_time_limit(120s)
+  with_server(() => {
+    for list in Source.all { add_list(list.name) }
+    _ = define_audience("keepers", `{"difference":[{"list":"buyers"},{"list":"returns"}]}`)
+    _ = define_audience("everyone", `{"union":[{"list":"buyers"},{"list":"returns"}]}`)
+    var model = Model {
+      borrowers: Company.all.map(it => Borrower { client: add_partner(it.name, it.min_batch) }),
+    }
+
+    model.change(:buyers, copy Person.all, is_adding: true)
+    for company in Company.all {
+      for purpose in Purpose.all { model.consent(copy Person.all, company, purpose) }
+      for campaign in [Campaign.fall, :spring] { model.lend(company, campaign) }
+    }
+
+    var rng = random.new(seed)
+    for _ in 0..50 {
+      model.act(edit rng)
+      model.check_promises()
+    }
+
+    for company in Company.all { model.collect(company) }
+    stand_ins = model.borrowers.flat_map(borrower => borrower.stand_ins.values())
+    expect Set.of(stand_ins).size == stand_ins.size
+  })
+}
