@@ -100,7 +100,8 @@ pub fn lend_buyers(
 pub data Received is Json { number: Int, campaign: Text, kind: Text, stand_ins: List<Text> }
 
 pub fn collect(partner: TestClient) -> List<Received> {
-  json.decode<List<Received>>(partner.post("/feed/collect", "").json_at("updates"))
+  updates = partner.post("/feed/collect", "").json_at("updates")
+  json.try_decode<List<Received>>(updates) else panic("these aren't updates")
 }
 
 pub fn acknowledge(partner: TestClient, through: Int) {

@@ -1,0 +1,120 @@
+// Tests of the whole server: races, faults, and who may use each route.
+import json
+import tasks
+import server/access_test { Customer }
+import server/request_search
+import server/scenarios { Reply, TestClient, set_disk_fault, wait }
+import ./scenes {
+  acknowledge, add_list, add_partner, catch_up, change_list, collect, define_audience, grant, lend,
+  lend_buyers, staff, summary, with_server, withdraw,
+}
+
+with scenarios
+
+test "a withdrawal that races two collections is never complete while the partner has the customer" {
+  with_server(() => {
+    acme = lend_buyers("acme", ["ann"])
+    (withdrawal, first, second) = simulate(only: [], () => {
+      tasks.all(() => withdraw("ann"), () => collect(acme), () => collect(acme))
+    })
+
+    was_sent = not first.is_empty() or not second.is_empty()
+    expect withdrawal.text_at("status") == if was_sent { "pending" } else { "complete" }
+    expect summary(catch_up(acme)) == if was_sent { "1 add 1, 2 remove 1" } else { "" }
+  })
+}
+
+test "withdrawals and acknowledgements at the same time lose no update" {
+  with_server(() => {
+    customers: List<Text> = ["ann", "bo", "cy"]
+    acme = lend_buyers("acme", customers)
+    added = collect(acme)[0].stand_ins.sorted()
+    _ = simulate(only: [], () => tasks.map_index(5, i => {
+      if i < 3 { _ = withdraw(customers[i]) } else { acknowledge(acme, 1) }
+    }))
+
+    removals = collect(acme)
+    expect summary(removals) == "2 remove 1, 3 remove 1, 4 remove 1"
+    expect removals.flat_map(update => update.stand_ins).sorted() == added
+  })
+}
+
+fn try_to_withdraw() -> Reply {
+  staff().with_header("idempotency-key", "once").post("/withdrawals", `{"customer":"ann"}`)
+}
+
+test "whatever fails, what a partner was shown stays, and a withdrawal keeps its removal" {
+  with_server(() => {
+    acme = lend_buyers("acme", ["ann", "bo"])
+    (shown, withdrawal) = simulate(() => (acme.post("/feed/collect", ""), try_to_withdraw()))
+
+    if withdrawal.end is :status(201) {
+      expect staff().get("/withdrawals").int_at("items.size") == 1
+    }
+
+    path = "/withdrawals/{try_to_withdraw().text_at("id")}"
+    expect staff().get("/withdrawals").int_at("items.size") == 1
+
+    again = acme.post("/feed/collect", "")
+    if shown.end is :status(200) {
+      expect again.json_at("updates.0") == shown.json_at("updates.0")
+    }
+
+    is_pending = staff().get(path).text_at("status") == "pending"
+    expect summary(catch_up(acme)) == if is_pending { "1 add 2, 2 remove 1" } else { "1 add 1" }
+    expect staff().get(path).text_at("status") == "complete"
+  })
+}
+
+test "a withdrawal that can't be saved is refused, and works when it's sent again" {
+  with_server(() => {
+    acme = lend_buyers("acme", ["ann"])
+    _ = catch_up(acme)
+    set_disk_fault(:full)
+    expect try_to_withdraw().status() == 507
+    expect staff().get("/customers/ann").json_at("holders.0.removed_by") == "null"
+
+    set_disk_fault(:ok)
+    wait(1m)
+    expect try_to_withdraw().text_at("status") == "pending"
+    expect summary(catch_up(acme)) == "2 remove 1"
+  })
+}
+
+// The parties that the server keeps apart are its partners.
+fn set_up_partner(name: Str) -> Customer {
+  (partner, people) = (add_partner(name), ["{name}-1", "{name}-2", "{name}-3"])
+  add_list(name)
+  _ = change_list(name, add: copy people)
+  list = json.object().put("list", name).finish()
+  _ = define_audience(name, list)
+  for operator in ["union", "intersection", "difference"] {
+    _ = define_audience("{name}-{operator}", "\{\"{operator}\":[{list},{list}]}")
+  }
+
+  grant(name, copy people)
+  _ = lend(name, "{name}-spring", name)
+  _ = catch_up(partner)
+  _ = withdraw(people[0])
+  _ = partner.get("/feed/campaigns/{name}-spring")
+  Customer {
+    people: [partner],
+    staff: [staff()],
+    staff_only: [
+      "/lists/*", "/audiences/*", "/partners/*", "/consents/*", "/withdrawals/*", "/customers/*",
+    ],
+  }
+}
+
+test "each route keeps partners apart, and out of the staff's routes" {
+  set_time_limit(5m)
+  access_test.run(with_server, set_up_partner)
+}
+
+test "no sequence of requests breaks a rule" (seed: request_search.Seed) {
+  set_time_limit(5m)
+  request_search.run(with_server, seed, name => {
+    partner = set_up_partner(name)
+    Customer { people: partner.staff + partner.people }
+  })
+}
