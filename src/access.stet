@@ -46,3 +46,6 @@ fn partner_name(id: Str, role: Int) -> Text? {
 }
 
 pub fn is_staff(tx: Tx) -> Bool { tx.role >= staff_role }
+
+// The partner that a change is made for, if any.
+pub fn partner_of(tx: Tx) -> Text? { partner_name(tx.user_id, tx.role) }

@@ -30,7 +30,7 @@ fn hold_on(placement: Placement, loan: Loan, acknowledged: Int) -> Hold? {
     (:sent, :ended(update)) => update
     (:sent, :filling(_) | :active) => return :on_loan
     // Someone who waits again may have been sent and removed before.
-    (:waiting | :out, _) => placement.last_removal
+    (:waiting | :out, _) => placement.last_update
   }
 
   if removal > acknowledged { :until(removal) } else { none }

@@ -55,7 +55,7 @@ pub fn reconcile(edit state: State, loan_key: LoanKey, customers: [Text], now: M
       (:waiting, false) => placement.status = :out
       (:sent, false) => {
         placement.status = :out
-        placement.last_removal = number
+        placement.last_update = number
         removed.add(placement.stand_in)
       }
       (:out, false) | (:waiting, true) | (:sent, true) => continue
@@ -96,11 +96,12 @@ pub fn count(state: State, loan_key: LoanKey, status: Status) -> Size {
 // Publishes the addition of this many of the loan's waiting customers.
 pub fn send(edit state: State, loan_key: LoanKey, size: Size, now: Moment) {
   (name, campaign) = loan_key
+  number = updates.next_number(state, name)
   waiting = state.placements.all_by(it => it.loan).under((name, campaign, Status.waiting.name))
 
   var added = Set<Text>()
   for (key, placement) in waiting.limit(size).to_list() {
-    state.placements.put(key, Placement { ..placement, status: :sent })
+    state.placements.put(key, Placement { ..placement, status: :sent, last_update: number })
     added.add(placement.stand_in)
   }
 

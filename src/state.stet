@@ -4,6 +4,7 @@ import server/saved_state { Tx }
 import server/store
 import ./access
 import ./formula { Formula }
+import ./safeguards
 
 // Names have one spelling, so that "Ads" and "ads" can't be taken for two purposes or partners.
 pub type Name = Text
@@ -104,8 +105,8 @@ pub LoanIndexes is store.Indexes<LoanKey, Loan> {
 pub type PlacementKey = (Text, Text, Text)
 pub type Status = waiting | sent | out
 
-// `last_removal` is the number of the latest update that removed this customer, or else 0.
-pub data Placement { stand_in: Text, status: Status, last_removal: Int = 0 }
+// `last_update` is the number of the latest update that added or removed this customer, or else 0.
+pub data Placement { stand_in: Text, status: Status, last_update: Int = 0 }
 
 // A loan's customers are taken in the order of their stand-ins. In an order that was the same for
 // two partners, they could line their lists up.
@@ -151,34 +152,5 @@ pub const database = saved_state.Database<State>.new()
 pub State is saved_state.Stored {
   fn check_caller(self, user: saved_state.AppUser, _now: Moment) { access.check_key(self, user) }
 
-  fn rules(before: State, after: State, edit tx: Tx) {
-    // A new table won't compile until it's listed here.
-    State {
-      lists,
-      members,
-      audiences,
-      partners,
-      consents,
-      withdrawals,
-      loans,
-      placements: _,
-      feeds: _,
-      updates: _,
-      acknowledgements: _,
-    } = after
-
-    is_staff = access.is_staff(tx)
-    only_staff = lists.all_changes(before.lists, (_, _, _) => is_staff)
-      and members.all_changes(before.members, (_, _, _) => is_staff)
-      and audiences.all_changes(before.audiences, (_, _, _) => is_staff)
-      and partners.all_changes(before.partners, (_, _, _) => is_staff)
-      and consents.all_changes(before.consents, (_, _, _) => is_staff)
-      and loans.all_changes(before.loans, (_, was, _) => is_staff or was is not none)
-    tx.guard_rule("only staff change lists, partners and consents, or lend", only_staff)
-    tx.guard_rule(
-      "a withdrawal never changes",
-      withdrawals.all_old_rows(before.withdrawals, _ => false),
-    )
-    tx.guard_rule("an audience never changes", audiences.all_old_rows(before.audiences, _ => false))
-  }
+  fn rules(before: State, after: State, edit tx: Tx) { safeguards.check(before, after, edit tx) }
 }

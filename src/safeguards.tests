@@ -1,0 +1,98 @@
+// These break each rule on purpose. The routes never do, so nothing else would notice if a rule
+// were weakened.
+import ./state { Audience, Feed, Loan, Partner }
+
+const start = Moment.epoch()
+
+// Acme has collected the addition of Ann, and hasn't acknowledged it. Bo is waiting.
+fn sample() -> State {
+  var state = State {}
+  state.audiences.put("buyers", Audience { formula: :list("buyers") })
+  state.partners.put("acme", Partner {
+    min_batch: 1,
+    acknowledge_within: 1h,
+    key_hash: "",
+    secret: [0; 32],
+  })
+
+  state.feeds.put("acme", Feed {})
+  state.loans.put(("acme", "spring"), Loan {
+    audience: "buyers",
+    purpose: "ads",
+    ends_at: start + 2h,
+    stage: :active,
+    next_step_at: none,
+  })
+
+  for customer in ["ann", "bo"] {
+    state.members.put(("buyers", customer), start)
+    state.consents.put((customer, "acme", "ads"), start)
+    placements.reconcile(edit state, ("acme", "spring"), [customer], start)
+    if customer == "ann" { send_one(edit state) }
+  }
+
+  state.feeds.put("acme", Feed { collected: 1, last: 1 })
+  state
+}
+
+fn send_one(edit state: State) { placements.send(edit state, ("acme", "spring"), 1, start) }
+
+// The name of the rule that this edit breaks, or "".
+fn broken_by(
+  make_edit: fn(edit State),
+  before: State = sample(),
+  user: Str = "partner:acme",
+  now: Moment = start,
+) -> Text {
+  var after = copy before, tx = saved_state.fake_tx(user, now)
+  make_edit(edit after)
+  saved_state.run_rules(before, after, edit tx)
+  tx.broken_rule.map(rule => "{rule.text()}") else ""
+}
+
+test "a partner can't give consent, or change an audience" {
+  expect broken_by(state => state.consents.put(("cy", "acme", "ads"), start)).contains("only staff")
+  expect broken_by(state => state.audiences.remove("buyers")).contains("never changes")
+}
+
+fn acknowledge(edit state: State) {
+  state.feeds.put("acme", Feed { acknowledged: 1, collected: 1, last: 1 })
+  state.updates.remove(("acme", 1))
+}
+
+test "only the partner itself acknowledges, and until then its update stays" {
+  expect broken_by(acknowledge) == ""
+  expect broken_by(acknowledge, user: "partner:bolt").contains("its own feed")
+  expect broken_by(state => state.updates.remove(("acme", 1))).contains("an update stays")
+}
+
+test "nobody is sent without consent, or from outside the audience" {
+  expect broken_by(send_one) == ""
+
+  var state = sample()
+  if each(true, false) {
+    state.consents.remove(("bo", "acme", "ads"))
+  } else {
+    state.members.remove(("buyers", "bo"))
+  }
+
+  expect broken_by(send_one, before: state).contains("only the eligible")
+}
+
+test "a batch can't be small, or go to a partner who is behind" {
+  expect broken_by(send_one, now: start + 1h).contains("full batches")
+
+  var state = sample()
+  _ = state.partners.update("acme", partner => { partner.min_batch = 2 })
+  expect broken_by(send_one, before: state).contains("full batches")
+}
+
+test "a permitted list and its updates can't part ways" {
+  ann: PlacementKey = ("ann", "acme", "spring")
+  expect broken_by(state => state.placements.remove(ann)).contains("is published")
+  expect broken_by(state => _ = state.placements.update(ann, it => { it.status = :out }))
+    .contains("is published")
+
+  stray = Update { campaign: "spring", kind: each(Kind.all), stand_ins: Set.of(["x"]), at: start }
+  expect broken_by(state => updates.publish(edit state, "acme", stray)).contains("only names")
+}
