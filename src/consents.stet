@@ -11,14 +11,15 @@ pub fn add_routes(edit router: http.Router<Text>) {
 }
 
 // `as_of` is when these customers were last known to consent. Without it, an old export or a late
-// retry would undo a withdrawal.
+// retry would undo a withdrawal. It's compared in whole milliseconds, which is all that `tx.now`
+// has, and a withdrawal wins a tie.
 data Grant is Json { partner: Name, purpose: Name, as_of: Moment, customers: Customers }
 data Outcome is Json { granted: Int, withdrawn_since: List<Text> }
 
 fn grant(caller: Staff<Text>, request: Request, wanted: Grant) -> Response {
   database.write(request, caller, (state, tx) => {
     error.check(state.partners.has(wanted.partner), "No partner has that name.")
-    error.check(wanted.as_of <= tx.now, "as_of can't be in the future.")
+    error.check(wanted.as_of.ms() <= tx.now.ms(), "as_of can't be in the future.")
 
     var granted = List<Text>(), withdrawn_since = List<Text>()
     for customer in Set.of(wanted.customers) {
@@ -38,7 +39,8 @@ fn grant(caller: Staff<Text>, request: Request, wanted: Grant) -> Response {
 
 fn has_withdrawn_since(state: State, customer: Str, wanted: Grant) -> Bool {
   state.withdrawals.all_with_key(it => it.customer, customer).values().any(withdrawal => {
-    withdrawal.at >= wanted.as_of and withdrawal.scope.covers(wanted.partner, wanted.purpose)
+    withdrawal.at.ms() >= wanted.as_of.ms()
+      and withdrawal.scope.covers(wanted.partner, wanted.purpose)
   })
 }
 

@@ -26,7 +26,7 @@ test "only a later consent undoes a withdrawal" {
     at = time.parse(withdrawal.text_at("at")) else panic("it has a time")
     wait(1m)
 
-    for as_of in [at - 1h, at] {
+    for as_of in [at - 1h, at, at + 500us] {
       expect grant_as_of(as_of, "acme", ["ann", "bo"]).body
         == `{"granted":1,"withdrawn_since":["ann"]}`
     }
@@ -40,6 +40,7 @@ test "only a later consent undoes a withdrawal" {
 test "a consent from the future, or for an unknown partner, is refused" {
   with_server(() => {
     _ = add_partner("acme")
+    expect grant_as_of(now() + 500us, "acme", ["ann"]).status() == 200
     expect grant_as_of(now() + 1h, "acme", ["ann"]).status() == 400
     expect grant_as_of(now(), "acne", ["ann"]).status() == 400
     expect staff().post("/withdrawals", `{"customer":"ann","partner":"acne"}`).status() == 400
