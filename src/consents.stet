@@ -7,7 +7,7 @@ import ./placements
 import ./state { Customers, LoanKey, Name, State, database }
 
 pub fn add_routes(edit router: http.Router<Text>) {
-  router.with(http.Options { max_body: 4 << 20 }, group => group.write("POST /consents", grant))
+  router.with(placements.large_change, group => group.write("POST /consents", grant))
 }
 
 // `as_of` is when these customers were last known to consent. Without it, an old export or a late

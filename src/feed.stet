@@ -12,7 +12,10 @@ import ./state { Feed, Kind, State, Status, Update, database }
 import ./updates { feed_of }
 
 pub fn add_routes(edit router: http.Router<Text>) {
-  router.write("POST /feed/collect", collect_updates)
+  router.with(
+    http.Options { cpu: placements.large_change.cpu },
+    group => group.write("POST /feed/collect", collect_updates),
+  )
   router.write("POST /feed/acknowledge", acknowledge_updates)
   router.read("GET /feed/campaigns/:campaign", show_permitted)
 }

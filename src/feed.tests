@@ -1,4 +1,4 @@
-import server/scenarios { move_clock }
+import server/scenarios { move_clock, wait }
 import ./scenes {
   acknowledge, add_partner, catch_up, change_list, collect, grant, lend, lend_buyers, numbered,
   staff, summary, with_server, withdraw,
@@ -125,5 +125,24 @@ test "a partner can read its own permitted list in pages, and nobody else's" {
 
     _ = staff().post("/partners/acme/loans/spring/end", "")
     expect acme.get("/feed/campaigns/spring").body == `{"last_update":2,"items":[],"next":null}`
+  })
+}
+
+test "a backlog comes a reply at a time, and additions wait behind its removals" {
+  set_time_limit(120s)
+  with_server(() => {
+    customers = numbered(10_000)
+    acme = lend_buyers("acme", customers, min_batch: 2)
+    wait(1s)
+    grant("acme", ["ann", "bo"])
+    _ = change_list("buyers", add: ["ann"])
+    expect summary(catch_up(acme)) == "1 add 9999, 2 add 2"
+
+    _ = withdraw("ann")
+    _ = change_list("buyers", remove: customers)
+    _ = change_list("buyers", add: ["bo", customers[0]])
+    expect summary(collect(acme)) == "3 remove 1"
+    expect acme.post("/feed/acknowledge", `{"through":4}`).status() == 409
+    expect summary(catch_up(acme)) == "3 remove 1, 4 remove 10000, 5 add 2"
   })
 }

@@ -11,7 +11,7 @@ pub fn add_routes(edit router: http.Router<Text>) {
   router.write("POST /lists", create)
   router.read("GET /lists", show_all)
   router.read("GET /lists/:name/members", show_members)
-  router.with(http.Options { max_body: 4 << 20 }, group => {
+  router.with(placements.large_change, group => {
     group.write("POST /lists/:name/members", change_members)
   })
 }

@@ -3,6 +3,7 @@
 import codec
 import error
 import sha256
+import server/http
 import ./formula { Formula }
 import ./state { Loan, LoanKey, Partner, Placement, State, Status, Update }
 import ./updates
@@ -76,6 +77,9 @@ pub fn reconcile(edit state: State, loan_key: LoanKey, customers: [Text], now: M
 
 // Other changes wait for this one, and withdrawals are among them, so its size is limited.
 const max_pairs = 10_000
+
+// For a route whose change may be that large. It takes under half a second on an ordinary machine.
+pub const large_change = http.Options { max_body: 8 << 20, cpu: 5s }
 
 pub fn reconcile_all(edit state: State, loans: [LoanKey], customers: [Text], now: Moment) {
   if customers.size * loans.size > max_pairs {
