@@ -9,6 +9,7 @@ import ./loans
 import ./paging { Wanted }
 import ./placements
 import ./state { Feed, Kind, State, Status, Update, database }
+import ./terms { only_publishes }
 import ./updates { feed_of }
 
 pub fn add_routes(edit router: http.Router<Text>) {
@@ -38,8 +39,9 @@ fn collect_updates(caller: AsPartner, request: Request) -> Response {
   by = rules.caller(caller.signed_in).ignore_idempotency_key()
   database.write(request, by, (state, tx) => {
     tx.allow_when_full()
-    loans.end_expired(edit state, caller.name, tx.now)
-    http.json_of(200, next_page(edit state, caller.name, tx.now))
+    name = access.partner_of(tx) else panic("only a partner gets here")
+    loans.end_expired(edit state, name, tx.now)
+    http.json_of(200, next_page(edit state, name, tx.now))
   })
 }
 
@@ -67,9 +69,13 @@ fn next_page(edit state: State, name: Str, now: Moment) -> Collected {
 }
 
 fn release_additions(edit state: State, name: Str, room: Int, now: Moment) {
+  claim only_publishes(old state, state)
+
   partner = state.partners.get(name) else panic("a partner is never removed")
   var room_left = room
   for key in state.loans.all_with_key(it => it.open, name).keys() {
+    invariant only_publishes(old state, state)
+
     size = batch_size(placements.count(state, key, :waiting), partner.min_batch, room_left)
     if size > 0 { placements.send(edit state, key, size, now) }
     room_left -= size
@@ -105,23 +111,21 @@ data Acknowledgement is Json { through: Size }
 fn acknowledge_updates(caller: AsPartner, request: Request, sent: Acknowledgement) -> Response {
   database.write(request, caller.signed_in, (state, tx) => {
     tx.allow_when_full()
-    feed = feed_of(state, caller.name)
+    name = access.partner_of(tx) else panic("only a partner gets here")
+    feed = feed_of(state, name)
     if sent.through > feed.collected {
       fail error.conflict("That update hasn't been collected.", code: "not_collected")
     }
 
     if sent.through > feed.acknowledged {
-      for number in feed.acknowledged + 1..=sent.through {
-        update = state.updates.get((caller.name, number)) else panic("it isn't acknowledged yet")
+      for (_, update) in state.updates.remove_range(:between((name, 1), (name, sent.through + 1))) {
         if update.kind is :end {
-          loans.start_clearing(edit state, (caller.name, update.campaign), tx.now)
+          loans.start_clearing(edit state, (name, update.campaign), tx.now)
         }
-
-        state.updates.remove((caller.name, number))
       }
 
-      state.feeds.put(caller.name, Feed { ..feed, acknowledged: sent.through })
-      state.acknowledgements.insert((caller.name, sent.through), tx.now)
+      state.feeds.put(name, Feed { ..feed, acknowledged: sent.through })
+      state.acknowledgements.insert((name, sent.through), tx.now)
     }
 
     http.empty(204)

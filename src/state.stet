@@ -152,5 +152,61 @@ pub const database = saved_state.Database<State>.new()
 pub State is saved_state.Stored {
   fn check_caller(self, user: saved_state.AppUser, _now: Moment) { access.check_key(self, user) }
 
-  fn rules(before: State, after: State, edit tx: Tx) { safeguards.check(before, after, edit tx) }
+  // Every change has to pass these, whichever route or step made it, or it saves nothing.
+  fn rules(before: State, after: State, edit tx: Tx) {
+    // A new table won't compile until it's listed here.
+    State {
+      lists: _,
+      members: _,
+      audiences,
+      partners: _,
+      consents: _,
+      withdrawals,
+      loans: _,
+      placements: _,
+      feeds: _,
+      updates: _,
+      acknowledgements: _,
+    } = after
+
+    is_history_fixed = audiences.all_old_rows(before.audiences, _ => false)
+      and withdrawals.all_old_rows(before.withdrawals, _ => false)
+    kept_history = tx.keeps_rule("an audience or a withdrawal never changes", is_history_fixed)
+    proved require kept_history
+
+    kept_staff = tx.keeps_rule(
+      "only staff decide what's lent",
+      safeguards.only_staff_decide(before, after, tx),
+    )
+    proved require kept_staff
+
+    kept_feeds = tx.keeps_rule(
+      "only a partner moves its own feed on",
+      safeguards.only_partner_confirms(before, after, tx),
+    )
+    proved require kept_feeds
+
+    kept_updates = tx.keeps_rule(
+      "an update stays until it's acknowledged",
+      safeguards.updates_are_kept(before, after),
+    )
+    proved require kept_updates
+
+    tx.guard_rule(
+      "only the eligible are queued or sent",
+      safeguards.only_eligible_are_placed(before, after),
+    )
+    tx.guard_rule(
+      "additions go in full batches, to partners who keep up",
+      safeguards.additions_are_allowed(before, after, tx.now),
+    )
+    tx.guard_rule(
+      "each change to a permitted list is published",
+      safeguards.changes_are_published(before, after),
+    )
+    tx.guard_rule(
+      "an update only names those who changed",
+      safeguards.updates_are_true(before, after),
+    )
+  }
 }

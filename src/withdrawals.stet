@@ -7,6 +7,7 @@ import ./holders
 import ./paging { Page, Wanted }
 import ./placements
 import ./state { Customer, Name, Scope, State, Withdrawal, database }
+import ./terms { only_publishes }
 import ./updates
 
 pub fn add_routes(edit router: http.Router<Text>) {
@@ -34,6 +35,8 @@ fn create(caller: Staff<Text>, request: Request, new: NewWithdrawal) -> Response
 }
 
 fn carry_out(edit state: State, customer: Str, scope: Scope, now: Moment) -> Withdrawal {
+  claim only_publishes(old state, state)
+
   var consents_ended = 0
   for (_, partner, purpose) in state.consents.keys_in(:under(customer)) {
     if not scope.covers(partner, purpose) { continue }
@@ -42,6 +45,8 @@ fn carry_out(edit state: State, customer: Str, scope: Scope, now: Moment) -> Wit
   }
 
   for (_, partner, campaign) in state.placements.keys_in(:under(customer)) {
+    invariant only_publishes(old state, state)
+
     placements.reconcile(edit state, (partner, campaign), [customer], now)
   }
 
