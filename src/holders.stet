@@ -1,5 +1,5 @@
 // Works out which partners may still hold a customer.
-import ./state { Loan, Placement, State }
+import ./state { Loan, Placement, PlacementKey, State }
 import ./updates
 
 // A partner holds a customer either because they're on loan, or until it acknowledges the update
@@ -9,20 +9,26 @@ pub type Hold = on_loan | until(Int)
 pub data Holder { partner: Text, campaign: Text, purpose: Text, stand_in: Text, hold: Hold }
 
 pub fn holders_of(state: State, customer: Str) -> List<Holder> {
-  var holders = List<Holder>()
-  for ((_, partner, campaign), placement) in state.placements.all().under(customer).to_list() {
-    loan = state.loans.get((partner, campaign)) else panic("a loan is never removed")
-    hold = hold_on(placement, loan, updates.feed_of(state, partner).acknowledged) else continue
-    holders.push(Holder {
-      partner,
-      campaign,
-      purpose: loan.purpose,
-      stand_in: placement.stand_in,
-      hold,
-    })
+  claim every partner: Text, campaign: Text {
+    if state.placements.row((customer, partner, campaign)) is some(placement)
+        and state.loans.row((partner, campaign)) is some(loan)
+        and state.feeds.row(partner) is some(feed)
+        and hold_on(placement, loan, feed.acknowledged) is some(hold) {
+      any holder in result {
+        holder.partner == partner and holder.purpose == loan.purpose and holder.hold == hold
+      }
+    }
   }
 
-  holders
+  state.placements.keys_in(:under(customer)).filter_map(key => holder_at(state, key))
+}
+
+fn holder_at(state: State, key: PlacementKey) -> Holder? {
+  (_, partner, campaign) = key
+  placement = try state.placements.get(key)
+  loan = state.loans.get((partner, campaign)) else panic("a loan is never removed")
+  hold = try hold_on(placement, loan, updates.feed_of(state, partner).acknowledged)
+  Holder { partner, campaign, purpose: loan.purpose, stand_in: placement.stand_in, hold }
 }
 
 fn hold_on(placement: Placement, loan: Loan, acknowledged: Int) -> Hold? {

@@ -6,7 +6,7 @@ import sha256
 import server/http
 import ./formula { Formula }
 import ./state { Loan, LoanKey, Partner, Placement, State, Status, Update }
-import ./terms { only_publishes }
+import ./terms { keeps_consent, lacks_consent, only_publishes }
 import ./updates
 
 // Nobody can work this out without the partner's secret, which never leaves the service.
@@ -31,7 +31,8 @@ pub fn is_eligible(state: State, partner: Str, loan: Loan, customer: Str) -> Boo
 // Queues each of these customers who has become eligible, and takes out each who no longer is. If
 // the partner was sent any of those, their removal is published now.
 pub fn reconcile(edit state: State, loan_key: LoanKey, customers: [Text], now: Moment) {
-  claim only_publishes(old state, state)
+  claim only_publishes(old state, state) and keeps_consent(old state, state)
+  claim every customer in customers { not lacks_consent(state, (customer, loan_key.0, loan_key.1)) }
 
   (name, campaign) = loan_key
   loan = state.loans.get(loan_key) else panic("the caller found this loan")
@@ -85,7 +86,7 @@ const max_pairs = 10_000
 pub const large_change = http.Options { max_body: 8 << 20, cpu: 5s }
 
 pub fn reconcile_all(edit state: State, loans: [LoanKey], customers: [Text], now: Moment) {
-  claim only_publishes(old state, state)
+  claim only_publishes(old state, state) and keeps_consent(old state, state)
 
   if customers.size * loans.size > max_pairs {
     fail error.new(
@@ -96,7 +97,7 @@ pub fn reconcile_all(edit state: State, loans: [LoanKey], customers: [Text], now
   }
 
   for loan_key in loans {
-    invariant only_publishes(old state, state)
+    invariant only_publishes(old state, state) and keeps_consent(old state, state)
 
     reconcile(edit state, loan_key, customers, now)
   }
@@ -108,14 +109,18 @@ pub fn count(state: State, loan_key: LoanKey, status: Status) -> Size {
 
 // Publishes the addition of this many of the loan's waiting customers.
 pub fn send(edit state: State, loan_key: LoanKey, size: Size, now: Moment) {
-  claim only_publishes(old state, state)
+  claim only_publishes(old state, state) and keeps_consent(old state, state)
 
   (name, campaign) = loan_key
   number = updates.next_number(state, name)
   waiting = state.placements.all_by(it => it.loan).under((name, campaign, Status.waiting.name))
 
   var added = Set<Text>()
-  for (key, placement) in waiting.limit(size).to_list() {
+  for key in waiting.limit(size).keys() {
+    invariant keeps_consent(old state, state)
+
+    placement = state.placements.get(key) else panic("the index has just found it")
+    if placement.status is not :waiting { panic("the index only has it here while it waits") }
     state.placements.put(key, Placement { ..placement, status: :sent, last_update: number })
     added.add(placement.stand_in)
   }

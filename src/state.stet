@@ -5,6 +5,7 @@ import server/store
 import ./access
 import ./formula { Formula }
 import ./safeguards
+import ./terms
 
 // Names have one spelling, so that "Ads" and "ads" can't be taken for two purposes or partners.
 pub type Name = Text
@@ -53,6 +54,11 @@ pub ConsentIndexes is store.Indexes<ConsentKey, Moment> {
 pub data Scope { partner: Text?, purpose: Text? }
 
 pub fn Scope.covers(self, partner: Str, purpose: Str) -> Bool {
+  // The other claims call this too, so only this one would notice a mistake in it.
+  claim result
+    == not ((@partner is some(only) and only != partner)
+      or (@purpose is some(just) and just != purpose))
+
   (@partner is none or @partner == partner) and (@purpose is none or @purpose == purpose)
 }
 
@@ -208,5 +214,10 @@ pub State is saved_state.Stored {
       "an update only names those who changed",
       safeguards.updates_are_true(before, after),
     )
+
+    // This is about rows that the change didn't touch too, so it's only proved.
+    if not tx.skips_proof {
+      proved require if terms.has_consent_throughout(before) { terms.has_consent_throughout(after) }
+    }
   }
 }

@@ -1,5 +1,5 @@
 // The terms that the proofs are stated in. None of this runs.
-import ./state { State }
+import ./state { Loan, Placement, PlacementKey, Scope, State }
 
 // Updates may have been published, but no partner has collected or acknowledged any, and those that
 // were there are unchanged.
@@ -26,5 +26,53 @@ spec fn updates_only_grow(before: State, after: State) -> Bool {
         and before.feeds.row(key.0) is some(was)
         and after.feeds.row(key.0) is some(feed)
         and was.last < key.1 <= feed.last)
+  }
+}
+
+// This placement is queued or sent in an open loan, without the customer's consent to its partner
+// and purpose. One that has no loan counts too, since a new loan would take it over.
+pub spec fn lacks_consent(state: State, key: PlacementKey) -> Bool {
+  placement = state.placements.row(key) else return false
+  loan = state.loans.row((key.1, key.2)) else return true
+  placement.status is not :out
+    and loan.stage is not :ended(_)
+    and state.consents.row((key.0, key.1, loan.purpose)) is none
+}
+
+pub spec fn has_consent_throughout(state: State) -> Bool {
+  every key: PlacementKey { not lacks_consent(state, key) }
+}
+
+pub proof fn a_new_server_has_consent_throughout() { claim has_consent_throughout(State {}) }
+
+pub spec fn keeps_consent(before: State, after: State) -> Bool {
+  every key: PlacementKey {
+    if lacks_consent(after, key) { lacks_consent(before, key) }
+  }
+}
+
+// Whether a partner that has applied its updates up to this one has yet to drop the customer.
+pub spec fn may_hold(placement: Placement, loan: Loan, applied: Int) -> Bool {
+  if placement.status is :sent {
+    not (loan.stage is :ended(update) and update <= applied)
+  } else {
+    placement.last_update > applied
+  }
+}
+
+pub spec fn covers_every_holder(
+  state: State,
+  customer: Str,
+  scope: Scope,
+  awaited: Map<Text, Int>,
+) -> Bool {
+  every partner: Text, campaign: Text {
+    if state.placements.row((customer, partner, campaign)) is some(placement)
+        and state.loans.row((partner, campaign)) is some(loan)
+        and state.feeds.row(partner) is some(feed)
+        and scope.covers(partner, loan.purpose)
+        and may_hold(placement, loan, feed.acknowledged) {
+      awaited.get(partner) is some(update) and not may_hold(placement, loan, update)
+    }
   }
 }

@@ -6,8 +6,8 @@ import server/verbs { Verbs }
 import ./holders
 import ./paging { Page, Wanted }
 import ./placements
-import ./state { Customer, Name, Scope, State, Withdrawal, database }
-import ./terms { only_publishes }
+import ./state { ConsentKey, Customer, Name, PlacementKey, Scope, State, Withdrawal, database }
+import ./terms { covers_every_holder, keeps_consent, lacks_consent, only_publishes }
 import ./updates
 
 pub fn add_routes(edit router: http.Router<Text>) {
@@ -35,29 +35,74 @@ fn create(caller: Staff<Text>, request: Request, new: NewWithdrawal) -> Response
 }
 
 fn carry_out(edit state: State, customer: Str, scope: Scope, now: Moment) -> Withdrawal {
-  claim only_publishes(old state, state)
-
-  var consents_ended = 0
-  for (_, partner, purpose) in state.consents.keys_in(:under(customer)) {
-    if not scope.covers(partner, purpose) { continue }
-    state.consents.remove((customer, partner, purpose))
-    consents_ended += 1
+  claim only_publishes(old state, state) and keeps_consent(old state, state)
+  claim every partner: Text, purpose: Text {
+    if scope.covers(partner, purpose) { state.consents.row((customer, partner, purpose)) is none }
   }
 
-  for (_, partner, campaign) in state.placements.keys_in(:under(customer)) {
+  // Once a partner has acknowledged what's awaited of it, it can't hold the customer.
+  claim covers_every_holder(state, customer, scope, result.awaited)
+
+  consents_ended = end_consents(edit state, customer, scope)
+  keys = state.placements.keys_in(:under(customer))
+  for done, (_, partner, campaign) in keys {
     invariant only_publishes(old state, state)
+    invariant every key: PlacementKey {
+      if lacks_consent(state, key) { lacks_consent(old state, key) or keys[done..].has(key) }
+    }
 
     placements.reconcile(edit state, (partner, campaign), [customer], now)
   }
 
+  Withdrawal {
+    customer,
+    scope,
+    at: now,
+    consents_ended,
+    awaited: awaited_from(state, customer, scope),
+  }
+}
+
+// Returns how many there were.
+fn end_consents(edit state: State, customer: Str, scope: Scope) -> Int {
+  claim every key: ConsentKey {
+    is_ended = key.0 == customer and scope.covers(key.1, key.2)
+    state.consents.row(key) == if is_ended { none } else { (old state).consents.row(key) }
+  }
+
+  ended = state.consents.keys_in(:under(customer)).filter(key => scope.covers(key.1, key.2))
+  for done, consent in ended {
+    invariant every key: ConsentKey {
+      state.consents.row(key)
+        == if ended[..done].has(key) { none } else { (old state).consents.row(key) }
+    }
+
+    state.consents.remove(consent)
+  }
+
+  ended.size
+}
+
+fn awaited_from(state: State, customer: Str, scope: Scope) -> Map<Text, Int> {
+  claim covers_every_holder(state, customer, scope, result)
+
   var awaited = Map<Text, Int>()
-  for holder in holders.holders_of(state, customer) {
+  all = holders.holders_of(state, customer)
+  for done, holder in all {
+    invariant every earlier in all[..done] {
+      if scope.covers(earlier.partner, earlier.purpose) {
+        earlier.hold is :until(number)
+          and awaited.get(earlier.partner) is some(last)
+          and number <= last
+      }
+    }
+
     if not scope.covers(holder.partner, holder.purpose) { continue }
     :until(update) = holder.hold else panic("nobody stays on loan without consent")
     awaited[holder.partner] = max(update, awaited.get(holder.partner) else update)
   }
 
-  Withdrawal { customer, scope, at: now, consents_ended, awaited }
+  awaited
 }
 
 fn is_complete(state: State, withdrawal: Withdrawal) -> Bool {
@@ -86,6 +131,10 @@ pub data WithdrawalView {
 pub WithdrawalView is Json { writes_null = true }
 
 pub fn view(state: State, id: Str, withdrawal: Withdrawal) -> WithdrawalView {
+  claim (result.status is :complete) == every partner, update in withdrawal.awaited {
+    state.feeds.row(partner) is some(feed) and feed.acknowledged >= update
+  }
+
   partners = withdrawal.awaited.map((name, update) => {
     covering = state.acknowledgements.all().under(name).from((name, update))
     Confirmation { name, update, acknowledged_at: covering.limit(1).values().first() }
