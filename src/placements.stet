@@ -5,8 +5,8 @@ import error
 import sha256
 import server/http
 import ./formula { Formula }
-import ./state { Loan, LoanKey, Partner, Placement, State, Status, Update }
-import ./terms { keeps_consent, lacks_consent, only_publishes }
+import ./state { Loan, LoanKey, Partner, Placement, PlacementKey, State, Status, Update }
+import ./terms { keeps_consent, lacks_consent, only_publishes, publishes_removals, removes_nobody }
 import ./updates
 
 // Nobody can work this out without the partner's secret, which never leaves the service.
@@ -32,6 +32,7 @@ pub fn is_eligible(state: State, partner: Str, loan: Loan, customer: Str) -> Boo
 // the partner was sent any of those, their removal is published now.
 pub fn reconcile(edit state: State, loan_key: LoanKey, customers: [Text], now: Moment) {
   claim only_publishes(old state, state) and keeps_consent(old state, state)
+  claim publishes_removals(old state, state)
   claim every customer in customers { not lacks_consent(state, (customer, loan_key.0, loan_key.1)) }
 
   (name, campaign) = loan_key
@@ -42,6 +43,22 @@ pub fn reconcile(edit state: State, loan_key: LoanKey, customers: [Text], now: M
 
   var removed = Set<Text>()
   for customer in customers {
+    invariant every key: PlacementKey {
+      if (old state).placements.row(key) is some(was) {
+        state.placements.row(key) is some(placement)
+          and placement.stand_in == was.stand_in
+          and if was.status is :sent {
+            placement.status is :sent
+              or (key.1 == name
+                and key.2 == campaign
+                and placement.last_update == number
+                and removed.has(placement.stand_in))
+          } else {
+            placement.status is not :sent and placement.last_update == was.last_update
+          }
+      }
+    }
+
     key = (customer, name, campaign)
     is_wanted = is_eligible(state, name, loan, customer)
     var placement = state.placements.get(key) else {
@@ -87,6 +104,7 @@ pub const large_change = http.Options { max_body: 8 << 20, cpu: 5s }
 
 pub fn reconcile_all(edit state: State, loans: [LoanKey], customers: [Text], now: Moment) {
   claim only_publishes(old state, state) and keeps_consent(old state, state)
+  claim publishes_removals(old state, state)
 
   if customers.size * loans.size > max_pairs {
     fail error.new(
@@ -98,6 +116,7 @@ pub fn reconcile_all(edit state: State, loans: [LoanKey], customers: [Text], now
 
   for loan_key in loans {
     invariant only_publishes(old state, state) and keeps_consent(old state, state)
+    invariant publishes_removals(old state, state)
 
     reconcile(edit state, loan_key, customers, now)
   }
@@ -110,6 +129,7 @@ pub fn count(state: State, loan_key: LoanKey, status: Status) -> Size {
 // Publishes the addition of this many of the loan's waiting customers.
 pub fn send(edit state: State, loan_key: LoanKey, size: Size, now: Moment) {
   claim only_publishes(old state, state) and keeps_consent(old state, state)
+  claim removes_nobody(old state, state)
 
   (name, campaign) = loan_key
   number = updates.next_number(state, name)
@@ -117,7 +137,7 @@ pub fn send(edit state: State, loan_key: LoanKey, size: Size, now: Moment) {
 
   var added = Set<Text>()
   for key in waiting.limit(size).keys() {
-    invariant keeps_consent(old state, state)
+    invariant keeps_consent(old state, state) and removes_nobody(old state, state)
 
     placement = state.placements.get(key) else panic("the index has just found it")
     if placement.status is not :waiting { panic("the index only has it here while it waits") }

@@ -56,6 +56,41 @@ pub fn additions_are_allowed(before: State, after: State, now: Moment) -> Bool {
   })
 }
 
+pub fn removals_are_published(before: State, after: State) -> Bool {
+  after.placements.all_changes(
+    before.placements,
+    ((_, name, campaign), old_placement, new_placement) => {
+      was = old_placement else return true
+      if was.status is not :sent { return true }
+      placement =
+        new_placement else return after.loans.get((name, campaign))?.stage is some(:ended(_))
+      placement.status is :sent
+        or is_new_update(
+          before,
+          after,
+          (name, placement.last_update),
+          campaign,
+          :remove,
+          was.stand_in,
+        )
+    },
+  )
+}
+
+fn is_new_update(
+  before: State,
+  after: State,
+  key: (Text, Int),
+  campaign: Str,
+  kind: Kind,
+  stand_in: Str,
+) -> Bool {
+  not before.updates.has(key)
+    and after.updates.read(key, update => {
+      update.campaign == campaign and update.kind == kind and update.stand_ins.has(stand_in)
+    }) == true
+}
+
 // This and `updates_are_true` are why a partner's updates add up to its permitted list.
 pub fn changes_are_published(before: State, after: State) -> Bool {
   after.placements.all_changes(before.placements, ((_, name, campaign), was, new_placement) => {
@@ -68,13 +103,7 @@ pub fn changes_are_published(before: State, after: State) -> Bool {
     }
 
     kind: Kind = if is_sent { :add } else { :remove }
-    key = (name, placement.last_update)
-    not before.updates.has(key)
-      and after.updates.read(key, update => {
-        update.campaign == campaign
-          and update.kind == kind
-          and update.stand_ins.has(placement.stand_in)
-      }) == true
+    is_new_update(before, after, (name, placement.last_update), campaign, kind, placement.stand_in)
   })
 }
 

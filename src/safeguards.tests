@@ -89,8 +89,12 @@ test "a batch can't be small, or go to a partner who is behind" {
 
 test "a permitted list and its updates can't part ways" {
   ann: PlacementKey = ("ann", "acme", "spring")
-  expect broken_by(state => state.placements.remove(ann)).contains("is published")
+  expect broken_by(state => state.placements.remove(ann)).contains("never delayed")
   expect broken_by(state => _ = state.placements.update(ann, it => { it.status = :out }))
+    .contains("never delayed")
+
+  bo: PlacementKey = ("bo", "acme", "spring")
+  expect broken_by(state => _ = state.placements.update(bo, it => { it.status = :sent }))
     .contains("is published")
 
   stray = Update { campaign: "spring", kind: each(Kind.all), stand_ins: Set.of(["x"]), at: start }

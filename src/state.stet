@@ -198,6 +198,10 @@ pub State is saved_state.Stored {
     )
     proved require kept_updates
 
+    kept_removals =
+      tx.keeps_rule("a removal is never delayed", safeguards.removals_are_published(before, after))
+    proved require kept_removals
+
     tx.guard_rule(
       "only the eligible are queued or sent",
       safeguards.only_eligible_are_placed(before, after),

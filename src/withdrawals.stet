@@ -7,7 +7,9 @@ import ./holders
 import ./paging { Page, Wanted }
 import ./placements
 import ./state { ConsentKey, Customer, Name, PlacementKey, Scope, State, Withdrawal, database }
-import ./terms { covers_every_holder, keeps_consent, lacks_consent, only_publishes }
+import ./terms {
+  covers_every_holder, keeps_consent, lacks_consent, only_publishes, publishes_removals,
+}
 import ./updates
 
 pub fn add_routes(edit router: http.Router<Text>) {
@@ -36,6 +38,7 @@ fn create(caller: Staff<Text>, request: Request, new: NewWithdrawal) -> Response
 
 fn carry_out(edit state: State, customer: Str, scope: Scope, now: Moment) -> Withdrawal {
   claim only_publishes(old state, state) and keeps_consent(old state, state)
+  claim publishes_removals(old state, state)
   claim every partner: Text, purpose: Text {
     if scope.covers(partner, purpose) { state.consents.row((customer, partner, purpose)) is none }
   }
@@ -46,7 +49,7 @@ fn carry_out(edit state: State, customer: Str, scope: Scope, now: Moment) -> Wit
   consents_ended = end_consents(edit state, customer, scope)
   keys = state.placements.keys_in(:under(customer))
   for done, (_, partner, campaign) in keys {
-    invariant only_publishes(old state, state)
+    invariant only_publishes(old state, state) and publishes_removals(old state, state)
     invariant every key: PlacementKey {
       if lacks_consent(state, key) { lacks_consent(old state, key) or keys[done..].has(key) }
     }
