@@ -9,7 +9,7 @@ import ./loans
 import ./paging { Wanted }
 import ./placements
 import ./state { Feed, Kind, State, Status, Update, database }
-import ./terms { keeps_consent, only_publishes, removes_nobody }
+import ./terms { misplaces_nobody, only_publishes, removes_nobody }
 import ./updates { feed_of }
 
 pub fn add_routes(edit router: http.Router<Text>) {
@@ -69,13 +69,13 @@ fn next_page(edit state: State, name: Str, now: Moment) -> Collected {
 }
 
 fn release_additions(edit state: State, name: Str, room: Int, now: Moment) {
-  claim only_publishes(old state, state) and keeps_consent(old state, state)
+  claim only_publishes(old state, state) and misplaces_nobody(old state, state)
   claim removes_nobody(old state, state)
 
   partner = state.partners.get(name) else panic("a partner is never removed")
   var room_left = room
   for key in state.loans.all_with_key(it => it.open, name).keys() {
-    invariant only_publishes(old state, state) and keeps_consent(old state, state)
+    invariant only_publishes(old state, state) and misplaces_nobody(old state, state)
     invariant removes_nobody(old state, state)
 
     size = batch_size(placements.count(state, key, :waiting), partner.min_batch, room_left)

@@ -3,9 +3,11 @@ import error
 import json { Json }
 import server/http { Created, Reply, Request, Response, Staff }
 import server/verbs { Verbs }
+import ./formula { Members, names }
 import ./paging { Page, Wanted }
 import ./placements
-import ./state { CustomerList, Customers, LoanKey, Name, State, database }
+import ./state { CustomerList, Customers, LoanKey, Name, PlacementKey, State, database }
+import ./terms { is_misplaced, misplaces_nobody, only_publishes, publishes_removals }
 
 pub fn add_routes(edit router: http.Router<Text>) {
   router.write("POST /lists", create)
@@ -62,23 +64,57 @@ fn change_members(
 
   database.write(request, caller, (state, tx) => {
     list = error.found(state.lists.get(name))
-    for customer in changes.remove { state.members.remove((name, customer)) }
-    for customer in changes.add {
-      if not state.members.has((name, customer)) { state.members.insert((name, customer), tx.now) }
-    }
-
-    placements.reconcile_all(
-      edit state,
-      loans_that_use(state, name),
-      changes.add + changes.remove,
-      tx.now,
-    )
+    apply(edit state, name, changes, tx.now)
     http.json_of(200, view(state, name, list))
   })
 }
 
+fn apply(edit state: State, list: Str, changes: MemberChanges, now: Moment) {
+  claim only_publishes(old state, state) and publishes_removals(old state, state)
+  claim if succeeds { misplaces_nobody(old state, state) }
+
+  loans = loans_that_use(state, list)
+  customers = changes.add + changes.remove
+  edit_members(edit state.members, list, changes, now)
+
+  prove every key: PlacementKey {
+    if is_misplaced(state, key) and not is_misplaced(old state, key) {
+      customers.has(key.0) and loans.has((key.1, key.2))
+    }
+  } by {
+    if state.loans.row((key.1, key.2)) is some(loan)
+        and state.audiences.row(loan.audience) is some(audience)
+        and not (customers.has(key.0) and names(audience.formula, list)) {
+      formula.only_named_lists_matter(audience.formula, (old state).members, state.members, key.0)
+    }
+  }
+
+  placements.reconcile_all(edit state, loans, customers, now)
+}
+
+fn edit_members(edit members: Members, list: Str, changes: MemberChanges, now: Moment) {
+  claim every key: (Text, Text) {
+    members.row(key) == (old members).row(key)
+      or (key.0 == list and (changes.add.has(key.1) or changes.remove.has(key.1)))
+  }
+
+  for customer in changes.remove { members.remove((list, customer)) }
+  for customer in changes.add {
+    if not members.has((list, customer)) { members.insert((list, customer), now) }
+  }
+}
+
 fn loans_that_use(state: State, list: Str) -> List<LoanKey> {
+  claim every key: LoanKey {
+    if state.loans.row(key) is some(loan)
+        and loan.is_open()
+        and state.audiences.row(loan.audience) is some(audience)
+        and names(audience.formula, list) {
+      result.has(key)
+    }
+  }
+
   state.loans.all_by(it => it.open).to_list().filter_map(((key, loan)) => {
-    if placements.formula_of(state, loan).lists().has(list) { some(key) } else { none }
+    if placements.formula_of(state, loan).uses_list(list) { some(key) } else { none }
   })
 }

@@ -8,7 +8,7 @@ import server/verbs { Verbs }
 import ./paging { Page, Wanted }
 import ./placements
 import ./state { Loan, LoanKey, Name, State, Update, database }
-import ./terms { keeps_consent, only_publishes }
+import ./terms { misplaces_nobody, only_publishes }
 import ./updates
 
 pub fn add_routes(edit router: http.Router<Text>) {
@@ -75,10 +75,10 @@ fn end(edit state: State, key: LoanKey, loan: Loan, now: Moment) {
 
 // A step may run late, so this is called before a partner is sent anything.
 pub fn end_expired(edit state: State, partner: Str, now: Moment) {
-  claim only_publishes(old state, state) and keeps_consent(old state, state)
+  claim only_publishes(old state, state) and misplaces_nobody(old state, state)
 
   for (key, loan) in state.loans.all_with_key(it => it.open, partner).to_list() {
-    invariant only_publishes(old state, state) and keeps_consent(old state, state)
+    invariant only_publishes(old state, state) and misplaces_nobody(old state, state)
 
     if now >= loan.ends_at { end(edit state, key, loan, now) }
   }

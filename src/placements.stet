@@ -6,7 +6,9 @@ import sha256
 import server/http
 import ./formula { Formula }
 import ./state { Loan, LoanKey, Partner, Placement, PlacementKey, State, Status, Update }
-import ./terms { keeps_consent, lacks_consent, only_publishes, publishes_removals, removes_nobody }
+import ./terms {
+  misplaces_nobody, is_misplaced, only_publishes, publishes_removals, removes_nobody,
+}
 import ./updates
 
 // Nobody can work this out without the partner's secret, which never leaves the service.
@@ -18,22 +20,18 @@ pub fn formula_of(state: State, loan: Loan) -> Formula {
   state.audiences.get(loan.audience)?.formula else panic("an audience is never removed")
 }
 
-fn is_in_audience(state: State, formula: Formula, customer: Str) -> Bool {
-  formula.includes(Set.of(formula.lists().filter(list => state.members.has((list, customer)))))
-}
-
 // Whether the loan may have this customer.
 pub fn is_eligible(state: State, partner: Str, loan: Loan, customer: Str) -> Bool {
   state.consents.has((customer, partner, loan.purpose))
-    and is_in_audience(state, formula_of(state, loan), customer)
+    and formula_of(state, loan).includes(state.members, customer)
 }
 
 // Queues each of these customers who has become eligible, and takes out each who no longer is. If
 // the partner was sent any of those, their removal is published now.
 pub fn reconcile(edit state: State, loan_key: LoanKey, customers: [Text], now: Moment) {
-  claim only_publishes(old state, state) and keeps_consent(old state, state)
+  claim only_publishes(old state, state) and misplaces_nobody(old state, state)
   claim publishes_removals(old state, state)
-  claim every customer in customers { not lacks_consent(state, (customer, loan_key.0, loan_key.1)) }
+  claim every customer in customers { not is_misplaced(state, (customer, loan_key.0, loan_key.1)) }
 
   (name, campaign) = loan_key
   loan = state.loans.get(loan_key) else panic("the caller found this loan")
@@ -103,8 +101,13 @@ const max_pairs = 10_000
 pub const large_change = http.Options { max_body: 8 << 20, cpu: 5s }
 
 pub fn reconcile_all(edit state: State, loans: [LoanKey], customers: [Text], now: Moment) {
-  claim only_publishes(old state, state) and keeps_consent(old state, state)
+  claim only_publishes(old state, state) and misplaces_nobody(old state, state)
   claim publishes_removals(old state, state)
+  claim if succeeds {
+    every key: PlacementKey {
+      if customers.has(key.0) and loans.has((key.1, key.2)) { not is_misplaced(state, key) }
+    }
+  }
 
   if customers.size * loans.size > max_pairs {
     fail error.new(
@@ -114,9 +117,12 @@ pub fn reconcile_all(edit state: State, loans: [LoanKey], customers: [Text], now
     )
   }
 
-  for loan_key in loans {
-    invariant only_publishes(old state, state) and keeps_consent(old state, state)
+  for done, loan_key in loans {
+    invariant only_publishes(old state, state) and misplaces_nobody(old state, state)
     invariant publishes_removals(old state, state)
+    invariant every key: PlacementKey {
+      if customers.has(key.0) and loans[..done].has((key.1, key.2)) { not is_misplaced(state, key) }
+    }
 
     reconcile(edit state, loan_key, customers, now)
   }
@@ -128,7 +134,7 @@ pub fn count(state: State, loan_key: LoanKey, status: Status) -> Size {
 
 // Publishes the addition of this many of the loan's waiting customers.
 pub fn send(edit state: State, loan_key: LoanKey, size: Size, now: Moment) {
-  claim only_publishes(old state, state) and keeps_consent(old state, state)
+  claim only_publishes(old state, state) and misplaces_nobody(old state, state)
   claim removes_nobody(old state, state)
 
   (name, campaign) = loan_key
@@ -137,7 +143,7 @@ pub fn send(edit state: State, loan_key: LoanKey, size: Size, now: Moment) {
 
   var added = Set<Text>()
   for key in waiting.limit(size).keys() {
-    invariant keeps_consent(old state, state) and removes_nobody(old state, state)
+    invariant misplaces_nobody(old state, state) and removes_nobody(old state, state)
 
     placement = state.placements.get(key) else panic("the index has just found it")
     if placement.status is not :waiting { panic("the index only has it here while it waits") }

@@ -3,7 +3,7 @@ import json { Json }
 import server/saved_state { Tx }
 import server/store
 import ./access
-import ./formula { Formula }
+import ./formula { Formula, Members }
 import ./safeguards
 import ./terms
 
@@ -136,8 +136,7 @@ pub data Update { campaign: Text, kind: Kind, stand_ins: Set<Text>, at: Moment }
 
 pub type State {
   pub lists: store.Table<Text, CustomerList> = store.Table(),
-  // When each was added, by list and customer.
-  pub members: store.Table<(Text, Text), Moment> = store.Table(),
+  pub members: Members = store.Table(),
   pub audiences: store.Table<Text, Audience> = store.Table(),
   pub partners: store.Table<Text, Partner, store.InMemory, PartnerIndexes> = store.Table(),
   pub consents: store.Table<ConsentKey, Moment, store.InMemory, ConsentIndexes> = store.Table(),
@@ -221,7 +220,7 @@ pub State is saved_state.Stored {
 
     // This is about rows that the change didn't touch too, so it's only proved.
     if not tx.skips_proof {
-      proved require if terms.has_consent_throughout(before) { terms.has_consent_throughout(after) }
+      proved require if terms.nobody_is_misplaced(before) { terms.nobody_is_misplaced(after) }
     }
   }
 }

@@ -1,4 +1,5 @@
 // The terms that the proofs are stated in. None of this runs.
+import ./formula { takes_in }
 import ./state { Loan, Placement, PlacementKey, Scope, State }
 
 // Updates may have been published, but no partner has collected or acknowledged any, and those that
@@ -29,25 +30,32 @@ spec fn updates_only_grow(before: State, after: State) -> Bool {
   }
 }
 
-// This placement is queued or sent in an open loan, without the customer's consent to its partner
-// and purpose. One that has no loan counts too, since a new loan would take it over.
-pub spec fn lacks_consent(state: State, key: PlacementKey) -> Bool {
+// This customer is queued or sent in an open loan, though they aren't in its audience, or don't
+// consent to its partner and purpose. A placement that has no loan counts too, since a new loan
+// would take it over.
+pub spec fn is_misplaced(state: State, key: PlacementKey) -> Bool {
   placement = state.placements.row(key) else return false
   loan = state.loans.row((key.1, key.2)) else return true
   placement.status is not :out
     and loan.stage is not :ended(_)
-    and state.consents.row((key.0, key.1, loan.purpose)) is none
+    and not may_be_lent(state, key.0, key.1, loan)
 }
 
-pub spec fn has_consent_throughout(state: State) -> Bool {
-  every key: PlacementKey { not lacks_consent(state, key) }
+spec fn may_be_lent(state: State, customer: Str, partner: Str, loan: Loan) -> Bool {
+  state.consents.row((customer, partner, loan.purpose)) is not none
+    and state.audiences.row(loan.audience) is some(audience)
+    and takes_in(audience.formula, state.members, customer)
 }
 
-pub proof fn a_new_server_has_consent_throughout() { claim has_consent_throughout(State {}) }
+pub spec fn nobody_is_misplaced(state: State) -> Bool {
+  every key: PlacementKey { not is_misplaced(state, key) }
+}
 
-pub spec fn keeps_consent(before: State, after: State) -> Bool {
+pub proof fn nobody_is_misplaced_at_first() { claim nobody_is_misplaced(State {}) }
+
+pub spec fn misplaces_nobody(before: State, after: State) -> Bool {
   every key: PlacementKey {
-    if lacks_consent(after, key) { lacks_consent(before, key) }
+    if is_misplaced(after, key) { is_misplaced(before, key) }
   }
 }
 

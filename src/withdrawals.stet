@@ -8,7 +8,7 @@ import ./paging { Page, Wanted }
 import ./placements
 import ./state { ConsentKey, Customer, Name, PlacementKey, Scope, State, Withdrawal, database }
 import ./terms {
-  covers_every_holder, keeps_consent, lacks_consent, only_publishes, publishes_removals,
+  covers_every_holder, misplaces_nobody, is_misplaced, only_publishes, publishes_removals,
 }
 import ./updates
 
@@ -37,7 +37,7 @@ fn create(caller: Staff<Text>, request: Request, new: NewWithdrawal) -> Response
 }
 
 fn carry_out(edit state: State, customer: Str, scope: Scope, now: Moment) -> Withdrawal {
-  claim only_publishes(old state, state) and keeps_consent(old state, state)
+  claim only_publishes(old state, state) and misplaces_nobody(old state, state)
   claim publishes_removals(old state, state)
   claim every partner: Text, purpose: Text {
     if scope.covers(partner, purpose) { state.consents.row((customer, partner, purpose)) is none }
@@ -51,7 +51,7 @@ fn carry_out(edit state: State, customer: Str, scope: Scope, now: Moment) -> Wit
   for done, (_, partner, campaign) in keys {
     invariant only_publishes(old state, state) and publishes_removals(old state, state)
     invariant every key: PlacementKey {
-      if lacks_consent(state, key) { lacks_consent(old state, key) or keys[done..].has(key) }
+      if is_misplaced(state, key) { is_misplaced(old state, key) or keys[done..].has(key) }
     }
 
     placements.reconcile(edit state, (partner, campaign), [customer], now)
