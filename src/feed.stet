@@ -32,7 +32,8 @@ data UpdateView is Json {
   stand_ins: List<Text>,
 }
 
-data Collected is Json { updates: List<UpdateView>, is_suspended: Bool }
+// If `last_update` is beyond these updates, more are ready once these are acknowledged.
+data Collected is Json { updates: List<UpdateView>, last_update: Int, is_suspended: Bool }
 
 fn collect_updates(caller: AsPartner, request: Request) -> Response {
   // A stored reply could show a customer again after their withdrawal was complete.
@@ -65,7 +66,11 @@ fn next_page(edit state: State, name: Str, now: Moment) -> Collected {
   feed = feed_of(state, name)
   if through > feed.collected { state.feeds.put(name, Feed { ..feed, collected: through }) }
   page = state.updates.all().under(name).through((name, through))
-  Collected { updates: page.map(row => view(state, name, row.key().1, row.value())), is_suspended }
+  Collected {
+    updates: page.map(row => view(state, name, row.key().1, row.value())),
+    last_update: feed.last,
+    is_suspended,
+  }
 }
 
 fn release_additions(edit state: State, name: Str, room: Int, now: Moment) {

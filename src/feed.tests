@@ -142,6 +142,7 @@ test "a backlog comes a reply at a time, and additions wait behind its removals"
     _ = change_list("buyers", remove: customers)
     _ = change_list("buyers", add: ["bo", customers[0]])
     expect summary(collect(acme)) == "3 remove 1"
+    expect acme.post("/feed/collect", "").int_at("last_update") == 4
     expect acme.post("/feed/acknowledge", `{"through":4}`).status() == 409
     expect summary(catch_up(acme)) == "3 remove 1, 4 remove 10000, 5 add 2"
   })
