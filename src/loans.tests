@@ -1,3 +1,4 @@
+import tasks
 import server/scenarios { becomes_true, kill, move_clock, start, stored_rows, wait }
 import ./scenes {
   add_list, add_partner, catch_up, collect, lend_buyers, summary, change_list, define_audience,
@@ -109,5 +110,39 @@ test "staff can end a loan early, and doing that twice makes one update" {
 
     expect summary(collect(acme)) == "2 end 0"
     expect staff().post("/partners/acme/loans/fall/end", "").status() == 404
+  })
+}
+
+test "changes while a loan fills reach customers on both sides of where it has got to" {
+  set_time_limit(120s)
+  with_server(() => {
+    acme = add_partner("acme")
+    customers = numbered(2_500).sorted()
+    set_up_buyers(customers)
+    grant("acme", customers + ["a-newcomer"])
+
+    _ = simulate(
+      only: [],
+      () => tasks.all(
+        () => lend("acme", "spring"),
+        () => withdraw(customers[0]),
+        () => withdraw(customers[2_499]),
+        () => change_list("buyers", add: ["a-newcomer"], remove: [customers[1], customers[2_498]]),
+      ),
+    )
+
+    wait(1s)
+    expect summary(catch_up(acme)) == "1 add 2497"
+  })
+}
+
+test "at most 1,000 loans are open, and one that ends makes room" {
+  set_time_limit(120s)
+  with_server(() => {
+    _ = lend_buyers("acme", ["ann"])
+    for campaign in numbered(999) { expect lend("acme", campaign).status() == 201 }
+    expect lend("acme", "fall").text_at("error") == "too_many_loans"
+    _ = staff().post("/partners/acme/loans/spring/end", "")
+    expect lend("acme", "fall").status() == 201
   })
 }
