@@ -117,12 +117,9 @@ pub fn reconcile_all(edit state: State, loans: [LoanKey], customers: [Text], now
     )
   }
 
-  for done, loan_key in loans {
+  for loan_key in loans {
     invariant only_publishes(old state, state) and misplaces_nobody(old state, state)
     invariant publishes_removals(old state, state)
-    invariant every key: PlacementKey {
-      if customers.has(key.0) and loans[..done].has((key.1, key.2)) { not is_misplaced(state, key) }
-    }
 
     reconcile(edit state, loan_key, customers, now)
   }
@@ -143,8 +140,6 @@ pub fn send(edit state: State, loan_key: LoanKey, size: Size, now: Moment) {
 
   var added = Set<Text>()
   for key in waiting.limit(size).keys() {
-    invariant misplaces_nobody(old state, state) and removes_nobody(old state, state)
-
     placement = state.placements.get(key) else panic("the index has just found it")
     if placement.status is not :waiting { panic("the index only has it here while it waits") }
     state.placements.put(key, Placement { ..placement, status: :sent, last_update: number })

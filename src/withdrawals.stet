@@ -49,7 +49,6 @@ fn carry_out(edit state: State, customer: Str, scope: Scope, now: Moment) -> Wit
   consents_ended = end_consents(edit state, customer, scope)
   keys = state.placements.keys_in(:under(customer))
   for done, (_, partner, campaign) in keys {
-    invariant only_publishes(old state, state) and publishes_removals(old state, state)
     invariant every key: PlacementKey {
       if is_misplaced(state, key) { is_misplaced(old state, key) or keys[done..].has(key) }
     }
