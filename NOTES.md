@@ -22,3 +22,29 @@
 4. If we apply our updates in order, we have exactly our permitted list.
 5. My withdrawal is only called complete when every partner that received me has acknowledged it.
 6. No partner learns my real identifier, or the stand-in that another partner has for me.
+
+## Other rules
+- Consent is opt-in, and names one partner and one purpose. It can be given again after a withdrawal,
+  by an `as_of` that's at least a millisecond later. An `as_of` in the future is refused.
+- A withdrawal is accepted for any customer, even an unknown one, and for any purpose. Its
+  `consents_ended` shows whether it matched anything.
+- A withdrawal also waits for earlier removals of that customer that haven't been acknowledged. Once
+  it's complete it stays so, even if the customer consents again.
+- Additions are numbered when the partner collects, so a customer who withdraws before then is never
+  sent. The minimum applies to each loan separately, and is from 1 to 5,000.
+- An acknowledged update is deleted, and isn't shown again. So `POST /feed/collect` ignores
+  `idempotency-key`.
+- Updates come in order, so if the unacknowledged ones fill a reply, a later removal is shown once
+  those are acknowledged. The reply's `last_update` says that there's more.
+- A suspension ends by itself when the late updates are acknowledged.
+- A customer has the same stand-in in all of one partner's campaigns, and a new key doesn't change it.
+- Lists, audiences, partners, loans and withdrawals are never deleted. An audience's formula, a
+  partner's terms and a loan's end can't be edited, and a campaign's name is used once per partner.
+- All staff tokens have the same rights.
+- A name has 1 to 64 lower-case letters, digits, hyphens or underscores. A customer's identifier has
+  1 to 128 bytes, and is compared exactly.
+- A formula names at most 20 lists, a partner has from a second to 366 days to acknowledge, and at
+  most 1,000 loans are open.
+- In a list edit or a grant of consent, each list of customers has at most 10,000, and so does the
+  number of customers times the open loans that they affect. Past the latter, the reply is 413 and
+  says how many would fit. A withdrawal is never refused for its size.
