@@ -2,10 +2,10 @@
 // works every audience out from nothing after each action, and calls none of the server's code.
 import json
 import random
-import server/scenarios { TestClient, kill, move_clock, start }
+import server/scenarios { TestClient, kill, move_clock, start, wait }
 import ./scenes {
-  Received, acknowledge, add_list, add_partner, change_list, collect, define_audience, grant, lend,
-  staff, with_server, withdraw,
+  Received, acknowledge, add_list, add_partner, change_list, collect, define_audience, grant_as_of,
+  lend, now, staff, with_server, withdraw,
 }
 
 type Person = ann | bo | cy
@@ -19,7 +19,7 @@ table Company | min_batch: Int {
 
 table Campaign | audience: Str | purpose: Purpose {
   fall         | "keepers"     | :ads
-  poll         | "keepers"     | :survey
+  poll         | "returners"   | :survey
   spring       | "everyone"    | :ads
 }
 
@@ -30,13 +30,26 @@ data Borrower {
   client: TestClient,
   open: Map<Campaign, List<Person>> = Map(),  // those who have been added, and not removed
   ended: Set<Campaign> = Set(),
+  ends_at_minute: Map<Campaign, Int> = Map(),
   updates: List<Expected> = [],
   collected: Int = 0,
   acknowledged: Int = 0,
   stand_ins: Map<Person, Text> = Map(),
 }
 
-data Promise { id: Text, awaited: List<(Company, Int)> }
+// A withdrawal, which was made in the action with the number `turn`.
+data Promise {
+  id: Text,
+  person: Person,
+  from: Company?,
+  purpose: Purpose?,
+  turn: Int,
+  awaited: List<(Company, Int)>,
+}
+
+fn Promise.covers(self, person: Person, company: Company, purpose: Purpose) -> Bool {
+  @person == person and (@from else company) == company and (@purpose else purpose) == purpose
+}
 
 data Model {
   borrowers: List<Borrower>,
@@ -44,11 +57,17 @@ data Model {
   consents: Set<(Person, Company, Purpose)> = Set(),
   promises: List<Promise> = [],
   minute: Int = 0,
+  turns: List<Moment> = [],  // when each action began
 }
 
 fn Model.may_have(self, company: Company, campaign: Campaign, person: Person) -> Bool {
   (bought, returned) = (@members.has((:buyers, person)), @members.has((:returns, person)))
-  is_in = if campaign.audience == "keepers" { bought and not returned } else { bought or returned }
+  is_in = match campaign {
+    :fall => bought and not returned
+    :poll => bought and returned
+    :spring => bought or returned
+  }
+
   is_in and @consents.has((person, company, campaign.purpose))
 }
 
@@ -81,48 +100,81 @@ fn Model.change(edit self, list: Source, people: List<Person>, is_adding: Bool) 
   }
 }
 
-fn Model.consent(edit self, people: List<Person>, company: Company, purpose: Purpose) {
-  grant(company.name, people.map(person => "{person.name}"), purpose.name)
-  for person in people { @consents.add((person, company, purpose)) }
+// These people were last known to consent at the start of that turn.
+fn Model.consent(edit self, people: List<Person>, company: Company, purpose: Purpose, turn: Int) {
+  skipped = people.filter(person => {
+    @promises.any(promise => promise.turn >= turn and promise.covers(person, company, purpose))
+  })
+
+  reply = grant_as_of(@turns[turn], company.name, people.map(it => "{it.name}"), purpose.name)
+  expect reply.json_at("withdrawn_since") == json.encode(skipped.map(it => "{it.name}"))
+  for person in people {
+    if not skipped.has(person) { @consents.add((person, company, purpose)) }
+  }
 }
 
 fn Model.withdraw(edit self, person: Person, from: Company?, purpose: Purpose?) {
   id = withdraw(person.name, from.map(it => "{it.name}"), purpose.map(it => "{it.name}"))
     .text_at("id")
-  @consents.retain(((who, company, why)) => {
-    who != person or (from else company) != company or (purpose else why) != why
-  })
-
+  var promise = Promise { id, person, from, purpose, turn: @turns.size - 1, awaited: [] }
+  @consents.retain(((who, company, why)) => not promise.covers(who, company, why))
   @remove_the_ineligible()
 
   // It waits for every update so far that takes this person away.
-  var awaited = List<(Company, Int)>()
-  for company in Company.all.filter(company => (from else company) == company) {
+  for company in Company.all {
     for update in @borrowers[Int(company)].updates {
-      is_covered = purpose is none or purpose == update.campaign.purpose
+      is_covered = promise.covers(person, company, update.campaign.purpose)
       if is_covered and update.kind != "add" and update.people.has(person) {
-        awaited.push((company, update.number))
+        promise.awaited.push((company, update.number))
       }
     }
   }
 
-  @promises.push(Promise { id, awaited })
+  @promises.push(promise)
 }
 
-fn Model.lend(edit self, company: Company, campaign: Campaign) {
+// The clock moves by this many minutes at a time.
+const tick = 40
+
+// The loan ends halfway through a tick. The spec doesn't put two loans that end together in order,
+// so each of a partner's gets a tick of its own.
+fn Model.lend(edit self, company: Company, campaign: Campaign, ticks: Int) {
   edit borrower = @borrowers[Int(company)]
   is_new = not borrower.open.has(campaign) and not borrower.ended.has(campaign)
-  reply = lend(company.name, campaign.name, campaign.audience, campaign.purpose.name)
+  var ends_at = @minute + ticks * tick - tick / 2
+  while borrower.ends_at_minute.values().has(ends_at) { ends_at += tick }
+  lasts = 1m * (ends_at - @minute)
+  reply = lend(company.name, campaign.name, campaign.audience, campaign.purpose.name, lasts)
   expect reply.status() == if is_new { 201 } else { 409 }
-  if is_new { borrower.open[campaign] = [] }
+  if is_new {
+    borrower.open[campaign] = []
+    borrower.ends_at_minute[campaign] = ends_at
+  }
+}
+
+fn Borrower.end(edit self, campaign: Campaign, minute: Int) {
+  held = @open.swap_remove(campaign) else return
+  @ended.add(campaign)
+  @announce(campaign, "end", held, minute)
 }
 
 fn Model.end(edit self, company: Company, campaign: Campaign) {
-  edit borrower = @borrowers[Int(company)]
   _ = staff().post("/partners/{company.name}/loans/{campaign.name}/end", "")
-  held = borrower.open.swap_remove(campaign) else return
-  borrower.ended.add(campaign)
-  borrower.announce(campaign, "end", held, @minute)
+  @borrowers[Int(company)].end(campaign, @minute)
+}
+
+// The `early` partner collects before the server has had time to notice the clock.
+fn Model.pass_time(edit self, early: Company?) {
+  move_clock(1m * tick)
+  @minute += tick
+  for edit borrower in @borrowers {
+    for campaign, ends_at in copy borrower.ends_at_minute {
+      if ends_at < @minute { borrower.end(campaign, @minute) }
+    }
+  }
+
+  if early is some(company) { @collect(company) }
+  wait(3s)
 }
 
 fn Model.collect(edit self, company: Company) {
@@ -188,7 +240,14 @@ fn Model.check_promises(self) {
 
 fn pick<T: Copy>(edit rng: random.Rng, choices: [T]) -> T { choices[rng.below(choices.size)] }
 
+// No two turns share a millisecond, so the model needn't break ties.
+fn Model.begin_turn(edit self) {
+  wait(1ms)
+  @turns.push(now())
+}
+
 fn Model.act(edit self, edit rng: random.Rng) {
+  @begin_turn()
   (company, campaign) = (pick(edit rng, Company.all), pick(edit rng, Campaign.all))
   (purpose, list) = (pick(edit rng, Purpose.all), pick(edit rng, Source.all))
   person = pick(edit rng, Person.all)
@@ -196,20 +255,18 @@ fn Model.act(edit self, edit rng: random.Rng) {
 
   match rng.below(24) {
     0..=3 => @change(list, people, is_adding: (rng.below(3) > 0) == (list is :buyers))
-    4..=7 => @consent(people, company, purpose)
+    4 | 5 => @consent(people, company, purpose, @turns.size - 1)
+    6 | 7 => @consent(people, company, purpose, rng.below(@turns.size))
     8 | 9 => @withdraw(
       person,
       pick(edit rng, [none, some(company)]),
       pick(edit rng, [none, some(purpose)]),
     )
-    10 | 11 => @lend(company, campaign)
+    10 | 11 => @lend(company, campaign, pick(edit rng, [1, 2, 99]))
     12 => @end(company, campaign)
     13..=17 => @collect(company)
     18..=20 => @acknowledge(company, pick(edit rng, [1, 2, 99]))
-    21 | 22 => {
-      move_clock(40m)
-      @minute += 40
-    }
+    21 | 22 => @pass_time(early: pick(edit rng, [none, some(company)]))
     else => {
       kill()
       start([])
@@ -225,17 +282,23 @@ test "the server agrees with a plain model" (seed: u64) with scenarios {
     for list in Source.all { add_list(list.name) }
     _ = define_audience("keepers", `{"difference":[{"list":"buyers"},{"list":"returns"}]}`)
     _ = define_audience("everyone", `{"union":[{"list":"buyers"},{"list":"returns"}]}`)
+    _ = define_audience("returners", `{"intersection":[{"list":"buyers"},{"list":"returns"}]}`)
     var model = Model {
       borrowers: Company.all.map(it => Borrower { client: add_partner(it.name, it.min_batch) }),
     }
 
+    var rng = random.new(seed)
+    model.begin_turn()
     model.change(:buyers, copy Person.all, is_adding: true)
+    model.change(:returns, [:cy], is_adding: true)
     for company in Company.all {
-      for purpose in Purpose.all { model.consent(copy Person.all, company, purpose) }
-      for campaign in [Campaign.fall, :spring] { model.lend(company, campaign) }
+      for purpose in Purpose.all { model.consent(copy Person.all, company, purpose, 0) }
+      for campaign in Campaign.all {
+        if rng.below(4) == 0 { continue }
+        model.lend(company, campaign, pick(edit rng, [2, 4, 99]))
+      }
     }
 
-    var rng = random.new(seed)
     for _ in 0..50 {
       model.act(edit rng)
       model.check_promises()
