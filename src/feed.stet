@@ -6,6 +6,7 @@ import server/rules
 import server/verbs { Verbs }
 import ./access { AsPartner }
 import ./loans
+import ./pace
 import ./paging { Wanted }
 import ./placements
 import ./state { Feed, Kind, State, Status, Update, database }
@@ -20,9 +21,6 @@ pub fn add_routes(edit router: http.Router<Text>) {
   router.write("POST /feed/acknowledge", acknowledge_updates)
   router.read("GET /feed/campaigns/:campaign", show_permitted)
 }
-
-// The most stand-ins in one reply. Any one update fits, and so do two batches of any minimum size.
-const page_size = 10_000
 
 data UpdateView is Json {
   number: Int,
@@ -42,14 +40,14 @@ fn collect_updates(caller: AsPartner, request: Request) -> Response {
     tx.allow_when_full()
     name = access.partner_of(tx) else panic("only a partner gets here")
     loans.end_expired(edit state, name, tx.now)
-    http.json_of(200, next_page(edit state, name, tx.now))
+    http.json_of(200, next_page(edit state, name, pace.current().reply_size, tx.now))
   })
 }
 
 // An addition is only numbered for the reply that carries it. So a customer who withdraws before
 // then is never sent, and a removal never queues behind additions that haven't been collected.
-fn next_page(edit state: State, name: Str, now: Moment) -> Collected {
-  var (through, room) = (feed_of(state, name).acknowledged, page_size)
+fn next_page(edit state: State, name: Str, reply_size: Size, now: Moment) -> Collected {
+  var (through, room) = (feed_of(state, name).acknowledged, reply_size)
   for row in state.updates.all().under(name) {
     size = max(row.value().stand_ins.size, 1)
     if size > room { break }

@@ -5,6 +5,7 @@ import server/http { Created, Reply, Request, Response, Staff }
 import server/jobs
 import server/saved_state { Tx }
 import server/verbs { Verbs }
+import ./pace
 import ./paging { Page, Wanted }
 import ./placements
 import ./state { Loan, LoanKey, Name, State, Update, database }
@@ -20,7 +21,6 @@ pub fn add_routes(edit router: http.Router<Text>) {
 }
 
 const max_open_loans = 1_000
-const rows_per_step = 1_000
 
 data NewLoan is Json { campaign: Name, audience: Name, purpose: Name, ends_at: Moment }
 
@@ -101,6 +101,7 @@ fn step(edit state: State, edit tx: Tx, key: LoanKey) {
 
 // Looks at the next customers who consent. Any change to one who was passed reconciles them again.
 fn fill(edit state: State, key: LoanKey, loan: Loan, after: Str, now: Moment) {
+  rows_per_step = pace.current().rows_per_step
   consents = state.consents.all_with_key(it => it.partner_and_purpose, (key.0, loan.purpose))
   customers = consents.after(after).limit(rows_per_step).keys().map(consent => copy consent.0)
   placements.reconcile(edit state, key, customers, now)
@@ -120,6 +121,7 @@ fn fill(edit state: State, key: LoanKey, loan: Loan, after: Str, now: Moment) {
 }
 
 fn clear(edit state: State, key: LoanKey, loan: Loan, now: Moment) {
+  rows_per_step = pace.current().rows_per_step
   rows = state.placements.all_by(it => it.loan).under(key).limit(rows_per_step).keys()
   for row in rows { state.placements.remove(row) }
   next_step_at = if rows.size < rows_per_step { none } else { some(soon(loan, now)) }
@@ -128,7 +130,8 @@ fn clear(edit state: State, key: LoanKey, loan: Loan, now: Moment) {
 
 // A step has to give its row a new time, even if the clock hasn't moved.
 fn soon(loan: Loan, now: Moment) -> Moment {
-  if loan.next_step_at == now { now + 1ms } else { now }
+  next = now + pace.current().pause
+  if loan.next_step_at == next { next + 1ms } else { next }
 }
 
 data LoanView is Json {

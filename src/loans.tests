@@ -92,6 +92,17 @@ test "a loan ends on time, and its customers are forgotten once the partner ackn
   })
 }
 
+test "a loan ends on time after a restart" {
+  with_server(() => {
+    _ = lend_buyers("acme", ["ann"], lasts: 1h)
+    kill()
+    start([])
+    move_clock(1h)
+    wait(3s)
+    expect status() == "ending"
+  })
+}
+
 test "nobody is added after a loan's end, even before its step has run" {
   with_server(() => {
     acme = lend_buyers("acme", ["ann"], lasts: 1h)

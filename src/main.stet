@@ -15,6 +15,7 @@ import ./withdrawals
 import ./loans
 import ./feed
 import ./customers
+import ./pace { Pace }
 import ./state { database }
 
 fn add_routes(edit router: http.Router<Text>) {
@@ -29,7 +30,9 @@ fn add_routes(edit router: http.Router<Text>) {
   router.health("/healthz", () => true)
 }
 
-pub fn main() {
+pub fn main() { serve(Pace {}) }
+
+pub fn serve(pace: Pace) {
   system.private_file_modes()  // so that this machine's other users can't read what it saves
   host = settings.host("HOST") else "127.0.0.1"
   port = settings.port("PORT") else 8080
@@ -38,7 +41,7 @@ pub fn main() {
 
   // Check the settings first, since opening the data may upgrade it, and that can't be undone.
   http_config.validate(host)
-  with saved_state.Store = database.open() {
+  with saved_state.Store = database.open(), settings.Given = settings.give(pace) {
     cores.each(config.core_count(port), _ => {
       http.serve(
         host,

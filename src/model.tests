@@ -5,10 +5,12 @@ import random
 import server/scenarios { TestClient, kill, move_clock, start, wait }
 import ./scenes {
   Received, acknowledge, add_list, add_partner, change_list, collect, define_audience, grant_as_of,
-  lend, now, staff, with_server, withdraw,
+  lend, now, staff, withdraw,
 }
+import ./slow_server { reply_size, with_slow_server }
 
-type Person = ann | bo | cy
+// An action takes away at most four of them, so any one update fits in a reply.
+type Person = ann | bo | cy | di | ed
 type Source = buyers | returns
 type Purpose = ads | survey
 
@@ -179,25 +181,31 @@ fn Model.pass_time(edit self, early: Company?) {
 
 fn Model.collect(edit self, company: Company) {
   var borrower = copy @borrowers[Int(company)]
-  is_behind = borrower.updates[borrower.acknowledged..].any(update => @minute - update.minute >= 60)
-  for campaign in Campaign.all {
-    held = copy borrower.open.get(campaign) else continue
-    waiting = Person.all.filter(it => @may_have(company, campaign, it) and not held.has(it))
-    if is_behind or waiting.size < company.min_batch { continue }
-    borrower.announce(campaign, "add", waiting, @minute)
-    borrower.open[campaign] = held + waiting
-  }
-
   received = collect(borrower.client)
-  for update in borrower.updates[borrower.acknowledged..] {
-    for person in update.people {
-      if not borrower.stand_ins.has(person) {
-        borrower.stand_ins[person] = look_up(person, company)
-      }
+  for person in Person.all {
+    if not borrower.stand_ins.has(person) and look_up(person, company) is some(stand_in) {
+      borrower.stand_ins[person] = stand_in
     }
   }
 
-  expect received == borrower.updates[borrower.acknowledged..].map(update => Received {
+  is_behind = borrower.owed().any(update => @minute - update.minute >= 60)
+  for campaign in Campaign.all {
+    held = copy borrower.open.get(campaign) else continue
+    waiting = Person.all.filter(it => @may_have(company, campaign, it) and not held.has(it))
+    size = largest_batch(waiting.size, company.min_batch, reply_size - size_of(borrower.owed()))
+    if is_behind or size == 0 { continue }
+
+    // If they don't all fit, the server chooses who goes.
+    sent = received.first_where(it => it.number == borrower.updates.size + 1)?.stand_ins else []
+    chosen = waiting.filter(it => borrower.stand_ins.get(it) is some(name) and sent.has(name))
+    expect chosen.size == size
+    borrower.announce(campaign, "add", chosen, @minute)
+    borrower.open[campaign] = held + chosen
+  }
+
+  var page = copy borrower.owed()
+  while size_of(page) > reply_size { _ = page.pop() }
+  expect received == page.map(update => Received {
     number: update.number,
     campaign: update.campaign.name,
     kind: update.kind,
@@ -209,8 +217,23 @@ fn Model.collect(edit self, company: Company) {
     expect permitted == json.encode(borrower.disguise(held))
   }
 
-  borrower.collected = borrower.updates.size
+  borrower.collected = borrower.acknowledged + page.size
   @borrowers[Int(company)] = borrower
+}
+
+fn Borrower.owed(self) -> [Expected] { @updates[@acknowledged..] }
+
+fn size_of(updates: [Expected]) -> Int {
+  updates.sum(update => if update.kind == "end" { 1 } else { update.people.size })
+}
+
+// A batch leaves either nobody behind, or enough for another.
+fn largest_batch(waiting: Int, minimum: Int, room: Int) -> Int {
+  for size in reverse minimum..min(waiting, room) + 1 {
+    if size == waiting or waiting - size >= minimum { return size }
+  }
+
+  0
 }
 
 fn Borrower.disguise(self, people: [Person]) -> List<Text> {
@@ -219,13 +242,16 @@ fn Borrower.disguise(self, people: [Person]) -> List<Text> {
 
 data Holder is json.Json { partner: Text, stand_in: Text }
 
-fn look_up(person: Person, company: Company) -> Text {
+fn look_up(person: Person, company: Company) -> Text? {
   holders = json.decode<List<Holder>>(staff().get("/customers/{person.name}").json_at("holders"))
-  holders.first_where(holder => holder.partner == company.name)?.stand_in else panic("no holder")
+  holders.first_where(holder => holder.partner == company.name)?.stand_in
 }
 
 fn Model.acknowledge(edit self, company: Company, count: Int) {
   edit borrower = @borrowers[Int(company)]
+  unseen = json.object().put("through", borrower.collected + 1).finish()
+  expect borrower.client.post("/feed/acknowledge", unseen).status() == 409
+
   borrower.acknowledged = min(borrower.acknowledged + count, borrower.collected)
   acknowledge(borrower.client, borrower.acknowledged)
 }
@@ -278,7 +304,7 @@ fn Model.act(edit self, edit rng: random.Rng) {
 
 test "the server agrees with a plain model" (seed: u64) with scenarios {
   set_time_limit(120s)
-  with_server(() => {
+  with_slow_server(() => {
     for list in Source.all { add_list(list.name) }
     _ = define_audience("keepers", `{"difference":[{"list":"buyers"},{"list":"returns"}]}`)
     _ = define_audience("everyone", `{"union":[{"list":"buyers"},{"list":"returns"}]}`)

@@ -3,7 +3,7 @@ import json { Json }
 import server/scenarios { Reply, TestClient, as_user, checkpoint, wait }
 import ./main
 
-const staff_token = "a-long-token-for-the-staff"
+pub const staff_token = "a-long-token-for-the-staff"
 
 pub fn with_server(scene: fn()) {
   scenarios.run(main.main, settings: ["STAFF_TOKENS=mia:{staff_token}"], scene)

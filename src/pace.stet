@@ -1,0 +1,13 @@
+// How much the server does at a time. Tests give it a slower pace, so that a few customers are
+// enough to fill a reply, or to keep a loan filling.
+import settings
+
+pub data Pace {
+  // The most stand-ins in a reply. Any one update fits, and so do two batches of any minimum size.
+  reply_size: Size = 10_000,
+  // How many customers one step of a loan fills in or clears, and how long until its next step.
+  rows_per_step: Size = 1_000,
+  pause: Duration = 0s,
+}
+
+pub fn current() -> Pace { settings.Given<Pace>.get() }
