@@ -32,6 +32,7 @@
   it's complete it stays so, even if the customer consents again.
 - Additions are numbered when the partner collects, so a customer who withdraws before then is never
   sent. The minimum applies to each loan separately, and is from 1 to 5,000.
+- Nobody is sent from a loan while it's `filling`, since that goes in the order of real identifiers.
 - An acknowledged update is deleted, and isn't shown again. So `POST /feed/collect` ignores
   `idempotency-key`.
 - Updates come in order, so if the unacknowledged ones fill a reply, a later removal is shown once

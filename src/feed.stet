@@ -77,9 +77,12 @@ fn release_additions(edit state: State, name: Str, room: Int, now: Moment) {
 
   partner = state.partners.get(name) else panic("a partner is never removed")
   var room_left = room
-  for key in state.loans.all_with_key(it => it.open, name).keys() {
+  for (key, loan) in state.loans.all_with_key(it => it.open, name).to_list() {
     invariant only_publishes(old state, state) and misplaces_nobody(old state, state)
     invariant removes_nobody(old state, state)
+
+    // A loan fills in the order of the real identifiers, which its early batches would show.
+    if loan.stage is not :active { continue }
 
     size = batch_size(placements.count(state, key, :waiting), partner.min_batch, room_left)
     if size > 0 { placements.send(edit state, key, size, now) }

@@ -1,11 +1,12 @@
 // Runs generated actions on the server, and on a plain model that's written from SPEC.md. The model
 // works every audience out from nothing after each action, and calls none of the server's code.
+// What it expects doesn't depend on the people's identifiers, which each run shuffles.
 import json
 import random
 import server/scenarios { TestClient, kill, move_clock, start, wait }
 import ./scenes {
   Received, acknowledge, add_list, add_partner, change_list, collect, define_audience, grant_as_of,
-  lend, now, staff, withdraw,
+  lend, now, numbered, staff, withdraw,
 }
 import ./slow_server { reply_size, with_slow_server }
 
@@ -33,6 +34,7 @@ data Borrower {
   open: Map<Campaign, List<Person>> = Map(),  // those who have been added, and not removed
   ended: Set<Campaign> = Set(),
   ends_at_minute: Map<Campaign, Int> = Map(),
+  filling_since_minute: Map<Campaign, Int> = Map(),
   updates: List<Expected> = [],
   collected: Int = 0,
   acknowledged: Int = 0,
@@ -55,12 +57,15 @@ fn Promise.covers(self, person: Person, company: Company, purpose: Purpose) -> B
 
 data Model {
   borrowers: List<Borrower>,
+  identifiers: List<Text>,
   members: Set<(Source, Person)> = Set(),
   consents: Set<(Person, Company, Purpose)> = Set(),
   promises: List<Promise> = [],
   minute: Int = 0,
   turns: List<Moment> = [],  // when each action began
 }
+
+fn Model.id(self, person: Person) -> Text { @identifiers[Int(person)] }
 
 fn Model.may_have(self, company: Company, campaign: Campaign, person: Person) -> Bool {
   (bought, returned) = (@members.has((:buyers, person)), @members.has((:returns, person)))
@@ -90,7 +95,7 @@ fn Model.remove_the_ineligible(edit self) {
 }
 
 fn Model.change(edit self, list: Source, people: List<Person>, is_adding: Bool) {
-  names = people.map(person => "{person.name}")
+  names = people.map(person => @id(person))
   _ = if is_adding {
     change_list(list.name, add: names)
   } else {
@@ -108,15 +113,19 @@ fn Model.consent(edit self, people: List<Person>, company: Company, purpose: Pur
     @promises.any(promise => promise.turn >= turn and promise.covers(person, company, purpose))
   })
 
-  reply = grant_as_of(@turns[turn], company.name, people.map(it => "{it.name}"), purpose.name)
-  expect reply.json_at("withdrawn_since") == json.encode(skipped.map(it => "{it.name}"))
+  reply = grant_as_of(@turns[turn], company.name, people.map(it => @id(it)), purpose.name)
+  expect reply.json_at("withdrawn_since") == json.encode(skipped.map(it => @id(it)))
   for person in people {
     if not skipped.has(person) { @consents.add((person, company, purpose)) }
   }
 }
 
+fn Model.all_consent(edit self, company: Company) {
+  for purpose in Purpose.all { @consent(copy Person.all, company, purpose, @turns.size - 1) }
+}
+
 fn Model.withdraw(edit self, person: Person, from: Company?, purpose: Purpose?) {
-  id = withdraw(person.name, from.map(it => "{it.name}"), purpose.map(it => "{it.name}"))
+  id = withdraw(@id(person), from.map(it => "{it.name}"), purpose.map(it => "{it.name}"))
     .text_at("id")
   var promise = Promise { id, person, from, purpose, turn: @turns.size - 1, awaited: [] }
   @consents.retain(((who, company, why)) => not promise.covers(who, company, why))
@@ -151,12 +160,14 @@ fn Model.lend(edit self, company: Company, campaign: Campaign, ticks: Int) {
   if is_new {
     borrower.open[campaign] = []
     borrower.ends_at_minute[campaign] = ends_at
+    if reply.text_at("status") == "filling" { borrower.filling_since_minute[campaign] = @minute }
   }
 }
 
 fn Borrower.end(edit self, campaign: Campaign, minute: Int) {
   held = @open.swap_remove(campaign) else return
   @ended.add(campaign)
+  _ = @filling_since_minute.swap_remove(campaign)
   @announce(campaign, "end", held, minute)
 }
 
@@ -175,15 +186,32 @@ fn Model.pass_time(edit self, early: Company?) {
     }
   }
 
-  if early is some(company) { @collect(company) }
+  if early is some(company) and @borrowers[Int(company)].filling_since_minute.is_empty() {
+    @collect(company)
+  }
+
   wait(3s)
+  for company in Company.all { @notice_filled(company) }
+}
+
+// The slow server takes one step in each tick, so a loan is full by the second.
+fn Model.notice_filled(edit self, company: Company) {
+  edit filling = @borrowers[Int(company)].filling_since_minute
+  for campaign, since in copy filling {
+    status = staff().get("/partners/{company.name}/loans/{campaign.name}").text_at("status")
+    if status == "active" {
+      _ = filling.swap_remove(campaign)
+    } else {
+      expect status == "filling" and @minute - since < 2 * tick
+    }
+  }
 }
 
 fn Model.collect(edit self, company: Company) {
   var borrower = copy @borrowers[Int(company)]
   received = collect(borrower.client)
   for person in Person.all {
-    if not borrower.stand_ins.has(person) and look_up(person, company) is some(stand_in) {
+    if not borrower.stand_ins.has(person) and look_up(@id(person), company) is some(stand_in) {
       borrower.stand_ins[person] = stand_in
     }
   }
@@ -193,7 +221,7 @@ fn Model.collect(edit self, company: Company) {
     held = copy borrower.open.get(campaign) else continue
     waiting = Person.all.filter(it => @may_have(company, campaign, it) and not held.has(it))
     size = largest_batch(waiting.size, company.min_batch, reply_size - size_of(borrower.owed()))
-    if is_behind or size == 0 { continue }
+    if is_behind or size == 0 or borrower.filling_since_minute.has(campaign) { continue }
 
     // If they don't all fit, the server chooses who goes.
     sent = received.first_where(it => it.number == borrower.updates.size + 1)?.stand_ins else []
@@ -242,8 +270,8 @@ fn Borrower.disguise(self, people: [Person]) -> List<Text> {
 
 data Holder is json.Json { partner: Text, stand_in: Text }
 
-fn look_up(person: Person, company: Company) -> Text? {
-  holders = json.decode<List<Holder>>(staff().get("/customers/{person.name}").json_at("holders"))
+fn look_up(customer: Str, company: Company) -> Text? {
+  holders = json.decode<List<Holder>>(staff().get("/customers/{customer}").json_at("holders"))
   holders.first_where(holder => holder.partner == company.name)?.stand_in
 }
 
@@ -309,20 +337,25 @@ test "the server agrees with a plain model" (seed: u64) with scenarios {
     _ = define_audience("keepers", `{"difference":[{"list":"buyers"},{"list":"returns"}]}`)
     _ = define_audience("everyone", `{"union":[{"list":"buyers"},{"list":"returns"}]}`)
     _ = define_audience("returners", `{"intersection":[{"list":"buyers"},{"list":"returns"}]}`)
+    var rng = random.new(seed), identifiers = numbered(Person.all.size)
+    rng.shuffle(edit identifiers)
     var model = Model {
+      identifiers,
       borrowers: Company.all.map(it => Borrower { client: add_partner(it.name, it.min_batch) }),
     }
 
-    var rng = random.new(seed)
     model.begin_turn()
     model.change(:buyers, copy Person.all, is_adding: true)
     model.change(:returns, [:cy], is_adding: true)
     for company in Company.all {
-      for purpose in Purpose.all { model.consent(copy Person.all, company, purpose, 0) }
+      // A loan that's made before anyone consents has nobody to fill in.
+      if rng.below(3) == 0 { model.all_consent(company) }
       for campaign in Campaign.all {
         if rng.below(4) == 0 { continue }
         model.lend(company, campaign, pick(edit rng, [2, 4, 99]))
       }
+
+      model.all_consent(company)
     }
 
     for _ in 0..50 {

@@ -51,6 +51,7 @@ pub fn additions_are_allowed(before: State, after: State, now: Moment) -> Bool {
     partner = before.partners.get(name) else return false
     loan = after.loans.get((name, update.campaign)) else return false
     update.stand_ins.size >= partner.min_batch
+      and loan.stage is :active
       and now < loan.ends_at
       and not is_suspended(before, name, now)
   })

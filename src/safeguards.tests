@@ -87,6 +87,12 @@ test "a batch can't be small, or go to a partner who is behind" {
   expect broken_by(send_one, before: state).contains("full batches")
 }
 
+test "no batch goes out while its loan is filling" {
+  var state = sample()
+  _ = state.loans.update(("acme", "spring"), loan => { loan.stage = :filling(after: "bo") })
+  expect broken_by(send_one, before: state).contains("full batches")
+}
+
 test "a permitted list and its updates can't part ways" {
   ann: PlacementKey = ("ann", "acme", "spring")
   expect broken_by(state => state.placements.remove(ann)).contains("never delayed")
