@@ -26,6 +26,8 @@
 ## Other rules
 - Consent is opt-in, and names one partner and one purpose. It can be given again after a withdrawal,
   by an `as_of` that's at least a millisecond later. An `as_of` in the future is refused.
+- A consent keeps the latest `as_of` that it was given. A withdrawal is never dated before a consent
+  that it ends, so its `at` can be ahead of a clock that was set back.
 - A withdrawal is accepted for any customer, even an unknown one, and for any purpose. Its
   `consents_ended` shows whether it matched anything.
 - A withdrawal also waits for earlier removals of that customer that haven't been acknowledged. Once

@@ -26,7 +26,8 @@ fn grant(caller: Staff<Text>, request: Request, wanted: Grant) -> Response {
       if has_withdrawn_since(state, customer, wanted) {
         withdrawn_since.push(customer)
       } else {
-        state.consents.put((customer, wanted.partner, wanted.purpose), wanted.as_of)
+        key = (customer, wanted.partner, wanted.purpose)
+        state.consents.put(key, max(wanted.as_of, state.consents.get(key) else wanted.as_of))
         granted.push(customer)
       }
     }

@@ -1,5 +1,5 @@
 import time
-import server/scenarios { wait }
+import server/scenarios { move_clock, wait }
 import ./scenes { add_partner, grant_as_of, now, staff, with_server, withdraw }
 
 with scenarios
@@ -34,6 +34,22 @@ test "only a later consent undoes a withdrawal" {
     expect grant_as_of(at, "acme", ["ann"], "survey").int_at("granted") == 1
     expect grant_as_of(at + 1ms, "acme", ["ann"]).int_at("granted") == 1
     expect staff().get("/withdrawals/{withdrawal.text_at("id")}").body == withdrawal.body
+  })
+}
+
+test "a consent that was withdrawn can't be sent again, even if the clock was set back between" {
+  is_retried_late = each(false, true)
+  with_server(() => {
+    _ = add_partner("acme")
+    as_of = now()
+    expect grant_as_of(as_of, "acme", ["ann"]).int_at("granted") == 1
+    if is_retried_late { _ = grant_as_of(as_of - 24h, "acme", ["ann"]) }
+
+    move_clock(-1h)
+    expect withdraw("ann").int_at("consents_ended") == 1
+    move_clock(2h)
+    expect grant_as_of(as_of, "acme", ["ann"]).int_at("granted") == 0
+    expect grant_as_of(now(), "acme", ["ann"]).int_at("granted") == 1
   })
 }
 

@@ -46,6 +46,7 @@ fn carry_out(edit state: State, customer: Str, scope: Scope, now: Moment) -> Wit
   // Once a partner has acknowledged what's awaited of it, it can't hold the customer.
   claim covers_every_holder(state, customer, scope, result.awaited)
 
+  at = date_for(state, customer, scope, now)
   consents_ended = end_consents(edit state, customer, scope)
   keys = state.placements.keys_in(:under(customer))
   for done, (_, partner, campaign) in keys {
@@ -56,13 +57,19 @@ fn carry_out(edit state: State, customer: Str, scope: Scope, now: Moment) -> Wit
     placements.reconcile(edit state, (partner, campaign), [customer], now)
   }
 
-  Withdrawal {
-    customer,
-    scope,
-    at: now,
-    consents_ended,
-    awaited: awaited_from(state, customer, scope),
+  Withdrawal { customer, scope, at, consents_ended, awaited: awaited_from(state, customer, scope) }
+}
+
+// This is now, unless the clock has been set back. Then a consent that the withdrawal ends could
+// look newer than it, and undo it by being sent again.
+fn date_for(state: State, customer: Str, scope: Scope, now: Moment) -> Moment {
+  var latest = now
+  for key in state.consents.keys_in(:under(customer)) {
+    as_of = state.consents.get(key) else panic("it has just been found")
+    if scope.covers(key.1, key.2) and as_of.ms() > latest.ms() { latest = as_of }
   }
+
+  latest
 }
 
 // Returns how many there were.
