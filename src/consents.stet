@@ -5,6 +5,7 @@ import server/http { Request, Response, Staff }
 import server/verbs { Verbs }
 import ./placements
 import ./state { Customers, LoanKey, Name, State, database }
+import ./terms { takes_back }
 
 pub fn add_routes(edit router: http.Router<Text>) {
   router.with(placements.large_change, group => group.write("POST /consents", grant))
@@ -39,6 +40,12 @@ fn grant(caller: Staff<Text>, request: Request, wanted: Grant) -> Response {
 }
 
 fn has_withdrawn_since(state: State, customer: Str, wanted: Grant) -> Bool {
+  claim result == any id: Text {
+    state.withdrawals.row(id) is some(withdrawal)
+      and takes_back(withdrawal, (customer, wanted.partner, wanted.purpose))
+      and withdrawal.at.ms() >= wanted.as_of.ms()
+  }
+
   state.withdrawals.all_with_key(it => it.customer, customer).values().any(withdrawal => {
     withdrawal.at.ms() >= wanted.as_of.ms()
       and withdrawal.scope.covers(wanted.partner, wanted.purpose)

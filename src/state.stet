@@ -75,6 +75,11 @@ pub data WithdrawalIndexes { customer: store.Index<Text>, awaited: store.Index<(
 
 pub WithdrawalIndexes is store.Indexes<Text, Withdrawal> {
   fn add_keys(edit self, _id: Text, withdrawal: Withdrawal) {
+    // The proofs find a customer's withdrawals by this index.
+    claim every customer: Text {
+      @customer.has(customer) == ((old @customer).has(customer) or customer == withdrawal.customer)
+    }
+
     @customer.add(withdrawal.customer)
     for partner, update in withdrawal.awaited { @awaited.add((partner, update)) }
   }
@@ -218,9 +223,13 @@ pub State is saved_state.Stored {
       safeguards.updates_are_true(before, after),
     )
 
-    // This is about rows that the change didn't touch too, so it's only proved.
+    // These are about rows that the change didn't touch too, so they're only proved.
     if not tx.skips_proof {
       proved require if terms.nobody_is_misplaced(before) { terms.nobody_is_misplaced(after) }
+      proved require terms.consents_end_for_good(before, after)
+      proved require if terms.no_withdrawal_is_undone(before) {
+        terms.no_withdrawal_is_undone(after)
+      }
     }
   }
 }

@@ -1,6 +1,6 @@
 // The terms that the proofs are stated in. None of this runs.
 import ./formula { takes_in }
-import ./state { Loan, Placement, PlacementKey, Scope, State }
+import ./state { ConsentKey, Loan, Placement, PlacementKey, Scope, State, Withdrawal }
 
 // Updates may have been published, but no partner has collected or acknowledged any, and those that
 // were there are unchanged.
@@ -116,5 +116,39 @@ spec fn has_new_removal(
 pub spec fn removes_nobody(before: State, after: State) -> Bool {
   every key: PlacementKey {
     if before.placements.row(key)?.status == :sent { after.placements.row(key)?.status == :sent }
+  }
+}
+
+// Each consent is newer than every withdrawal that covers it.
+pub spec fn no_withdrawal_is_undone(state: State) -> Bool {
+  every id: Text, key: ConsentKey {
+    if state.withdrawals.row(id) is some(withdrawal)
+        and state.consents.row(key) is some(as_of)
+        and takes_back(withdrawal, key) {
+      withdrawal.at.ms() < as_of.ms()
+    }
+  }
+}
+
+pub proof fn no_withdrawal_is_undone_at_first() { claim no_withdrawal_is_undone(State {}) }
+
+pub spec fn takes_back(withdrawal: Withdrawal, key: ConsentKey) -> Bool {
+  withdrawal.customer == key.0 and withdrawal.scope.covers(key.1, key.2)
+}
+
+// A consent never gets older, and only goes with a withdrawal that's at least as new. So once it's
+// gone, sending it again can't bring it back, whatever the clock has done.
+pub spec fn consents_end_for_good(before: State, after: State) -> Bool {
+  every key: ConsentKey {
+    if before.consents.row(key) is some(was) {
+      match after.consents.row(key) {
+        some(as_of) => as_of >= was
+        none => any id: Text {
+          after.withdrawals.row(id) is some(withdrawal)
+            and takes_back(withdrawal, key)
+            and withdrawal.at.ms() >= was.ms()
+        }
+      }
+    }
   }
 }

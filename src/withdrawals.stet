@@ -9,6 +9,7 @@ import ./placements
 import ./state { ConsentKey, Customer, Name, PlacementKey, Scope, State, Withdrawal, database }
 import ./terms {
   covers_every_holder, misplaces_nobody, is_misplaced, only_publishes, publishes_removals,
+  takes_back,
 }
 import ./updates
 
@@ -39,8 +40,16 @@ fn create(caller: Staff<Text>, request: Request, new: NewWithdrawal) -> Response
 fn carry_out(edit state: State, customer: Str, scope: Scope, now: Moment) -> Withdrawal {
   claim only_publishes(old state, state) and misplaces_nobody(old state, state)
   claim publishes_removals(old state, state)
-  claim every partner: Text, purpose: Text {
-    if scope.covers(partner, purpose) { state.consents.row((customer, partner, purpose)) is none }
+  claim every key: ConsentKey {
+    state.consents.row(key)
+      == if takes_back(result, key) { none } else { (old state).consents.row(key) }
+  }
+
+  claim result.customer == customer and result.scope == scope
+  claim every key: ConsentKey {
+    if (old state).consents.row(key) is some(as_of) and takes_back(result, key) {
+      result.at.ms() >= as_of.ms()
+    }
   }
 
   // Once a partner has acknowledged what's awaited of it, it can't hold the customer.
@@ -63,8 +72,21 @@ fn carry_out(edit state: State, customer: Str, scope: Scope, now: Moment) -> Wit
 // This is now, unless the clock has been set back. Then a consent that the withdrawal ends could
 // look newer than it, and undo it by being sent again.
 fn date_for(state: State, customer: Str, scope: Scope, now: Moment) -> Moment {
+  claim every key: ConsentKey {
+    if state.consents.row(key) is some(as_of) and key.0 == customer and scope.covers(key.1, key.2) {
+      result.ms() >= as_of.ms()
+    }
+  }
+
   var latest = now
-  for key in state.consents.keys_in(:under(customer)) {
+  keys = state.consents.keys_in(:under(customer))
+  for done, key in keys {
+    invariant every earlier in keys[..done] {
+      if state.consents.row(earlier) is some(as_of) and scope.covers(earlier.1, earlier.2) {
+        latest.ms() >= as_of.ms()
+      }
+    }
+
     as_of = state.consents.get(key) else panic("it has just been found")
     if scope.covers(key.1, key.2) and as_of.ms() > latest.ms() { latest = as_of }
   }
