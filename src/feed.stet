@@ -47,14 +47,17 @@ fn collect_updates(caller: AsPartner, request: Request) -> Response {
 // An addition is only numbered for the reply that carries it. So a customer who withdraws before
 // then is never sent, and a removal never queues behind additions that haven't been collected.
 fn next_page(edit state: State, name: Str, reply_size: Size, now: Moment) -> Collected {
-  var (through, room) = (feed_of(state, name).acknowledged, reply_size)
-  for row in state.updates.all().under(name) {
-    size = max(row.value().stand_ins.size, 1)
-    if size > room { break }
-    room -= size
-    through = row.key().1
-  }
+  spec was = feed_of(old state, name)
 
+  // The reply has the oldest updates that are owed, in order, and only those count as collected.
+  claim every at, shown in result.updates { shows(shown, state, name, was.acknowledged + 1 + at) }
+  claim state.feeds.row(name) is some(feed)
+    and feed.collected == max(was.collected, was.acknowledged + result.updates.size)
+    and result.last_update == feed.last
+    and result.updates.is_empty() == (feed.acknowledged == feed.last)
+
+  (fitting, room) = fit_owed(state, name, reply_size)
+  var through = fitting
   is_suspended = updates.is_suspended(state, name, now)
   if through == feed_of(state, name).last and not is_suspended {
     release_additions(edit state, name, room, now)
@@ -63,12 +66,25 @@ fn next_page(edit state: State, name: Str, reply_size: Size, now: Moment) -> Col
 
   feed = feed_of(state, name)
   if through > feed.collected { state.feeds.put(name, Feed { ..feed, collected: through }) }
-  page = state.updates.all().under(name).through((name, through))
   Collected {
-    updates: page.map(row => view(state, name, row.key().1, row.value())),
+    updates: views(state, name, feed.acknowledged, through),
     last_update: feed.last,
     is_suspended,
   }
+}
+
+// Returns the number of the last update that fits in a reply, and the room that's left. The first
+// always goes, or one that was too large would hold up every later removal.
+fn fit_owed(state: State, name: Str, reply_size: Size) -> (Int, Int) {
+  feed = feed_of(state, name)
+  var room: Int = reply_size
+  for number in feed.acknowledged + 1..feed.last + 1 {
+    size = updates.read(state, name, number, update => max(update.stand_ins.size, 1))
+    if size > room and number > feed.acknowledged + 1 { return (number - 1, room) }
+    room = max(room - size, 0)
+  }
+
+  (feed.last, room)
 }
 
 fn release_additions(edit state: State, name: Str, room: Int, now: Moment) {
@@ -103,6 +119,21 @@ fn batch_size(waiting: Size, minimum: Size, room: Size) -> Size {
   if size >= minimum { size } else { 0 }
 }
 
+fn views(state: State, name: Str, after: Int, through: Int) -> List<UpdateView> {
+  claim result.size == max(through - after, 0)
+  claim every at, shown in result { shows(shown, state, name, after + 1 + at) }
+
+  var all = List<UpdateView>()
+  for number in after + 1..through + 1 {
+    invariant all.size == number - after - 1
+    invariant every at, shown in all { shows(shown, state, name, after + 1 + at) }
+
+    all.push(updates.read(state, name, number, update => view(state, name, number, update)))
+  }
+
+  all
+}
+
 fn view(state: State, name: Str, number: Int, update: Update) -> UpdateView {
   loan = state.loans.get((name, update.campaign)) else panic("a loan is never removed")
   UpdateView {
@@ -114,30 +145,51 @@ fn view(state: State, name: Str, number: Int, update: Update) -> UpdateView {
   }
 }
 
+// It's this partner's own update, with all of its stand-ins and nothing else, in sorted order.
+spec fn shows(shown: UpdateView, state: State, name: Str, number: Int) -> Bool {
+  update = state.updates.row((name, number)) else return false
+  shown.number == number
+    and shown.campaign == update.campaign
+    and shown.purpose == state.loans.row((name, update.campaign))?.purpose
+    and shown.kind == update.kind
+    and shown.stand_ins.is_sorted()
+    and every stand_in: Text {
+      shown.stand_ins.has(stand_in) == update.stand_ins.has(stand_in)
+    }
+}
+
 data Acknowledgement is Json { through: Size }
 
 fn acknowledge_updates(caller: AsPartner, request: Request, sent: Acknowledgement) -> Response {
   database.write(request, caller.signed_in, (state, tx) => {
     tx.allow_when_full()
     name = access.partner_of(tx) else panic("only a partner gets here")
-    feed = feed_of(state, name)
-    if sent.through > feed.collected {
-      fail error.conflict("That update hasn't been collected.", code: "not_collected")
-    }
-
-    if sent.through > feed.acknowledged {
-      for (_, update) in state.updates.remove_range(:between((name, 1), (name, sent.through + 1))) {
-        if update.kind is :end {
-          loans.start_clearing(edit state, (name, update.campaign), tx.now)
-        }
-      }
-
-      state.feeds.put(name, Feed { ..feed, acknowledged: sent.through })
-      state.acknowledgements.insert((name, sent.through), tx.now)
-    }
-
+    confirm(edit state, name, sent.through, tx.now)
     http.empty(204)
   })
+}
+
+fn confirm(edit state: State, name: Str, through: Size, now: Moment) {
+  spec was = feed_of(old state, name)
+  claim succeeds == (through <= was.collected)
+  claim if succeeds {
+    state.feeds.row(name)?.acknowledged == max(was.acknowledged, through)
+  }
+
+  feed = feed_of(state, name)
+  if through > feed.collected {
+    fail error.conflict("That update hasn't been collected.", code: "not_collected")
+  }
+
+  if through <= feed.acknowledged { return }
+  for (_, update) in state.updates.remove_range(:between((name, 1), (name, through + 1))) {
+    if update.kind is :end {
+      loans.start_clearing(edit state, (name, update.campaign), now)
+    }
+  }
+
+  state.feeds.put(name, Feed { ..feed, acknowledged: through })
+  state.acknowledgements.insert((name, through), now)
 }
 
 // What applying every update up to `last_update` gives.

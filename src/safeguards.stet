@@ -27,6 +27,12 @@ pub fn only_partner_confirms(before: State, after: State, tx: Tx) -> Bool {
   })
 }
 
+pub fn only_collected_is_acknowledged(before: State, after: State) -> Bool {
+  after.feeds.all_changes(before.feeds, (_, was, feed) => {
+    (feed?.acknowledged else 0) <= (was?.collected else 0)
+  })
+}
+
 pub fn updates_are_kept(before: State, after: State) -> Bool {
   after.updates.all_changes(before.updates, ((name, number), was, update) => {
     old_feed = before.feeds.get(name) else return false

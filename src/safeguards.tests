@@ -66,6 +66,12 @@ test "only the partner itself acknowledges, and until then its update stays" {
   expect broken_by(state => state.updates.remove(("acme", 1))).contains("an update stays")
 }
 
+test "no change both collects an update and acknowledges it" {
+  var state = sample()
+  state.feeds.put("acme", Feed { last: 1 })
+  expect broken_by(acknowledge, before: state).contains("collected earlier")
+}
+
 test "nobody is sent without consent, or from outside the audience" {
   expect broken_by(send_one) == ""
 

@@ -196,6 +196,12 @@ pub State is saved_state.Stored {
     )
     proved require kept_feeds
 
+    kept_order = tx.keeps_rule(
+      "only what was collected earlier is acknowledged",
+      safeguards.only_collected_is_acknowledged(before, after),
+    )
+    proved require kept_order
+
     kept_updates = tx.keeps_rule(
       "an update stays until it's acknowledged",
       safeguards.updates_are_kept(before, after),
@@ -226,6 +232,7 @@ pub State is saved_state.Stored {
     // These are about rows that the change didn't touch too, so they're only proved.
     if not tx.skips_proof {
       proved require if terms.nobody_is_misplaced(before) { terms.nobody_is_misplaced(after) }
+      proved require if terms.feeds_have_no_gaps(before) { terms.feeds_have_no_gaps(after) }
       proved require terms.consents_end_for_good(before, after)
       proved require if terms.no_withdrawal_is_undone(before) {
         terms.no_withdrawal_is_undone(after)

@@ -22,13 +22,30 @@ spec fn feeds_only_grow(before: State, after: State) -> Bool {
 
 spec fn updates_only_grow(before: State, after: State) -> Bool {
   every key: (Text, Int) {
-    identical(after.updates.row(key), before.updates.row(key))
-      or (before.updates.row(key) is none
-        and before.feeds.row(key.0) is some(was)
-        and after.feeds.row(key.0) is some(feed)
-        and was.last < key.1 <= feed.last)
+    if is_newly_numbered(before, after, key) {
+      before.updates.row(key) is none and after.updates.row(key) is not none
+    } else {
+      identical(after.updates.row(key), before.updates.row(key))
+    }
   }
 }
+
+spec fn is_newly_numbered(before: State, after: State, key: (Text, Int)) -> Bool {
+  before.feeds.row(key.0) is some(was)
+    and after.feeds.row(key.0) is some(feed)
+    and was.last < key.1 <= feed.last
+}
+
+// The updates that are kept are just those that haven't been acknowledged, and no number is
+// skipped.
+pub spec fn feeds_have_no_gaps(state: State) -> Bool {
+  every key: (Text, Int) {
+    (state.updates.row(key) is not none)
+      == (state.feeds.row(key.0) is some(feed) and feed.acknowledged < key.1 <= feed.last)
+  }
+}
+
+pub proof fn feeds_have_no_gaps_at_first() { claim feeds_have_no_gaps(State {}) }
 
 // This customer is queued or sent in an open loan, though they aren't in its audience, or don't
 // consent to its partner and purpose. A placement that has no loan counts too, since a new loan

@@ -5,6 +5,11 @@ pub fn feed_of(state: State, partner: Str) -> Feed {
   state.feeds.get(partner) else panic("every partner has a feed")
 }
 
+// The update has to be one that the partner has yet to acknowledge.
+pub fn read<R: Owned>(state: State, partner: Str, number: Int, f: fn(Update) -> R) -> R {
+  state.updates.read((partner, number), f) else panic("a feed has no gaps")
+}
+
 pub fn next_number(state: State, partner: Str) -> Int { feed_of(state, partner).last + 1 }
 
 pub fn publish(edit state: State, partner: Str, take update: Update) {
