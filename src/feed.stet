@@ -6,11 +6,12 @@ import server/rules
 import server/verbs { Verbs }
 import ./access { AsPartner }
 import ./loans
+import ./mirror { ends_then_adds, is_mirrored, publishes, publishes_again }
 import ./pace
 import ./paging { Wanted }
 import ./placements
 import ./state { Feed, Kind, State, Status, Update, database }
-import ./terms { misplaces_nobody, only_publishes, removes_nobody }
+import ./terms { misplaces_nobody }
 import ./updates { feed_of }
 
 pub fn add_routes(edit router: http.Router<Text>) {
@@ -39,7 +40,6 @@ fn collect_updates(caller: AsPartner, request: Request) -> Response {
   database.write(request, by, (state, tx) => {
     tx.allow_when_full()
     name = access.partner_of(tx) else panic("only a partner gets here")
-    loans.end_expired(edit state, name, tx.now)
     http.json_of(200, next_page(edit state, name, pace.current().reply_size, tx.now))
   })
 }
@@ -56,6 +56,10 @@ fn next_page(edit state: State, name: Str, reply_size: Size, now: Moment) -> Col
     and result.last_update == feed.last
     and result.updates.is_empty() == (feed.acknowledged == feed.last)
 
+  claim is_mirrored(old state, state)
+
+  loans.end_expired(edit state, name, now)
+  spec ended = state
   (fitting, room) = fit_owed(state, name, reply_size)
   var through = fitting
   is_suspended = updates.is_suspended(state, name, now)
@@ -64,6 +68,7 @@ fn next_page(edit state: State, name: Str, reply_size: Size, now: Moment) -> Col
     through = feed_of(state, name).last
   }
 
+  proof ends_then_adds(old state, ended, state)
   feed = feed_of(state, name)
   if through > feed.collected { state.feeds.put(name, Feed { ..feed, collected: through }) }
   Collected {
@@ -88,20 +93,21 @@ fn fit_owed(state: State, name: Str, reply_size: Size) -> (Int, Int) {
 }
 
 fn release_additions(edit state: State, name: Str, room: Int, now: Moment) {
-  claim only_publishes(old state, state) and misplaces_nobody(old state, state)
-  claim removes_nobody(old state, state)
+  claim publishes(old state, state, :add) and misplaces_nobody(old state, state)
 
   partner = state.partners.get(name) else panic("a partner is never removed")
   var room_left = room
   for (key, loan) in state.loans.all_with_key(it => it.open, name).to_list() {
-    invariant only_publishes(old state, state) and misplaces_nobody(old state, state)
-    invariant removes_nobody(old state, state)
+    invariant publishes(old state, state, :add) and misplaces_nobody(old state, state)
 
     // A loan fills in the order of the real identifiers, which its early batches would show.
     if loan.stage is not :active { continue }
 
     size = batch_size(placements.count(state, key, :waiting), partner.min_batch, room_left)
-    if size > 0 { placements.send(edit state, key, size, now) }
+    if size == 0 { continue }
+    spec earlier = state
+    placements.send(edit state, key, size, now)
+    proof publishes_again(old state, earlier, state, :add)
     room_left -= size
   }
 }

@@ -4,10 +4,11 @@ import json { Json }
 import server/http { Created, Reply, Request, Response, Staff }
 import server/verbs { Verbs }
 import ./formula { Members, names }
+import ./mirror { publishes }
 import ./paging { Page, Wanted }
 import ./placements
 import ./state { CustomerList, Customers, LoanKey, Name, PlacementKey, State, database }
-import ./terms { is_misplaced, misplaces_nobody, only_publishes, publishes_removals }
+import ./terms { is_misplaced, misplaces_nobody }
 
 pub fn add_routes(edit router: http.Router<Text>) {
   router.write("POST /lists", create)
@@ -70,7 +71,7 @@ fn change_members(
 }
 
 fn apply(edit state: State, list: Str, changes: MemberChanges, now: Moment) {
-  claim only_publishes(old state, state) and publishes_removals(old state, state)
+  claim publishes(old state, state, :remove)
   claim if succeeds { misplaces_nobody(old state, state) }
 
   loans = loans_that_use(state, list)

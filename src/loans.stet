@@ -5,11 +5,12 @@ import server/http { Created, Reply, Request, Response, Staff }
 import server/jobs
 import server/saved_state { Tx }
 import server/verbs { Verbs }
+import ./mirror { publishes, publishes_again }
 import ./pace
 import ./paging { Page, Wanted }
 import ./placements
 import ./state { Loan, LoanKey, Name, State, Update, database }
-import ./terms { misplaces_nobody, only_publishes }
+import ./terms { misplaces_nobody }
 import ./updates
 
 pub fn add_routes(edit router: http.Router<Text>) {
@@ -55,13 +56,23 @@ fn end_early(caller: Staff<Text>, request: Request, partner: Str, campaign: Str)
   database.write(request, caller, (state, tx) => {
     tx.allow_when_full()
     key: LoanKey = (partner, campaign)
-    loan = error.found(state.loans.get(key))
-    if loan.is_open() { end(edit state, key, loan, tx.now) }
+    if not state.loans.has(key) { fail error.not_found() }
+    end(edit state, key, tx.now)
     http.json_of(200, view(state, key))
   })
 }
 
-fn end(edit state: State, key: LoanKey, loan: Loan, now: Moment) {
+fn loan_at(state: State, key: LoanKey) -> Loan {
+  state.loans.get(key) else panic("a loan is never removed")
+}
+
+// Does nothing to a loan that has already ended.
+fn end(edit state: State, key: LoanKey, now: Moment) {
+  claim publishes(old state, state, :end) and misplaces_nobody(old state, state)
+  claim state.loans.differs_only_at((old state).loans, key) and not loan_at(state, key).is_open()
+
+  loan = loan_at(state, key)
+  if not loan.is_open() { return }
   number = updates.next_number(state, key.0)
   updates.publish(edit state, key.0, Update {
     campaign: key.1,
@@ -75,12 +86,15 @@ fn end(edit state: State, key: LoanKey, loan: Loan, now: Moment) {
 
 // A step may run late, so this is called before a partner is sent anything.
 pub fn end_expired(edit state: State, partner: Str, now: Moment) {
-  claim only_publishes(old state, state) and misplaces_nobody(old state, state)
+  claim publishes(old state, state, :end) and misplaces_nobody(old state, state)
 
-  for (key, loan) in state.loans.all_with_key(it => it.open, partner).to_list() {
-    invariant only_publishes(old state, state) and misplaces_nobody(old state, state)
+  for key in state.loans.all_with_key(it => it.open, partner).keys() {
+    invariant publishes(old state, state, :end) and misplaces_nobody(old state, state)
 
-    if now >= loan.ends_at { end(edit state, key, loan, now) }
+    if now < loan_at(state, key).ends_at { continue }
+    spec earlier = state
+    end(edit state, key, now)
+    proof publishes_again(old state, earlier, state, :end)
   }
 }
 
@@ -94,8 +108,14 @@ fn step(edit state: State, edit tx: Tx, key: LoanKey) {
   loan = state.loans.get(key) else panic("a row that's due is there")
   match loan.stage {
     :filling(after) if tx.now < loan.ends_at => fill(edit state, key, loan, after, tx.now)
-    :filling(_) | :active => end(edit state, key, loan, tx.now)
-    :ended(_) => clear(edit state, key, loan, tx.now)
+    :filling(_) | :active => end(edit state, key, tx.now)
+    :ended(update) => {
+      if update > updates.feed_of(state, key.0).acknowledged {
+        panic("a loan that has ended is only due once that's acknowledged")
+      }
+
+      clear(edit state, key, loan, tx.now)
+    }
   }
 }
 

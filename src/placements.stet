@@ -5,10 +5,9 @@ import error
 import sha256
 import server/http
 import ./formula { Formula }
+import ./mirror { is_drafted, publishes, publishes_again }
 import ./state { Loan, LoanKey, Partner, Placement, PlacementKey, State, Status, Update }
-import ./terms {
-  misplaces_nobody, is_misplaced, only_publishes, publishes_removals, removes_nobody,
-}
+import ./terms { misplaces_nobody, is_misplaced }
 import ./updates
 
 // Nobody can work this out without the partner's secret, which never leaves the service.
@@ -29,8 +28,7 @@ pub fn is_eligible(state: State, partner: Str, loan: Loan, customer: Str) -> Boo
 // Queues each of these customers who has become eligible, and takes out each who no longer is. If
 // the partner was sent any of those, their removal is published now.
 pub fn reconcile(edit state: State, loan_key: LoanKey, customers: [Text], now: Moment) {
-  claim only_publishes(old state, state) and misplaces_nobody(old state, state)
-  claim publishes_removals(old state, state)
+  claim publishes(old state, state, :remove) and misplaces_nobody(old state, state)
   claim every customer in customers { not is_misplaced(state, (customer, loan_key.0, loan_key.1)) }
 
   (name, campaign) = loan_key
@@ -41,21 +39,7 @@ pub fn reconcile(edit state: State, loan_key: LoanKey, customers: [Text], now: M
 
   var removed = Set<Text>()
   for customer in customers {
-    invariant every key: PlacementKey {
-      if (old state).placements.row(key) is some(was) {
-        state.placements.row(key) is some(placement)
-          and placement.stand_in == was.stand_in
-          and if was.status is :sent {
-            placement.status is :sent
-              or (key.1 == name
-                and key.2 == campaign
-                and placement.last_update == number
-                and removed.has(placement.stand_in))
-          } else {
-            placement.status is not :sent and placement.last_update == was.last_update
-          }
-      }
-    }
+    invariant is_drafted(old state, state, loan_key, number, :remove, removed)
 
     key = (customer, name, campaign)
     is_wanted = is_eligible(state, name, loan, customer)
@@ -101,8 +85,7 @@ const max_pairs = 10_000
 pub const large_change = http.Options { max_body: 8 << 20, cpu: 5s }
 
 pub fn reconcile_all(edit state: State, loans: [LoanKey], customers: [Text], now: Moment) {
-  claim only_publishes(old state, state) and misplaces_nobody(old state, state)
-  claim publishes_removals(old state, state)
+  claim publishes(old state, state, :remove) and misplaces_nobody(old state, state)
   claim if succeeds {
     every key: PlacementKey {
       if customers.has(key.0) and loans.has((key.1, key.2)) { not is_misplaced(state, key) }
@@ -118,10 +101,11 @@ pub fn reconcile_all(edit state: State, loans: [LoanKey], customers: [Text], now
   }
 
   for loan_key in loans {
-    invariant only_publishes(old state, state) and misplaces_nobody(old state, state)
-    invariant publishes_removals(old state, state)
+    invariant publishes(old state, state, :remove) and misplaces_nobody(old state, state)
 
+    spec earlier = state
     reconcile(edit state, loan_key, customers, now)
+    proof publishes_again(old state, earlier, state, :remove)
   }
 }
 
@@ -131,8 +115,8 @@ pub fn count(state: State, loan_key: LoanKey, status: Status) -> Size {
 
 // Publishes the addition of this many of the loan's waiting customers.
 pub fn send(edit state: State, loan_key: LoanKey, size: Size, now: Moment) {
-  claim only_publishes(old state, state) and misplaces_nobody(old state, state)
-  claim removes_nobody(old state, state)
+  require state.loans.get(loan_key) is some(loan) and loan.is_open()
+  claim publishes(old state, state, :add) and misplaces_nobody(old state, state)
 
   (name, campaign) = loan_key
   number = updates.next_number(state, name)
@@ -140,6 +124,8 @@ pub fn send(edit state: State, loan_key: LoanKey, size: Size, now: Moment) {
 
   var added = Set<Text>()
   for key in waiting.limit(size).keys() {
+    invariant is_drafted(old state, state, loan_key, number, :add, added)
+
     placement = state.placements.get(key) else panic("the index has just found it")
     if placement.status is not :waiting { panic("the index only has it here while it waits") }
     state.placements.put(key, Placement { ..placement, status: :sent, last_update: number })

@@ -98,7 +98,7 @@ fn is_new_update(
     }) == true
 }
 
-// This and `updates_are_true` are why a partner's updates add up to its permitted list.
+// This and the next two rules are why a partner's updates add up to its permitted list.
 pub fn changes_are_published(before: State, after: State) -> Bool {
   after.placements.all_changes(before.placements, ((_, name, campaign), was, new_placement) => {
     placement = new_placement else return is_returned(after, name, campaign)
@@ -114,11 +114,17 @@ pub fn changes_are_published(before: State, after: State) -> Bool {
   })
 }
 
-// Whether the partner has acknowledged the loan's end.
-fn is_returned(state: State, name: Str, campaign: Str) -> Bool {
-  state.loans.get((name, campaign))?.stage is some(:ended(update))
-    and state.feeds.get(name) is some(feed)
-    and update <= feed.acknowledged
+// A loan's permitted list is empty once it has ended, so the partner has to be told, and the loan
+// can't be removed or opened again.
+pub fn ends_are_published(before: State, after: State) -> Bool {
+  after.loans.all_changes(before.loans, ((name, campaign), old_loan, new_loan) => {
+    loan = new_loan else return false
+    if old_loan is some(was) and was.stage is :ended(_) { return loan.stage == was.stage }
+    :ended(number) = loan.stage else return true
+    not before.updates.has((name, number))
+      and after.updates.read((name, number), it => it.campaign == campaign and it.kind is :end)
+        == true
+  })
 }
 
 pub fn updates_are_true(before: State, after: State) -> Bool {
@@ -135,4 +141,11 @@ pub fn updates_are_true(before: State, after: State) -> Bool {
       is_sent != was_sent and is_sent == (update.kind is :add)
     })
   })
+}
+
+// Whether the partner has acknowledged the loan's end.
+fn is_returned(state: State, name: Str, campaign: Str) -> Bool {
+  state.loans.get((name, campaign))?.stage is some(:ended(update))
+    and state.feeds.get(name) is some(feed)
+    and update <= feed.acknowledged
 }

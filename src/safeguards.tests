@@ -1,6 +1,6 @@
 // These break each rule on purpose. The routes never do, so nothing else would notice if a rule
 // were weakened.
-import ./state { Audience, Feed, Loan, Partner }
+import ./state { Audience, Feed, Loan, Partner, Stage }
 
 const start = Moment.epoch()
 
@@ -95,7 +95,7 @@ test "a batch can't be small, or go to a partner who is behind" {
 
 test "no batch goes out while its loan is filling" {
   var state = sample()
-  _ = state.loans.update(("acme", "spring"), loan => { loan.stage = :filling(after: "bo") })
+  set_stage(edit state, :filling(after: "bo"))
   expect broken_by(send_one, before: state).contains("full batches")
 }
 
@@ -111,4 +111,29 @@ test "a permitted list and its updates can't part ways" {
 
   stray = Update { campaign: "spring", kind: each(Kind.all), stand_ins: Set.of(["x"]), at: start }
   expect broken_by(state => updates.publish(edit state, "acme", stray)).contains("only names")
+}
+
+fn set_stage(edit state: State, stage: Stage) {
+  _ = state.loans.update(("acme", "spring"), loan => { loan.stage = stage })
+}
+
+fn end_loan(edit state: State) {
+  update = Update { campaign: "spring", kind: :end, stand_ins: Set(), at: start }
+  updates.publish(edit state, "acme", update)
+  set_stage(edit state, :ended(update: 2))
+}
+
+test "a loan can't end without its update, vanish, or open again" {
+  expect broken_by(end_loan) == ""
+  for number in [1, 2] {
+    expect broken_by(state => set_stage(edit state, :ended(update: number))).contains("only ends")
+  }
+
+  expect broken_by(state => state.loans.remove(("acme", "spring"))).contains("only ends")
+
+  var ended = sample()
+  end_loan(edit ended)
+  expect broken_by(state => set_stage(edit state, :active), before: ended).contains("only ends")
+  expect broken_by(state => state.placements.remove(("bo", "acme", "spring")), before: ended)
+    .contains("is published")
 }

@@ -4,6 +4,7 @@ import server/saved_state { Tx }
 import server/store
 import ./access
 import ./formula { Formula, Members }
+import ./mirror
 import ./safeguards
 import ./terms
 
@@ -212,6 +213,16 @@ pub State is saved_state.Stored {
       tx.keeps_rule("a removal is never delayed", safeguards.removals_are_published(before, after))
     proved require kept_removals
 
+    kept_lists = tx.keeps_rule(
+      "each change to a permitted list is published",
+      safeguards.changes_are_published(before, after),
+    )
+    proved require kept_lists
+
+    kept_ends =
+      tx.keeps_rule("a loan only ends by an update", safeguards.ends_are_published(before, after))
+    proved require kept_ends
+
     tx.guard_rule(
       "only the eligible are queued or sent",
       safeguards.only_eligible_are_placed(before, after),
@@ -219,10 +230,6 @@ pub State is saved_state.Stored {
     tx.guard_rule(
       "additions go in full batches, to partners who keep up",
       safeguards.additions_are_allowed(before, after, tx.now),
-    )
-    tx.guard_rule(
-      "each change to a permitted list is published",
-      safeguards.changes_are_published(before, after),
     )
     tx.guard_rule(
       "an update only names those who changed",
@@ -233,6 +240,7 @@ pub State is saved_state.Stored {
     if not tx.skips_proof {
       proved require if terms.nobody_is_misplaced(before) { terms.nobody_is_misplaced(after) }
       proved require if terms.feeds_have_no_gaps(before) { terms.feeds_have_no_gaps(after) }
+      proved require mirror.is_mirrored(before, after)
       proved require terms.consents_end_for_good(before, after)
       proved require if terms.no_withdrawal_is_undone(before) {
         terms.no_withdrawal_is_undone(after)

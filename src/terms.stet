@@ -102,40 +102,6 @@ pub spec fn covers_every_holder(
   }
 }
 
-// Nobody new was sent, and each customer who is no longer sent is in a new removal.
-pub spec fn publishes_removals(before: State, after: State) -> Bool {
-  every key: PlacementKey {
-    if before.placements.row(key) is some(was) {
-      after.placements.row(key) is some(placement)
-        and placement.stand_in == was.stand_in
-        and if was.status is :sent {
-          placement.status is :sent or has_new_removal(before, after, key, placement)
-        } else {
-          placement.status is not :sent and placement.last_update == was.last_update
-        }
-    }
-  }
-}
-
-spec fn has_new_removal(
-  before: State,
-  after: State,
-  key: PlacementKey,
-  placement: Placement,
-) -> Bool {
-  before.updates.row((key.1, placement.last_update)) is none
-    and after.updates.row((key.1, placement.last_update)) is some(update)
-    and update.campaign == key.2
-    and update.kind is :remove
-    and update.stand_ins.has(placement.stand_in)
-}
-
-pub spec fn removes_nobody(before: State, after: State) -> Bool {
-  every key: PlacementKey {
-    if before.placements.row(key)?.status == :sent { after.placements.row(key)?.status == :sent }
-  }
-}
-
 // Each consent is newer than every withdrawal that covers it.
 pub spec fn no_withdrawal_is_undone(state: State) -> Bool {
   every id: Text, key: ConsentKey {

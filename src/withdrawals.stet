@@ -4,13 +4,11 @@ import json { Json }
 import server/http { Created, Reply, Request, Response, Staff }
 import server/verbs { Verbs }
 import ./holders
+import ./mirror { publishes, publishes_again }
 import ./paging { Page, Wanted }
 import ./placements
 import ./state { ConsentKey, Customer, Name, PlacementKey, Scope, State, Withdrawal, database }
-import ./terms {
-  covers_every_holder, misplaces_nobody, is_misplaced, only_publishes, publishes_removals,
-  takes_back,
-}
+import ./terms { covers_every_holder, misplaces_nobody, is_misplaced, takes_back }
 import ./updates
 
 pub fn add_routes(edit router: http.Router<Text>) {
@@ -38,8 +36,7 @@ fn create(caller: Staff<Text>, request: Request, new: NewWithdrawal) -> Response
 }
 
 fn carry_out(edit state: State, customer: Str, scope: Scope, now: Moment) -> Withdrawal {
-  claim only_publishes(old state, state) and misplaces_nobody(old state, state)
-  claim publishes_removals(old state, state)
+  claim publishes(old state, state, :remove) and misplaces_nobody(old state, state)
   claim every key: ConsentKey {
     state.consents.row(key)
       == if takes_back(result, key) { none } else { (old state).consents.row(key) }
@@ -59,11 +56,14 @@ fn carry_out(edit state: State, customer: Str, scope: Scope, now: Moment) -> Wit
   consents_ended = end_consents(edit state, customer, scope)
   keys = state.placements.keys_in(:under(customer))
   for done, (_, partner, campaign) in keys {
+    invariant publishes(old state, state, :remove)
     invariant every key: PlacementKey {
       if is_misplaced(state, key) { is_misplaced(old state, key) or keys[done..].has(key) }
     }
 
+    spec earlier = state
     placements.reconcile(edit state, (partner, campaign), [customer], now)
+    proof publishes_again(old state, earlier, state, :remove)
   }
 
   Withdrawal { customer, scope, at, consents_ended, awaited: awaited_from(state, customer, scope) }
