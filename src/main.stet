@@ -15,6 +15,7 @@ import ./withdrawals
 import ./loans
 import ./feed
 import ./customers
+import ./copies  // Nothing calls it, but this has its claims proved.
 import ./pace { Pace }
 import ./state { database }
 

@@ -1,5 +1,5 @@
 // Says what it is for a change's new updates to mirror what it did to the permitted lists. None of
-// this runs. `State.rules` has every change prove `is_mirrored`.
+// this runs. `State.rules` has every change prove `is_mirrored` and `is_numbered_in_order`.
 import ./state { Kind, LoanKey, Placement, PlacementKey, State, Update }
 import ./terms { only_publishes }
 
@@ -93,6 +93,22 @@ pub spec fn was_moved(
     and placement.stand_in == stand_in
     and placement.last_update == number
     and is_sent(after, key) != is_sent(before, key)
+}
+
+pub spec fn last(state: State, partner: Text) -> Int { state.feeds.row(partner)?.last else 0 }
+
+pub spec fn acknowledged(state: State, partner: Text) -> Int {
+  state.feeds.row(partner)?.acknowledged else 0
+}
+
+// A partner's new updates take the next numbers, and an acknowledgement is never taken back.
+pub spec fn is_numbered_in_order(before: State, after: State) -> Bool {
+  every partner: Text, number: Int {
+    is_next = last(before, partner) < number <= last(after, partner)
+    (new_update(before, after, (partner, number)) is not none) == is_next
+      and last(before, partner) <= last(after, partner)
+      and acknowledged(before, partner) <= acknowledged(after, partner)
+  }
 }
 
 // What each helper does: it publishes updates of one kind, which mirror its edits.

@@ -241,6 +241,7 @@ pub State is saved_state.Stored {
       proved require if terms.nobody_is_misplaced(before) { terms.nobody_is_misplaced(after) }
       proved require if terms.feeds_have_no_gaps(before) { terms.feeds_have_no_gaps(after) }
       proved require mirror.is_mirrored(before, after)
+      proved require mirror.is_numbered_in_order(before, after)
       proved require terms.consents_end_for_good(before, after)
       proved require if terms.no_withdrawal_is_undone(before) {
         terms.no_withdrawal_is_undone(after)

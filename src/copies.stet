@@ -1,0 +1,166 @@
+// Follows a partner's own copy of a campaign through any history of changes, so that rules 4 and 5
+// don't rest on the service's records being right. None of this runs.
+//
+// A `log` is every update that one partner was ever given, even those that have since been deleted.
+// Update 1 is `log[0]`.
+import ./mirror {
+  acknowledged, announcement_is_true, end_is_announced, is_mirrored, is_numbered_in_order, is_sent,
+  last, move_is_announced,
+}
+import ./state { PlacementKey, State, Update }
+import ./terms { may_hold }
+
+// Whether a partner has this stand-in, after applying this many updates in order.
+spec fn has_after(log: [Update], applied: Int, campaign: Text, stand_in: Text) -> Bool {
+  decreases applied
+
+  if applied <= 0 or applied > log.size { return false }
+  update = log[applied - 1]
+  if affects(update, campaign, stand_in) { return update.kind is :add }
+  has_after(log, applied - 1, campaign, stand_in)
+}
+
+spec fn affects(update: Update, campaign: Text, stand_in: Text) -> Bool {
+  update.campaign == campaign and (update.kind is :end or update.stand_ins.has(stand_in))
+}
+
+spec fn is_permitted(state: State, key: PlacementKey) -> Bool {
+  is_sent(state, key) and state.loans.row((key.1, key.2)) is some(loan) and loan.is_open()
+}
+
+// The service's records of this customer in this loan are true of the partner's copy.
+pub spec fn agrees(state: State, log: [Update], key: PlacementKey, stand_in: Text) -> Bool {
+  log.size == last(state, key.1)
+    and has_after(log, log.size, key.2, stand_in) == is_permitted(state, key)
+    and (if is_sent(state, key) { state.loans.row((key.1, key.2)) is not none })
+    and (if state.loans.row((key.1, key.2))?.stage is some(:ended(end)) {
+      end <= log.size
+        and every applied in end..log.size + 1 { not has_after(log, applied, key.2, stand_in) }
+    })
+    and every applied in acknowledged(state, key.1)..log.size + 1 {
+      if has_after(log, applied, key.2, stand_in) { is_recorded_as_held(state, key, applied) }
+    }
+}
+
+spec fn is_recorded_as_held(state: State, key: PlacementKey, applied: Int) -> Bool {
+  state.placements.row(key) is some(placement)
+    and state.loans.row((key.1, key.2)) is some(loan)
+    and may_hold(placement, loan, applied)
+}
+
+pub proof fn agrees_at_first(key: PlacementKey, stand_in: Text) {
+  claim agrees(State {}, [], key, stand_in)
+}
+
+// The longer log is the shorter, and then the partner's new updates.
+spec fn is_logged(after: State, log: [Update], longer: [Update], partner: Text) -> Bool {
+  longer.size == last(after, partner)
+    and log.size <= longer.size
+    and (every at in 0..log.size { identical(longer[at], log[at]) })
+    and every number in log.size + 1..longer.size + 1 {
+      if after.updates.row((partner, number)) is some(update) {
+        identical(longer[number - 1], update)
+      }
+    }
+}
+
+// This is all that's assumed: two customers in one loan never get the same 128 bits.
+spec fn is_only_theirs(state: State, key: PlacementKey, stand_in: Text) -> Bool {
+  every customer: Text {
+    if state.placements.row((customer, key.1, key.2)) is some(placement) {
+      (placement.stand_in == stand_in) == (customer == key.0)
+    }
+  }
+}
+
+// Rule 4: after every change, applying all of the updates gives exactly the permitted list.
+pub proof fn goes_on_agreeing(
+  before: State,
+  after: State,
+  log: [Update],
+  longer: [Update],
+  key: PlacementKey,
+  stand_in: Text,
+) {
+  require agrees(before, log, key, stand_in)
+  require is_mirrored(before, after) and is_numbered_in_order(before, after)
+  require is_logged(after, log, longer, key.1) and is_only_theirs(after, key, stand_in)
+  claim agrees(after, longer, key, stand_in)
+
+  prove move_is_announced(before, after, key) and end_is_announced(before, after, (key.1, key.2))
+  prove every applied in 0..log.size + 1 {
+    has_after(longer, applied, key.2, stand_in) == has_after(log, applied, key.2, stand_in)
+  } by {
+    past_is_kept(log, longer, applied, key.2, stand_in)
+  }
+
+  // At most one of the new updates affects the customer.
+  turn = turning_point(before, after, key)
+  prove every number in log.size + 1..longer.size + 1 {
+    affects(longer[number - 1], key.2, stand_in) == (number == turn)
+  } by {
+    prove announcement_is_true(before, after, (key.1, number))
+  }
+
+  prove turn is none or turn is some(number) and log.size < number <= longer.size
+  prove every applied in log.size..longer.size + 1 {
+    has_after(longer, applied, key.2, stand_in)
+      == if turn is some(number) and number <= applied {
+        is_permitted(after, key)
+      } else {
+        is_permitted(before, key)
+      }
+  } by {
+    turns_once(longer, log.size, turn, applied, key.2, stand_in)
+  }
+}
+
+spec fn turning_point(before: State, after: State, key: PlacementKey) -> Int? {
+  if after.loans.row((key.1, key.2))?.stage is some(:ended(end)) {
+    if end > last(before, key.1) { some(end) } else { none }
+  } else if is_sent(after, key) != is_sent(before, key) {
+    after.placements.row(key)?.last_update
+  } else {
+    none
+  }
+}
+
+proof fn past_is_kept(
+  log: [Update],
+  longer: [Update],
+  applied: Int,
+  campaign: Text,
+  stand_in: Text,
+) {
+  require 0 <= applied <= log.size <= longer.size
+  require every at in 0..log.size { identical(longer[at], log[at]) }
+  claim has_after(longer, applied, campaign, stand_in)
+    == has_after(log, applied, campaign, stand_in)
+
+  if applied > 0 { past_is_kept(log, longer, applied - 1, campaign, stand_in) }
+}
+
+proof fn turns_once(
+  log: [Update],
+  start: Int,
+  turn: Int?,
+  applied: Int,
+  campaign: Text,
+  stand_in: Text,
+) {
+  require 0 <= start <= applied <= log.size
+  require every number in start + 1..log.size + 1 {
+    affects(log[number - 1], campaign, stand_in) == (number == turn)
+  }
+
+  claim has_after(log, applied, campaign, stand_in)
+    == if turn is some(number) and start < number <= applied {
+      log[number - 1].kind is :add
+    } else {
+      has_after(log, start, campaign, stand_in)
+    }
+
+  if applied > start {
+    turns_once(log, start, turn, applied - 1, campaign, stand_in)
+  }
+}
