@@ -7,8 +7,8 @@ import ./mirror {
   acknowledged, announcement_is_true, end_is_announced, is_mirrored, is_numbered_in_order, is_sent,
   last, move_is_announced,
 }
-import ./state { PlacementKey, State, Update }
-import ./terms { may_hold }
+import ./state { PlacementKey, State, Update, Withdrawal }
+import ./terms { covers_every_holder, may_hold }
 
 // Whether a partner has this stand-in, after applying this many updates in order.
 spec fn has_after(log: [Update], applied: Int, campaign: Text, stand_in: Text) -> Bool {
@@ -112,6 +112,30 @@ pub proof fn goes_on_agreeing(
       }
   } by {
     turns_once(longer, log.size, turn, applied, key.2, stand_in)
+  }
+}
+
+// Rule 5: `state` is what a withdrawal was saved in. It's called complete when each partner has
+// acknowledged what's awaited of it, if anything, and by then that partner's copy lacks the
+// customer.
+pub proof fn complete_means_dropped(
+  state: State,
+  withdrawal: Withdrawal,
+  log: [Update],
+  key: PlacementKey,
+  stand_in: Text,
+) {
+  require agrees(state, log, key, stand_in) and key.0 == withdrawal.customer
+  require covers_every_holder(state, withdrawal.customer, withdrawal.scope, withdrawal.awaited)
+  require if state.loans.row((key.1, key.2)) is some(loan) {
+    withdrawal.scope.covers(key.1, loan.purpose)
+  }
+
+  claim not has_after(log, log.size, key.2, stand_in)
+  claim every applied in acknowledged(state, key.1)..log.size + 1 {
+    if applied >= (withdrawal.awaited.get(key.1) else 0) {
+      not has_after(log, applied, key.2, stand_in)
+    }
   }
 }
 

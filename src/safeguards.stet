@@ -2,7 +2,7 @@
 import server/saved_state { Tx }
 import ./access
 import ./placements { is_eligible }
-import ./state { Kind, Placement, PlacementKey, State, Status, Update }
+import ./state { Kind, Placement, PlacementKey, State, Status, Update, Withdrawal }
 import ./updates { is_suspended }
 
 pub fn only_staff_decide(before: State, after: State, tx: Tx) -> Bool {
@@ -148,4 +148,28 @@ fn is_returned(state: State, name: Str, campaign: Str) -> Bool {
   state.loans.get((name, campaign))?.stage is some(:ended(update))
     and state.feeds.get(name) is some(feed)
     and update <= feed.acknowledged
+}
+
+// This doesn't ask holders.stet, which works out what's awaited, or one slip would change both.
+pub fn withdrawals_are_carried_out(before: State, after: State) -> Bool {
+  after.withdrawals.all_changes(before.withdrawals, (_, _, new_withdrawal) => {
+    withdrawal = new_withdrawal else return false
+    consents = after.consents.keys_in(:under(withdrawal.customer))
+    consents.all(key => not withdrawal.scope.covers(key.1, key.2))
+      and after.placements.keys_in(:under(withdrawal.customer))
+        .all(key => { is_dropped_in_time(after, withdrawal, key) })
+  })
+}
+
+// Whether the partner will have dropped the customer by the time that the withdrawal is complete.
+fn is_dropped_in_time(state: State, withdrawal: Withdrawal, key: PlacementKey) -> Bool {
+  (_, name, campaign) = key
+  placement = state.placements.get(key) else return true
+  loan = state.loans.get((name, campaign)) else return true
+  feed = state.feeds.get(name) else return true
+  if not withdrawal.scope.covers(name, loan.purpose) { return true }
+
+  applied = max(feed.acknowledged, withdrawal.awaited.get(name) else 0)
+  if placement.status is not :sent { return placement.last_update <= applied }
+  loan.stage is :ended(update) and update <= applied
 }

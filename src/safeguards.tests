@@ -1,6 +1,6 @@
 // These break each rule on purpose. The routes never do, so nothing else would notice if a rule
 // were weakened.
-import ./state { Audience, Feed, Loan, Partner, Stage }
+import ./state { Audience, Feed, Loan, Partner, Scope, Stage }
 
 const start = Moment.epoch()
 
@@ -136,4 +136,34 @@ test "a loan can't end without its update, vanish, or open again" {
   expect broken_by(state => set_stage(edit state, :active), before: ended).contains("only ends")
   expect broken_by(state => state.placements.remove(("bo", "acme", "spring")), before: ended)
     .contains("is published")
+}
+
+fn save_withdrawal(edit state: State, awaited: List<(Text, Int)>) {
+  state.withdrawals.put("id", Withdrawal {
+    customer: "ann",
+    scope: Scope { partner: none, purpose: none },
+    at: start,
+    consents_ended: 0,
+    awaited: Map.of_pairs(awaited),
+  })
+}
+
+test "a withdrawal can't be saved unless it awaits the removal, or the loan's end" {
+  var state = sample()
+  state.consents.remove(("ann", "acme", "ads"))
+  expect broken_by(it => save_withdrawal(edit it, [("acme", 9)]), before: state).contains("awaits")
+
+  if each(true, false) {
+    placements.reconcile(edit state, ("acme", "spring"), ["ann"], start)
+  } else {
+    end_loan(edit state)
+  }
+
+  expect broken_by(it => save_withdrawal(edit it, [("acme", 2)]), before: state) == ""
+  too_little: List<(Text, Int)> = each([], [("acme", 1)], [("bolt", 2)])
+  expect broken_by(it => save_withdrawal(edit it, too_little), before: state).contains("awaits")
+
+  state.consents.put(("ann", "acme", "survey"), start)
+  expect broken_by(it => save_withdrawal(edit it, [("acme", 2)]), before: state)
+    .contains("ends its consents")
 }

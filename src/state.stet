@@ -223,6 +223,12 @@ pub State is saved_state.Stored {
       tx.keeps_rule("a loan only ends by an update", safeguards.ends_are_published(before, after))
     proved require kept_ends
 
+    kept_withdrawals = tx.keeps_rule(
+      "a withdrawal ends its consents, and awaits each partner that was sent the customer",
+      safeguards.withdrawals_are_carried_out(before, after),
+    )
+    proved require kept_withdrawals
+
     tx.guard_rule(
       "only the eligible are queued or sent",
       safeguards.only_eligible_are_placed(before, after),
@@ -242,6 +248,7 @@ pub State is saved_state.Stored {
       proved require if terms.feeds_have_no_gaps(before) { terms.feeds_have_no_gaps(after) }
       proved require mirror.is_mirrored(before, after)
       proved require mirror.is_numbered_in_order(before, after)
+      proved require terms.withdrawals_await_holders(before, after)
       proved require terms.consents_end_for_good(before, after)
       proved require if terms.no_withdrawal_is_undone(before) {
         terms.no_withdrawal_is_undone(after)

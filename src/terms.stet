@@ -102,6 +102,14 @@ pub spec fn covers_every_holder(
   }
 }
 
+pub spec fn withdrawals_await_holders(before: State, after: State) -> Bool {
+  every id: Text {
+    if before.withdrawals.row(id) is none and after.withdrawals.row(id) is some(withdrawal) {
+      covers_every_holder(after, withdrawal.customer, withdrawal.scope, withdrawal.awaited)
+    }
+  }
+}
+
 // Each consent is newer than every withdrawal that covers it.
 pub spec fn no_withdrawal_is_undone(state: State) -> Bool {
   every id: Text, key: ConsentKey {
