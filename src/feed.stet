@@ -6,12 +6,12 @@ import server/rules
 import server/verbs { Verbs }
 import ./access { AsPartner }
 import ./loans
-import ./mirror { ends_then_adds, is_mirrored, publishes, publishes_again }
+import ./mirror { ends_then_adds, is_mirrored, new_update, publishes, publishes_again }
 import ./pace
 import ./paging { Wanted }
 import ./placements
 import ./state { Feed, Kind, State, Status, Update, database }
-import ./terms { misplaces_nobody }
+import ./terms { additions_are_timely, feeds_have_no_gaps, misplaces_nobody }
 import ./updates { feed_of }
 
 pub fn add_routes(edit router: http.Router<Text>) {
@@ -57,6 +57,7 @@ fn next_page(edit state: State, name: Str, reply_size: Size, now: Moment) -> Col
     and result.updates.is_empty() == (feed.acknowledged == feed.last)
 
   claim is_mirrored(old state, state)
+  claim if feeds_have_no_gaps(old state) { additions_are_timely(old state, state, now) }
 
   loans.end_expired(edit state, name, now)
   spec ended = state
@@ -94,11 +95,13 @@ fn fit_owed(state: State, name: Str, reply_size: Size) -> (Int, Int) {
 
 fn release_additions(edit state: State, name: Str, room: Int, now: Moment) {
   claim publishes(old state, state, :add) and misplaces_nobody(old state, state)
+  claim is_from_active_loans(old state, state, name)
 
   partner = state.partners.get(name) else panic("a partner is never removed")
   var room_left = room
   for (key, loan) in state.loans.all_with_key(it => it.open, name).to_list() {
     invariant publishes(old state, state, :add) and misplaces_nobody(old state, state)
+    invariant is_from_active_loans(old state, state, name)
 
     // A loan fills in the order of the real identifiers, which its early batches would show.
     if loan.stage is not :active { continue }
@@ -109,6 +112,14 @@ fn release_additions(edit state: State, name: Str, room: Int, now: Moment) {
     placements.send(edit state, key, size, now)
     proof publishes_again(old state, earlier, state, :add)
     room_left -= size
+  }
+}
+
+spec fn is_from_active_loans(before: State, after: State, name: Str) -> Bool {
+  every key: (Text, Int) {
+    if new_update(before, after, key) is some(update) {
+      key.0 == name and after.loans.row((name, update.campaign))?.stage is some(:active)
+    }
   }
 }
 

@@ -10,7 +10,7 @@ import ./pace
 import ./paging { Page, Wanted }
 import ./placements
 import ./state { Loan, LoanKey, Name, State, Update, database }
-import ./terms { misplaces_nobody }
+import ./terms { is_overdue, misplaces_nobody }
 import ./updates
 
 pub fn add_routes(edit router: http.Router<Text>) {
@@ -87,9 +87,14 @@ fn end(edit state: State, key: LoanKey, now: Moment) {
 // A step may run late, so this is called before a partner is sent anything.
 pub fn end_expired(edit state: State, partner: Str, now: Moment) {
   claim publishes(old state, state, :end) and misplaces_nobody(old state, state)
+  claim every campaign: Text { not is_overdue(state, (partner, campaign), now) }
 
-  for key in state.loans.all_with_key(it => it.open, partner).keys() {
+  keys = state.loans.all_with_key(it => it.open, partner).keys()
+  for done, key in keys {
     invariant publishes(old state, state, :end) and misplaces_nobody(old state, state)
+    invariant every other: LoanKey {
+      if other.0 == partner and is_overdue(state, other, now) { keys[done..].has(other) }
+    }
 
     if now < loan_at(state, key).ends_at { continue }
     spec earlier = state

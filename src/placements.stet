@@ -5,7 +5,7 @@ import error
 import sha256
 import server/http
 import ./formula { Formula }
-import ./mirror { is_drafted, publishes, publishes_again }
+import ./mirror { is_drafted, new_update, publishes, publishes_again }
 import ./state { Loan, LoanKey, Partner, Placement, PlacementKey, State, Status, Update }
 import ./terms { misplaces_nobody, is_misplaced }
 import ./updates
@@ -117,6 +117,9 @@ pub fn count(state: State, loan_key: LoanKey, status: Status) -> Size {
 pub fn send(edit state: State, loan_key: LoanKey, size: Size, now: Moment) {
   require state.loans.get(loan_key) is some(loan) and loan.is_open()
   claim publishes(old state, state, :add) and misplaces_nobody(old state, state)
+  claim every key: (Text, Int) {
+    if new_update(old state, state, key) is some(update) { (key.0, update.campaign) == loan_key }
+  }
 
   (name, campaign) = loan_key
   number = updates.next_number(state, name)

@@ -3,7 +3,6 @@ import server/saved_state { Tx }
 import ./access
 import ./placements { is_eligible }
 import ./state { Kind, Placement, PlacementKey, State, Status, Update, Withdrawal }
-import ./updates { is_suspended }
 
 pub fn only_staff_decide(before: State, after: State, tx: Tx) -> Bool {
   is_staff = access.is_staff(tx)
@@ -59,8 +58,13 @@ pub fn additions_are_allowed(before: State, after: State, now: Moment) -> Bool {
     update.stand_ins.size >= partner.min_batch
       and loan.stage is :active
       and now < loan.ends_at
-      and not is_suspended(before, name, now)
+      and longest_wait(before, name, now) < partner.acknowledge_within
   })
+}
+
+// This doesn't ask updates.stet, which decides who is suspended, or one slip would change both.
+fn longest_wait(state: State, name: Str, now: Moment) -> Duration {
+  state.updates.all().under(name).limit(1).map(row => now - row.value().at).first() else 0s
 }
 
 pub fn removals_are_published(before: State, after: State) -> Bool {

@@ -1,6 +1,7 @@
 // These break each rule on purpose. The routes never do, so nothing else would notice if a rule
 // were weakened.
 import ./state { Audience, Feed, Loan, Partner, Scope, Stage }
+import ./updates
 
 const start = Moment.epoch()
 
@@ -86,11 +87,19 @@ test "nobody is sent without consent, or from outside the audience" {
 }
 
 test "a batch can't be small, or go to a partner who is behind" {
+  expect broken_by(send_one, now: start + 1h - 1ms) == ""
   expect broken_by(send_one, now: start + 1h).contains("full batches")
 
   var state = sample()
   _ = state.partners.update("acme", partner => { partner.min_batch = 2 })
   expect broken_by(send_one, before: state).contains("full batches")
+}
+
+test "no batch goes out once its loan's time is up" {
+  var state = sample()
+  acknowledge(edit state)
+  expect broken_by(send_one, before: state, now: start + 2h - 1ms) == ""
+  expect broken_by(send_one, before: state, now: start + 2h).contains("full batches")
 }
 
 test "no batch goes out while its loan is filling" {

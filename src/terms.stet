@@ -1,6 +1,6 @@
 // The terms that the proofs are stated in. None of this runs.
 import ./formula { takes_in }
-import ./state { ConsentKey, Loan, Placement, PlacementKey, Scope, State, Withdrawal }
+import ./state { ConsentKey, Loan, LoanKey, Placement, PlacementKey, Scope, State, Withdrawal }
 
 // Updates may have been published, but no partner has collected or acknowledged any, and those that
 // were there are unchanged.
@@ -46,6 +46,35 @@ pub spec fn feeds_have_no_gaps(state: State) -> Bool {
 }
 
 pub proof fn feeds_have_no_gaps_at_first() { claim feeds_have_no_gaps(State {}) }
+
+// Its oldest unacknowledged update has been there for the time that was agreed.
+pub spec fn has_fallen_behind(state: State, name: Str, now: Moment) -> Bool {
+  partner = state.partners.row(name) else return false
+  any number: Int {
+    state.updates.row((name, number)) is some(update)
+      and (every earlier: Int {
+        earlier >= number or state.updates.row((name, earlier)) is none
+      })
+      and now >= update.at + partner.acknowledge_within
+  }
+}
+
+pub spec fn is_overdue(state: State, key: LoanKey, now: Moment) -> Bool {
+  state.loans.row(key) is some(loan) and loan.stage is not :ended(_) and now >= loan.ends_at
+}
+
+pub spec fn additions_are_timely(before: State, after: State, now: Moment) -> Bool {
+  every key: (Text, Int) {
+    if before.updates.row(key) is none
+        and after.updates.row(key) is some(update)
+        and update.kind is :add {
+      not has_fallen_behind(before, key.0, now)
+        and after.loans.row((key.0, update.campaign)) is some(loan)
+        and loan.stage is :active
+        and now < loan.ends_at
+    }
+  }
+}
 
 // This customer is queued or sent in an open loan, though they aren't in its audience, or don't
 // consent to its partner and purpose. A placement that has no loan counts too, since a new loan

@@ -1,5 +1,6 @@
 // Each partner's numbered updates. An update is kept, unchanged, until it's acknowledged.
 import ./state { Feed, State, Update }
+import ./terms { feeds_have_no_gaps, has_fallen_behind }
 
 pub fn feed_of(state: State, partner: Str) -> Feed {
   state.feeds.get(partner) else panic("every partner has a feed")
@@ -27,5 +28,7 @@ pub fn deadline(state: State, name: Str) -> Moment? {
 
 // This is worked out on each use, so it starts on time and ends with the acknowledgement.
 pub fn is_suspended(state: State, name: Str, now: Moment) -> Bool {
+  claim if feeds_have_no_gaps(state) { result == has_fallen_behind(state, name, now) }
+
   deadline(state, name) is some(due) and now >= due
 }
