@@ -11,7 +11,7 @@ import ./pace
 import ./paging { Wanted }
 import ./placements
 import ./state { Feed, Kind, State, Status, Update, database }
-import ./terms { additions_are_timely, feeds_have_no_gaps, misplaces_nobody }
+import ./terms { additions_are_timely, feeds_have_no_gaps, misplaces_nobody, stand_ins_are_hashed }
 import ./updates { feed_of }
 
 pub fn add_routes(edit router: http.Router<Text>) {
@@ -95,12 +95,14 @@ fn fit_owed(state: State, name: Str, reply_size: Size) -> (Int, Int) {
 
 fn release_additions(edit state: State, name: Str, room: Int, now: Moment) {
   claim publishes(old state, state, :add) and misplaces_nobody(old state, state)
+  claim stand_ins_are_hashed(old state, state)
   claim is_from_active_loans(old state, state, name)
 
   partner = state.partners.get(name) else panic("a partner is never removed")
   var room_left = room
   for (key, loan) in state.loans.all_with_key(it => it.open, name).to_list() {
     invariant publishes(old state, state, :add) and misplaces_nobody(old state, state)
+    invariant stand_ins_are_hashed(old state, state)
     invariant is_from_active_loans(old state, state, name)
 
     // A loan fills in the order of the real identifiers, which its early batches would show.

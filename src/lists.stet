@@ -8,7 +8,7 @@ import ./mirror { publishes }
 import ./paging { Page, Wanted }
 import ./placements
 import ./state { CustomerList, Customers, LoanKey, Name, PlacementKey, State, database }
-import ./terms { is_misplaced, misplaces_nobody }
+import ./terms { is_misplaced, misplaces_nobody, stand_ins_are_hashed }
 
 pub fn add_routes(edit router: http.Router<Text>) {
   router.write("POST /lists", create)
@@ -72,6 +72,7 @@ fn change_members(
 
 fn apply(edit state: State, list: Str, changes: MemberChanges, now: Moment) {
   claim publishes(old state, state, :remove)
+  claim stand_ins_are_hashed(old state, state)
   claim if succeeds { misplaces_nobody(old state, state) }
 
   loans = loans_that_use(state, list)

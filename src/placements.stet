@@ -1,19 +1,13 @@
 // Keeps each loan's customers in step with the lists and the consents. Whatever changes either of
 // those calls this module in the same change.
-import codec
 import error
-import sha256
 import server/http
 import ./formula { Formula }
 import ./mirror { is_drafted, new_update, publishes, publishes_again }
-import ./state { Loan, LoanKey, Partner, Placement, PlacementKey, State, Status, Update }
-import ./terms { misplaces_nobody, is_misplaced }
+import ./stand_ins { stand_in_for }
+import ./state { Loan, LoanKey, Placement, PlacementKey, State, Status, Update }
+import ./terms { misplaces_nobody, is_misplaced, stand_ins_are_hashed }
 import ./updates
-
-// Nobody can work this out without the partner's secret, which never leaves the service.
-fn stand_in_for(partner: Partner, customer: Str) -> Text {
-  codec.hex(sha256.hmac(partner.secret, customer).to_send()[..16])
-}
 
 pub fn formula_of(state: State, loan: Loan) -> Formula {
   state.audiences.get(loan.audience)?.formula else panic("an audience is never removed")
@@ -29,6 +23,7 @@ pub fn is_eligible(state: State, partner: Str, loan: Loan, customer: Str) -> Boo
 // the partner was sent any of those, their removal is published now.
 pub fn reconcile(edit state: State, loan_key: LoanKey, customers: [Text], now: Moment) {
   claim publishes(old state, state, :remove) and misplaces_nobody(old state, state)
+  claim stand_ins_are_hashed(old state, state)
   claim every customer in customers { not is_misplaced(state, (customer, loan_key.0, loan_key.1)) }
 
   (name, campaign) = loan_key
@@ -40,13 +35,14 @@ pub fn reconcile(edit state: State, loan_key: LoanKey, customers: [Text], now: M
   var removed = Set<Text>()
   for customer in customers {
     invariant is_drafted(old state, state, loan_key, number, :remove, removed)
+    invariant stand_ins_are_hashed(old state, state)
 
     key = (customer, name, campaign)
     is_wanted = is_eligible(state, name, loan, customer)
     var placement = state.placements.get(key) else {
       if is_wanted {
         state.placements.insert(key, Placement {
-          stand_in: stand_in_for(partner, customer),
+          stand_in: stand_in_for(partner.secret, customer),
           status: :waiting,
         })
       }
@@ -86,6 +82,7 @@ pub const large_change = http.Options { max_body: 8 << 20, cpu: 5s }
 
 pub fn reconcile_all(edit state: State, loans: [LoanKey], customers: [Text], now: Moment) {
   claim publishes(old state, state, :remove) and misplaces_nobody(old state, state)
+  claim stand_ins_are_hashed(old state, state)
   claim if succeeds {
     every key: PlacementKey {
       if customers.has(key.0) and loans.has((key.1, key.2)) { not is_misplaced(state, key) }
@@ -102,6 +99,7 @@ pub fn reconcile_all(edit state: State, loans: [LoanKey], customers: [Text], now
 
   for loan_key in loans {
     invariant publishes(old state, state, :remove) and misplaces_nobody(old state, state)
+    invariant stand_ins_are_hashed(old state, state)
 
     spec earlier = state
     reconcile(edit state, loan_key, customers, now)
@@ -117,6 +115,7 @@ pub fn count(state: State, loan_key: LoanKey, status: Status) -> Size {
 pub fn send(edit state: State, loan_key: LoanKey, size: Size, now: Moment) {
   require state.loans.get(loan_key) is some(loan) and loan.is_open()
   claim publishes(old state, state, :add) and misplaces_nobody(old state, state)
+  claim stand_ins_are_hashed(old state, state)
   claim every key: (Text, Int) {
     if new_update(old state, state, key) is some(update) { (key.0, update.campaign) == loan_key }
   }

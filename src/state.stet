@@ -253,6 +253,7 @@ pub State is saved_state.Stored {
         terms.additions_are_timely(before, after, tx.now)
       }
 
+      proved require terms.stand_ins_are_hashed(before, after)
       proved require terms.consents_end_for_good(before, after)
       proved require if terms.no_withdrawal_is_undone(before) {
         terms.no_withdrawal_is_undone(after)

@@ -1,5 +1,6 @@
 // The terms that the proofs are stated in. None of this runs.
 import ./formula { takes_in }
+import ./stand_ins { stand_in_for }
 import ./state { ConsentKey, Loan, LoanKey, Placement, PlacementKey, Scope, State, Withdrawal }
 
 // Updates may have been published, but no partner has collected or acknowledged any, and those that
@@ -171,4 +172,22 @@ pub spec fn consents_end_for_good(before: State, after: State) -> Bool {
       }
     }
   }
+}
+
+// A new placement's stand-in is a keyed hash under its own partner's secret, which never changes.
+pub spec fn stand_ins_are_hashed(before: State, after: State) -> Bool {
+  (every name: Text {
+    if before.partners.row(name) is some(was) {
+      after.partners.row(name) is some(partner) and partner.secret == was.secret
+    }
+  })
+    and every key: PlacementKey {
+      if after.placements.row(key) is some(placement) {
+        match before.placements.row(key) {
+          some(was) => placement.stand_in == was.stand_in
+          none => after.partners.row(key.1) is some(partner)
+            and placement.stand_in == stand_in_for(partner.secret, key.0)
+        }
+      }
+    }
 }

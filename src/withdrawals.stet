@@ -8,7 +8,9 @@ import ./mirror { publishes, publishes_again }
 import ./paging { Page, Wanted }
 import ./placements
 import ./state { ConsentKey, Customer, Name, PlacementKey, Scope, State, Withdrawal, database }
-import ./terms { covers_every_holder, misplaces_nobody, is_misplaced, takes_back }
+import ./terms {
+  covers_every_holder, misplaces_nobody, is_misplaced, stand_ins_are_hashed, takes_back,
+}
 import ./updates
 
 pub fn add_routes(edit router: http.Router<Text>) {
@@ -37,6 +39,7 @@ fn create(caller: Staff<Text>, request: Request, new: NewWithdrawal) -> Response
 
 fn carry_out(edit state: State, customer: Str, scope: Scope, now: Moment) -> Withdrawal {
   claim publishes(old state, state, :remove) and misplaces_nobody(old state, state)
+  claim stand_ins_are_hashed(old state, state)
   claim every key: ConsentKey {
     state.consents.row(key)
       == if takes_back(result, key) { none } else { (old state).consents.row(key) }
@@ -57,6 +60,7 @@ fn carry_out(edit state: State, customer: Str, scope: Scope, now: Moment) -> Wit
   keys = state.placements.keys_in(:under(customer))
   for done, (_, partner, campaign) in keys {
     invariant publishes(old state, state, :remove)
+    invariant stand_ins_are_hashed(old state, state)
     invariant every key: PlacementKey {
       if is_misplaced(state, key) { is_misplaced(old state, key) or keys[done..].has(key) }
     }
