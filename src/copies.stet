@@ -4,8 +4,8 @@
 // A `log` is every update that one partner was ever given, even those that have since been deleted.
 // Update 1 is `log[0]`.
 import ./mirror {
-  acknowledged, announcement_is_true, end_is_announced, is_mirrored, is_numbered_in_order, is_sent,
-  last, move_is_announced,
+  acknowledged, announcement_is_true, end_is_announced, is_mirrored, is_numbered_in_order,
+  is_permitted, is_sent, last, move_is_announced,
 }
 import ./state { PlacementKey, State, Update, Withdrawal }
 import ./terms { covers_every_holder, may_hold }
@@ -22,10 +22,6 @@ spec fn has_after(log: [Update], applied: Int, campaign: Text, stand_in: Text) -
 
 spec fn affects(update: Update, campaign: Text, stand_in: Text) -> Bool {
   update.campaign == campaign and (update.kind is :end or update.stand_ins.has(stand_in))
-}
-
-spec fn is_permitted(state: State, key: PlacementKey) -> Bool {
-  is_sent(state, key) and state.loans.row((key.1, key.2)) is some(loan) and loan.is_open()
 }
 
 // The service's records of this customer in this loan are true of the partner's copy.

@@ -6,11 +6,13 @@ import server/rules
 import server/verbs { Verbs }
 import ./access { AsPartner }
 import ./loans
-import ./mirror { ends_then_adds, is_mirrored, new_update, publishes, publishes_again }
+import ./mirror {
+  ends_then_adds, is_mirrored, is_permitted, is_sent, new_update, publishes, publishes_again,
+}
 import ./pace
 import ./paging { Wanted }
 import ./placements
-import ./state { Feed, Kind, State, Status, Update, database }
+import ./state { Feed, Kind, PlacementKey, State, Status, Update, database }
 import ./terms { additions_are_timely, feeds_have_no_gaps, misplaces_nobody, stand_ins_are_hashed }
 import ./updates { feed_of }
 
@@ -188,7 +190,7 @@ fn acknowledge_updates(caller: AsPartner, request: Request, sent: Acknowledgemen
   })
 }
 
-fn confirm(edit state: State, name: Str, through: Size, now: Moment) {
+pub fn confirm(edit state: State, name: Str, through: Size, now: Moment) {
   spec was = feed_of(old state, name)
   claim succeeds == (through <= was.collected)
   claim if succeeds {
@@ -212,8 +214,8 @@ fn confirm(edit state: State, name: Str, through: Size, now: Moment) {
 }
 
 // What applying every update up to `last_update` gives.
-data PermittedList { last_update: Int, items: List<Text>, next: Text? }
-PermittedList is Json { writes_null = true }
+pub data PermittedList { last_update: Int, items: List<Text>, next: Text? }
+pub PermittedList is Json { writes_null = true }
 
 // A partner can check its copy against this, or start again from it.
 fn show_permitted(
@@ -222,19 +224,53 @@ fn show_permitted(
   campaign: Str,
   wanted: Wanted,
 ) -> PermittedList {
-  database.read(request, state => {
-    loan = error.found(state.loans.get((caller.name, campaign)))
-    last_update = feed_of(state, caller.name).last
-    if not loan.is_open() { return PermittedList { last_update, items: [], next: none } }
+  database.read(request, state => permitted_list(state, caller.name, campaign, wanted))
+}
 
-    // The store's own cursor would show a customer's identifier, so this one is a stand-in.
-    sent = state.placements.all_by(it => it.loan).under((caller.name, campaign, Status.sent.name))
-    rest = sent.after((caller.name, campaign, Status.sent.name, wanted.from))
-    items = rest.limit(wanted.limit).map(row => copy row.value().stand_in)
-    PermittedList {
-      last_update,
-      next: if items.size == wanted.limit { items.last() } else { none },
-      items,
+pub fn permitted_list(state: State, name: Str, campaign: Str, wanted: Wanted) -> PermittedList {
+  claim succeeds == (state.loans.row((name, campaign)) is not none)
+  claim if succeeds {
+    every stand_in in result.items {
+      any customer: Text {
+        is_permitted(state, (customer, name, campaign))
+          and state.placements.row((customer, name, campaign))?.stand_in == stand_in
+      }
     }
-  })
+  }
+
+  claim if succeeds { result.items.is_sorted() }
+  claim if succeeds { result.next is none or result.next == result.items.last() }
+
+  loan = error.found(state.loans.get((name, campaign)))
+  last_update = feed_of(state, name).last
+  if not loan.is_open() { return PermittedList { last_update, items: [], next: none } }
+
+  items = stand_ins_at(state, next_sent(state, name, campaign, wanted))
+  PermittedList {
+    last_update,
+    next: if items.size == wanted.limit { items.last() } else { none },
+    items,
+  }
+}
+
+// The store's own cursor would show a customer's identifier, so this one is a stand-in.
+fn next_sent(state: State, name: Str, campaign: Str, wanted: Wanted) -> List<PlacementKey> {
+  claim every key in result { key.1 == name and key.2 == campaign and is_sent(state, key) }
+  claim every i in 1..result.size {
+    stand_in_at(state, result[i - 1]) <= stand_in_at(state, result[i])
+  }
+
+  sent = state.placements.all_by(it => it.loan).under((name, campaign, Status.sent.name))
+  sent.after((name, campaign, Status.sent.name, wanted.from)).limit(wanted.limit).keys()
+}
+
+spec fn stand_in_at(state: State, key: PlacementKey) -> Text {
+  state.placements.row(key)?.stand_in else ""
+}
+
+fn stand_ins_at(state: State, keys: [PlacementKey]) -> List<Text> {
+  claim result.size == keys.size
+  claim every i in 0..keys.size { result[i] == stand_in_at(state, keys[i]) }
+
+  keys.map(key => state.placements.get(key)?.stand_in else panic("the index has just found it"))
 }

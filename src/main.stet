@@ -15,7 +15,8 @@ import ./withdrawals
 import ./loans
 import ./feed
 import ./customers
-import ./copies  // Nothing calls it, but this has its claims proved.
+import ./copies   // Nothing calls it, but this has its claims proved.
+import ./privacy  // likewise
 import ./pace { Pace }
 import ./state { database }
 

@@ -13,6 +13,10 @@ pub spec fn is_sent(state: State, key: PlacementKey) -> Bool {
   state.placements.row(key) is some(placement) and placement.status is :sent
 }
 
+pub spec fn is_permitted(state: State, key: PlacementKey) -> Bool {
+  is_sent(state, key) and state.loans.row((key.1, key.2)) is some(loan) and loan.is_open()
+}
+
 pub spec fn new_update(before: State, after: State, key: (Text, Int)) -> Update? {
   if before.updates.row(key) is none { after.updates.row(key) } else { none }
 }

@@ -24,7 +24,7 @@ type Seconds = Int where 1 <= it <= 366 * 24 * 3_600
 data NewPartner is Json { name: Name, min_batch: MinBatch, acknowledge_within_seconds: Seconds }
 
 // The partner itself is shown this too.
-data PartnerView {
+pub data PartnerView {
   name: Text,
   min_batch: Int,
   acknowledge_within_seconds: Int,
@@ -34,9 +34,9 @@ data PartnerView {
   is_suspended: Bool,
 }
 
-PartnerView is Json { writes_null = true }
+pub PartnerView is Json { writes_null = true }
 
-fn view(state: State, name: Str, now: Moment) -> PartnerView {
+pub fn view(state: State, name: Str, now: Moment) -> PartnerView {
   partner = error.found(state.partners.get(name))
   feed = updates.feed_of(state, name)
   PartnerView {
