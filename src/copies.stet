@@ -4,8 +4,8 @@
 // A `log` is every update that one partner was ever given, even those that have since been deleted.
 // Update 1 is `log[0]`.
 import ./mirror {
-  acknowledged, announcement_is_true, end_is_announced, is_mirrored, is_numbered_in_order,
-  is_permitted, is_sent, last, move_is_announced,
+  acknowledged, announcement_is_true, is_mirrored, is_numbered_in_order, is_permitted, is_sent,
+  last,
 }
 import ./state { PlacementKey, State, Update, Withdrawal }
 import ./terms { covers_every_holder, may_hold }
@@ -83,22 +83,20 @@ pub proof fn goes_on_agreeing(
   require is_logged(after, log, longer, key.1) and is_only_theirs(after, key, stand_in)
   claim agrees(after, longer, key, stand_in)
 
-  prove move_is_announced(before, after, key) and end_is_announced(before, after, (key.1, key.2))
+  // The new updates don't change what the earlier ones gave.
   prove every applied in 0..log.size + 1 {
     has_after(longer, applied, key.2, stand_in) == has_after(log, applied, key.2, stand_in)
-  } by {
-    past_is_kept(log, longer, applied, key.2, stand_in)
   }
 
-  // At most one of the new updates affects the customer.
   turn = turning_point(before, after, key)
+
+  // At most one of the new updates affects the customer, and the copy changes there.
   prove every number in log.size + 1..longer.size + 1 {
     affects(longer[number - 1], key.2, stand_in) == (number == turn)
   } by {
     prove announcement_is_true(before, after, (key.1, number))
   }
 
-  prove turn is none or turn is some(number) and log.size < number <= longer.size
   prove every applied in log.size..longer.size + 1 {
     has_after(longer, applied, key.2, stand_in)
       == if turn is some(number) and number <= applied {
@@ -106,14 +104,22 @@ pub proof fn goes_on_agreeing(
       } else {
         is_permitted(before, key)
       }
-  } by {
-    turns_once(longer, log.size, turn, applied, key.2, stand_in)
   }
 }
 
-// Rule 5: `state` is what a withdrawal was saved in. It's called complete when each partner has
-// acknowledged what's awaited of it, if anything, and by then that partner's copy lacks the
-// customer.
+// The number of the new update that affects this customer, if there is one.
+spec fn turning_point(before: State, after: State, key: PlacementKey) -> Int? {
+  if after.loans.row((key.1, key.2))?.stage is some(:ended(end)) {
+    if end > last(before, key.1) { some(end) } else { none }
+  } else if is_sent(after, key) != is_sent(before, key) {
+    after.placements.row(key)?.last_update
+  } else {
+    none
+  }
+}
+
+// Rule 5: once a partner has applied what a withdrawal awaits of it, if anything, its copy lacks
+// the customer. `state` is the one that the withdrawal was saved in.
 pub proof fn complete_means_dropped(
   state: State,
   withdrawal: Withdrawal,
@@ -132,55 +138,5 @@ pub proof fn complete_means_dropped(
     if applied >= (withdrawal.awaited.get(key.1) else 0) {
       not has_after(log, applied, key.2, stand_in)
     }
-  }
-}
-
-spec fn turning_point(before: State, after: State, key: PlacementKey) -> Int? {
-  if after.loans.row((key.1, key.2))?.stage is some(:ended(end)) {
-    if end > last(before, key.1) { some(end) } else { none }
-  } else if is_sent(after, key) != is_sent(before, key) {
-    after.placements.row(key)?.last_update
-  } else {
-    none
-  }
-}
-
-proof fn past_is_kept(
-  log: [Update],
-  longer: [Update],
-  applied: Int,
-  campaign: Text,
-  stand_in: Text,
-) {
-  require 0 <= applied <= log.size <= longer.size
-  require every at in 0..log.size { identical(longer[at], log[at]) }
-  claim has_after(longer, applied, campaign, stand_in)
-    == has_after(log, applied, campaign, stand_in)
-
-  if applied > 0 { past_is_kept(log, longer, applied - 1, campaign, stand_in) }
-}
-
-proof fn turns_once(
-  log: [Update],
-  start: Int,
-  turn: Int?,
-  applied: Int,
-  campaign: Text,
-  stand_in: Text,
-) {
-  require 0 <= start <= applied <= log.size
-  require every number in start + 1..log.size + 1 {
-    affects(log[number - 1], campaign, stand_in) == (number == turn)
-  }
-
-  claim has_after(log, applied, campaign, stand_in)
-    == if turn is some(number) and start < number <= applied {
-      log[number - 1].kind is :add
-    } else {
-      has_after(log, start, campaign, stand_in)
-    }
-
-  if applied > start {
-    turns_once(log, start, turn, applied - 1, campaign, stand_in)
   }
 }

@@ -104,7 +104,6 @@ fn release_additions(edit state: State, name: Str, room: Int, now: Moment) {
   var room_left = room
   for (key, loan) in state.loans.all_with_key(it => it.open, name).to_list() {
     invariant publishes(old state, state, :add) and misplaces_nobody(old state, state)
-    invariant stand_ins_are_hashed(old state, state)
     invariant is_from_active_loans(old state, state, name)
 
     // A loan fills in the order of the real identifiers, which its early batches would show.
@@ -147,7 +146,6 @@ fn views(state: State, name: Str, after: Int, through: Int) -> List<UpdateView> 
   var all = List<UpdateView>()
   for number in after + 1..through + 1 {
     invariant all.size == number - after - 1
-    invariant every at, shown in all { shows(shown, state, name, after + 1 + at) }
 
     all.push(updates.read(state, name, number, update => view(state, name, number, update)))
   }

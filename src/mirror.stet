@@ -27,7 +27,7 @@ spec fn moves_are_announced(before: State, after: State) -> Bool {
   every key: PlacementKey { move_is_announced(before, after, key) }
 }
 
-pub spec fn move_is_announced(before: State, after: State, key: PlacementKey) -> Bool {
+spec fn move_is_announced(before: State, after: State, key: PlacementKey) -> Bool {
   was = before.placements.row(key)
   placement = after.placements.row(key) else return was is none or is_returned(after, key)
   if was is some(earlier) and earlier.stand_in != placement.stand_in { return false }
@@ -52,7 +52,7 @@ spec fn ends_are_announced(before: State, after: State) -> Bool {
   every key: LoanKey { end_is_announced(before, after, key) }
 }
 
-pub spec fn end_is_announced(before: State, after: State, key: LoanKey) -> Bool {
+spec fn end_is_announced(before: State, after: State, key: LoanKey) -> Bool {
   loan = after.loans.row(key) else return before.loans.row(key) is none
   if before.loans.row(key) is some(was) {
     if was.audience != loan.audience or was.purpose != loan.purpose or was.ends_at != loan.ends_at {
@@ -86,7 +86,7 @@ pub spec fn announcement_is_true(before: State, after: State, key: (Text, Int)) 
   }
 }
 
-pub spec fn was_moved(
+spec fn was_moved(
   before: State,
   after: State,
   key: PlacementKey,
@@ -141,21 +141,14 @@ pub proof fn publishes_again(first: State, second: State, third: State, kind: Ki
   require kind is :end or identical(second.loans, third.loans)
   claim publishes(first, third, kind)
 
-  prove every key: PlacementKey { move_is_announced(first, third, key) } by {
-    prove move_is_announced(first, second, key) and move_is_announced(second, third, key)
-  }
-
-  prove every key: LoanKey { end_is_announced(first, third, key) } by {
-    prove end_is_announced(first, second, key) and end_is_announced(second, third, key)
-  }
+  prove every key: PlacementKey { move_is_announced(first, third, key) }
 
   prove every key: (Text, Int) { announcement_is_true(first, third, key) } by {
     prove announcement_is_true(first, second, key) and announcement_is_true(second, third, key)
   }
 }
 
-// Partway through a helper, the placements that have moved are just those that will be in its
-// update.
+// Partway through a helper, those who have been moved are just those that its update will name.
 pub spec fn is_drafted(
   before: State,
   after: State,
@@ -194,15 +187,7 @@ pub proof fn ends_then_adds(first: State, second: State, third: State) {
   require identical(second.loans, third.loans)
   claim is_mirrored(first, third)
 
-  prove every key: PlacementKey { move_is_announced(first, third, key) } by {
-    prove move_is_announced(first, second, key) and move_is_announced(second, third, key)
-  }
+  prove every key: PlacementKey { move_is_announced(first, third, key) }
 
-  prove every key: LoanKey { end_is_announced(first, third, key) } by {
-    prove end_is_announced(first, second, key) and end_is_announced(second, third, key)
-  }
-
-  prove every key: (Text, Int) { announcement_is_true(first, third, key) } by {
-    prove announcement_is_true(first, second, key) and announcement_is_true(second, third, key)
-  }
+  prove every key: LoanKey { end_is_announced(first, third, key) }
 }

@@ -99,7 +99,6 @@ pub fn reconcile_all(edit state: State, loans: [LoanKey], customers: [Text], now
 
   for loan_key in loans {
     invariant publishes(old state, state, :remove) and misplaces_nobody(old state, state)
-    invariant stand_ins_are_hashed(old state, state)
 
     spec earlier = state
     reconcile(edit state, loan_key, customers, now)

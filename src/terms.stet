@@ -37,8 +37,7 @@ spec fn is_newly_numbered(before: State, after: State, key: (Text, Int)) -> Bool
     and was.last < key.1 <= feed.last
 }
 
-// The updates that are kept are just those that haven't been acknowledged, and no number is
-// skipped.
+// There's an update for each number that hasn't been acknowledged, and for no other.
 pub spec fn feeds_have_no_gaps(state: State) -> Bool {
   every key: (Text, Int) {
     (state.updates.row(key) is not none)
