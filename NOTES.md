@@ -22,6 +22,8 @@
 4. If we apply our updates in order, we have exactly our permitted list.
 5. My withdrawal is only called complete when every partner that received me has acknowledged it.
 6. No partner learns my real identifier, or the stand-in that another partner has for me.
+7. A consent from before my withdrawal never undoes it.
+8. A partner can only acknowledge the updates that it was shown.
 
 ## Other rules
 - Consent is opt-in, and names one partner and one purpose. It can be given again after a withdrawal,

@@ -72,35 +72,65 @@ A route that lists rows takes `?limit=` (up to 1,000) and `?from=`, which is the
 
 ## How we know
 
-**Proved,** for every route and background step, given that the store works as it says and that
-sign-in names the right caller:
-- Nobody is waiting for an open loan or on its permitted list unless they're in its audience, and
+The numbers are those of the rules in NOTES.md. The proofs trust that the store works as it says, and
+that sign-in names the right caller. They're about the calls that return, and start from an empty
+store, so nothing checks rows that an earlier version saved.
+
+**Proved for every route and background step:**
+- (1) Nobody is waiting for an open loan or on its permitted list unless they're in its audience, and
   consent to its partner and purpose.
-- When someone leaves an open loan's permitted list, an update that removes their stand-in is saved in
-  the same change.
-- An update never changes, and is kept until it's acknowledged. Only the partner itself can
-  acknowledge it.
+- (2) When someone leaves an open loan's permitted list, an update that removes their stand-in is saved
+  in the same change. A loan is only marked as ended along with its `end` update, and never reopens.
+- (3) No addition is made for a partner who has fallen behind, or from a loan that's still filling or
+  past its end.
+- (4) Applying all of a partner's updates in order gives exactly its permitted list. This assumes that
+  no two customers in a loan get the same 128-bit stand-in. No number is skipped, and an update never
+  changes, and is kept until it's acknowledged.
+- (5) A saved withdrawal leaves no consent that it covers. It awaits each partner whose updates gave
+  it the customer for a purpose that it covers, unless that partner has already acknowledged their
+  removal. Once a partner has applied what's awaited of it, its copy lacks the customer, unless a later
+  update adds them again. This makes the same assumption as (4).
+- (6) Each stand-in in an addition or a removal is the one that's worked out from that partner's own
+  secret, which never changes.
+- (7) Each saved consent is newer than every withdrawal that covers it. A consent that has been
+  withdrawn can't be brought back with the same `as_of`, even if the clock was set back.
+- (8) Only the partner itself moves its feed on, and it only acknowledges updates that an earlier change
+  recorded as collected.
 - Only staff change lists, audiences, partners and consents, or start a loan.
 
-**Proved of the functions that decide it:**
-- A withdrawal ends every consent that it covers. It awaits each partner that, by the service's
-  records, may still hold the customer for a purpose that it covers. It's shown as complete exactly
-  when all of those have acknowledged their removals.
-- The size that's chosen for a batch is never below the minimum, and a full reply never leaves too
-  few behind to make another.
+For (4) and (5), each change is proved to meet the conditions in src/mirror.stet and src/terms.stet.
+src/copies.stet proves that those keep a partner's copy right, from one change to the next.
+
+**Proved of the functions that make the replies.** That each route calls its function with the
+request's values, and sends the answer as JSON, is only tested:
+- (3) A partner is shown as suspended exactly when it has fallen behind. The size that's chosen for a
+  batch is never below the minimum, and a full reply never leaves too few behind to make another.
+- (5) A withdrawal is shown as complete exactly when each partner has acknowledged what it awaits.
+- (6) A collection's updates are the partner's own, with their stand-ins in sorted order. A page of a
+  permitted list has only stand-ins from that list, in sorted order.
+- (6) A partner's status, its permitted list and the answer to its acknowledgement, with their
+  refusals, don't depend on the lists, audiences, consents or withdrawals, or on another partner's
+  terms, loans or updates. This proof leaves out collecting, and the table of who is in which loan.
+- (8) A collection shows the oldest unacknowledged updates, at least one if there are any, and records
+  no others as collected. An acknowledgement is accepted exactly when it goes no further than that
+  record. That no other route moves the record is only tested.
 
 **Checked on every change,** which saves nothing if it fails:
-- Each addition has at least the minimum size, and doesn't go to a suspended partner or after the
-  loan's end.
-- Each addition and removal names exactly those who joined or left the permitted list. The record of who was
-  sent is kept until the partner has acknowledged the loan's end.
+- (3) Each addition has at least the minimum number of stand-ins.
+- Several of the proved rules are checked too, in src/safeguards.stet.
 
 **Only tested:**
-- That everyone who is eligible gets sent, when a suspension starts and stops, that a partner can
-  only acknowledge what it was shown, and that a loan ends on time and with its `end` update. A plain
-  model of the spec is compared with the server on generated histories.
-- That stand-ins differ between partners, that no real identifier reaches one, and that sign-in keeps
-  partners apart. A stand-in is 128 bits of an HMAC under the partner's own random secret.
-- The JSON itself, races, crashes, a failing disk, and the largest requests.
+- That everyone who is eligible gets sent, that the pages of a permitted list leave nobody out, that a
+  loan ends on time, that a newer consent is accepted, and that a withdrawal awaits no more than it has
+  to. A plain model of the spec is compared with the server on generated histories. Those have each
+  kind of formula, old consents, full replies, loans that are filling or run out, and restarts.
+- (6) That no reply to a partner, in its counts, order or refusals, depends on real identifiers or on
+  another partner's data. src/privacy.tests compares the replies in worlds that differ only in those.
+  Nothing checks how long a reply takes.
+- (6) That a stand-in is 128 bits of an HMAC, that each partner gets a different secret, and that
+  sign-in keeps partners apart.
+- Races, crashes, a failing disk, and the largest requests.
 
-Nothing here can tell whether a partner really deleted what it acknowledged.
+Nothing here can tell whether a partner really deleted what it acknowledged. Deadlines go by the
+machine's clock. So does a withdrawal's date: while the clock is slow, one can look older than an
+earlier consent that the service hasn't yet been sent.
