@@ -90,7 +90,7 @@ store, so nothing checks rows that an earlier version saved.
   it the customer for a purpose that it covers, unless that partner has already acknowledged their
   removal. Once a partner has applied what's awaited of it, its copy lacks the customer, unless a later
   update adds them again. This makes the same assumption as (4).
-- (6) Each stand-in in an addition or a removal is the one that's worked out from that partner's own
+- (6) Each stand-in in an update is one that's worked out from that partner's own
   secret, which never changes.
 - (7) Each saved consent is newer than every withdrawal that covers it. A consent that has been
   withdrawn can't be brought back with the same `as_of`, even if the clock was set back.
@@ -103,7 +103,7 @@ src/copies.stet proves that those keep a partner's copy right, from one change t
 
 **Proved of the functions that make the replies.** That each route calls its function with the
 request's values, and sends the answer as JSON, is only tested:
-- (3) A partner is shown as suspended exactly when it has fallen behind. The size that's chosen for a
+- (3) A partner counts as suspended exactly when it has fallen behind. The size that's chosen for a
   batch is never below the minimum, and a full reply never leaves too few behind to make another.
 - (5) A withdrawal is shown as complete exactly when each partner has acknowledged what it awaits.
 - (6) A collection's updates are the partner's own, with their stand-ins in sorted order. A page of a

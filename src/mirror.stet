@@ -68,7 +68,7 @@ spec fn end_is_announced(before: State, after: State, key: LoanKey) -> Bool {
     and update.kind is :end
 }
 
-// A new update either ends its loan, or names only those whom it moves in a loan that's open.
+// A new update ends its loan and names nobody, or names only those whom it moves in an open loan.
 spec fn announcements_are_true(before: State, after: State) -> Bool {
   every key: (Text, Int) { announcement_is_true(before, after, key) }
 }
@@ -76,7 +76,10 @@ spec fn announcements_are_true(before: State, after: State) -> Bool {
 pub spec fn announcement_is_true(before: State, after: State, key: (Text, Int)) -> Bool {
   update = new_update(before, after, key) else return true
   loan = after.loans.row((key.0, update.campaign)) else return false
-  if update.kind is :end { return loan.stage is :ended(number) and number == key.1 }
+  if update.kind is :end {
+    return update.stand_ins.is_empty() and loan.stage is :ended(number) and number == key.1
+  }
+
   loan.stage is not :ended(_) and every stand_in: Text {
     if update.stand_ins.has(stand_in) {
       any customer: Text {
