@@ -2,61 +2,13 @@
 // kills it between a withdrawal and its acknowledgement.
 import exec
 import json { Json }
-import settings
-import web
-
-data Registered is Json { key: Text }
-data Update is Json { number: Int, kind: Text, stand_ins: List<Text> }
-data Collected is Json { updates: List<Update> }
-data Withdrawal is Json { id: Text, status: Text }
-
-const staff_token = "a-long-token-for-the-staff"
-
-fn start() -> exec.Child {
-  program = settings.program("PROGRAM") else panic("PROGRAM isn't set")
-  options = exec.Start {
-    output: :pipe,
-    error: :inherit,
-    overrides: exec.any_environment(),
-    env: [exec.Variable { name: "STAFF_TOKENS", value: "mia:{staff_token}" }],
-  }
-
-  :started(server) = exec.start(program, options) else panic("the server didn't start")
-  if Exec.stream(server, :output)?.next() is none { panic("the server didn't start") }
-  server
-}
-
-fn post(client: web.Client, path: Url, take body: json.Writer) {
-  _ = client.post(path, :json(body.finish()))
-}
-
-// Applies and acknowledges the partner's updates until there are no more.
-fn catch_up(partner: web.Client, edit held: Set<Text>) {
-  loop {
-    updates = partner.post_json<Collected>("/feed/collect", json.object().finish()).updates
-    last = updates.last() else return
-    for update in updates {
-      for stand_in in update.stand_ins {
-        has_changed = if update.kind == "add" {
-          held.add(stand_in)
-        } else {
-          held.swap_remove(stand_in)
-        }
-
-        if not has_changed { panic("an update doesn't fit those before it") }
-      }
-    }
-
-    post(partner, "/feed/acknowledge", json.object().put("through", last.number))
-  }
-}
+import ./built_server { Withdrawal, catch_up, post, register, start }
 
 data ListPart is Json { list: Text }
 
 fn main() {
-  url = settings.url("URL") else panic("URL isn't set")
   var server = start()
-  staff = web.Client { site: web.site(url), auth: web.bearer_from_secret(staff_token, url) }
+  staff = built_server.staff()
   customers = List.filled_by(10_000, i => "{i}".pad_start(128, 'c'))
   lists = List.filled_by(20, i => "{i}".pad_start(64, 'l'))
   name = "n".repeat(64)
@@ -68,10 +20,7 @@ fn main() {
 
   formula = json.object().put("intersection", lists.map(list => ListPart { list }))
   post(staff, "/audiences", json.object().put("name", name).object("formula", formula))
-  terms =
-    json.object().put("name", name).put("min_batch", 5_000).put("acknowledge_within_seconds", 3_600)
-  key = staff.post_json<Registered>("/partners", terms.finish()).key
-  partner = web.Client { site: web.site(url), auth: web.bearer_from_secret(copy key, url) }
+  partner = register(name, min_batch: 5_000)
 
   loan = json.object().put("campaign", name).put("audience", name).put("purpose", name)
   post(staff, "/partners/{name}/loans", loan.put("ends_at", Clock.now() + 24h))

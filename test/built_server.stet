@@ -1,0 +1,65 @@
+// Helpers for the scripts, which run the built server.
+import exec
+import json { Json }
+import settings
+import web
+
+data Registered is Json { key: Text }
+data Update is Json { number: Int, kind: Text, stand_ins: List<Text> }
+data Collected is Json { updates: List<Update> }
+pub data Withdrawal is Json { id: Text, status: Text }
+
+const staff_token = "a-long-token-for-the-staff"
+
+pub fn start() -> exec.Child {
+  program = settings.program("PROGRAM") else panic("PROGRAM isn't set")
+  options = exec.Start {
+    output: :pipe,
+    error: :inherit,
+    overrides: exec.any_environment(),
+    env: [exec.Variable { name: "STAFF_TOKENS", value: "mia:{staff_token}" }],
+  }
+
+  :started(server) = exec.start(program, options) else panic("the server didn't start")
+  if Exec.stream(server, :output)?.next() is none { panic("the server didn't start") }
+  server
+}
+
+fn client_with(token: Str) -> web.Client {
+  url = settings.url("URL") else panic("URL isn't set")
+  web.Client { site: web.site(url), auth: web.bearer_from_secret(token, url) }
+}
+
+pub fn staff() -> web.Client { client_with(staff_token) }
+
+pub fn post(client: web.Client, path: Url, take body: json.Writer) {
+  _ = client.post(path, :json(body.finish()))
+}
+
+// Returns the new partner's client.
+pub fn register(name: Str, min_batch: Int) -> web.Client {
+  terms = json.object().put("name", name).put("min_batch", min_batch)
+  body = terms.put("acknowledge_within_seconds", 3_600).finish()
+  client_with(staff().post_json<Registered>("/partners", body).key)
+}
+
+// Applies and acknowledges the partner's updates until there are no more.
+pub fn catch_up(partner: web.Client, edit held: Set<Text>) {
+  loop {
+    updates = partner.post_json<Collected>("/feed/collect", json.object().finish()).updates
+    last = updates.last() else return
+    for update in updates {
+      for stand_in in update.stand_ins {
+        has_changed = if update.kind == "add" {
+          held.add(stand_in)
+        } else {
+          held.swap_remove(stand_in)
+        }
+
+        if not has_changed { panic("an update doesn't fit those before it") }
+      }
+    }
+
+    post(partner, "/feed/acknowledge", json.object().put("through", last.number))
+  }
+}
