@@ -3,6 +3,7 @@
 // What it expects doesn't depend on the people's identifiers, which each run shuffles.
 import json
 import random
+import runtime
 import server/scenarios { TestClient, kill, move_clock, start, wait }
 import ./scenes {
   Received, acknowledge, add_list, add_partner, change_list, collect, define_audience, grant_as_of,
@@ -63,6 +64,7 @@ data Model {
   promises: List<Promise> = [],
   minute: Int = 0,
   turns: List<Moment> = [],  // when each action began
+  is_memory_short: Bool = false,
 }
 
 fn Model.id(self, person: Person) -> Text { @identifiers[Int(person)] }
@@ -95,16 +97,22 @@ fn Model.remove_the_ineligible(edit self) {
 }
 
 fn Model.change(edit self, list: Source, people: List<Person>, is_adding: Bool) {
-  names = people.map(person => @id(person))
-  _ = if is_adding {
-    change_list(list.name, add: names)
-  } else {
-    change_list(list.name, remove: names)
-  }
-
+  body = json.object().put(if is_adding { "add" } else { "remove" }, people.map(it => @id(it)))
+  status = staff().post("/lists/{list.name}/members", body.finish()).status()
+  members = copy @members
   for person in people {
     if is_adding { @members.add((list, person)) } else { @members.swap_remove((list, person)) }
   }
+
+  is_refused = @is_memory_short and is_adding and not @has_lent_the_ineligible()
+  expect status == if is_refused { 507 } else { 200 }
+  if is_refused { @members = members }
+}
+
+fn Model.has_lent_the_ineligible(self) -> Bool {
+  Company.all.any(company => @borrowers[Int(company)].open.any((campaign, held) => {
+    held.any(person => not @may_have(company, campaign, person))
+  }))
 }
 
 // These people were last known to consent at the start of that turn.
@@ -114,6 +122,8 @@ fn Model.consent(edit self, people: List<Person>, company: Company, purpose: Pur
   })
 
   reply = grant_as_of(@turns[turn], company.name, people.map(it => @id(it)), purpose.name)
+  expect reply.status() == if @is_memory_short { 507 } else { 200 }
+  if @is_memory_short { return }
   expect reply.json_at("withdrawn_since") == json.encode(skipped.map(it => @id(it)))
   for person in people {
     if not skipped.has(person) { @consents.add((person, company, purpose)) }
@@ -156,8 +166,8 @@ fn Model.lend(edit self, company: Company, campaign: Campaign, ticks: Int) {
   while borrower.ends_at_minute.values().has(ends_at) { ends_at += tick }
   lasts = 1m * (ends_at - @minute)
   reply = lend(company.name, campaign.name, campaign.audience, campaign.purpose.name, lasts)
-  expect reply.status() == if is_new { 201 } else { 409 }
-  if is_new {
+  expect reply.status() == if @is_memory_short { 507 } else if is_new { 201 } else { 409 }
+  if reply.status() == 201 {
     borrower.open[campaign] = []
     borrower.ends_at_minute[campaign] = ends_at
     if reply.text_at("status") == "filling" { borrower.filling_since_minute[campaign] = @minute }
@@ -222,6 +232,7 @@ fn Model.collect(edit self, company: Company) {
     waiting = Person.all.filter(it => @may_have(company, campaign, it) and not held.has(it))
     size = largest_batch(waiting.size, company.min_batch, reply_size - size_of(borrower.owed()))
     if is_behind or size == 0 or borrower.filling_since_minute.has(campaign) { continue }
+    if @is_memory_short { continue }
 
     // If they don't all fit, the server chooses who goes.
     sent = received.first_where(it => it.number == borrower.updates.size + 1)?.stand_ins else []
@@ -300,6 +311,11 @@ fn Model.begin_turn(edit self) {
   @turns.push(now())
 }
 
+fn Model.set_memory_short(edit self, is_short: Bool) {
+  runtime.simulate_memory_shortage(is_short)
+  @is_memory_short = is_short
+}
+
 fn Model.act(edit self, edit rng: random.Rng) {
   @begin_turn()
   (company, campaign) = (pick(edit rng, Company.all), pick(edit rng, Campaign.all))
@@ -307,7 +323,8 @@ fn Model.act(edit self, edit rng: random.Rng) {
   person = pick(edit rng, Person.all)
   people = if rng.below(2) == 0 { Person.all.filter(it => it != person) } else { [person] }
 
-  match rng.below(24) {
+  // The simulated shortage is too deep for a loan to end by itself, so no time passes in it.
+  match rng.below(if @is_memory_short { 21 } else { 24 }) {
     0..=3 => @change(list, people, is_adding: (rng.below(3) > 0) == (list is :buyers))
     4 | 5 => @consent(people, company, purpose, @turns.size - 1)
     6 | 7 => @consent(people, company, purpose, rng.below(@turns.size))
@@ -358,7 +375,9 @@ test "the server agrees with a plain model" (seed: u64) with scenarios {
       model.all_consent(company)
     }
 
-    for _ in 0..50 {
+    shortage_starts = rng.below(50)
+    for turn in 0..65 {
+      model.set_memory_short(shortage_starts <= turn < shortage_starts + 15)
       model.act(edit rng)
       model.check_promises()
     }

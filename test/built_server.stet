@@ -5,19 +5,19 @@ import settings
 import web
 
 data Registered is Json { key: Text }
-data Update is Json { number: Int, kind: Text, stand_ins: List<Text> }
+data Update is Json { number: Int, campaign: Text, kind: Text, stand_ins: List<Text> }
 data Collected is Json { updates: List<Update> }
 pub data Withdrawal is Json { id: Text, status: Text }
 
 const staff_token = "a-long-token-for-the-staff"
 
-pub fn start() -> exec.Child {
+pub fn start(env: List<exec.Variable> = [], is_quiet: Bool = false) -> exec.Child {
   program = settings.program("PROGRAM") else panic("PROGRAM isn't set")
   options = exec.Start {
     output: :pipe,
-    error: :inherit,
+    error: if is_quiet { :discard } else { :inherit },
     overrides: exec.any_environment(),
-    env: [exec.Variable { name: "STAFF_TOKENS", value: "mia:{staff_token}" }],
+    env: env + [exec.Variable { name: "STAFF_TOKENS", value: "mia:{staff_token}" }],
   }
 
   :started(server) = exec.start(program, options) else panic("the server didn't start")
@@ -43,12 +43,14 @@ pub fn register(name: Str, min_batch: Int) -> web.Client {
   client_with(staff().post_json<Registered>("/partners", body).key)
 }
 
-// Applies and acknowledges the partner's updates until there are no more.
-pub fn catch_up(partner: web.Client, edit held: Set<Text>) {
+// Acknowledges the partner's updates until there are no more, and applies those of one campaign.
+pub fn catch_up(partner: web.Client, campaign: Str, edit held: Set<Text>) {
   loop {
     updates = partner.post_json<Collected>("/feed/collect", json.object().finish()).updates
     last = updates.last() else return
     for update in updates {
+      if update.campaign != campaign { continue }
+      if update.kind == "end" { held = Set() }
       for stand_in in update.stand_ins {
         has_changed = if update.kind == "add" {
           held.add(stand_in)

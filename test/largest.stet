@@ -28,7 +28,7 @@ fn main() {
   post(staff, "/consents", consent.put("customers", customers))
 
   var held = Set<Text>()
-  catch_up(partner, edit held)
+  catch_up(partner, name, edit held)
   if held.size != 10_000 { panic("the partner wasn't sent everyone") }
 
   withdrawal = staff.post_json<Withdrawal>(
@@ -42,7 +42,7 @@ fn main() {
     panic("the withdrawal is complete too soon")
   }
 
-  catch_up(partner, edit held)
+  catch_up(partner, name, edit held)
   if not held.is_empty() { panic("the partner still holds someone") }
   if staff.get_json<Withdrawal>("/withdrawals/{withdrawal.id}").status != "complete" {
     panic("the withdrawal isn't complete")
