@@ -45,6 +45,10 @@
 - A customer has the same stand-in in all of one partner's campaigns, and a new key doesn't change it.
 - Lists, audiences, partners, loans and withdrawals are never deleted. An audience's formula, a
   partner's terms and a loan's end can't be edited, and a campaign's name is used once per partner.
+- While memory is short, loans stop filling, no additions are sent, and a write that only adds data
+  gets 507. A list edit that adds customers is only taken if it removes someone from a partner.
+  Withdrawals, other removals, the ends of loans and the partners' feeds go on, unless they use up
+  the rest. Acknowledging a loan's end gives its memory back.
 - All staff tokens have the same rights.
 - A name has 1 to 64 lower-case letters, digits, hyphens or underscores. A customer's identifier has
   1 to 128 bytes, and is compared exactly.

@@ -12,6 +12,8 @@ questions, and the rules that must always hold.
 `STAFF_TOKENS` lists the retailer's `name:token` pairs, with commas between them. The service listens
 on `HOST` and `PORT` (127.0.0.1:8080), and saves its data in the folder `DATA` (data). It keeps its
 rows in memory too. A million customers, each on one list and in one loan, took about 240 MB.
+`STET_MEMORY` sets its limit, which should be at least 256M. Data stops growing at 70% of that, less
+up to 64 MB, and the rest is kept for removals. NOTES.md says what's refused then.
 
 ## A first loan
 
@@ -129,6 +131,7 @@ request's values, and sends the answer as JSON, is only tested:
   Nothing checks how long a reply takes.
 - (6) That a stand-in is 128 bits of an HMAC, that each partner gets a different secret, and that
   sign-in keeps partners apart.
+- (2) That removals still reach a partner when memory is short.
 - Races, crashes, a failing disk, and the largest requests.
 
 Nothing here can tell whether a partner really deleted what it acknowledged. Deadlines go by the

@@ -4,6 +4,7 @@ import json { Json }
 import server/http { Created, Reply, Request, Response, Staff }
 import server/verbs { Verbs }
 import ./formula { Formula }
+import ./memory
 import ./paging { Page, Wanted }
 import ./state { Audience, Name, database }
 
@@ -21,7 +22,9 @@ fn create(caller: Staff<Text>, request: Request, new: Definition) -> Response {
   lists = new.formula.lists()
   error.check(lists.size <= max_lists, "A formula may name at most 20 lists.")
 
+  room = memory.measure()
   database.write(request, caller, (state, _) => {
+    room.check()
     if state.audiences.has(new.name) {
       fail error.conflict("An audience has that name.", code: "taken")
     }

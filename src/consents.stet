@@ -3,6 +3,7 @@ import error
 import json { Json }
 import server/http { Request, Response, Staff }
 import server/verbs { Verbs }
+import ./memory
 import ./placements
 import ./state { Customers, LoanKey, Name, State, database }
 import ./terms { takes_back }
@@ -18,7 +19,9 @@ data Grant is Json { partner: Name, purpose: Name, as_of: Moment, customers: Cus
 data Outcome is Json { granted: Int, withdrawn_since: List<Text> }
 
 fn grant(caller: Staff<Text>, request: Request, wanted: Grant) -> Response {
+  room = memory.measure()
   database.write(request, caller, (state, tx) => {
+    room.check()
     error.check(state.partners.has(wanted.partner), "No partner has that name.")
     error.check(wanted.as_of.ms() <= tx.now.ms(), "as_of can't be in the future.")
 

@@ -6,6 +6,7 @@ import server/rules
 import server/verbs { Verbs }
 import ./access { AsPartner }
 import ./loans
+import ./memory { Room }
 import ./mirror {
   ends_then_adds, is_mirrored, is_permitted, is_sent, new_update, publishes, publishes_again,
 }
@@ -39,16 +40,23 @@ data Collected is Json { updates: List<UpdateView>, last_update: Int, is_suspend
 fn collect_updates(caller: AsPartner, request: Request) -> Response {
   // A stored reply could show a customer again after their withdrawal was complete.
   by = rules.caller(caller.signed_in).ignore_idempotency_key()
+  memory_room = memory.measure()
   database.write(request, by, (state, tx) => {
     tx.allow_when_full()
     name = access.partner_of(tx) else panic("only a partner gets here")
-    http.json_of(200, next_page(edit state, name, pace.current().reply_size, tx.now))
+    http.json_of(200, next_page(edit state, name, pace.current().reply_size, memory_room, tx.now))
   })
 }
 
 // An addition is only numbered for the reply that carries it. So a customer who withdraws before
 // then is never sent, and a removal never queues behind additions that haven't been collected.
-fn next_page(edit state: State, name: Str, reply_size: Size, now: Moment) -> Collected {
+fn next_page(
+  edit state: State,
+  name: Str,
+  reply_size: Size,
+  memory_room: Room,
+  now: Moment,
+) -> Collected {
   spec was = feed_of(old state, name)
 
   // The reply has the oldest updates that are owed, in order, and only those count as collected.
@@ -61,12 +69,15 @@ fn next_page(edit state: State, name: Str, reply_size: Size, now: Moment) -> Col
   claim is_mirrored(old state, state)
   claim if feeds_have_no_gaps(old state) { additions_are_timely(old state, state, now) }
 
-  loans.end_expired(edit state, name, now)
+  // While memory is short, a new update could get the whole change refused, and with it the
+  // removals that are owed.
+  may_publish = memory_room is :enough
+  if may_publish { loans.end_expired(edit state, name, now) }
   spec ended = state
   (fitting, room) = fit_owed(state, name, reply_size)
   var through = fitting
   is_suspended = updates.is_suspended(state, name, now)
-  if through == feed_of(state, name).last and not is_suspended {
+  if may_publish and through == feed_of(state, name).last and not is_suspended {
     release_additions(edit state, name, room, now)
     through = feed_of(state, name).last
   }

@@ -4,6 +4,7 @@ import json { Json }
 import server/http { Created, Reply, Request, Response, Staff }
 import server/verbs { Verbs }
 import ./formula { Members, names }
+import ./memory
 import ./mirror { publishes }
 import ./paging { Page, Wanted }
 import ./placements
@@ -27,7 +28,9 @@ fn view(state: State, name: Str, list: CustomerList) -> ListView {
 }
 
 fn create(caller: Staff<Text>, request: Request, new: NewList) -> Response {
+  room = memory.measure()
   database.write(request, caller, (state, tx) => {
+    room.check()
     if state.lists.has(new.name) { fail error.conflict("A list has that name.", code: "taken") }
     list = CustomerList { created_at: tx.now }
     state.lists.insert(new.name, list)
@@ -63,9 +66,16 @@ fn change_members(
     fail error.bad_request("A customer can't be both added and removed.")
   }
 
+  room = memory.measure()
   database.write(request, caller, (state, tx) => {
     list = error.found(state.lists.get(name))
+    updates_before = state.updates.size()
     apply(edit state, name, changes, tx.now)
+
+    // Joining a list that an audience leaves out, such as those who returned an order, is a
+    // removal.
+    is_removal = changes.add.is_empty() or state.updates.size() > updates_before
+    if is_removal { tx.allow_when_full() } else { room.check() }
     http.json_of(200, view(state, name, list))
   })
 }

@@ -1,10 +1,12 @@
 // A loan lends one audience to one partner, for one campaign and purpose.
 import error
 import json { Json }
+import tasks
 import server/http { Created, Reply, Request, Response, Staff }
 import server/jobs
 import server/saved_state { Tx }
 import server/verbs { Verbs }
+import ./memory { Room }
 import ./mirror { publishes, publishes_again }
 import ./pace
 import ./paging { Page, Wanted }
@@ -18,7 +20,22 @@ pub fn add_routes(edit router: http.Router<Text>) {
   router.read("GET /partners/:partner/loans", show_all)
   router.read("GET /partners/:partner/loans/:campaign", show)
   router.write("POST /partners/:partner/loans/:campaign/end", end_early)
-  router.background(() => jobs.when_due(database, state => state.loans.times(it => it.due), step))
+  router.background(take_steps)
+}
+
+// A step can't measure the memory, so the steps start again whenever it runs short or comes back.
+fn take_steps() {
+  while not tasks.is_canceled() {
+    room = memory.measure()
+    _ = tasks.race(
+      () => jobs.when_due(
+        database,
+        state => state.loans.times(it => it.due),
+        (state, tx, key) => step(edit state, edit tx, key, room),
+      ),
+      () => memory.wait_for_change(room),
+    )
+  }
 }
 
 const max_open_loans = 1_000
@@ -26,7 +43,9 @@ const max_open_loans = 1_000
 data NewLoan is Json { campaign: Name, audience: Name, purpose: Name, ends_at: Moment }
 
 fn create(caller: Staff<Text>, request: Request, partner: Str, new: NewLoan) -> Response {
+  room = memory.measure()
   database.write(request, caller, (state, tx) => {
+    room.check()
     if not state.partners.has(partner) { fail error.not_found() }
     key: LoanKey = (partner, new.campaign)
     if state.loans.has(key) {
@@ -47,7 +66,7 @@ fn create(caller: Staff<Text>, request: Request, partner: Str, new: NewLoan) -> 
       next_step_at: some(tx.now),
     })
 
-    step(edit state, edit tx, key)  // A small loan is then ready at once.
+    step(edit state, edit tx, key, room)  // A small loan is then ready at once.
     Created(view(state, key)).respond()
   })
 }
@@ -84,7 +103,7 @@ fn end(edit state: State, key: LoanKey, now: Moment) {
   state.loans.put(key, Loan { ..loan, stage: :ended(update: number), next_step_at: none })
 }
 
-// A step may run late, so this is called before a partner is sent anything.
+// A step may run late, so this is called before a partner is sent any addition.
 pub fn end_expired(edit state: State, partner: Str, now: Moment) {
   claim publishes(old state, state, :end) and misplaces_nobody(old state, state)
   claim every campaign: Text { not is_overdue(state, (partner, campaign), now) }
@@ -109,16 +128,23 @@ pub fn start_clearing(edit state: State, key: LoanKey, now: Moment) {
 }
 
 // Ends a loan on time, or does some of the work that's too much for one change.
-fn step(edit state: State, edit tx: Tx, key: LoanKey) {
+fn step(edit state: State, edit tx: Tx, key: LoanKey, room: Room) {
   loan = state.loans.get(key) else panic("a row that's due is there")
   match loan.stage {
-    :filling(after) if tx.now < loan.ends_at => fill(edit state, key, loan, after, tx.now)
-    :filling(_) | :active => end(edit state, key, tx.now)
+    :filling(after) if tx.now < loan.ends_at => {
+      room.check()  // A step that fails is logged, and tried again.
+      fill(edit state, key, loan, after, tx.now)
+    }
+    :filling(_) | :active => {
+      tx.allow_when_full()
+      end(edit state, key, tx.now)
+    }
     :ended(update) => {
       if update > updates.feed_of(state, key.0).acknowledged {
         panic("a loan that has ended is only due once that's acknowledged")
       }
 
+      tx.allow_when_full()
       clear(edit state, key, loan, tx.now)
     }
   }

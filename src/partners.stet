@@ -7,6 +7,7 @@ import server/auth
 import server/http { Created, Reply, Request, Response, Staff }
 import server/verbs { Verbs }
 import ./access { AsPartner }
+import ./memory
 import ./paging { Page, Wanted }
 import ./state { Feed, MinBatch, Name, Partner, State, database }
 import ./updates
@@ -52,7 +53,9 @@ pub fn view(state: State, name: Str, now: Moment) -> PartnerView {
 
 fn create(caller: Staff<Text>, request: Request, new: NewPartner) -> Response {
   key = auth.new_token()
+  room = memory.measure()
   database.write(request, caller, (state, tx) => {
+    room.check()
     if state.partners.has(new.name) {
       fail error.conflict("A partner has that name.", code: "taken")
     }

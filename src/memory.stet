@@ -1,0 +1,36 @@
+// Keeps the last of the memory for removals. The store has a reserve too, but any small write by
+// staff may use that up, and within it a large collection is stopped. So whatever only adds data
+// asks here, and is refused sooner.
+import error
+import runtime
+import tasks
+import server/config
+
+// A change can't measure the memory, so this is done just before it.
+pub type Room = enough | short
+
+pub fn measure() -> Room {
+  if config.has_memory_for_growth(working_room()) { :enough } else { :short }
+}
+
+// What the largest removal or collection needs while it runs, or what a small server can spare.
+fn working_room() -> Int { min(64 << 20, (runtime.read(:memory_limit) else 0) / 4) }
+
+// Call this inside the change, so that a repeated request still gets its first reply.
+pub fn Room.check(self) {
+  if self is :short {
+    fail error.new(507, "What's left of the memory is kept for removals.", code: "memory")
+  }
+}
+
+// More than filling loans can take in a second.
+const second_of_filling = 256 << 20
+
+// Returns when the room is no longer as it was, or the task is canceled.
+pub fn wait_for_change(was: Room) {
+  while measure() == was {
+    is_close =
+      was is :enough and not config.has_memory_for_growth(working_room() + second_of_filling)
+    if tasks.sleep(if is_close { 10ms } else { 1s }) is not :woke { return }
+  }
+}
