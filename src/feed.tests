@@ -147,3 +147,12 @@ test "a backlog comes a reply at a time, and additions wait behind its removals"
     expect summary(catch_up(acme)) == "3 remove 1, 4 remove 10000, 5 add 2"
   })
 }
+
+test "a partner's idempotency keys aren't kept, so they can't fill the memory" {
+  with_server(() => {
+    acme = lend_buyers("acme", ["ann"]).with_header("idempotency-key", "same")
+    expect summary(catch_up(acme)) == "1 add 1"
+    _ = withdraw("ann")
+    expect summary(catch_up(acme)) == "2 remove 1"
+  })
+}
