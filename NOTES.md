@@ -37,8 +37,9 @@
 - Additions are numbered when the partner collects, so a customer who withdraws before then is never
   sent. The minimum applies to each loan separately, and is from 1 to 5,000.
 - Nobody is sent from a loan while it's `filling`, since that goes in the order of real identifiers.
-- An acknowledged update is deleted, and isn't shown again. So `POST /feed/collect` ignores
-  `idempotency-key`.
+- An acknowledged update is deleted, and isn't shown again.
+- A partner's `idempotency-key` is ignored. Staff may send any number, and each takes some memory for
+  a day.
 - Updates come in order, so if the unacknowledged ones fill a reply, a later removal is shown once
   those are acknowledged. The reply's `last_update` says that there's more.
 - A suspension ends by itself when the late updates are acknowledged.

@@ -69,7 +69,7 @@ A partner collects, applies and acknowledges until a reply has no updates, and d
 often than its deadline.
 
 A route that lists rows takes `?limit=` (up to 1,000) and `?from=`, which is the previous page's
-`next`. An error is `{"error":code,"message":text}`. A write may carry an `idempotency-key` header.
+`next`. An error is `{"error":code,"message":text}`. A write by staff may carry an `idempotency-key` header.
 `GET /healthz` needs no token.
 
 ## How we know

@@ -5,6 +5,7 @@ import error
 import server/auth
 import server/config
 import server/http { SignedIn }
+import server/rules
 import server/saved_state { AppUser, Tx }
 import server/verbs
 import ./state { State, database }
@@ -31,7 +32,7 @@ pub fn check_key(state: State, user: AppUser) {
 }
 
 // A handler that takes this is only for partners.
-pub check AsPartner { pub readonly signed_in: SignedIn<Text>, pub readonly name: Text }
+pub check AsPartner { signed_in: SignedIn<Text>, pub readonly name: Text }
 
 pub AsPartner is verbs.Caller<Text> {
   checks = ["partner"]
@@ -39,6 +40,13 @@ pub AsPartner is verbs.Caller<Text> {
     name = partner_name(by.id, by.role) else fail error.forbidden()
     AsPartner { signed_in: by, name }
   }
+}
+
+// The only way for a partner to write. Its writes are safe to repeat, and saving their keys would
+// let it fill the memory. A stored reply could also show a customer after their withdrawal was
+// complete.
+pub fn AsPartner.as_author(self) -> rules.Actor<Text> {
+  rules.caller(@signed_in).ignore_idempotency_key()
 }
 
 fn partner_name(id: Str, role: Int) -> Text? {

@@ -2,7 +2,6 @@
 import error
 import json { Json }
 import server/http { Request, Response }
-import server/rules
 import server/verbs { Verbs }
 import ./access { AsPartner }
 import ./loans
@@ -38,10 +37,8 @@ data UpdateView is Json {
 data Collected is Json { updates: List<UpdateView>, last_update: Int, is_suspended: Bool }
 
 fn collect_updates(caller: AsPartner, request: Request) -> Response {
-  // A stored reply could show a customer again after their withdrawal was complete.
-  by = rules.caller(caller.signed_in).ignore_idempotency_key()
   memory_room = memory.measure()
-  database.write(request, by, (state, tx) => {
+  database.write(request, caller.as_author(), (state, tx) => {
     tx.allow_when_full()
     name = access.partner_of(tx) else panic("only a partner gets here")
     http.json_of(200, next_page(edit state, name, pace.current().reply_size, memory_room, tx.now))
@@ -191,7 +188,7 @@ spec fn shows(shown: UpdateView, state: State, name: Str, number: Int) -> Bool {
 data Acknowledgement is Json { through: Size }
 
 fn acknowledge_updates(caller: AsPartner, request: Request, sent: Acknowledgement) -> Response {
-  database.write(request, caller.signed_in, (state, tx) => {
+  database.write(request, caller.as_author(), (state, tx) => {
     tx.allow_when_full()
     name = access.partner_of(tx) else panic("only a partner gets here")
     confirm(edit state, name, sent.through, tx.now)

@@ -32,6 +32,9 @@ fn add_routes(edit router: http.Router<Text>) {
   router.health("/healthz", () => true)
 }
 
+// Only staff save idempotency keys, and a limit on them would refuse withdrawals too.
+const store_options = saved_state.Options { max_idempotency_keys_per_caller: system.no_limit }
+
 pub fn main() { serve(Pace {}) }
 
 pub fn serve(pace: Pace) {
@@ -43,7 +46,7 @@ pub fn serve(pace: Pace) {
 
   // Check the settings first, since opening the data may upgrade it, and that can't be undone.
   http_config.validate(host)
-  with saved_state.Store = database.open(), settings.Given = settings.give(pace) {
+  with saved_state.Store = database.open(store_options), settings.Given = settings.give(pace) {
     cores.each(config.core_count(port), _ => {
       http.serve(
         host,
