@@ -19,3 +19,18 @@ test "staff see who may hold a customer, until the removal is acknowledged" with
     expect staff().get(path).body == "\{\"consents\":[],\"holders\":[],\"withdrawals\":[\"{id}\"]}"
   })
 }
+
+fn look_up(customer: Str) -> scenarios.Reply {
+  staff().get("/customers/{customer.percent_encode()}")
+}
+
+fn expect_found(customer: Str) {
+  with_server(() => {
+    stand_in = copy catch_up(lend_buyers("acme", [customer]))[0].stand_ins[0]
+    expect look_up(customer).text_at("holders.0.stand_in") == stand_in
+  })
+}
+
+test "staff can look up an identifier that doesn't fit in a path" with scenarios {
+  expect_found(each("ann\r", "eu\t17", "..", "shop/./17"))
+}
