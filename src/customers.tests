@@ -1,5 +1,6 @@
 import server/scenarios
 import ./scenes { catch_up, lend_buyers, staff, with_server, withdraw }
+import ./state { Customer }
 
 test "staff see who may hold a customer, until the removal is acknowledged" with scenarios {
   customer = each("ann", "eu/17", "Zoë & Co?", "100%")
@@ -33,4 +34,8 @@ fn expect_found(customer: Str) {
 
 test "staff can look up an identifier that doesn't fit in a path" with scenarios {
   expect_found(each("ann\r", "eu\t17", "..", "shop/./17"))
+}
+
+test "staff can look up every customer who can be lent" (customer: Customer) with scenarios {
+  expect_found(customer)
 }
