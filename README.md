@@ -54,7 +54,7 @@ up to 64 MB, and the rest is kept for removals. NOTES.md says what's refused the
 | `POST /withdrawals` | Withdraws all of a `customer`'s consents, or just those for a `partner`, a `purpose` or both |
 | `GET /withdrawals`, `GET /withdrawals/:id` | Shows whether it's `pending` or `complete`, and when each partner acknowledged it |
 | `GET /partners/:name/withdrawals` | Shows those that this partner has yet to confirm |
-| `GET /customers/:id` | Shows their consents and withdrawals, and who may still hold them, under which stand-in |
+| `GET /customers?id=`, `GET /customers/:id` | Shows their consents and withdrawals, and who may still hold them, under which stand-in. Only the first takes every identifier, such as `..` or one with a tab |
 
 ## Routes for partners
 

@@ -3,9 +3,12 @@ import json { Json }
 import server/http { Request, Staff }
 import server/verbs { Verbs }
 import ./holders
-import ./state { database }
+import ./state { Customer, database }
 
-pub fn add_routes(edit router: http.Router<Text>) { router.read("GET /customers/:id*", show) }
+pub fn add_routes(edit router: http.Router<Text>) {
+  router.read("GET /customers/:id*", show_by_path)
+  router.read("GET /customers", show_by_query)
+}
 
 data ConsentView { partner: Text, purpose: Text, as_of: Moment }
 
@@ -19,8 +22,18 @@ data CustomerView is Json {
   withdrawals: List<Text>,
 }
 
-fn show(_: Staff<Text>, request: Request, id: http.WithSlashes) -> CustomerView {
-  customer = id.text
+fn show_by_path(_: Staff<Text>, request: Request, id: http.WithSlashes) -> CustomerView {
+  view(request, id.text)
+}
+
+// A path can't hold a control character, or a part that's . or .., but an identifier can.
+data Search is http.Query { id: Customer }
+
+fn show_by_query(_: Staff<Text>, request: Request, search: Search) -> CustomerView {
+  view(request, search.id)
+}
+
+fn view(request: Request, customer: Str) -> CustomerView {
   database.read(request, state => CustomerView {
     consents: state.consents.all().under(customer).map(row => {
       ConsentView { partner: row.key().1, purpose: row.key().2, as_of: row.value() }

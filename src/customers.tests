@@ -21,14 +21,11 @@ test "staff see who may hold a customer, until the removal is acknowledged" with
   })
 }
 
-fn look_up(customer: Str) -> scenarios.Reply {
-  staff().get("/customers/{customer.percent_encode()}")
-}
-
 fn expect_found(customer: Str) {
   with_server(() => {
     stand_in = copy catch_up(lend_buyers("acme", [customer]))[0].stand_ins[0]
-    expect look_up(customer).text_at("holders.0.stand_in") == stand_in
+    reply = staff().get("/customers?id={customer.percent_encode()}")
+    expect reply.text_at("holders.0.stand_in") == stand_in
   })
 }
 
