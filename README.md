@@ -84,7 +84,7 @@ store, so nothing checks rows that an earlier version saved.
 - (2) When someone leaves an open loan's permitted list, an update that removes their stand-in is saved
   in the same change. A loan is only marked as ended along with its `end` update, and never reopens.
 - (3) No addition is made for a partner who has fallen behind, or from a loan that's still filling or
-  past its end.
+  past its end. An update's deadline runs from the change that made it.
 - (4) Applying all of a partner's updates in order gives exactly its permitted list. This assumes that
   no two customers in a loan get the same 128-bit stand-in. No number is skipped, and an update never
   changes, and is kept until it's acknowledged.
@@ -95,7 +95,8 @@ store, so nothing checks rows that an earlier version saved.
 - (6) Each stand-in in an update is one that's worked out from that partner's own
   secret, which never changes.
 - (7) Each saved consent is newer than every withdrawal that covers it. A consent that has been
-  withdrawn can't be brought back with the same `as_of`, even if the clock was set back.
+  withdrawn can't be brought back with the same `as_of`, even if the clock was set back. No
+  withdrawal is dated earlier than the change that saved it.
 - (8) Only the partner itself moves its feed on, and it only acknowledges updates that an earlier change
   recorded as collected.
 - Only staff change lists, audiences, partners and consents, or start a loan.

@@ -13,7 +13,10 @@ import ./pace
 import ./paging { Wanted }
 import ./placements
 import ./state { Feed, Kind, PlacementKey, State, Status, Update, database }
-import ./terms { additions_are_timely, feeds_have_no_gaps, misplaces_nobody, stand_ins_are_hashed }
+import ./terms {
+  additions_are_timely, feeds_have_no_gaps, misplaces_nobody, stand_ins_are_hashed,
+  updates_are_dated,
+}
 import ./updates { feed_of }
 
 pub fn add_routes(edit router: http.Router<Text>) {
@@ -63,7 +66,7 @@ fn next_page(
     and result.last_update == feed.last
     and result.updates.is_empty() == (feed.acknowledged == feed.last)
 
-  claim is_mirrored(old state, state)
+  claim is_mirrored(old state, state) and updates_are_dated(old state, state, now)
   claim if feeds_have_no_gaps(old state) { additions_are_timely(old state, state, now) }
 
   // While memory is short, a new update could get the whole change refused, and with it the
@@ -105,7 +108,7 @@ fn fit_owed(state: State, name: Str, reply_size: Size) -> (Int, Int) {
 
 fn release_additions(edit state: State, name: Str, room: Int, now: Moment) {
   claim publishes(old state, state, :add) and misplaces_nobody(old state, state)
-  claim stand_ins_are_hashed(old state, state)
+  claim stand_ins_are_hashed(old state, state) and updates_are_dated(old state, state, now)
   claim is_from_active_loans(old state, state, name)
 
   partner = state.partners.get(name) else panic("a partner is never removed")

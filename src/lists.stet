@@ -9,7 +9,7 @@ import ./mirror { publishes }
 import ./paging { Page, Wanted }
 import ./placements
 import ./state { CustomerList, Customers, LoanKey, Name, PlacementKey, State, database }
-import ./terms { is_misplaced, misplaces_nobody, stand_ins_are_hashed }
+import ./terms { is_misplaced, misplaces_nobody, stand_ins_are_hashed, updates_are_dated }
 
 pub fn add_routes(edit router: http.Router<Text>) {
   router.write("POST /lists", create)
@@ -82,7 +82,7 @@ fn change_members(
 
 fn apply(edit state: State, list: Str, changes: MemberChanges, now: Moment) {
   claim publishes(old state, state, :remove)
-  claim stand_ins_are_hashed(old state, state)
+  claim stand_ins_are_hashed(old state, state) and updates_are_dated(old state, state, now)
   claim if succeeds { misplaces_nobody(old state, state) }
 
   loans = loans_that_use(state, list)

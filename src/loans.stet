@@ -12,7 +12,7 @@ import ./pace
 import ./paging { Page, Wanted }
 import ./placements
 import ./state { Loan, LoanKey, Name, State, Update, database }
-import ./terms { is_overdue, misplaces_nobody }
+import ./terms { is_overdue, misplaces_nobody, updates_are_dated }
 import ./updates
 
 pub fn add_routes(edit router: http.Router<Text>) {
@@ -88,6 +88,7 @@ fn loan_at(state: State, key: LoanKey) -> Loan {
 // Does nothing to a loan that has already ended.
 fn end(edit state: State, key: LoanKey, now: Moment) {
   claim publishes(old state, state, :end) and misplaces_nobody(old state, state)
+  claim updates_are_dated(old state, state, now)
   claim state.loans.differs_only_at((old state).loans, key) and not loan_at(state, key).is_open()
 
   loan = loan_at(state, key)
@@ -106,6 +107,7 @@ fn end(edit state: State, key: LoanKey, now: Moment) {
 // A step may run late, so this is called before a partner is sent any addition.
 pub fn end_expired(edit state: State, partner: Str, now: Moment) {
   claim publishes(old state, state, :end) and misplaces_nobody(old state, state)
+  claim updates_are_dated(old state, state, now)
   claim every campaign: Text { not is_overdue(state, (partner, campaign), now) }
 
   keys = state.loans.all_with_key(it => it.open, partner).keys()

@@ -253,6 +253,8 @@ pub State is saved_state.Stored {
         terms.additions_are_timely(before, after, tx.now)
       }
 
+      proved require terms.updates_are_dated(before, after, tx.now)
+      proved require terms.no_withdrawal_is_backdated(before, after, tx.now)
       proved require terms.stand_ins_are_hashed(before, after)
       proved require terms.consents_end_for_good(before, after)
       proved require if terms.no_withdrawal_is_undone(before) {

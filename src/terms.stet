@@ -59,6 +59,15 @@ pub spec fn has_fallen_behind(state: State, name: Str, now: Moment) -> Bool {
   }
 }
 
+// A partner's deadline runs from when the update was made.
+pub spec fn updates_are_dated(before: State, after: State, now: Moment) -> Bool {
+  every key: (Text, Int) {
+    if before.updates.row(key) is none and after.updates.row(key) is some(update) {
+      update.at == now
+    }
+  }
+}
+
 pub spec fn is_overdue(state: State, key: LoanKey, now: Moment) -> Bool {
   state.loans.row(key) is some(loan) and loan.stage is not :ended(_) and now >= loan.ends_at
 }
@@ -151,6 +160,15 @@ pub spec fn no_withdrawal_is_undone(state: State) -> Bool {
 }
 
 pub proof fn no_withdrawal_is_undone_at_first() { claim no_withdrawal_is_undone(State {}) }
+
+// Or a consent from before it, which the service hadn't yet been sent, would count as newer.
+pub spec fn no_withdrawal_is_backdated(before: State, after: State, now: Moment) -> Bool {
+  every id: Text {
+    if before.withdrawals.row(id) is none and after.withdrawals.row(id) is some(withdrawal) {
+      withdrawal.at.ms() >= now.ms()
+    }
+  }
+}
 
 pub spec fn takes_back(withdrawal: Withdrawal, key: ConsentKey) -> Bool {
   withdrawal.customer == key.0 and withdrawal.scope.covers(key.1, key.2)

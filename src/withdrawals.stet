@@ -10,6 +10,7 @@ import ./placements
 import ./state { ConsentKey, Customer, Name, PlacementKey, Scope, State, Withdrawal, database }
 import ./terms {
   covers_every_holder, misplaces_nobody, is_misplaced, stand_ins_are_hashed, takes_back,
+  updates_are_dated,
 }
 import ./updates
 
@@ -39,13 +40,13 @@ fn create(caller: Staff<Text>, request: Request, new: NewWithdrawal) -> Response
 
 fn carry_out(edit state: State, customer: Str, scope: Scope, now: Moment) -> Withdrawal {
   claim publishes(old state, state, :remove) and misplaces_nobody(old state, state)
-  claim stand_ins_are_hashed(old state, state)
+  claim stand_ins_are_hashed(old state, state) and updates_are_dated(old state, state, now)
   claim every key: ConsentKey {
     state.consents.row(key)
       == if takes_back(result, key) { none } else { (old state).consents.row(key) }
   }
 
-  claim result.customer == customer and result.scope == scope
+  claim result.customer == customer and result.scope == scope and result.at.ms() >= now.ms()
   claim every key: ConsentKey {
     if (old state).consents.row(key) is some(as_of) and takes_back(result, key) {
       result.at.ms() >= as_of.ms()
@@ -76,6 +77,7 @@ fn carry_out(edit state: State, customer: Str, scope: Scope, now: Moment) -> Wit
 // This is now, unless the clock has been set back. Then a consent that the withdrawal ends could
 // look newer than it, and undo it by being sent again.
 fn date_for(state: State, customer: Str, scope: Scope, now: Moment) -> Moment {
+  claim result.ms() >= now.ms()
   claim every key: ConsentKey {
     if state.consents.row(key) is some(as_of) and key.0 == customer and scope.covers(key.1, key.2) {
       result.ms() >= as_of.ms()
