@@ -10,8 +10,21 @@
 - **When has a partner "received" a customer?** We say: once a reply with that addition has been
   made, even if the reply is lost. A partner who asks again gets the same updates, so it can see an
   addition whose customer has since withdrawn. The removal follows it.
+  If the unacknowledged updates fill a reply, that removal is only shown once they're acknowledged.
 - **A small removal can single a customer out,** which a minimum batch is meant to prevent. The spec
-  says that removals are never delayed, so they're sent however few they are.
+  says that removals are never delayed, so they're sent however few they are. Two partners who
+  compare the removals that they got at one time can also pair their stand-ins for that customer.
+- **Should each campaign have its own stand-ins?** Today they're one partner's. So a second campaign's
+  full batch can have just one stand-in that's new to the partner, which singles that customer out.
+- **Should a withdrawal carry its own time?** Today it goes by this machine's clock. If that's slow, a
+  consent from just before the withdrawal that arrives after it counts as newer, against rule 7.
+- **Should a withdrawal that matches nothing be refused?** Today one with a misspelled customer or
+  purpose is `complete` at once, and only `consents_ended: 0` shows that the real one is still lent.
+- **What ends a withdrawal that awaits a partner who has gone for good?** Today nothing does, and that
+  partner's ended loans keep their memory.
+- **What should happen after a backup is restored?** Today the service forgets the withdrawals and
+  additions since then, and uses their update numbers again. So a withdrawal can be `complete` while a
+  partner holds the customer. Each partner would have to rebuild its copy, and nothing tells it to.
 - **How does a partner match a stand-in to a person?** The spec doesn't say, so the service gives
   partners nothing but stand-ins. Staff can look up a customer's stand-in for each partner.
 
@@ -40,8 +53,7 @@
 - An acknowledged update is deleted, and isn't shown again.
 - A partner's `idempotency-key` is ignored. Staff may send any number, and each takes some memory for
   a day.
-- Updates come in order, so if the unacknowledged ones fill a reply, a later removal is shown once
-  those are acknowledged. The reply's `last_update` says that there's more.
+- If a reply can't hold every update, its `last_update` says that there's more.
 - A suspension ends by itself when the late updates are acknowledged.
 - A customer has the same stand-in in all of one partner's campaigns, and a new key doesn't change it.
 - Lists, audiences, partners, loans and withdrawals are never deleted. An audience's formula, a

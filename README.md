@@ -69,8 +69,8 @@ A partner collects, applies and acknowledges until a reply has no updates, and d
 often than its deadline.
 
 A route that lists rows takes `?limit=` (up to 1,000) and `?from=`, which is the previous page's
-`next`. An error is `{"error":code,"message":text}`. A write by staff may carry an `idempotency-key` header.
-`GET /healthz` needs no token.
+`next`. An error is `{"error":code,"message":text}`. A write by staff may carry an
+`idempotency-key` header. `GET /healthz` needs no token.
 
 ## How we know
 
@@ -135,6 +135,7 @@ request's values, and sends the answer as JSON, is only tested:
 - (2) That removals still reach a partner when memory is short.
 - Races, crashes, a failing disk, and the largest requests.
 
-Nothing here can tell whether a partner really deleted what it acknowledged. Deadlines go by the
-machine's clock. So does a withdrawal's date: while the clock is slow, one can look older than an
-earlier consent that the service hasn't yet been sent.
+Nothing here covers a restore from a backup (see NOTES.md), or can tell whether a partner really
+deleted what it acknowledged. Deadlines go by the machine's clock. So does a withdrawal's date:
+while the clock is slow, one can look older than an earlier consent that the service hasn't yet been
+sent.
