@@ -97,6 +97,14 @@ pub fn lend_buyers(
   client
 }
 
+// Acme has acknowledged update 1, which adds Ann and Bo. Cy consents too, but isn't on the list.
+pub fn lend_ann_and_bo() -> TestClient {
+  acme = lend_buyers("acme", ["ann", "bo"])
+  grant("acme", ["cy"])
+  expect summary(catch_up(acme)) == "1 add 2"
+  acme
+}
+
 pub data Received is Json { number: Int, campaign: Text, kind: Text, stand_ins: List<Text> }
 
 pub fn collect(partner: TestClient) -> List<Received> {

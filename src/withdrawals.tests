@@ -1,7 +1,7 @@
 import server/scenarios { wait }
 import ./scenes {
-  acknowledge, add_partner, catch_up, change_list, collect, grant, lend, lend_buyers, staff,
-  with_server, withdraw,
+  acknowledge, add_partner, catch_up, change_list, collect, grant, grant_as_of, lend,
+  lend_ann_and_bo, lend_buyers, now, staff, summary, with_server, withdraw,
 }
 
 with scenarios
@@ -86,5 +86,36 @@ test "a withdrawal by someone whom nobody received is complete at once" {
     withdrawal = withdraw("stranger")
     expect withdrawal.text_at("status") == "complete"
     expect withdrawal.text_at("completed_at") == withdrawal.text_at("at")
+  })
+}
+
+test "a misspelled withdrawal is unmatched, and still blocks older consents" {
+  with_server(() => {
+    acme = lend_ann_and_bo()
+    for withdrawal in [withdraw("Ann"), withdraw("ann", purpose: "adz")] {
+      expect withdrawal.text_at("status") == "unmatched"
+      expect withdrawal.json_at("completed_at") == "null"
+      expect report(withdrawal).body == withdrawal.body
+    }
+
+    expect collect(acme).is_empty()
+    expect staff().get("/customers/ann").json_at("holders.0.removed_by") == "null"
+    expect grant_as_of(now() - 1h, "acme", ["Ann"]).json_at("withdrawn_since") == `["Ann"]`
+    expect withdraw("cy").text_at("status") == "complete"
+  })
+}
+
+test "a repeated withdrawal is only unmatched once the removal has been acknowledged" {
+  with_server(() => {
+    acme = lend_ann_and_bo()
+    (first, second) = (withdraw("ann"), withdraw("ann"))
+    expect second.int_at("consents_ended") == 0
+    for withdrawal in [first, second] {
+      expect status(withdrawal) == "pending" and withdrawal.int_at("partners.0.update") == 2
+    }
+
+    expect summary(catch_up(acme)) == "2 remove 1"
+    expect status(first) == "complete" and status(second) == "complete"
+    expect withdraw("ann").text_at("status") == "unmatched"
   })
 }
