@@ -49,7 +49,8 @@ data Promise {
   from: Company?,
   purpose: Purpose?,
   turn: Int,
-  awaited: List<(Company, Int)>,
+  consents_ended: Int = 0,
+  awaited: List<(Company, Int)> = [],
 }
 
 fn Promise.covers(self, person: Person, company: Company, purpose: Purpose) -> Bool {
@@ -137,13 +138,15 @@ fn Model.all_consent(edit self, company: Company) {
 fn Model.withdraw(edit self, person: Person, from: Company?, purpose: Purpose?) {
   id = withdraw(@id(person), from.map(it => "{it.name}"), purpose.map(it => "{it.name}"))
     .text_at("id")
-  var promise = Promise { id, person, from, purpose, turn: @turns.size - 1, awaited: [] }
+  var promise = Promise { id, person, from, purpose, turn: @turns.size - 1 }
+  promise.consents_ended =
+    @consents.count(((who, company, why)) => promise.covers(who, company, why))
   @consents.retain(((who, company, why)) => not promise.covers(who, company, why))
   @remove_the_ineligible()
 
-  // It waits for every update so far that takes this person away.
+  // It waits for every unacknowledged update that takes this person away.
   for company in Company.all {
-    for update in @borrowers[Int(company)].updates {
+    for update in @borrowers[Int(company)].owed() {
       is_covered = promise.covers(person, company, update.campaign.purpose)
       if is_covered and update.kind != "add" and update.people.has(person) {
         promise.awaited.push((company, update.number))
@@ -298,8 +301,11 @@ fn Model.acknowledge(edit self, company: Company, count: Int) {
 fn Model.check_promises(self) {
   for promise in @promises {
     is_kept = promise.awaited.all(((it, number)) => @borrowers[Int(it)].acknowledged >= number)
-    status = staff().get("/withdrawals/{promise.id}").text_at("status")
-    expect status == if is_kept { "complete" } else { "pending" }
+    is_empty = promise.consents_ended == 0 and promise.awaited.is_empty()
+    report = staff().get("/withdrawals/{promise.id}")
+    expect report.int_at("consents_ended") == promise.consents_ended
+    expect report.text_at("status")
+      == if is_empty { "unmatched" } else if is_kept { "complete" } else { "pending" }
   }
 }
 

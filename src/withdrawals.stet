@@ -53,6 +53,10 @@ fn carry_out(edit state: State, customer: Str, scope: Scope, now: Moment) -> Wit
     }
   }
 
+  claim (result.consents_ended > 0) == any key: ConsentKey {
+    (old state).consents.row(key) is not none and takes_back(result, key)
+  }
+
   // Once a partner has acknowledged what's awaited of it, it can't hold the customer.
   claim covers_every_holder(state, customer, scope, result.awaited)
 
@@ -105,6 +109,10 @@ fn end_consents(edit state: State, customer: Str, scope: Scope) -> Int {
   claim every key: ConsentKey {
     is_ended = key.0 == customer and scope.covers(key.1, key.2)
     state.consents.row(key) == if is_ended { none } else { (old state).consents.row(key) }
+  }
+
+  claim (result > 0) == any key: ConsentKey {
+    (old state).consents.row(key) is not none and key.0 == customer and scope.covers(key.1, key.2)
   }
 
   ended = state.consents.keys_in(:under(customer)).filter(key => scope.covers(key.1, key.2))
@@ -168,9 +176,16 @@ pub data WithdrawalView {
 pub WithdrawalView is Json { writes_null = true }
 
 pub fn view(state: State, id: Str, withdrawal: Withdrawal) -> WithdrawalView {
-  claim (result.status is :complete) == every partner, update in withdrawal.awaited {
+  spec is_confirmed = every partner, update in withdrawal.awaited {
     state.feeds.row(partner) is some(feed) and feed.acknowledged >= update
   }
+
+  claim (result.status is :pending) == not is_confirmed
+
+  // Nobody is told that it's done if it did nothing.
+  claim (result.status is :complete)
+    == (is_confirmed and (withdrawal.consents_ended > 0 or withdrawal.awaited.size > 0))
+  claim (result.completed_at is not none) == (result.status is :complete)
 
   partners = withdrawal.awaited.map((name, update) => {
     covering = state.acknowledgements.all().under(name).from((name, update))
