@@ -18,8 +18,6 @@
   full batch can have just one stand-in that's new to the partner, which singles that customer out.
 - **Should a withdrawal carry its own time?** Today it goes by this machine's clock. If that's slow, a
   consent from just before the withdrawal that arrives after it counts as newer, against rule 7.
-- **Should a withdrawal that matches nothing be refused?** Today one with a misspelled customer or
-  purpose is `complete` at once, and only `consents_ended: 0` shows that the real one is still lent.
 - **What ends a withdrawal that awaits a partner who has gone for good?** Today nothing does, and that
   partner's ended loans keep their memory.
 - **What should happen after a backup is restored?** Today the service forgets the withdrawals and
@@ -43,8 +41,9 @@
   by an `as_of` that's at least a millisecond later. An `as_of` in the future is refused.
 - A consent keeps the latest `as_of` that it was given. A withdrawal is never dated before a consent
   that it ends, so its `at` can be ahead of a clock that was set back.
-- A withdrawal is accepted for any customer, even an unknown one, and for any purpose. Its
-  `consents_ended` shows whether it matched anything.
+- A withdrawal is accepted for any customer, even an unknown one, and for any purpose. One that
+  ends no consent and awaits no partner is `unmatched`, and never `complete`. It's still saved, and
+  still blocks older consents.
 - A withdrawal also waits for earlier removals of that customer that haven't been acknowledged. Once
   it's complete it stays so, even if the customer consents again.
 - Additions are numbered when the partner collects, so a customer who withdraws before then is never

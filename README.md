@@ -52,7 +52,7 @@ up to 64 MB, and the rest is kept for removals. NOTES.md says what's refused the
 | `GET /partners/:name/loans`, `…/loans/:campaign` | Shows how many are `waiting` and `sent`, and whether it's `filling`, `active`, `ending` or, once that's acknowledged, `ended` |
 | `POST /partners/:name/loans/:campaign/end` | Ends it now |
 | `POST /withdrawals` | Withdraws all of a `customer`'s consents, or just those for a `partner`, a `purpose` or both |
-| `GET /withdrawals`, `GET /withdrawals/:id` | Shows whether it's `pending` or `complete`, and when each partner acknowledged it |
+| `GET /withdrawals`, `GET /withdrawals/:id` | Shows whether it's `pending` or `complete`, and when each partner acknowledged it. It's `unmatched` if it ended no consent and awaits no partner, so check its spelling |
 | `GET /partners/:name/withdrawals` | Shows those that this partner has yet to confirm |
 | `GET /customers?id=`, `GET /customers/:id` | Shows their consents and withdrawals, and who may still hold them, under which stand-in. Only the first takes every identifier, such as `..` or one with a tab |
 
@@ -108,7 +108,8 @@ src/copies.stet proves that those keep a partner's copy right, from one change t
 request's values, and sends the answer as JSON, is only tested:
 - (3) A partner counts as suspended exactly when it has fallen behind. The size that's chosen for a
   batch is never below the minimum, and a full reply never leaves too few behind to make another.
-- (5) A withdrawal is shown as complete exactly when each partner has acknowledged what it awaits.
+- (5) A withdrawal is shown as pending until each partner has acknowledged what it awaits. It's then
+  complete, unless it ended no consent and awaited nobody. Only a complete one has a `completed_at`.
 - (6) A collection's updates are the partner's own, with their stand-ins in sorted order. A page of a
   permitted list has only stand-ins from that list, in sorted order.
 - (6) A partner's status, its permitted list and the answer to its acknowledgement, with their

@@ -53,7 +53,7 @@ fn carry_out(edit state: State, customer: Str, scope: Scope, now: Moment) -> Wit
     }
   }
 
-  claim (result.consents_ended > 0) == any key: ConsentKey {
+  claim (result.consents_ended != 0) == any key: ConsentKey {
     (old state).consents.row(key) is not none and takes_back(result, key)
   }
 
@@ -111,7 +111,7 @@ fn end_consents(edit state: State, customer: Str, scope: Scope) -> Int {
     state.consents.row(key) == if is_ended { none } else { (old state).consents.row(key) }
   }
 
-  claim (result > 0) == any key: ConsentKey {
+  claim (result != 0) == any key: ConsentKey {
     (old state).consents.row(key) is not none and key.0 == customer and scope.covers(key.1, key.2)
   }
 
@@ -150,13 +150,17 @@ fn awaited_from(state: State, customer: Str, scope: Scope) -> Map<Text, Int> {
   awaited
 }
 
-fn is_complete(state: State, withdrawal: Withdrawal) -> Bool {
-  withdrawal.awaited.all(
+// One that's `unmatched` found nothing to do, as when its customer or purpose is misspelled.
+type Progress = pending | complete | unmatched
+
+fn progress_of(state: State, withdrawal: Withdrawal) -> Progress {
+  if withdrawal.consents_ended == 0 and withdrawal.awaited.is_empty() { return :unmatched }
+  is_confirmed = withdrawal.awaited.all(
     (partner, update) => updates.feed_of(state, partner).acknowledged >= update
   )
-}
 
-type Progress = pending | complete
+  if is_confirmed { :complete } else { :pending }
+}
 
 data Confirmation { name: Text, update: Int, acknowledged_at: Moment? }
 Confirmation is Json { writes_null = true }
@@ -184,7 +188,7 @@ pub fn view(state: State, id: Str, withdrawal: Withdrawal) -> WithdrawalView {
 
   // Nobody is told that it's done if it did nothing.
   claim (result.status is :complete)
-    == (is_confirmed and (withdrawal.consents_ended > 0 or withdrawal.awaited.size > 0))
+    == (is_confirmed and (withdrawal.consents_ended != 0 or withdrawal.awaited.size > 0))
   claim (result.completed_at is not none) == (result.status is :complete)
 
   partners = withdrawal.awaited.map((name, update) => {
@@ -192,7 +196,7 @@ pub fn view(state: State, id: Str, withdrawal: Withdrawal) -> WithdrawalView {
     Confirmation { name, update, acknowledged_at: covering.limit(1).values().first() }
   })
 
-  is_done = is_complete(state, withdrawal)
+  status = progress_of(state, withdrawal)
   last_heard = partners.filter_map(partner => partner.acknowledged_at).max() else withdrawal.at
   WithdrawalView {
     id,
@@ -201,8 +205,8 @@ pub fn view(state: State, id: Str, withdrawal: Withdrawal) -> WithdrawalView {
     purpose: withdrawal.scope.purpose,
     at: withdrawal.at,
     consents_ended: withdrawal.consents_ended,
-    status: if is_done { :complete } else { :pending },
-    completed_at: if is_done { last_heard } else { none },
+    status,
+    completed_at: if status is :complete { last_heard } else { none },
     partners,
   }
 }

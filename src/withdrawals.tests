@@ -83,7 +83,8 @@ test "a withdrawal waits for each of a partner's campaigns, but not for another 
 
 test "a withdrawal by someone whom nobody received is complete at once" {
   with_server(() => {
-    withdrawal = withdraw("stranger")
+    _ = lend_ann_and_bo()
+    withdrawal = withdraw("cy")
     expect withdrawal.text_at("status") == "complete"
     expect withdrawal.text_at("completed_at") == withdrawal.text_at("at")
   })
@@ -101,7 +102,6 @@ test "a misspelled withdrawal is unmatched, and still blocks older consents" {
     expect collect(acme).is_empty()
     expect staff().get("/customers/ann").json_at("holders.0.removed_by") == "null"
     expect grant_as_of(now() - 1h, "acme", ["Ann"]).json_at("withdrawn_since") == `["Ann"]`
-    expect withdraw("cy").text_at("status") == "complete"
   })
 }
 
