@@ -1,6 +1,9 @@
 import time
 import server/scenarios { move_clock, wait }
-import ./scenes { add_partner, grant_as_of, now, staff, with_server, withdraw }
+import ./scenes {
+  add_partner, collect, grant_as_of, lend_ann_and_bo, now, staff, summary, with_server, withdraw,
+  withdraw_as_of,
+}
 
 with scenarios
 
@@ -50,6 +53,24 @@ test "a consent that was withdrawn can't be sent again, even if the clock was se
     move_clock(2h)
     expect grant_as_of(as_of, "acme", ["ann"]).int_at("granted") == 0
     expect grant_as_of(now(), "acme", ["ann"]).int_at("granted") == 1
+  })
+}
+
+test "a consent from before a withdrawal is skipped, even if the service's clock is slow" {
+  with_server(() => {
+    acme = lend_ann_and_bo()
+    start = now()
+    withdrawal = withdraw_as_of(start + 2s, "ann")
+    expect withdrawal.status() == 201
+    expect time.parse(withdrawal.text_at("at")) == start + 2s
+    expect summary(collect(acme)) == "2 remove 1"
+
+    wait(3s)
+    for as_of in [start + 1s, start + 2s] {
+      expect grant_as_of(as_of, "acme", ["ann"]).body == `{"granted":0,"withdrawn_since":["ann"]}`
+    }
+
+    expect grant_as_of(start + 2_001ms, "acme", ["ann"]).int_at("granted") == 1
   })
 }
 

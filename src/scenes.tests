@@ -51,9 +51,19 @@ pub fn grant_as_of(
   staff().post("/consents", body.put("customers", customers).finish())
 }
 
+pub fn withdraw_as_of(
+  as_of: Moment?,
+  customer: Str,
+  partner: Text? = none,
+  purpose: Text? = none,
+) -> Reply {
+  var body = json.object().put("customer", customer).put("partner", partner).put("purpose", purpose)
+  if as_of is some(time) { body = body.put("as_of", time) }
+  staff().post("/withdrawals", body.finish())
+}
+
 pub fn withdraw(customer: Str, partner: Text? = none, purpose: Text? = none) -> Reply {
-  body = json.object().put("customer", customer).put("partner", partner).put("purpose", purpose)
-  reply = staff().post("/withdrawals", body.finish())
+  reply = withdraw_as_of(none, customer, partner, purpose)
   expect reply.status() == 201
   reply
 }
