@@ -7,7 +7,7 @@ import runtime
 import server/scenarios { TestClient, kill, move_clock, start, wait }
 import ./scenes {
   Received, acknowledge, add_list, add_partner, change_list, collect, define_audience, grant_as_of,
-  lend, now, numbered, staff, withdraw,
+  lend, now, numbered, staff, withdraw_as_of,
 }
 import ./slow_server { reply_size, with_slow_server }
 
@@ -42,13 +42,13 @@ data Borrower {
   stand_ins: Map<Person, Text> = Map(),
 }
 
-// A withdrawal, which was made in the action with the number `turn`.
+// A withdrawal. `at` is when its turn began, or the time that the shop gave, if that's later.
 data Promise {
   id: Text,
   person: Person,
   from: Company?,
   purpose: Purpose?,
-  turn: Int,
+  at: Moment,
   consents_ended: Int = 0,
   awaited: List<(Company, Int)> = [],
 }
@@ -119,7 +119,9 @@ fn Model.has_lent_the_ineligible(self) -> Bool {
 // These people were last known to consent at the start of that turn.
 fn Model.consent(edit self, people: List<Person>, company: Company, purpose: Purpose, turn: Int) {
   skipped = people.filter(person => {
-    @promises.any(promise => promise.turn >= turn and promise.covers(person, company, purpose))
+    @promises.any(
+      promise => promise.at >= @turns[turn] and promise.covers(person, company, purpose)
+    )
   })
 
   reply = grant_as_of(@turns[turn], company.name, people.map(it => @id(it)), purpose.name)
@@ -135,10 +137,14 @@ fn Model.all_consent(edit self, company: Company) {
   for purpose in Purpose.all { @consent(copy Person.all, company, purpose, @turns.size - 1) }
 }
 
-fn Model.withdraw(edit self, person: Person, from: Company?, purpose: Purpose?) {
-  id = withdraw(@id(person), from.map(it => "{it.name}"), purpose.map(it => "{it.name}"))
-    .text_at("id")
-  var promise = Promise { id, person, from, purpose, turn: @turns.size - 1 }
+fn Model.withdraw(edit self, person: Person, from: Company?, purpose: Purpose?, as_of: Moment?) {
+  (from_name, purpose_name) = (from.map(it => "{it.name}"), purpose.map(it => "{it.name}"))
+  reply = withdraw_as_of(as_of, @id(person), from_name, purpose_name)
+  expect reply.status() == 201
+
+  began = @turns[@turns.size - 1]
+  at = max(began, as_of else began)
+  var promise = Promise { id: reply.text_at("id"), person, from, purpose, at }
   promise.consents_ended =
     @consents.count(((who, company, why)) => promise.covers(who, company, why))
   @consents.retain(((who, company, why)) => not promise.covers(who, company, why))
@@ -338,6 +344,7 @@ fn Model.act(edit self, edit rng: random.Rng) {
       person,
       pick(edit rng, [none, some(company)]),
       pick(edit rng, [none, some(purpose)]),
+      as_of: pick(edit rng, [none, some(now() + pick(edit rng, [-1h, 100ms, 1m * tick]))]),
     )
     10 | 11 => @lend(company, campaign, pick(edit rng, [1, 2, 99]))
     12 => @end(company, campaign)
