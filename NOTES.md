@@ -16,8 +16,6 @@
   compare the removals that they got at one time can also pair their stand-ins for that customer.
 - **Should each campaign have its own stand-ins?** Today they're one partner's. So a second campaign's
   full batch can have just one stand-in that's new to the partner, which singles that customer out.
-- **Should a withdrawal carry its own time?** Today it goes by this machine's clock. If that's slow, a
-  consent from just before the withdrawal that arrives after it counts as newer, against rule 7.
 - **What ends a withdrawal that awaits a partner who has gone for good?** Today nothing does, and that
   partner's ended loans keep their memory.
 - **What should happen after a backup is restored?** Today the service forgets the withdrawals and
@@ -33,14 +31,17 @@
 4. If we apply our updates in order, we have exactly our permitted list.
 5. My withdrawal is only called complete when every partner that received me has acknowledged it.
 6. No partner learns my real identifier, or the stand-in that another partner has for me.
-7. A consent from before my withdrawal never undoes it.
+7. A consent from before my withdrawal, or no newer than its `as_of`, never undoes it.
 8. A partner can only acknowledge the updates that it was shown.
 
 ## Other rules
 - Consent is opt-in, and names one partner and one purpose. It can be given again after a withdrawal,
-  by an `as_of` that's at least a millisecond later. An `as_of` in the future is refused.
+  by an `as_of` that's at least a millisecond later than the withdrawal's `at`. A consent's `as_of`
+  can't be in the future, so a withdrawal that's dated ahead blocks every consent until then.
 - A consent keeps the latest `as_of` that it was given. A withdrawal is never dated before a consent
   that it ends, so its `at` can be ahead of a clock that was set back.
+- A withdrawal's `completed_at` is its last acknowledgement, by the service's clock, so that can be
+  before its `at`. If it awaits nobody, the two are the same.
 - A withdrawal is accepted for any customer, even an unknown one, and for any purpose. One that
   ends no consent and awaits no partner is `unmatched`, and never `complete`. It's still saved, and
   still blocks older consents.

@@ -51,10 +51,16 @@ up to 64 MB, and the rest is kept for removals. NOTES.md says what's refused the
 | `POST /partners/:name/loans` | Lends an `audience` for a `campaign` and `purpose`, until `ends_at` |
 | `GET /partners/:name/loans`, `…/loans/:campaign` | Shows how many are `waiting` and `sent`, and whether it's `filling`, `active`, `ending` or, once that's acknowledged, `ended` |
 | `POST /partners/:name/loans/:campaign/end` | Ends it now |
-| `POST /withdrawals` | Withdraws all of a `customer`'s consents, or just those for a `partner`, a `purpose` or both |
+| `POST /withdrawals` | Withdraws all of a `customer`'s consents, or just those for a `partner`, a `purpose` or both. It may have an `as_of`, which is when they withdrew |
 | `GET /withdrawals`, `GET /withdrawals/:id` | Shows whether it's `pending` or `complete`, and when each partner acknowledged it. It's `unmatched` if it ended no consent and awaits no partner, so check its spelling |
 | `GET /partners/:name/withdrawals` | Shows those that this partner has yet to confirm |
 | `GET /customers?id=`, `GET /customers/:id` | Shows their consents and withdrawals, and who may still hold them, under which stand-in. Only the first takes every identifier, such as `..` or one with a tab |
+
+Give a withdrawal an `as_of` from the clock that dates your consents. Its `at` is then at least that
+late, and no consent as of `at` or earlier can undo it. Whatever its `as_of`, it ends every consent
+that it covers, and its removals go at once. An `as_of` more than 24 hours ahead gets 400, and
+nothing is saved. Without `as_of`, the service's clock is trusted: if that's slow, a consent from just
+before the withdrawal that arrives after it counts as newer.
 
 ## Routes for partners
 
@@ -115,6 +121,7 @@ request's values, and sends the answer as JSON, is only tested:
 - (6) A partner's status, its permitted list and the answer to its acknowledgement, with their
   refusals, don't depend on the lists, audiences, consents or withdrawals, or on another partner's
   terms, loans or updates. This proof leaves out collecting, and the table of who is in which loan.
+- (7) A withdrawal is dated no earlier than its `as_of`, to the millisecond.
 - (8) A collection shows the oldest unacknowledged updates, at least one if there are any, and records
   no others as collected. An acknowledgement is accepted exactly when it goes no further than that
   record. That no other route moves the record is only tested.
@@ -137,6 +144,4 @@ request's values, and sends the answer as JSON, is only tested:
 - Races, crashes, a failing disk, and the largest requests.
 
 Nothing here covers a restore from a backup (see NOTES.md), or can tell whether a partner really
-deleted what it acknowledged. Deadlines go by the machine's clock. So does a withdrawal's date:
-while the clock is slow, one can look older than an earlier consent that the service hasn't yet been
-sent.
+deleted what it acknowledged. Deadlines go by the machine's clock.

@@ -74,6 +74,35 @@ test "a consent from before a withdrawal is skipped, even if the service's clock
   })
 }
 
+test "a withdrawal with an old as_of still ends a newer consent, and is dated now" {
+  with_server(() => {
+    _ = lend_ann_and_bo()
+    long_ago = time.parse("2020-01-01T00:00:00Z") else panic("it's a time")
+    start = now()
+    withdrawal = withdraw_as_of(long_ago, "ann")
+    expect withdrawal.int_at("consents_ended") == 1 and withdrawal.text_at("status") == "pending"
+    expect time.parse(withdrawal.text_at("at")) is some(at) and start <= at <= now()
+  })
+}
+
+test "an as_of may be up to 24 hours ahead, and doesn't put off the partner's deadline" {
+  with_server(() => {
+    acme = lend_ann_and_bo()
+    for ahead in [24h + 1s, 25h, 24h * 365 * 7_000] {
+      expect withdraw_as_of(now() + ahead, "bo").status() == 400
+    }
+
+    expect staff().get("/withdrawals").int_at("items.size") == 0
+    expect staff().get("/customers/bo").int_at("consents.size") == 1
+    expect collect(acme).is_empty()
+
+    start = now()
+    expect withdraw_as_of(start + 24h, "bo").text_at("status") == "pending"
+    expect time.parse(acme.get("/feed").text_at("acknowledge_by")) is some(due)
+      and start + 1h <= due <= now() + 1h
+  })
+}
+
 test "a consent from the future, or for an unknown partner, is refused" {
   with_server(() => {
     _ = add_partner("acme")

@@ -6,7 +6,7 @@ import server/request_search
 import server/scenarios { Reply, TestClient, set_disk_fault, wait }
 import ./scenes {
   acknowledge, add_list, add_partner, catch_up, change_list, collect, define_audience, grant, lend,
-  lend_buyers, staff, summary, with_server, withdraw,
+  lend_buyers, now, staff, summary, with_server, withdraw, withdraw_as_of,
 }
 
 with scenarios
@@ -96,6 +96,7 @@ fn set_up_partner(name: Str) -> Customer {
   _ = lend(name, "{name}-spring", name)
   _ = catch_up(partner)
   _ = withdraw(people[0])
+  _ = withdraw_as_of(now(), people[0])
   _ = partner.get("/feed/campaigns/{name}-spring")
   Customer {
     people: [partner],

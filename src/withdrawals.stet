@@ -21,7 +21,9 @@ pub fn add_routes(edit router: http.Router<Text>) {
   router.read("GET /partners/:partner/withdrawals", show_unconfirmed)
 }
 
-data NewWithdrawal is Json { customer: Customer, partner: Name?, purpose: Name? }
+// `as_of` is when the customer withdrew, by the clock that dates their consents. That may be ahead
+// of this machine's.
+data NewWithdrawal is Json { customer: Customer, partner: Name?, purpose: Name?, as_of: Moment? }
 
 fn create(caller: Staff<Text>, request: Request, new: NewWithdrawal) -> Response {
   database.write(request, caller, (state, tx) => {
@@ -30,15 +32,25 @@ fn create(caller: Staff<Text>, request: Request, new: NewWithdrawal) -> Response
       error.check(state.partners.has(name), "No partner has that name.")
     }
 
+    // A withdrawal blocks new consents until its date, and can't be taken back.
+    as_of = new.as_of else tx.now
+    error.check(as_of.ms() <= (tx.now + 24h).ms(), "as_of can't be more than 24 hours ahead.")
+
     id = tx.new_id()
     scope = Scope { partner: new.partner, purpose: new.purpose }
-    withdrawal = carry_out(edit state, new.customer, scope, tx.now)
+    withdrawal = carry_out(edit state, new.customer, scope, as_of, tx.now)
     state.withdrawals.insert(id, withdrawal)
     Created(view(state, id, withdrawal)).respond()
   })
 }
 
-fn carry_out(edit state: State, customer: Str, scope: Scope, now: Moment) -> Withdrawal {
+fn carry_out(
+  edit state: State,
+  customer: Str,
+  scope: Scope,
+  as_of: Moment,
+  now: Moment,
+) -> Withdrawal {
   claim publishes(old state, state, :remove) and misplaces_nobody(old state, state)
   claim stand_ins_are_hashed(old state, state) and updates_are_dated(old state, state, now)
   claim every key: ConsentKey {
@@ -46,10 +58,11 @@ fn carry_out(edit state: State, customer: Str, scope: Scope, now: Moment) -> Wit
       == if takes_back(result, key) { none } else { (old state).consents.row(key) }
   }
 
-  claim result.customer == customer and result.scope == scope and result.at.ms() >= now.ms()
+  claim result.customer == customer and result.scope == scope
+  claim result.at.ms() >= now.ms() and result.at.ms() >= as_of.ms()
   claim every key: ConsentKey {
-    if (old state).consents.row(key) is some(as_of) and takes_back(result, key) {
-      result.at.ms() >= as_of.ms()
+    if (old state).consents.row(key) is some(given_at) and takes_back(result, key) {
+      result.at.ms() >= given_at.ms()
     }
   }
 
@@ -60,7 +73,7 @@ fn carry_out(edit state: State, customer: Str, scope: Scope, now: Moment) -> Wit
   // Once a partner has acknowledged what's awaited of it, it can't hold the customer.
   claim covers_every_holder(state, customer, scope, result.awaited)
 
-  at = date_for(state, customer, scope, now)
+  at = max(date_for(state, customer, scope, now), as_of)
   consents_ended = end_consents(edit state, customer, scope)
   keys = state.placements.keys_in(:under(customer))
   for done, (_, partner, campaign) in keys {
