@@ -68,6 +68,13 @@ pub fn withdraw(customer: Str, partner: Text? = none, purpose: Text? = none) -> 
   reply
 }
 
+// What staff are now shown of this withdrawal.
+pub fn report(withdrawal: Reply) -> Reply { staff().get("/withdrawals/{withdrawal.text_at("id")}") }
+
+pub fn status(withdrawal: Reply) -> Text { report(withdrawal).text_at("status") }
+
+pub fn recall(partner: Str) -> Reply { staff().post("/partners/{partner}/recall", "") }
+
 pub fn grant(partner: Str, customers: List<Text>, purpose: Str = "ads") {
   wait(1ms)  // A withdrawal in the same millisecond would win.
   expect grant_as_of(now(), partner, customers, purpose).int_at("granted") == customers.size

@@ -1,16 +1,10 @@
 import server/scenarios { wait }
 import ./scenes {
   acknowledge, add_partner, catch_up, change_list, collect, grant, grant_as_of, lend,
-  lend_ann_and_bo, lend_buyers, now, staff, summary, with_server, withdraw,
+  lend_ann_and_bo, lend_buyers, now, report, staff, status, summary, with_server, withdraw,
 }
 
 with scenarios
-
-fn report(withdrawal: scenarios.Reply) -> scenarios.Reply {
-  staff().get("/withdrawals/{withdrawal.text_at("id")}")
-}
-
-fn status(withdrawal: scenarios.Reply) -> Text { report(withdrawal).text_at("status") }
 
 test "a withdrawal is complete when every partner that received the customer has acknowledged" {
   with_server(() => {
