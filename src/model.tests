@@ -7,7 +7,7 @@ import runtime
 import server/scenarios { TestClient, kill, move_clock, start, wait }
 import ./scenes {
   Received, acknowledge, add_list, add_partner, change_list, collect, define_audience, grant_as_of,
-  lend, now, numbered, staff, withdraw_as_of,
+  lend, now, numbered, pick, recall, staff, stand_in_of, withdraw_as_of,
 }
 import ./slow_server { reply_size, with_slow_server }
 
@@ -27,8 +27,8 @@ table Campaign | audience: Str | purpose: Purpose {
   spring       | "everyone"    | :ads
 }
 
-// A removal and an end both list the people whom they take away.
-data Expected { number: Int, campaign: Campaign, kind: Text, people: List<Person>, minute: Int }
+// A removal and an end both list the people whom they take away. A clear has no campaign.
+data Expected { number: Int, campaign: Campaign?, kind: Text, people: List<Person>, minute: Int }
 
 data Borrower {
   client: TestClient,
@@ -81,7 +81,7 @@ fn Model.may_have(self, company: Company, campaign: Campaign, person: Person) ->
   is_in and @consents.has((person, company, campaign.purpose))
 }
 
-fn Borrower.announce(edit self, campaign: Campaign, kind: Str, people: List<Person>, minute: Int) {
+fn Borrower.announce(edit self, campaign: Campaign?, kind: Str, people: List<Person>, minute: Int) {
   @updates.push(Expected { number: @updates.size + 1, campaign, kind, people, minute })
 }
 
@@ -150,13 +150,17 @@ fn Model.withdraw(edit self, person: Person, from: Company?, purpose: Purpose?, 
   @consents.retain(((who, company, why)) => not promise.covers(who, company, why))
   @remove_the_ineligible()
 
-  // It waits for every unacknowledged update that takes this person away.
+  // It waits for every unacknowledged update that takes this person away, or that's a clear.
   for company in Company.all {
     for update in @borrowers[Int(company)].owed() {
-      is_covered = promise.covers(person, company, update.campaign.purpose)
-      if is_covered and update.kind != "add" and update.people.has(person) {
-        promise.awaited.push((company, update.number))
+      is_awaited = match update.campaign {
+        some(campaign) => promise.covers(person, company, campaign.purpose)
+          and update.kind != "add"
+          and update.people.has(person)
+        none => (from else company) == company
       }
+
+      if is_awaited { promise.awaited.push((company, update.number)) }
     }
   }
 
@@ -195,6 +199,13 @@ fn Model.end(edit self, company: Company, campaign: Campaign) {
   @borrowers[Int(company)].end(campaign, @minute)
 }
 
+fn Model.recall(edit self, company: Company) {
+  expect recall(company.name).status() == 200
+  edit borrower = @borrowers[Int(company)]
+  for campaign in Campaign.all { borrower.end(campaign, @minute) }
+  borrower.announce(none, "clear", [], @minute)
+}
+
 // The `early` partner collects before the server has had time to notice the clock.
 fn Model.pass_time(edit self, early: Company?) {
   move_clock(1m * tick)
@@ -230,7 +241,8 @@ fn Model.collect(edit self, company: Company) {
   var borrower = copy @borrowers[Int(company)]
   received = collect(borrower.client)
   for person in Person.all {
-    if not borrower.stand_ins.has(person) and look_up(@id(person), company) is some(stand_in) {
+    if not borrower.stand_ins.has(person)
+        and stand_in_of(@id(person), company.name) is some(stand_in) {
       borrower.stand_ins[person] = stand_in
     }
   }
@@ -255,7 +267,7 @@ fn Model.collect(edit self, company: Company) {
   while size_of(page) > reply_size { _ = page.pop() }
   expect received == page.map(update => Received {
     number: update.number,
-    campaign: update.campaign.name,
+    campaign: update.campaign.map(it => "{it.name}"),
     kind: update.kind,
     stand_ins: if update.kind == "end" { [] } else { borrower.disguise(update.people) },
   })
@@ -272,7 +284,7 @@ fn Model.collect(edit self, company: Company) {
 fn Borrower.owed(self) -> [Expected] { @updates[@acknowledged..] }
 
 fn size_of(updates: [Expected]) -> Int {
-  updates.sum(update => if update.kind == "end" { 1 } else { update.people.size })
+  updates.sum(update => if update.kind is "end" | "clear" { 1 } else { update.people.size })
 }
 
 // A batch leaves either nobody behind, or enough for another.
@@ -286,13 +298,6 @@ fn largest_batch(waiting: Int, minimum: Int, room: Int) -> Int {
 
 fn Borrower.disguise(self, people: [Person]) -> List<Text> {
   people.map(person => @stand_ins.get(person) else panic("it was looked up")).sorted()
-}
-
-data Holder is json.Json { partner: Text, stand_in: Text }
-
-fn look_up(customer: Str, company: Company) -> Text? {
-  holders = json.decode<List<Holder>>(staff().get("/customers/{customer}").json_at("holders"))
-  holders.first_where(holder => holder.partner == company.name)?.stand_in
 }
 
 fn Model.acknowledge(edit self, company: Company, count: Int) {
@@ -314,8 +319,6 @@ fn Model.check_promises(self) {
       == if is_empty { "unmatched" } else if is_kept { "complete" } else { "pending" }
   }
 }
-
-fn pick<T: Copy>(edit rng: random.Rng, choices: [T]) -> T { choices[rng.below(choices.size)] }
 
 // No two turns share a millisecond, so the model needn't break ties.
 fn Model.begin_turn(edit self) {
@@ -389,8 +392,10 @@ test "the server agrees with a plain model" (seed: u64) with scenarios {
     }
 
     shortage_starts = rng.below(50)
+    recall_turn = rng.below(80)  // There's at most one, since it leaves a partner little to do.
     for turn in 0..65 {
       model.set_memory_short(shortage_starts <= turn < shortage_starts + 15)
+      if turn == recall_turn { model.recall(pick(edit rng, Company.all)) }
       model.act(edit rng)
       model.check_promises()
     }

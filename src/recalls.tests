@@ -1,25 +1,10 @@
-import server/scenarios { main_host, send_sigterm, start }
+import server/scenarios
 import ./scenes {
-  acknowledge, catch_up, change_list, collect, lend_ann_and_bo, recall, status, summary,
-  with_server, withdraw,
+  acknowledge, back_up, catch_up, change_list, collect, lend_ann_and_bo, recall, restore, status,
+  summary, with_server, withdraw,
 }
 
 with scenarios
-
-type Backup = Map<Text, List<u8>>
-
-fn back_up() -> Backup {
-  send_sigterm()
-  files = main_host().edit_disk(disk => copy disk.files)
-  start([])
-  files
-}
-
-fn restore(backup: Backup) {
-  send_sigterm()
-  main_host().edit_disk(disk => { disk.files = copy backup })
-  start([])
-}
 
 test "after a restore and a recall, a withdrawal waits for the partner to drop whom we forgot" {
   with_server(() => {

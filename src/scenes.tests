@@ -1,12 +1,31 @@
 // Helpers for the tests that run the real server on a simulated network, disk and clock.
 import json { Json }
-import server/scenarios { Reply, TestClient, as_user, checkpoint, wait }
+import random
+import server/scenarios {
+  Reply, TestClient, as_user, checkpoint, main_host, send_sigterm, start, wait,
+}
 import ./main
 
 pub const staff_token = "a-long-token-for-the-staff"
 
 pub fn with_server(scene: fn()) {
   scenarios.run(main.main, settings: ["STAFF_TOKENS=mia:{staff_token}"], scene)
+}
+
+pub type Backup = Map<Text, List<u8>>
+
+// Stops the server, copies its files and starts it again.
+pub fn back_up() -> Backup {
+  send_sigterm()
+  files = main_host().edit_disk(disk => copy disk.files)
+  start([])
+  files
+}
+
+pub fn restore(backup: Backup) {
+  send_sigterm()
+  main_host().edit_disk(disk => { disk.files = copy backup })
+  start([])
 }
 
 pub fn staff() -> TestClient {
@@ -80,6 +99,8 @@ pub fn grant(partner: Str, customers: List<Text>, purpose: Str = "ads") {
   expect grant_as_of(now(), partner, customers, purpose).int_at("granted") == customers.size
 }
 
+pub fn pick<T: Copy>(edit rng: random.Rng, choices: [T]) -> T { choices[rng.below(choices.size)] }
+
 pub fn numbered(count: Size) -> List<Text> { List.filled_by(count, i => "customer-{i}") }
 
 // Makes the list "buyers", and an audience of just that list, with the same name.
@@ -122,7 +143,15 @@ pub fn lend_ann_and_bo() -> TestClient {
   acme
 }
 
-pub data Received is Json { number: Int, campaign: Text, kind: Text, stand_ins: List<Text> }
+data Holder is Json { partner: Text, stand_in: Text }
+
+// This is none unless the partner may hold the customer.
+pub fn stand_in_of(customer: Str, partner: Str) -> Text? {
+  holders = json.decode<List<Holder>>(staff().get("/customers/{customer}").json_at("holders"))
+  holders.first_where(holder => holder.partner == partner)?.stand_in
+}
+
+pub data Received is Json { number: Int, campaign: Text?, kind: Text, stand_ins: List<Text> }
 
 pub fn collect(partner: TestClient) -> List<Received> {
   updates = partner.post("/feed/collect", "").json_at("updates")
