@@ -18,9 +18,6 @@
   full batch can have just one stand-in that's new to the partner, which singles that customer out.
 - **What ends a withdrawal that awaits a partner who has gone for good?** Today nothing does, and that
   partner's ended loans keep their memory.
-- **What should happen after a backup is restored?** Today the service forgets the withdrawals and
-  additions since then, and uses their update numbers again. So a withdrawal can be `complete` while a
-  partner holds the customer. Each partner would have to rebuild its copy, and nothing tells it to.
 - **How does a partner match a stand-in to a person?** The spec doesn't say, so the service gives
   partners nothing but stand-ins. Staff can look up a customer's stand-in for each partner.
 
@@ -33,6 +30,8 @@
 6. No partner learns my real identifier, or the stand-in that another partner has for me.
 7. A consent from before my withdrawal, or no newer than its `as_of`, never undoes it.
 8. A partner can only acknowledge the updates that it was shown.
+9. After a recall, my new withdrawal that covers that partner isn't called complete until it has
+   acknowledged the `clear`.
 
 ## Other rules
 - Consent is opt-in, and names one partner and one purpose. It can be given again after a withdrawal,
@@ -44,7 +43,8 @@
   before its `at`. If it awaits nobody, the two are the same.
 - A withdrawal is accepted for any customer, even an unknown one, and for any purpose. One that
   ends no consent and awaits no partner is `unmatched`, and never `complete`. It's still saved, and
-  still blocks older consents.
+  still blocks older consents. While it awaits a `clear`, even a misspelled one is `pending`, and then
+  `complete`, and only `consents_ended: 0` shows the mistake.
 - A withdrawal also waits for earlier removals of that customer that haven't been acknowledged. Once
   it's complete it stays so, even if the customer consents again.
 - Additions are numbered when the partner collects, so a customer who withdraws before then is never
@@ -54,14 +54,17 @@
 - A partner's `idempotency-key` is ignored. Staff may send any number, and each takes some memory for
   a day.
 - If a reply can't hold every update, its `last_update` says that there's more.
+- Each recall makes a new `clear`, with the usual deadline, even for a suspended partner. It changes no
+  consent, and no withdrawal that's already saved.
+- Looking a customer up shows only the holders that are on record, and not those who owe a `clear`.
 - A suspension ends by itself when the late updates are acknowledged.
 - A customer has the same stand-in in all of one partner's campaigns, and a new key doesn't change it.
 - Lists, audiences, partners, loans and withdrawals are never deleted. An audience's formula, a
   partner's terms and a loan's end can't be edited, and a campaign's name is used once per partner.
 - While memory is short, loans stop filling, no additions are sent, and a write that only adds data
   gets 507. A list edit that adds customers is only taken if it removes someone from a partner.
-  Withdrawals, other removals, the ends of loans and the partners' feeds go on, unless they use up
-  the rest. Acknowledging a loan's end gives its memory back.
+  Withdrawals, other removals, recalls, the ends of loans and the partners' feeds go on, unless they
+  use up the rest. Acknowledging a loan's end gives its memory back.
 - All staff tokens have the same rights.
 - A name has 1 to 64 lower-case letters, digits, hyphens or underscores. A customer's identifier has
   1 to 128 bytes, and is compared exactly.

@@ -47,6 +47,7 @@ up to 64 MB, and the rest is kept for removals. NOTES.md says what's refused the
 | `POST /partners` | Registers one with a `name`, `min_batch` and `acknowledge_within_seconds`, and shows its `key` once |
 | `POST /partners/:name/key` | Replaces its key |
 | `GET /partners`, `GET /partners/:name` | Shows how far it has acknowledged, its deadline, and whether it's suspended |
+| `POST /partners/:name/recall` | Ends each of its open loans, and then sends it a `clear`. The reply is that of `GET /partners/:name` |
 | `POST /consents` | Records that `customers` consented to a `partner` and `purpose`, `as_of` a time. Any who have withdrawn since are skipped, and listed in `withdrawn_since` |
 | `POST /partners/:name/loans` | Lends an `audience` for a `campaign` and `purpose`, until `ends_at` |
 | `GET /partners/:name/loans`, `…/loans/:campaign` | Shows how many are `waiting` and `sent`, and whether it's `filling`, `active`, `ending` or, once that's acknowledged, `ended` |
@@ -66,7 +67,7 @@ before the withdrawal that arrives after it counts as newer.
 
 | Route | What it does |
 |-|-|
-| `POST /feed/collect` | Returns the oldest unacknowledged `updates`, with up to 10,000 stand-ins in all. Each has a `number`, `campaign`, `purpose`, `stand_ins` and a `kind`: `add`, `remove`, or `end`, which removes everyone in that campaign |
+| `POST /feed/collect` | Returns the oldest unacknowledged `updates`, with up to 10,000 stand-ins in all. Each has a `number`, `campaign`, `purpose`, `stand_ins` and a `kind`: `add`, `remove`, `end`, which removes everyone in that campaign, or `clear` (below) |
 | `POST /feed/acknowledge` | Confirms that every update `through` this number has been applied |
 | `GET /feed` | Shows the partner's terms, its deadline, and whether it's suspended |
 | `GET /feed/campaigns/:campaign` | Shows the permitted list as of `last_update`, to check or rebuild a copy. Afterward, apply the updates that follow the first page's `last_update` |
@@ -74,9 +75,36 @@ before the withdrawal that arrives after it counts as newer.
 A partner collects, applies and acknowledges until a reply has no updates, and does that again more
 often than its deadline.
 
+A `clear` has a null `campaign` and `purpose`, and no stand-ins. It means: drop everyone, in every
+campaign, even one that the service no longer knows. **Apply a `clear` whatever its number, and count
+on from there,** since numbers are used again after a backup is restored. For the same reason,
+acknowledge the last number in the reply that you've just handled, and not the highest that you've seen.
+
 A route that lists rows takes `?limit=` (up to 1,000) and `?from=`, which is the previous page's
 `next`. An error is `{"error":code,"message":text}`. A write by staff may carry an
 `idempotency-key` header. `GET /healthz` needs no token.
+
+## After a backup is restored
+
+The service can't notice a restore. It has forgotten whom it sent since the backup, so until a
+partner is recalled, a withdrawal can look `complete` or `unmatched` while that partner holds the
+customer. It can also send customers whose withdrawals it has lost. So start it where partners can't
+reach it, as on another `PORT`, and let them back after the first step.
+
+1. **Recall every partner,** even those with no loans. If one was registered after the backup,
+   register it again first. Until a partner acknowledges its `clear`, every new withdrawal awaits it,
+   whatever its customer or purpose, unless it names another partner.
+2. **Enter the lost withdrawals again,** from your own records. Redo any lost list edits too.
+3. **Only then lend,** under new campaign names. You needn't wait for the partners, since a new loan's
+   additions follow the `clear`.
+
+A recall brings nothing back. Whatever was saved after the backup stays lost:
+- Withdrawals, and the record of when partners confirmed them. One that you don't enter again leaves
+  the customer's consent in force, so they can be lent again. One that you do is dated anew, so it
+  also ends and blocks any consent that they gave in between.
+- Consents, list edits, audiences and loans, and the record of who was sent to whom.
+- Partners. One that's registered again gets a new key and new stand-ins.
+- New keys. A key that was replaced after the backup works again, so replace it again.
 
 ## How we know
 
@@ -134,14 +162,17 @@ request's values, and sends the answer as JSON, is only tested:
 - That everyone who is eligible gets sent, that the pages of a permitted list leave nobody out, that a
   loan ends on time, that a newer consent is accepted, and that a withdrawal awaits no more than it has
   to. A plain model of the spec is compared with the server on generated histories. Those have each
-  kind of formula, old consents, full replies, loans that are filling or run out, and restarts.
+  kind of formula, old consents, full replies, loans that are filling or run out, recalls and
+  restarts.
 - (6) That no reply to a partner, in its counts, order or refusals, depends on real identifiers or on
   another partner's data. src/privacy.tests compares the replies in worlds that differ only in those.
   Nothing checks how long a reply takes.
 - (6) That a stand-in is 128 bits of an HMAC, that each partner gets a different secret, and that
   sign-in keeps partners apart.
 - (2) That removals still reach a partner when memory is short.
+- (4, 9) A restore itself. src/restores.tests draws histories with backups, restores and recalls, and
+  checks them against the partners' own copies.
 - Races, crashes, a failing disk, and the largest requests.
 
-Nothing here covers a restore from a backup (see NOTES.md), or can tell whether a partner really
+Nothing here covers the time between a restore and a recall, or can tell whether a partner really
 deleted what it acknowledged. Deadlines go by the machine's clock.

@@ -28,13 +28,9 @@ pub fn add_routes(edit router: http.Router<Text>) {
   router.read("GET /feed/campaigns/:campaign", show_permitted)
 }
 
-data UpdateView is Json {
-  number: Int,
-  campaign: Text,
-  purpose: Text,
-  kind: Kind,
-  stand_ins: List<Text>,
-}
+data UpdateView { number: Int, campaign: Text?, purpose: Text?, kind: Kind, stand_ins: List<Text> }
+
+UpdateView is Json { writes_null = true }
 
 // If `last_update` is beyond these updates, more are ready once these are acknowledged.
 data Collected is Json { updates: List<UpdateView>, last_update: Int, is_suspended: Bool }
@@ -132,7 +128,9 @@ fn release_additions(edit state: State, name: Str, room: Int, now: Moment) {
 spec fn is_from_active_loans(before: State, after: State, name: Str) -> Bool {
   every key: (Text, Int) {
     if new_update(before, after, key) is some(update) {
-      key.0 == name and after.loans.row((name, update.campaign))?.stage is some(:active)
+      key.0 == name
+        and update.campaign is some(campaign)
+        and after.loans.row((name, campaign))?.stage is some(:active)
     }
   }
 }
@@ -165,11 +163,14 @@ fn views(state: State, name: Str, after: Int, through: Int) -> List<UpdateView> 
 }
 
 fn view(state: State, name: Str, number: Int, update: Update) -> UpdateView {
-  loan = state.loans.get((name, update.campaign)) else panic("a loan is never removed")
+  purpose = update.campaign.map(campaign => {
+    state.loans.get((name, campaign))?.purpose else panic("a loan is never removed")
+  })
+
   UpdateView {
     number,
     campaign: update.campaign,
-    purpose: loan.purpose,
+    purpose,
     kind: update.kind,
     stand_ins: update.stand_ins.keys().sorted(),  // The order of a staff request mustn't show.
   }
@@ -180,7 +181,12 @@ spec fn shows(shown: UpdateView, state: State, name: Str, number: Int) -> Bool {
   update = state.updates.row((name, number)) else return false
   shown.number == number
     and shown.campaign == update.campaign
-    and shown.purpose == state.loans.row((name, update.campaign))?.purpose
+    and shown.purpose
+      == (if update.campaign is some(campaign) {
+        state.loans.row((name, campaign))?.purpose
+      } else {
+        none
+      })
     and shown.kind == update.kind
     and shown.stand_ins.is_sorted()
     and every stand_in: Text {
@@ -213,8 +219,8 @@ pub fn confirm(edit state: State, name: Str, through: Size, now: Moment) {
 
   if through <= feed.acknowledged { return }
   for (_, update) in state.updates.remove_range(:between((name, 1), (name, through + 1))) {
-    if update.kind is :end {
-      loans.start_clearing(edit state, (name, update.campaign), now)
+    if update.kind is :end and update.campaign is some(campaign) {
+      loans.start_clearing(edit state, (name, campaign), now)
     }
   }
 

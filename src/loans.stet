@@ -124,6 +124,10 @@ pub fn end_expired(edit state: State, partner: Str, now: Moment) {
   }
 }
 
+pub fn end_all(edit state: State, partner: Str, now: Moment) {
+  for key in state.loans.all_with_key(it => it.open, partner).keys() { end(edit state, key, now) }
+}
+
 // Call this when the partner acknowledges the loan's end.
 pub fn start_clearing(edit state: State, key: LoanKey, now: Moment) {
   _ = state.loans.update(key, loan => { loan.next_step_at = some(now) })

@@ -13,6 +13,7 @@ import ./partners
 import ./consents
 import ./withdrawals
 import ./loans
+import ./recalls
 import ./feed
 import ./customers
 import ./copies   // Nothing calls it, but this has its claims proved.
@@ -27,6 +28,7 @@ fn add_routes(edit router: http.Router<Text>) {
   consents.add_routes(edit router)
   withdrawals.add_routes(edit router)
   loans.add_routes(edit router)
+  recalls.add_routes(edit router)
   feed.add_routes(edit router)
   customers.add_routes(edit router)
   router.health("/healthz", () => true)

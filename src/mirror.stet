@@ -69,13 +69,19 @@ spec fn end_is_announced(before: State, after: State, key: LoanKey) -> Bool {
 }
 
 // A new update ends its loan and names nobody, or names only those whom it moves in an open loan.
+// Or it's a clear, which names nobody, and follows the end of each of its partner's loans.
 spec fn announcements_are_true(before: State, after: State) -> Bool {
   every key: (Text, Int) { announcement_is_true(before, after, key) }
 }
 
 pub spec fn announcement_is_true(before: State, after: State, key: (Text, Int)) -> Bool {
   update = new_update(before, after, key) else return true
-  loan = after.loans.row((key.0, update.campaign)) else return false
+  if update.kind is :clear {
+    return update.campaign is none and update.stand_ins.is_empty() and all_end_before(after, key)
+  }
+
+  campaign = update.campaign else return false
+  loan = after.loans.row((key.0, campaign)) else return false
   if update.kind is :end {
     return update.stand_ins.is_empty() and loan.stage is :ended(number) and number == key.1
   }
@@ -83,8 +89,16 @@ pub spec fn announcement_is_true(before: State, after: State, key: (Text, Int)) 
   loan.stage is not :ended(_) and every stand_in: Text {
     if update.stand_ins.has(stand_in) {
       any customer: Text {
-        was_moved(before, after, (customer, key.0, update.campaign), stand_in, key.1)
+        was_moved(before, after, (customer, key.0, campaign), stand_in, key.1)
       }
+    }
+  }
+}
+
+spec fn all_end_before(state: State, key: (Text, Int)) -> Bool {
+  every campaign: Text {
+    if state.loans.row((key.0, campaign)) is some(loan) {
+      loan.stage is :ended(end) and end < key.1
     }
   }
 }

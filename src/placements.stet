@@ -116,7 +116,9 @@ pub fn send(edit state: State, loan_key: LoanKey, size: Size, now: Moment) {
   claim publishes(old state, state, :add) and misplaces_nobody(old state, state)
   claim stand_ins_are_hashed(old state, state) and updates_are_dated(old state, state, now)
   claim every key: (Text, Int) {
-    if new_update(old state, state, key) is some(update) { (key.0, update.campaign) == loan_key }
+    if new_update(old state, state, key) is some(update) {
+      key.0 == loan_key.0 and update.campaign == loan_key.1
+    }
   }
 
   (name, campaign) = loan_key

@@ -1,7 +1,10 @@
-import server/scenarios
+import runtime
+import tasks
+import time
+import server/scenarios { kill, move_clock, start }
 import ./scenes {
-  acknowledge, back_up, catch_up, change_list, collect, lend_ann_and_bo, recall, restore, status,
-  summary, with_server, withdraw,
+  acknowledge, add_partner, back_up, catch_up, change_list, collect, lend, lend_ann_and_bo, now,
+  recall, restore, staff, status, summary, with_server, withdraw,
 }
 
 with scenarios
@@ -26,5 +29,93 @@ test "after a restore and a recall, a withdrawal waits for the partner to drop w
     expect status(withdrawal) == "pending"
     acknowledge(acme, 3)
     expect status(withdrawal) == "complete"
+  })
+}
+
+test "a new loan's additions follow the clear" {
+  with_server(() => {
+    acme = lend_ann_and_bo()
+    expect recall("acme").body == staff().get("/partners/acme").body
+    kill()
+    start([])
+    expect lend("acme", "summer").text_at("status") == "active"
+    received = collect(acme)
+    expect summary(received) == "2 end 0, 3 clear 0, 4 add 2" and received[2].campaign == "summer"
+
+    expect withdraw("ann").json_at("partners")
+      == `[{"name":"acme","update":5,"acknowledged_at":null}]`
+    removal = copy collect(acme)[3]
+    expect summary([removal]) == "5 remove 1" and removal.campaign == "summer"
+  })
+}
+
+test "every new withdrawal awaits a clear, unless it names another partner" {
+  with_server(() => {
+    (acme, bolt) = (lend_ann_and_bo(), add_partner("bolt"))
+    expect recall("bolt").status() == 200
+    expect summary(collect(bolt)) == "1 clear 0" and collect(acme).is_empty()
+
+    withdrawals = [withdraw("zed"), withdraw("zed", partner: "bolt", purpose: "adz")]
+    for withdrawal in withdrawals {
+      expect status(withdrawal) == "pending"
+      expect withdrawal.json_at("partners") == `[{"name":"bolt","update":1,"acknowledged_at":null}]`
+    }
+
+    expect status(withdraw("zed", partner: "acme")) == "unmatched"
+    expect staff().get("/partners/bolt/withdrawals").int_at("items.size") == 2
+
+    acknowledge(bolt, 1)
+    for withdrawal in withdrawals { expect status(withdrawal) == "complete" }
+    expect status(withdraw("zed")) == "unmatched"
+  })
+}
+
+test "only staff recall, and only a partner that exists" {
+  with_server(() => {
+    acme = lend_ann_and_bo()
+    expect recall("nobody").status() == 404
+    expect acme.post("/partners/acme/recall", "").status() == 403
+    expect staff().get("/partners/acme/loans/spring").text_at("status") == "active"
+  })
+}
+
+test "a clear has the usual deadline, and a recall works when it's past and memory is short" {
+  with_server(() => {
+    bolt = add_partner("bolt")
+    before = now()
+    due = time.parse(recall("bolt").text_at("acknowledge_by")) else panic("it has a deadline")
+    expect before + 1h <= due <= now() + 1h
+
+    move_clock(1h)
+    runtime.simulate_memory_shortage(true)
+    expect recall("bolt").json_at("is_suspended") == "true"
+    expect withdraw("zed").int_at("partners.0.update") == 2
+    expect summary(catch_up(bolt)) == "1 clear 0, 2 clear 0"
+  })
+}
+
+test "a recall that races a withdrawal, a loan and a collection is never split" {
+  with_server(() => {
+    acme = lend_ann_and_bo()
+    (_, withdrawal, _, _) = simulate(
+      only: [],
+      () => tasks.all(
+        () => recall("acme"),
+        () => withdraw("zed"),
+        () => lend("acme", "summer"),
+        () => collect(acme),
+      ),
+    )
+
+    is_pending = status(withdrawal) == "pending"
+    expect is_pending or status(withdrawal) == "unmatched"
+    clear = match summary(catch_up(acme)) {
+      "2 end 0, 3 clear 0, 4 add 2" => 3
+      "2 end 0, 3 end 0, 4 clear 0" => 4
+      "2 add 2, 3 end 0, 4 end 0, 5 clear 0" => 5
+      else => panic("no order of those calls gives these updates")
+    }
+
+    if is_pending { expect withdrawal.int_at("partners.0.update") == clear }
   })
 }

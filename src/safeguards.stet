@@ -54,7 +54,8 @@ pub fn additions_are_allowed(before: State, after: State, now: Moment) -> Bool {
     update = new_update else return true
     if update.kind is not :add { return true }
     partner = before.partners.get(name) else return false
-    loan = after.loans.get((name, update.campaign)) else return false
+    campaign = update.campaign else return false
+    loan = after.loans.get((name, campaign)) else return false
     update.stand_ins.size >= partner.min_batch
       and loan.stage is :active
       and now < loan.ends_at
@@ -134,12 +135,17 @@ pub fn ends_are_published(before: State, after: State) -> Bool {
 pub fn updates_are_true(before: State, after: State) -> Bool {
   after.updates.all_changes(before.updates, ((name, number), _, new_update) => {
     update = new_update else return true
+    if update.kind is :clear {
+      return update.campaign is none and after.loans.count_by(it => it.open, name) == 0
+    }
+
+    campaign = update.campaign else return false
     if update.kind is :end {
-      return after.loans.get((name, update.campaign))?.stage == :ended(update: number)
+      return after.loans.get((name, campaign))?.stage == :ended(update: number)
     }
 
     update.stand_ins.all(stand_in => {
-      key = (name, update.campaign, Status.sent.name, stand_in)
+      key = (name, campaign, Status.sent.name, stand_in)
       is_sent = after.placements.count_by(it => it.loan, key) > 0
       was_sent = before.placements.count_by(it => it.loan, key) > 0
       is_sent != was_sent and is_sent == (update.kind is :add)

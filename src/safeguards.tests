@@ -147,6 +147,15 @@ test "a loan can't end without its update, vanish, or open again" {
     .contains("is published")
 }
 
+test "a clear can't go out while its partner has an open loan" {
+  clear = Update { campaign: none, kind: :clear, stand_ins: Set(), at: start }
+  expect broken_by(state => updates.publish(edit state, "acme", clear)).contains("only names")
+
+  var ended = sample()
+  end_loan(edit ended)
+  expect broken_by(state => updates.publish(edit state, "acme", clear), before: ended) == ""
+}
+
 fn save_withdrawal(edit state: State, awaited: List<(Text, Int)>) {
   state.withdrawals.put("id", Withdrawal {
     customer: "ann",

@@ -134,11 +134,21 @@ pub PlacementIndexes is store.Indexes<PlacementKey, Placement> {
 pub data Feed { acknowledged: Int = 0, collected: Int = 0, last: Int = 0 }
   where 0 <= acknowledged <= collected <= last
 
-// An `end` removes everyone in its campaign, and lists nobody.
-pub type Kind = add | remove | end
+// An `end` removes everyone in its campaign, and a `clear` everyone in every campaign. Neither
+// lists anybody.
+pub type Kind = add | remove | end | clear
 pub Kind is Json
 
-pub data Update { campaign: Text, kind: Kind, stand_ins: Set<Text>, at: Moment }
+// Only a `clear` has no campaign.
+pub data Update { campaign: Text?, kind: Kind, stand_ins: Set<Text>, at: Moment }
+
+pub data UpdateIndexes { clears: store.Index<Text> }
+
+pub UpdateIndexes is store.Indexes<(Text, Int), Update> {
+  fn add_keys(edit self, key: (Text, Int), update: Update) {
+    if update.kind is :clear { @clears.add(key.0) }
+  }
+}
 
 pub type State {
   pub lists: store.Table<Text, CustomerList> = store.Table(),
@@ -150,8 +160,9 @@ pub type State {
   pub loans: store.Table<LoanKey, Loan, store.InMemory, LoanIndexes> = store.Table(),
   pub placements: store.Table<PlacementKey, Placement, store.InMemory, PlacementIndexes> =
     store.Table(),
-  pub feeds: store.Table<Text, Feed> = store.Table(),             // by partner
-  pub updates: store.Table<(Text, Int), Update> = store.Table(),  // by partner and number
+  pub feeds: store.Table<Text, Feed> = store.Table(),  // by partner
+  // By partner and number.
+  pub updates: store.Table<(Text, Int), Update, store.InMemory, UpdateIndexes> = store.Table(),
   // When each was made, by partner and the number that it went up to.
   pub acknowledgements: store.Table<(Text, Int), Moment> = store.Table(),
 }

@@ -78,7 +78,8 @@ pub spec fn additions_are_timely(before: State, after: State, now: Moment) -> Bo
         and after.updates.row(key) is some(update)
         and update.kind is :add {
       not has_fallen_behind(before, key.0, now)
-        and after.loans.row((key.0, update.campaign)) is some(loan)
+        and update.campaign is some(campaign)
+        and after.loans.row((key.0, campaign)) is some(loan)
         and loan.stage is :active
         and now < loan.ends_at
     }

@@ -160,6 +160,12 @@ fn awaited_from(state: State, customer: Str, scope: Scope) -> Map<Text, Int> {
     awaited[holder.partner] = max(update, awaited.get(holder.partner) else update)
   }
 
+  // Until a partner acknowledges a clear, it may hold anyone, for any purpose.
+  for (partner, update) in state.updates.all_by(it => it.clears).keys() {
+    if scope.partner is some(only) and only != partner { continue }
+    awaited[partner] = max(update, awaited.get(partner) else update)
+  }
+
   awaited
 }
 
