@@ -5,7 +5,7 @@ import settings
 import web
 
 data Registered is Json { key: Text }
-data Update is Json { number: Int, campaign: Text, kind: Text, stand_ins: List<Text> }
+data Update is Json { number: Int, campaign: Text?, kind: Text, stand_ins: List<Text> }
 data Collected is Json { updates: List<Update> }
 pub data Withdrawal is Json { id: Text, status: Text }
 
@@ -49,6 +49,7 @@ pub fn catch_up(partner: web.Client, campaign: Str, edit held: Set<Text>) {
     updates = partner.post_json<Collected>("/feed/collect", json.object().finish()).updates
     last = updates.last() else return
     for update in updates {
+      if update.kind == "clear" { held = Set() }
       if update.campaign != campaign { continue }
       if update.kind == "end" { held = Set() }
       for stand_in in update.stand_ins {

@@ -9,6 +9,7 @@ import ./built_server { Withdrawal, catch_up, post, register, start }
 type Growth = members | consents | loans
 
 data Loan is Json { status: Text }
+data Partner is Json { acknowledged: Int }
 data ListPart is Json { list: Text }
 
 fn customers(batch: Int, count: Size = 5_000) -> List<Text> {
@@ -79,7 +80,15 @@ fn set_up(staff: web.Client) {
 fn try_removals(growth: Growth) {
   staff = built_server.staff()
   (acme, bolt) = (register("acme", min_batch: 1), register("bolt", min_batch: 1))
+  cove = register("cove", min_batch: 1)
   set_up(staff)
+
+  // Cove gets nearly all the loans that may be open, unless they're needed to fill the memory.
+  recalled_loans = if growth is :loans { 1 } else { 990 }
+  for i in 0..recalled_loans {
+    post(staff, "/partners/cove/loans", loan("{i}".pad_start(64, 'c'), "visitors"))
+  }
+
   var held = Set<Text>()
   catch_up(acme, "spring", edit held)
 
@@ -94,6 +103,7 @@ fn try_removals(growth: Growth) {
   }
 
   wait_for(staff, "bolt", "brief", "ending")
+  post(staff, "/partners/cove/recall", json.object())
   body = json.object().put("customer", customers(0)[0]).put("partner", "acme")
   id = staff.post_json<Withdrawal>("/withdrawals", body.finish()).id
   post(staff, "/lists/returns/members", json.object().put("add", customers(1, 100)))
@@ -103,6 +113,12 @@ fn try_removals(growth: Growth) {
   if held.size != 9_899 { panic("the partner wasn't sent each removal") }
   if staff.get_json<Withdrawal>("/withdrawals/{id}").status != "complete" {
     panic("the withdrawal isn't complete")
+  }
+
+  var unused = Set<Text>()
+  catch_up(cove, "none", edit unused)
+  if staff.get_json<Partner>("/partners/cove").acknowledged != recalled_loans + 1 {
+    panic("the partner wasn't sent each loan's end, and the clear")
   }
 
   for campaign in ["spring", "summer"] {

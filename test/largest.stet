@@ -1,10 +1,41 @@
 // Sends the built server its largest requests, with the longest names and the longest formula, and
-// kills it between a withdrawal and its acknowledgement.
+// kills it between a withdrawal and its acknowledgement. Then it makes the largest recall.
 import exec
 import json { Json }
+import web
 import ./built_server { Withdrawal, catch_up, post, register, start }
 
+data Partner is Json { last_update: Int }
 data ListPart is Json { list: Text }
+
+// The partner has one open loan, and gets as many more as there may be.
+fn try_largest_recall(partner: web.Client, name: Str) {
+  staff = built_server.staff()
+  for i in 1..1_000 {
+    loan = json.object().put("campaign", "{i}".pad_start(64, 'c')).put("audience", name)
+    post(
+      staff,
+      "/partners/{name}/loans",
+      loan.put("purpose", "ads").put("ends_at", Clock.now() + 24h),
+    )
+  }
+
+  before = staff.get_json<Partner>("/partners/{name}")
+  after = staff.post_json<Partner>("/partners/{name}/recall", json.object().finish())
+  if after.last_update != before.last_update + 1_001 { panic("the recall didn't end every loan") }
+
+  body = json.object().put("customer", "stranger").put("as_of", Clock.now() + 24h)
+  withdrawal = staff.post_json<Withdrawal>("/withdrawals", body.finish())
+  if withdrawal.status != "pending" { panic("the withdrawal doesn't await the clear") }
+
+  var held = Set<Text>()
+  held.add("someone")
+  catch_up(partner, "forgotten", edit held)
+  if not held.is_empty() { panic("the partner wasn't sent the clear") }
+  if staff.get_json<Withdrawal>("/withdrawals/{withdrawal.id}").status != "complete" {
+    panic("the withdrawal isn't complete")
+  }
+}
 
 fn main() {
   var server = start()
@@ -48,5 +79,6 @@ fn main() {
     panic("the withdrawal isn't complete")
   }
 
+  try_largest_recall(partner, name)
   if exec.stop(server, :term, 10s) is not :exited(0) { panic("the server didn't stop cleanly") }
 }
