@@ -133,10 +133,14 @@ store, so nothing checks rows that an earlier version saved.
   withdrawal is dated earlier than the change that saved it.
 - (8) Only the partner itself moves its feed on, and it only acknowledges updates that an earlier change
   recorded as collected.
+- (9) A saved withdrawal awaits every unacknowledged `clear`, unless it names another partner. A
+  `clear` only goes out once each of its partner's loans has ended.
 - Only staff change lists, audiences, partners and consents, or start a loan.
 
 For (4) and (5), each change is proved to meet the conditions in src/mirror.stet and src/terms.stet.
-src/copies.stet proves that those keep a partner's copy right, from one change to the next.
+src/copies.stet proves that those keep a partner's copy right, from one change to the next. It also
+proves that once a partner applies a `clear`, its copy no longer depends on what it applied before,
+such as updates that a restore has lost.
 
 **Proved of the functions that make the replies.** That each route calls its function with the
 request's values, and sends the answer as JSON, is only tested:
@@ -153,6 +157,7 @@ request's values, and sends the answer as JSON, is only tested:
 - (8) A collection shows the oldest unacknowledged updates, at least one if there are any, and records
   no others as collected. An acknowledgement is accepted exactly when it goes no further than that
   record. That no other route moves the record is only tested.
+- (9) A recall leaves its partner with no open loan, and with a new `clear` as its last update.
 
 **Checked on every change,** which saves nothing if it fails:
 - (3) Each addition has at least the minimum number of stand-ins.

@@ -21,7 +21,8 @@ spec fn has_after(log: [Update], applied: Int, campaign: Text, stand_in: Text) -
 }
 
 spec fn affects(update: Update, campaign: Text, stand_in: Text) -> Bool {
-  update.campaign == campaign and (update.kind is :end or update.stand_ins.has(stand_in))
+  update.kind is :clear
+    or (update.campaign == campaign and (update.kind is :end or update.stand_ins.has(stand_in)))
 }
 
 // The service's records of this customer in this loan are true of the partner's copy.
@@ -90,9 +91,15 @@ pub proof fn goes_on_agreeing(
 
   turn = turning_point(before, after, key)
 
-  // At most one of the new updates affects the customer, and the copy changes there.
+  // The copy changes at one new update at most, since a clear only comes when it's already empty.
   prove every number in log.size + 1..longer.size + 1 {
-    affects(longer[number - 1], key.2, stand_in) == (number == turn)
+    if longer[number - 1].kind is :clear {
+      not is_permitted(after, key)
+        and (not is_permitted(before, key) or (turn is some(end) and end < number))
+        and number != turn
+    } else {
+      affects(longer[number - 1], key.2, stand_in) == (number == turn)
+    }
   } by {
     prove announcement_is_true(before, after, (key.1, number))
   }
@@ -138,5 +145,26 @@ pub proof fn complete_means_dropped(
     if applied >= (withdrawal.awaited.get(key.1) else 0) {
       not has_after(log, applied, key.2, stand_in)
     }
+  }
+}
+
+// After a restore, a partner has applied updates that aren't in the log, and may have skipped some
+// that are. `own` is what it really applied. From a clear on, that makes no difference to its copy,
+// so rules 4 and 5 hold of it again.
+pub proof fn clear_undoes_restore(
+  log: [Update],
+  own: [Update],
+  since_clear: [Update],
+  applied: Int,
+  campaign: Text,
+  stand_in: Text,
+) {
+  require 1 <= applied <= since_clear.size and since_clear[0].kind is :clear
+  decreases applied
+  claim has_after(own + since_clear, own.size + applied, campaign, stand_in)
+    == has_after(log + since_clear, log.size + applied, campaign, stand_in)
+
+  if applied > 1 {
+    clear_undoes_restore(log, own, since_clear, applied - 1, campaign, stand_in)
   }
 }

@@ -12,7 +12,7 @@ import ./pace
 import ./paging { Page, Wanted }
 import ./placements
 import ./state { Loan, LoanKey, Name, State, Update, database }
-import ./terms { is_overdue, misplaces_nobody, updates_are_dated }
+import ./terms { is_open, is_overdue, misplaces_nobody, updates_are_dated }
 import ./updates
 
 pub fn add_routes(edit router: http.Router<Text>) {
@@ -125,7 +125,31 @@ pub fn end_expired(edit state: State, partner: Str, now: Moment) {
 }
 
 pub fn end_all(edit state: State, partner: Str, now: Moment) {
-  for key in state.loans.all_with_key(it => it.open, partner).keys() { end(edit state, key, now) }
+  claim publishes(old state, state, :end) and misplaces_nobody(old state, state)
+  claim updates_are_dated(old state, state, now)
+  claim every key: LoanKey {
+    if key.0 == partner {
+      not is_open(state, key)
+    } else {
+      state.loans.row(key) == (old state).loans.row(key)
+    }
+  }
+
+  keys = state.loans.all_with_key(it => it.open, partner).keys()
+  for done, key in keys {
+    invariant publishes(old state, state, :end) and misplaces_nobody(old state, state)
+    invariant every other: LoanKey {
+      if other.0 != partner {
+        state.loans.row(other) == (old state).loans.row(other)
+      } else {
+        not is_open(state, other) or keys[done..].has(other)
+      }
+    }
+
+    spec earlier = state
+    end(edit state, key, now)
+    proof publishes_again(old state, earlier, state, :end)
+  }
 }
 
 // Call this when the partner acknowledges the loan's end.

@@ -1,7 +1,7 @@
 // Says what it is for a change's new updates to mirror what it did to the permitted lists. None of
 // this runs. `State.rules` has every change prove `is_mirrored` and `is_numbered_in_order`.
 import ./state { Kind, LoanKey, Placement, PlacementKey, State, Update }
-import ./terms { only_publishes }
+import ./terms { is_open, only_publishes }
 
 pub spec fn is_mirrored(before: State, after: State) -> Bool {
   moves_are_announced(before, after)
@@ -77,7 +77,9 @@ spec fn announcements_are_true(before: State, after: State) -> Bool {
 pub spec fn announcement_is_true(before: State, after: State, key: (Text, Int)) -> Bool {
   update = new_update(before, after, key) else return true
   if update.kind is :clear {
-    return update.campaign is none and update.stand_ins.is_empty() and all_end_before(after, key)
+    return update.campaign is none
+      and update.stand_ins.is_empty()
+      and follows_every_end(before, after, key)
   }
 
   campaign = update.campaign else return false
@@ -95,10 +97,10 @@ pub spec fn announcement_is_true(before: State, after: State, key: (Text, Int)) 
   }
 }
 
-spec fn all_end_before(state: State, key: (Text, Int)) -> Bool {
+spec fn follows_every_end(before: State, after: State, key: (Text, Int)) -> Bool {
   every campaign: Text {
-    if state.loans.row((key.0, campaign)) is some(loan) {
-      loan.stage is :ended(end) and end < key.1
+    if after.loans.row((key.0, campaign)) is some(loan) {
+      loan.stage is :ended(end) and (end < key.1 or not is_open(before, (key.0, campaign)))
     }
   }
 }

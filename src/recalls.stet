@@ -4,8 +4,10 @@ import error
 import server/http { Request, Response, Staff }
 import server/verbs { Verbs }
 import ./loans
+import ./mirror { is_mirrored, last, new_update }
 import ./partners
 import ./state { State, Update, database }
+import ./terms { is_open, updates_are_dated }
 import ./updates
 
 pub fn add_routes(edit router: http.Router<Text>) {
@@ -22,6 +24,10 @@ fn create(caller: Staff<Text>, request: Request, name: Str) -> Response {
 }
 
 fn carry_out(edit state: State, partner: Str, now: Moment) {
+  claim is_mirrored(old state, state) and updates_are_dated(old state, state, now)
+  claim every campaign: Text { not is_open(state, (partner, campaign)) }
+  claim new_update(old state, state, (partner, last(state, partner)))?.kind is some(:clear)
+
   loans.end_all(edit state, partner, now)
   updates.publish(edit state, partner, Update {
     campaign: none,

@@ -68,6 +68,10 @@ pub spec fn updates_are_dated(before: State, after: State, now: Moment) -> Bool 
   }
 }
 
+pub spec fn is_open(state: State, key: LoanKey) -> Bool {
+  state.loans.row(key) is some(loan) and loan.stage is not :ended(_)
+}
+
 pub spec fn is_overdue(state: State, key: LoanKey, now: Moment) -> Bool {
   state.loans.row(key) is some(loan) and loan.stage is not :ended(_) and now >= loan.ends_at
 }
@@ -141,10 +145,20 @@ pub spec fn covers_every_holder(
   }
 }
 
+// An update is only kept until it's acknowledged, so these are the clears that are still owed.
+pub spec fn covers_every_clear(state: State, scope: Scope, awaited: Map<Text, Int>) -> Bool {
+  every key: (Text, Int) {
+    if state.updates.row(key)?.kind is some(:clear) and (scope.partner else key.0) == key.0 {
+      awaited.get(key.0) is some(update) and key.1 <= update
+    }
+  }
+}
+
 pub spec fn withdrawals_await_holders(before: State, after: State) -> Bool {
   every id: Text {
     if before.withdrawals.row(id) is none and after.withdrawals.row(id) is some(withdrawal) {
       covers_every_holder(after, withdrawal.customer, withdrawal.scope, withdrawal.awaited)
+        and covers_every_clear(after, withdrawal.scope, withdrawal.awaited)
     }
   }
 }

@@ -9,8 +9,8 @@ import ./paging { Page, Wanted }
 import ./placements
 import ./state { ConsentKey, Customer, Name, PlacementKey, Scope, State, Withdrawal, database }
 import ./terms {
-  covers_every_holder, misplaces_nobody, is_misplaced, stand_ins_are_hashed, takes_back,
-  updates_are_dated,
+  covers_every_clear, covers_every_holder, misplaces_nobody, is_misplaced, stand_ins_are_hashed,
+  takes_back, updates_are_dated,
 }
 import ./updates
 
@@ -72,6 +72,7 @@ fn carry_out(
 
   // Once a partner has acknowledged what's awaited of it, it can't hold the customer.
   claim covers_every_holder(state, customer, scope, result.awaited)
+  claim covers_every_clear(state, scope, result.awaited)
 
   at = max(date_for(state, customer, scope, now), as_of)
   consents_ended = end_consents(edit state, customer, scope)
@@ -143,6 +144,7 @@ fn end_consents(edit state: State, customer: Str, scope: Scope) -> Int {
 
 fn awaited_from(state: State, customer: Str, scope: Scope) -> Map<Text, Int> {
   claim covers_every_holder(state, customer, scope, result)
+  claim covers_every_clear(state, scope, result)
 
   var awaited = Map<Text, Int>()
   all = holders.holders_of(state, customer)
@@ -161,7 +163,12 @@ fn awaited_from(state: State, customer: Str, scope: Scope) -> Map<Text, Int> {
   }
 
   // Until a partner acknowledges a clear, it may hold anyone, for any purpose.
-  for (partner, update) in state.updates.all_by(it => it.clears).keys() {
+  clears = state.updates.all_by(it => it.clears).keys()
+  for done, (partner, update) in clears {
+    invariant every key in clears[..done] {
+      if (scope.partner else key.0) == key.0 { awaited.get(key.0) is some(last) and key.1 <= last }
+    }
+
     if scope.partner is some(only) and only != partner { continue }
     awaited[partner] = max(update, awaited.get(partner) else update)
   }
