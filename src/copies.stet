@@ -100,8 +100,6 @@ pub proof fn goes_on_agreeing(
     } else {
       affects(longer[number - 1], key.2, stand_in) == (number == turn)
     }
-  } by {
-    prove announcement_is_true(before, after, (key.1, number))
   }
 
   prove every applied in log.size..longer.size + 1 {

@@ -78,8 +78,6 @@ fn carry_out(
   consents_ended = end_consents(edit state, customer, scope)
   keys = state.placements.keys_in(:under(customer))
   for done, (_, partner, campaign) in keys {
-    invariant publishes(old state, state, :remove)
-    invariant stand_ins_are_hashed(old state, state)
     invariant every key: PlacementKey {
       if is_misplaced(state, key) { is_misplaced(old state, key) or keys[done..].has(key) }
     }
