@@ -220,7 +220,7 @@ pub fn confirm(edit state: State, name: Str, through: Size, now: Moment) {
   if through <= feed.acknowledged { return }
   for (_, update) in state.updates.remove_range(:between((name, 1), (name, through + 1))) {
     if update.kind is :end and update.campaign is some(campaign) {
-      loans.start_clearing(edit state, (name, campaign), now)
+      loans.start_forgetting(edit state, (name, campaign), now)
     }
   }
 

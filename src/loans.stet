@@ -153,7 +153,7 @@ pub fn end_all(edit state: State, partner: Str, now: Moment) {
 }
 
 // Call this when the partner acknowledges the loan's end.
-pub fn start_clearing(edit state: State, key: LoanKey, now: Moment) {
+pub fn start_forgetting(edit state: State, key: LoanKey, now: Moment) {
   _ = state.loans.update(key, loan => { loan.next_step_at = some(now) })
 }
 
@@ -175,7 +175,7 @@ fn step(edit state: State, edit tx: Tx, key: LoanKey, room: Room) {
       }
 
       tx.allow_when_full()
-      clear(edit state, key, loan, tx.now)
+      forget(edit state, key, loan, tx.now)
     }
   }
 }
@@ -201,7 +201,7 @@ fn fill(edit state: State, key: LoanKey, loan: Loan, after: Str, now: Moment) {
   )
 }
 
-fn clear(edit state: State, key: LoanKey, loan: Loan, now: Moment) {
+fn forget(edit state: State, key: LoanKey, loan: Loan, now: Moment) {
   rows_per_step = pace.current().rows_per_step
   rows = state.placements.all_by(it => it.loan).under(key).limit(rows_per_step).keys()
   for row in rows { state.placements.remove(row) }

@@ -5,7 +5,7 @@ import settings
 pub data Pace {
   // The most stand-ins in a reply. Any one update fits, and so do two batches of any minimum size.
   reply_size: Size = 10_000,
-  // How many customers one step of a loan fills in or clears, and how long until its next step.
+  // How many customers one step of a loan fills in or forgets, and how long until its next step.
   rows_per_step: Size = 1_000,
   pause: Duration = 0s,
 }
