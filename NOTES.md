@@ -1,25 +1,7 @@
 # Notes
 
 ## Open questions about the spec
-- **Is a customer who waits for a batch on the partner's "permitted list"?** The spec says both that
-  additions wait and that the updates give exactly that list, so we say no. The permitted list is
-  everyone who is in the audience and consents, less those who still wait. Fewer than the minimum
-  may wait until the loan ends, and are then never sent.
-- **When has a partner "fallen behind"?** We say: when its oldest unacknowledged update has been
-  there for the time that was agreed with that partner, whether or not it has collected it.
-- **When has a partner "received" a customer?** We say: once a reply with that addition has been
-  made, even if the reply is lost. A partner who asks again gets the same updates, so it can see an
-  addition whose customer has since withdrawn. The removal follows it.
-  If the unacknowledged updates fill a reply, that removal is only shown once they're acknowledged.
-- **A small removal can single a customer out,** which a minimum batch is meant to prevent. The spec
-  says that removals are never delayed, so they're sent however few they are. Two partners who
-  compare the removals that they got at one time can also pair their stand-ins for that customer.
-- **Should each campaign have its own stand-ins?** Today they're one partner's. So a second campaign's
-  full batch can have just one stand-in that's new to the partner, which singles that customer out.
-- **What ends a withdrawal that awaits a partner who has gone for good?** Today nothing does, and that
-  partner's ended loans keep their memory.
-- **How does a partner match a stand-in to a person?** The spec doesn't say, so the service gives
-  partners nothing but stand-ins. Staff can look up a customer's stand-in for each partner.
+None.
 
 ## Rules that must always hold
 1. I'm only lent to a partner if I'm in the audience, and consent to that partner and that purpose.
@@ -34,13 +16,30 @@
    acknowledged the `clear`.
 
 ## Other rules
+- A partner's "permitted list" is everyone who is in the audience and consents, less those who still
+  wait for a batch. Fewer than the minimum may wait until the loan ends, and are then never sent.
+- A partner has "fallen behind" when its oldest unacknowledged update has been there for the time that
+  was agreed with it, whether or not it has collected it.
+- A partner has "received" a customer once a reply with that addition has been made, even if the reply
+  is lost. A partner who asks again gets the same updates, so it can see an addition whose customer has
+  since withdrawn. The removal follows it. If the unacknowledged updates fill a reply, that removal is
+  only shown once they're acknowledged.
+- Removals go at once, however few they are. So one can single a customer out, and two partners who
+  compare the removals that they got at one time can pair their stand-ins for that customer.
+- Stand-ins belong to a partner, and not to a campaign, and a new key doesn't change them. So a second
+  campaign's full batch can have just one that's new to the partner, which singles that customer out.
+- Partners get nothing but stand-ins, and matching those to people happens outside this service. Staff
+  can look up a customer's stand-in for each partner.
+- Only a partner can confirm what a withdrawal awaits of it. If it has gone for good, the withdrawal
+  stays `pending`, and its ended loans keep their memory. If it's then recalled, every later withdrawal
+  stays `pending` too, unless it names another partner.
 - Consent is opt-in, and names one partner and one purpose. It can be given again after a withdrawal,
   by an `as_of` that's at least a millisecond later than the withdrawal's `at`. A consent's `as_of`
-  can't be in the future, so a withdrawal that's dated ahead blocks every consent until then.
+  can't be in the future, so a withdrawal that's dated ahead blocks those that it covers until then.
 - A consent keeps the latest `as_of` that it was given. A withdrawal is never dated before a consent
   that it ends, so its `at` can be ahead of a clock that was set back.
 - A withdrawal's `completed_at` is its last acknowledgement, by the service's clock, so that can be
-  before its `at`. If it awaits nobody, the two are the same.
+  before its `at`. If it's complete at once, the two are the same.
 - A withdrawal is accepted for any customer, even an unknown one, and for any purpose. One that
   ends no consent and awaits no partner is `unmatched`, and never `complete`. It's still saved, and
   still blocks older consents. While it awaits a `clear`, even a misspelled one is `pending`, and then
@@ -58,7 +57,6 @@
   consent, and no withdrawal that's already saved.
 - Looking a customer up shows only the holders that are on record, and not those who owe a `clear`.
 - A suspension ends by itself when the late updates are acknowledged.
-- A customer has the same stand-in in all of one partner's campaigns, and a new key doesn't change it.
 - Lists, audiences, partners, loans and withdrawals are never deleted. An audience's formula, a
   partner's terms and a loan's end can't be edited, and a campaign's name is used once per partner.
 - While memory is short, loans stop filling, no additions are sent, and a write that only adds data

@@ -1,8 +1,8 @@
 # Audiences on Loan
 
 An HTTP service that lends customer lists to advertising partners under each customer's consent, and
-tracks removals until every partner has confirmed them. SPEC.md describes it. NOTES.md has the open
-questions, and the rules that must always hold.
+tracks removals until every partner has confirmed them. SPEC.md describes it. NOTES.md has the rules
+that must always hold, and the service's other rules and limits.
 
 ## Running it
 
@@ -93,7 +93,8 @@ reach it, as on another `PORT`, and let them back after the first step.
 
 1. **Recall every partner,** even those with no loans. If one was registered after the backup,
    register it again first. Until a partner acknowledges its `clear`, every new withdrawal awaits it,
-   whatever its customer or purpose, unless it names another partner.
+   whatever its customer or purpose, unless it names another partner. So if a partner has gone for
+   good, those stay `pending`.
 2. **Enter the lost withdrawals again,** from your own records. Redo any lost list edits too.
 3. **Only then lend,** under new campaign names. You needn't wait for the partners, since a new loan's
    additions follow the `clear`.
@@ -174,7 +175,8 @@ request's values, and sends the answer as JSON, is only tested:
   Nothing checks how long a reply takes.
 - (6) That a stand-in is 128 bits of an HMAC, that each partner gets a different secret, and that
   sign-in keeps partners apart.
-- (2) That removals still reach a partner when memory is short.
+- (2) That removals and recalls still reach a partner when memory is short.
+- (7) The limit on a withdrawal's `as_of`.
 - (4, 9) A restore itself. src/restores.tests draws histories with backups, restores and recalls, and
   checks them against the partners' own copies.
 - Races, crashes, a failing disk, and the largest requests.
