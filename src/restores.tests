@@ -21,9 +21,10 @@ data Partner {
   withdrawals: Map<Text, Reply> = Map(),
 }
 
-// Returns the number of the reply's last update, if it has any.
-fn Partner.apply_updates(edit self) -> Int? {
-  updates = collect(@client)
+// Handles up to this many of a reply's updates, and returns the number of the last.
+fn Partner.apply_updates(edit self, most: Size = 99) -> Int? {
+  reply = collect(@client)
+  updates = reply.first_items(most)
   for update in updates {
     if update.number <= @applied and update.kind != "clear" { continue }
     @applied = update.number
@@ -75,7 +76,7 @@ fn act(edit partners: List<Partner>, edit rng: random.Rng) {
   (customer, campaign) = (pick(edit rng, customers), pick(edit rng, campaigns))
   at = rng.below(partners.size)
   name = copy partners[at].name
-  match rng.below(12) {
+  match rng.below(15) {
     0 => _ = change_list("buyers", add: [customer])
     1 => _ = change_list("buyers", remove: [customer])
     2 | 3 => {
@@ -92,6 +93,9 @@ fn act(edit partners: List<Partner>, edit rng: random.Rng) {
     6 | 7 => _ = lend(name, campaign)
     8 => _ = staff().post("/partners/{name}/loans/{campaign}/end", "")
     9 => _ = partners[at].apply_updates()
+    10..=12 => if partners[at].apply_updates(most: 1) is some(number) {
+      acknowledge(partners[at].client, number)
+    }
     else => partners[at].catch_up()
   }
 }
@@ -110,8 +114,15 @@ test "whatever a restore loses, a recall puts the partners' copies right" (seed:
     var rng = random.new(seed)
     set_up_buyers(customers)
     var partners: List<Partner> = [new_partner("acme"), new_partner("bolt")]
+    latecomers = customers.filter(_ => rng.below(3) > 0)
+    _ = change_list("buyers", remove: copy latecomers)
+    for edit partner in partners { partner.catch_up() }
     act_and_check(edit partners, edit rng, turns: 8)
     backup = back_up()
+
+    // Most restores should lose an addition that a partner has applied.
+    _ = change_list("buyers", add: latecomers)
+    for edit partner in partners { partner.catch_up() }
     act_and_check(edit partners, edit rng, turns: 12)
 
     // The second restore loses a recall too.
