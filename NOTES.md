@@ -14,6 +14,9 @@ None.
 8. A partner can only acknowledge the updates that it was shown.
 9. After a recall, my new withdrawal that covers that partner isn't called complete until it has
    acknowledged the `clear`.
+10. I'm never sent to a partner, or removed from one, because of a mixture of an import's old and new
+    lists.
+11. An edit made to my place on a list after an import was opened is never undone by that import.
 
 ## Other rules
 - A partner's "permitted list" is everyone who is in the audience and consents, less those who still
@@ -49,6 +52,12 @@ None.
 - Additions are numbered when the partner collects, so a customer who withdraws before then is never
   sent. The minimum applies to each loan separately, and is from 1 to 5,000.
 - Nobody is sent from a loan while it's `filling`, since that goes in the order of real identifiers.
+- An import changes its customers in a secret order that's new for each import, so how its removals
+  are split into updates says nothing of their identifiers. The split is the same for every partner.
+- An import that's `applying` can't be stopped. One that's `loading` never runs out, and keeps its lists
+  `busy` until it's applied or cancelled.
+- An import's `loaded` counts a customer even if an edit has overruled that. Its `added` and `removed`
+  count only what the import itself changed.
 - An acknowledged update is deleted, and isn't shown again.
 - A partner's `idempotency-key` is ignored. Staff may send any number, and each takes some memory for
   a day.
@@ -57,12 +66,17 @@ None.
   consent, and no withdrawal that's already saved.
 - Looking a customer up shows only the holders that are on record, and not those who owe a `clear`.
 - A suspension ends by itself when the late updates are acknowledged.
-- Lists, audiences, partners, loans and withdrawals are never deleted. An audience's formula, a
+- Lists, audiences, partners, loans, imports and withdrawals are never deleted. An audience's formula, a
   partner's terms and a loan's end can't be edited, and a campaign's name is used once per partner.
 - While memory is short, loans stop filling, no additions are sent, and a write that only adds data
   gets 507. A list edit that adds customers is only taken if it removes someone from a partner.
   Withdrawals, other removals, recalls, the ends of loans and the partners' feeds go on, unless they
   use up the rest. Acknowledging a loan's end gives its memory back.
+- While memory is short, opening, loading and applying an import get 507, and cancelling works. One
+  that's `applying` waits, with the removals that it has yet to make, until there's room or the service
+  is given more. An import gives its memory back just after it's `done` or `cancelled`.
+- Until then, an import also remembers each customer whom an edit to its lists has named. So a removal
+  takes some memory, even if it changes nothing. It's still accepted while memory is short.
 - All staff tokens have the same rights.
 - A name has 1 to 64 lower-case letters, digits, hyphens or underscores. A customer's identifier has
   1 to 128 bytes, and is compared exactly.
