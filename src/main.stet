@@ -8,6 +8,7 @@ import server/http
 import server/saved_state
 import ./access
 import ./lists
+import ./imports
 import ./audiences
 import ./partners
 import ./consents
@@ -23,6 +24,7 @@ import ./state { database }
 
 fn add_routes(edit router: http.Router<Text>) {
   lists.add_routes(edit router)
+  imports.add_routes(edit router)
   audiences.add_routes(edit router)
   partners.add_routes(edit router)
   consents.add_routes(edit router)

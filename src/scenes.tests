@@ -43,6 +43,12 @@ pub fn change_list(name: Str, add: List<Text> = [], remove: List<Text> = []) -> 
   reply
 }
 
+pub fn open_import(name: Str, lists: List<Text>) -> Reply {
+  staff().post("/imports", json.object().put("name", name).put("lists", lists).finish())
+}
+
+pub fn cancel_import(name: Str) -> Reply { staff().post("/imports/{name}/cancel", "") }
+
 pub fn define_audience(name: Str, formula: Str) -> Reply {
   staff().post("/audiences", "\{\"name\":\"{name}\",\"formula\":{formula}}")
 }

@@ -150,6 +150,26 @@ pub UpdateIndexes is store.Indexes<(Text, Int), Update> {
   }
 }
 
+// What an import has done for one of its lists.
+pub data Counts { loaded: Int = 0, added: Int = 0, removed: Int = 0 }
+
+pub type ImportStage = loading | cancelled
+
+pub data Import { lists: Map<Text, Counts>, stage: ImportStage }
+
+pub fn Import.is_open(self) -> Bool { @stage is not :cancelled }
+
+// `open` finds the import that a list is in.
+pub data ImportIndexes { open: store.Index<Text> }
+
+pub ImportIndexes is store.Indexes<Text, Import> {
+  fn add_keys(edit self, _name: Text, record: Import) {
+    if record.is_open() {
+      for list, _ in record.lists { @open.add_unique(list) }
+    }
+  }
+}
+
 pub type State {
   pub lists: store.Table<Text, CustomerList> = store.Table(),
   pub members: Members = store.Table(),
@@ -165,6 +185,7 @@ pub type State {
   pub updates: store.Table<(Text, Int), Update, store.InMemory, UpdateIndexes> = store.Table(),
   // When each was made, by partner and the number that it went up to.
   pub acknowledgements: store.Table<(Text, Int), Moment> = store.Table(),
+  pub imports: store.Table<Text, Import, store.InMemory, ImportIndexes> = store.Table(),
 }
 
 pub State is store.Tables
@@ -189,6 +210,7 @@ pub State is saved_state.Stored {
       feeds: _,
       updates: _,
       acknowledgements: _,
+      imports: _,
     } = after
 
     is_history_fixed = audiences.all_old_rows(before.audiences, _ => false)

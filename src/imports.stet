@@ -1,0 +1,86 @@
+// An import replaces several lists together. Staff open it, load it in pieces, and then apply it.
+import error
+import json { Json }
+import server/http { Created, Reply, Request, Response, Staff }
+import server/verbs { Verbs }
+import ./memory
+import ./paging { Page, Wanted }
+import ./state { Counts, Import, Name, State, database }
+
+pub fn add_routes(edit router: http.Router<Text>) {
+  router.write("POST /imports", create)
+  router.read("GET /imports", show_all)
+  router.read("GET /imports/:name", show)
+  router.write("POST /imports/:name/cancel", cancel)
+}
+
+type Lists = List<Name> where 1 <= it.size <= 20, "must name 1 to 20 lists"
+
+data NewImport is Json { name: Name, lists: Lists }
+
+fn create(caller: Staff<Text>, request: Request, new: NewImport) -> Response {
+  lists = Map.of(new.lists, list => ("{list}", Counts {}))
+  error.check(lists.size == new.lists.size, "A list can't be named twice.")
+
+  room = memory.measure()
+  database.write(request, caller, (state, _) => {
+    room.check()
+    if state.imports.has(new.name) {
+      fail error.conflict("An import has that name.", code: "taken")
+    }
+
+    error.check(lists.all((list, _) => state.lists.has(list)), "No list has that name.")
+    if lists.any((list, _) => state.imports.count_by(it => it.open, list) > 0) {
+      fail error.conflict("One of those lists is in another import.", code: "busy")
+    }
+
+    record = Import { lists, stage: :loading }
+    state.imports.insert(new.name, record)
+    Created(view(new.name, record)).respond()
+  })
+}
+
+fn still_loading(state: State, name: Str) -> Import {
+  record = error.found(state.imports.get(name))
+  if record.stage is not :loading {
+    fail error.conflict("That import is no longer loading.", code: "not_loading")
+  }
+
+  record
+}
+
+fn cancel(caller: Staff<Text>, request: Request, name: Str) -> Response {
+  database.write(request, caller, (state, tx) => {
+    tx.allow_when_full()
+    record = Import { ..still_loading(state, name), stage: :cancelled }
+    state.imports.put(name, record)
+    http.json_of(200, view(name, record))
+  })
+}
+
+data ListView { name: Text, loaded: Int, added: Int, removed: Int }
+data ImportView is Json { name: Text, status: Text, lists: List<ListView> }
+
+fn view(name: Str, record: Import) -> ImportView {
+  ImportView {
+    name,
+    status: match record.stage {
+      :loading => "loading"
+      :cancelled => "cancelled"
+    },
+    lists: record.lists.map((list, counts) => {
+      ListView { name: list, loaded: counts.loaded, added: counts.added, removed: counts.removed }
+    }),
+  }
+}
+
+fn show(_: Staff<Text>, request: Request, name: Str) -> ImportView {
+  database.read(request, state => view(name, error.found(state.imports.get(name))))
+}
+
+fn show_all(_: Staff<Text>, request: Request, wanted: Wanted) -> Page<ImportView> {
+  database.read(request, state => {
+    rows = state.imports.all()
+    paging.reply(rows.page(wanted.from, wanted.limit, (name, record) => view(name, record)))
+  })
+}
