@@ -3,15 +3,22 @@ import error
 import json { Json }
 import server/http { Created, Reply, Request, Response, Staff }
 import server/verbs { Verbs }
+import ./import_steps
 import ./memory
 import ./paging { Page, Wanted }
-import ./state { Counts, Import, Name, State, database }
+import ./placements
+import ./state { Counts, Customers, Import, Name, State, database }
 
 pub fn add_routes(edit router: http.Router<Text>) {
   router.write("POST /imports", create)
   router.read("GET /imports", show_all)
   router.read("GET /imports/:name", show)
+  router.with(
+    placements.large_change,
+    group => group.write("POST /imports/:name/customers", add_customers),
+  )
   router.write("POST /imports/:name/cancel", cancel)
+  router.background(import_steps.take_steps)
 }
 
 type Lists = List<Name> where 1 <= it.size <= 20, "must name 1 to 20 lists"
@@ -49,10 +56,27 @@ fn still_loading(state: State, name: Str) -> Import {
   record
 }
 
+data Piece is Json { list: Name, customers: Customers }
+
+fn add_customers(caller: Staff<Text>, request: Request, name: Str, piece: Piece) -> Response {
+  room = memory.measure()
+  database.write(request, caller, (state, _) => {
+    room.check()
+    var record = still_loading(state, name)
+    edit counts =
+      record.lists.get(piece.list) else fail error.bad_request("That list isn't in this import.")
+
+    for customer in piece.customers { state.loaded.put((name, piece.list, customer), ()) }
+    counts.loaded = state.loaded.count_under((name, piece.list))
+    state.imports.put(name, record)
+    http.json_of(200, view(name, record))
+  })
+}
+
 fn cancel(caller: Staff<Text>, request: Request, name: Str) -> Response {
   database.write(request, caller, (state, tx) => {
     tx.allow_when_full()
-    record = Import { ..still_loading(state, name), stage: :cancelled }
+    record = Import { ..still_loading(state, name), stage: :cancelled, next_step_at: tx.now }
     state.imports.put(name, record)
     http.json_of(200, view(name, record))
   })

@@ -209,11 +209,7 @@ fn forget(edit state: State, key: LoanKey, loan: Loan, now: Moment) {
   state.loans.put(key, Loan { ..loan, next_step_at })
 }
 
-// A step has to give its row a new time, even if the clock hasn't moved.
-fn soon(loan: Loan, now: Moment) -> Moment {
-  next = now + pace.current().pause
-  if loan.next_step_at == next { next + 1ms } else { next }
-}
+fn soon(loan: Loan, now: Moment) -> Moment { pace.next_step_at(loan.next_step_at, now) }
 
 data LoanView is Json {
   partner: Text,

@@ -6,7 +6,7 @@ import server/request_search
 import server/scenarios { Reply, TestClient, set_disk_fault, wait }
 import ./scenes {
   acknowledge, add_list, add_partner, catch_up, change_list, collect, define_audience, grant, lend,
-  lend_buyers, now, open_import, staff, summary, with_server, withdraw, withdraw_as_of,
+  lend_buyers, load, now, open_import, staff, summary, with_server, withdraw, withdraw_as_of,
 }
 
 with scenarios
@@ -100,6 +100,7 @@ fn set_up_partner(name: Str) -> Customer {
   _ = partner.get("/feed/campaigns/{name}-spring")
   add_list("{name}-returns")
   _ = open_import(name, [name, "{name}-returns"])
+  _ = load(name, name, copy people)
   Customer {
     people: [partner],
     staff: [staff()],

@@ -12,7 +12,10 @@ pub fn only_staff_decide(before: State, after: State, tx: Tx) -> Bool {
     and after.partners.all_changes(before.partners, (_, _, _) => is_staff)
     and after.consents.all_changes(before.consents, (_, _, _) => is_staff)
     and after.loans.all_changes(before.loans, (_, was, _) => is_staff or was is not none)
-    and after.imports.all_changes(before.imports, (_, _, _) => is_staff)
+    and after.imports.all_changes(before.imports, (_, was, _) => {
+      is_staff or (was is some(record) and record.stage is not :loading)
+    })
+    and after.loaded.all_changes(before.loaded, (_, _, row) => is_staff or row is none)
 }
 
 pub fn only_partner_confirms(before: State, after: State, tx: Tx) -> Bool {

@@ -47,6 +47,11 @@ pub fn open_import(name: Str, lists: List<Text>) -> Reply {
   staff().post("/imports", json.object().put("name", name).put("lists", lists).finish())
 }
 
+pub fn load(name: Str, list: Str, customers: List<Text>) -> Reply {
+  body = json.object().put("list", list).put("customers", customers)
+  staff().post("/imports/{name}/customers", body.finish())
+}
+
 pub fn cancel_import(name: Str) -> Reply { staff().post("/imports/{name}/cancel", "") }
 
 pub fn define_audience(name: Str, formula: Str) -> Reply {

@@ -155,20 +155,25 @@ pub data Counts { loaded: Int = 0, added: Int = 0, removed: Int = 0 }
 
 pub type ImportStage = loading | cancelled
 
-pub data Import { lists: Map<Text, Counts>, stage: ImportStage }
+pub data Import { lists: Map<Text, Counts>, stage: ImportStage, next_step_at: Moment? = none }
 
 pub fn Import.is_open(self) -> Bool { @stage is not :cancelled }
 
 // `open` finds the import that a list is in.
-pub data ImportIndexes { open: store.Index<Text> }
+pub data ImportIndexes { open: store.Index<Text>, due: store.Due }
 
 pub ImportIndexes is store.Indexes<Text, Import> {
   fn add_keys(edit self, _name: Text, record: Import) {
     if record.is_open() {
       for list, _ in record.lists { @open.add_unique(list) }
     }
+
+    @due.add(record.next_step_at)
   }
 }
+
+// A set of places on lists, by import, list and customer.
+pub type Places = store.Table<(Text, Text, Text), ()>
 
 pub type State {
   pub lists: store.Table<Text, CustomerList> = store.Table(),
@@ -186,6 +191,7 @@ pub type State {
   // When each was made, by partner and the number that it went up to.
   pub acknowledgements: store.Table<(Text, Int), Moment> = store.Table(),
   pub imports: store.Table<Text, Import, store.InMemory, ImportIndexes> = store.Table(),
+  pub loaded: Places = store.Table(),
 }
 
 pub State is store.Tables
@@ -211,6 +217,7 @@ pub State is saved_state.Stored {
       updates: _,
       acknowledgements: _,
       imports: _,
+      loaded: _,
     } = after
 
     is_history_fixed = audiences.all_old_rows(before.audiences, _ => false)
