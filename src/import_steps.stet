@@ -1,19 +1,40 @@
-// The work of an import that's too much for one change.
+// The work of an import that's too much for one change. It queues the customers whom it has to
+// change, then changes them in an order that says nothing of their identifiers, and then forgets
+// what was loaded.
 import server/jobs
 import server/saved_state { Tx }
+import ./formula { Members }
+import ./lists
+import ./memory { Room }
 import ./pace
-import ./state { Import, State, database }
+import ./placements
+import ./stand_ins { stand_in_for }
+import ./state { Import, ImportStage, Places, Queue, State, database }
 
 pub fn take_steps() {
-  jobs.when_due(database, state => state.imports.times(it => it.due), step)
+  memory.run_steps(
+    room => jobs.when_due(
+      database,
+      state => state.imports.times(it => it.due),
+      (state, tx, name) => step(edit state, edit tx, name, room),
+    )
+  )
 }
 
-fn step(edit state: State, edit tx: Tx, name: Str) {
+fn step(edit state: State, edit tx: Tx, name: Str, room: Room) {
   var record = state.imports.get(name) else panic("a row that's due is there")
   record.next_step_at = pace.next_step_at(record.next_step_at, tx.now)
   match record.stage {
     :loading => panic("an import has no steps while it's loading")
-    :cancelled => {
+    :comparing(left, after) => {
+      room.check()  // A step that fails is logged, and tried again.
+      record.stage = compare_some(edit state, name, record.secret, left, after)
+    }
+    :changing => {
+      room.check()
+      change_some(edit state, name, edit record, tx.now)
+    }
+    :done | :cancelled => {
       tx.allow_when_full()
       if not forget_some(edit state, name) { record.next_step_at = none }
     }
@@ -22,9 +43,85 @@ fn step(edit state: State, edit tx: Tx, name: Str) {
   state.imports.put(name, record)
 }
 
+// Each step's removals make an update, so partners can see the order of the queue. It goes by a
+// stand-in that only this import has.
+pub fn enqueue(edit queued: Queue, name: Str, secret: [u8; 32], customer: Str) {
+  queued.put((name, stand_in_for(secret, customer), customer), ())
+}
+
+// Queues the next members who weren't loaded. Newcomers were queued as they were loaded.
+fn compare_some(
+  edit state: State,
+  name: Str,
+  secret: [u8; 32],
+  left: [Text],
+  after: Str,
+) -> ImportStage {
+  list = left.first() else return :changing
+  rows_per_step = pace.current().rows_per_step
+  members = state.members.all().under(list).after((list, after)).limit(rows_per_step).keys()
+  for (_, customer) in members {
+    if not state.loaded.has((name, list, customer)) {
+      enqueue(edit state.queued, name, secret, customer)
+    }
+  }
+
+  if members.size < rows_per_step { return :comparing(lists: copy left[1..], after: "") }
+  :comparing(lists: copy left, after: members[rows_per_step - 1].1)
+}
+
+// Other changes wait for a step, so it takes fewer customers if they're on many lists or loans.
+const max_pairs = 5_000
+
+// Changes the next customers on all of the lists, and only then looks at their loans.
+fn change_some(edit state: State, name: Str, edit record: Import, now: Moment) {
+  loans = lists.loans_that_use(state, record.lists.keys())
+  count = min(pace.current().rows_per_step, max_pairs / (loans.size + record.lists.size))
+  keys = state.queued.all().under(name).limit(count).keys()
+  for key in keys { state.queued.remove(key) }
+
+  customers = keys.map(key => copy key.2)
+  for list in record.lists.keys() {
+    (added, removed) = replace_on_list(edit state.members, state.loaded, name, list, customers, now)
+    edit counts = record.lists.get(list) else panic("it's one of the keys")
+    counts.added += added
+    counts.removed += removed
+  }
+
+  placements.reconcile_all(edit state, loans, customers, now)
+  if state.queued.count_under(name) == 0 { record.stage = :done }
+}
+
+// Returns how many it added, and how many it removed.
+fn replace_on_list(
+  edit members: Members,
+  loaded: Places,
+  name: Str,
+  list: Str,
+  customers: [Text],
+  now: Moment,
+) -> (Int, Int) {
+  var added = 0, removed = 0
+  for customer in customers {
+    is_loaded = loaded.has((name, list, customer))
+    if is_loaded == members.has((list, customer)) { continue }
+    if is_loaded {
+      members.insert((list, customer), now)
+      added += 1
+    } else {
+      members.remove((list, customer))
+      removed += 1
+    }
+  }
+
+  (added, removed)
+}
+
 // Returns false once there's nothing left. Removing a row is cheap, so this takes as many as a call
 // can load, and keeps up with the next import.
 fn forget_some(edit state: State, name: Str) -> Bool {
   limit = 10 * pace.current().rows_per_step
-  not state.loaded.remove_range(:under(name), limit).is_empty()
+  forgotten = state.loaded.remove_range(:under(name), limit).size
+    + state.queued.remove_range(:under(name), limit).size
+  forgotten > 0
 }

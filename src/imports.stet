@@ -1,4 +1,5 @@
 // An import replaces several lists together. Staff open it, load it in pieces, and then apply it.
+import clock
 import error
 import json { Json }
 import server/http { Created, Reply, Request, Response, Staff }
@@ -17,6 +18,7 @@ pub fn add_routes(edit router: http.Router<Text>) {
     placements.large_change,
     group => group.write("POST /imports/:name/customers", add_customers),
   )
+  router.write("POST /imports/:name/apply", apply)
   router.write("POST /imports/:name/cancel", cancel)
   router.background(import_steps.take_steps)
 }
@@ -41,7 +43,7 @@ fn create(caller: Staff<Text>, request: Request, new: NewImport) -> Response {
       fail error.conflict("One of those lists is in another import.", code: "busy")
     }
 
-    record = Import { lists, stage: :loading }
+    record = Import { lists, stage: :loading, secret: reveal clock.random_key() }
     state.imports.insert(new.name, record)
     Created(view(new.name, record)).respond()
   })
@@ -63,11 +65,39 @@ fn add_customers(caller: Staff<Text>, request: Request, name: Str, piece: Piece)
   database.write(request, caller, (state, _) => {
     room.check()
     var record = still_loading(state, name)
-    edit counts =
-      record.lists.get(piece.list) else fail error.bad_request("That list isn't in this import.")
+    error.check(record.lists.has(piece.list), "That list isn't in this import.")
+    for customer in piece.customers {
+      state.loaded.put((name, piece.list, customer), ())
+      if not state.members.has((piece.list, customer)) {
+        import_steps.enqueue(edit state.queued, name, record.secret, customer)
+      }
+    }
 
-    for customer in piece.customers { state.loaded.put((name, piece.list, customer), ()) }
-    counts.loaded = state.loaded.count_under((name, piece.list))
+    record.lists[piece.list] = Counts { loaded: state.loaded.count_under((name, piece.list)) }
+    state.imports.put(name, record)
+    http.json_of(200, view(name, record))
+  })
+}
+
+// How many different customers staff meant to load for each list.
+data Meant is Json { sizes: Map<Text, Size> }
+
+fn apply(caller: Staff<Text>, request: Request, name: Str, meant: Meant) -> Response {
+  room = memory.measure()
+  database.write(request, caller, (state, tx) => {
+    room.check()
+    var record = still_loading(state, name)
+    error.check(
+      Set.of(meant.sizes.keys()) == Set.of(record.lists.keys()),
+      "sizes has to name exactly the import's lists.",
+    )
+
+    if record.lists.any((list, counts) => meant.sizes.get(list) != counts.loaded) {
+      fail error.conflict("A size isn't what was loaded.", code: "wrong_size")
+    }
+
+    record.stage = :comparing(lists: record.lists.keys(), after: "")
+    record.next_step_at = tx.now
     state.imports.put(name, record)
     http.json_of(200, view(name, record))
   })
@@ -90,6 +120,8 @@ fn view(name: Str, record: Import) -> ImportView {
     name,
     status: match record.stage {
       :loading => "loading"
+      :comparing(_, _) | :changing => "applying"
+      :done => "done"
       :cancelled => "cancelled"
     },
     lists: record.lists.map((list, counts) => {

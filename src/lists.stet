@@ -85,7 +85,7 @@ fn apply(edit state: State, list: Str, changes: MemberChanges, now: Moment) {
   claim stand_ins_are_hashed(old state, state) and updates_are_dated(old state, state, now)
   claim if succeeds { misplaces_nobody(old state, state) }
 
-  loans = loans_that_use(state, list)
+  loans = loans_that_use(state, [list])
   customers = changes.add + changes.remove
   edit_members(edit state.members, list, changes, now)
 
@@ -116,17 +116,18 @@ fn edit_members(edit members: Members, list: Str, changes: MemberChanges, now: M
   }
 }
 
-fn loans_that_use(state: State, list: Str) -> List<LoanKey> {
+pub fn loans_that_use(state: State, lists: [Text]) -> List<LoanKey> {
   claim every key: LoanKey {
     if state.loans.row(key) is some(loan)
         and loan.is_open()
         and state.audiences.row(loan.audience) is some(audience)
-        and names(audience.formula, list) {
+        and any list in lists { names(audience.formula, list) } {
       result.has(key)
     }
   }
 
   state.loans.all_by(it => it.open).to_list().filter_map(((key, loan)) => {
-    if placements.formula_of(state, loan).uses_list(list) { some(key) } else { none }
+    used = placements.formula_of(state, loan)
+    if lists.any(list => used.uses_list(list)) { some(key) } else { none }
   })
 }

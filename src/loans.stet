@@ -1,7 +1,6 @@
 // A loan lends one audience to one partner, for one campaign and purpose.
 import error
 import json { Json }
-import tasks
 import server/http { Created, Reply, Request, Response, Staff }
 import server/jobs
 import server/saved_state { Tx }
@@ -23,19 +22,14 @@ pub fn add_routes(edit router: http.Router<Text>) {
   router.background(take_steps)
 }
 
-// A step can't measure the memory, so the steps start again whenever it runs short or comes back.
 fn take_steps() {
-  while not tasks.is_canceled() {
-    room = memory.measure()
-    _ = tasks.race(
-      () => jobs.when_due(
-        database,
-        state => state.loans.times(it => it.due),
-        (state, tx, key) => step(edit state, edit tx, key, room),
-      ),
-      () => memory.wait_for_change(room),
+  memory.run_steps(
+    room => jobs.when_due(
+      database,
+      state => state.loans.times(it => it.due),
+      (state, tx, key) => step(edit state, edit tx, key, room),
     )
-  }
+  )
 }
 
 const max_open_loans = 1_000

@@ -5,8 +5,9 @@ import server/access_test { Customer }
 import server/request_search
 import server/scenarios { Reply, TestClient, set_disk_fault, wait }
 import ./scenes {
-  acknowledge, add_list, add_partner, catch_up, change_list, collect, define_audience, grant, lend,
-  lend_buyers, load, now, open_import, staff, summary, with_server, withdraw, withdraw_as_of,
+  acknowledge, add_list, add_partner, apply_import, finish, catch_up, change_list, collect,
+  define_audience, grant, lend, lend_buyers, load, now, open_import, staff, summary, with_server,
+  withdraw, withdraw_as_of,
 }
 
 with scenarios
@@ -99,6 +100,10 @@ fn set_up_partner(name: Str) -> Customer {
   _ = withdraw_as_of(now(), people[0])
   _ = partner.get("/feed/campaigns/{name}-spring")
   add_list("{name}-returns")
+  _ = open_import("{name}-first", [name])
+  _ = load("{name}-first", name, copy people)
+  _ = apply_import("{name}-first", [(name, 3)])
+  finish("{name}-first")
   _ = open_import(name, [name, "{name}-returns"])
   _ = load(name, name, copy people)
   Customer {

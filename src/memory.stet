@@ -23,11 +23,20 @@ pub fn Room.check(self) {
   }
 }
 
-// More than filling loans can take in a second.
+// A background step can't measure the memory, so the steps start again whenever it runs short or
+// comes back.
+pub fn run_steps(steps: fn(Room)) {
+  while not tasks.is_canceled() {
+    room = measure()
+    _ = tasks.race(() => steps(room), () => wait_for_change(room))
+  }
+}
+
+// More than filling loans and imports can take in a second.
 const second_of_filling = 256 << 20
 
 // Returns when the room is no longer as it was, or the task is canceled.
-pub fn wait_for_change(was: Room) {
+fn wait_for_change(was: Room) {
   while measure() == was {
     is_close =
       was is :enough and not config.has_memory_for_growth(working_room() + second_of_filling)

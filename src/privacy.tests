@@ -42,7 +42,7 @@ fn lend_to_bolt() -> Reply {
   lend("bolt", "fall")
 }
 
-// Every kind of reply, with two that refuse, and a deadline that passes.
+// Every kind of reply, with some that refuse, and a deadline that passes.
 fn use_feed(partner: TestClient) {
   _ = collect(partner)
   _ = partner.post("/feed/acknowledge", `{"through":2}`)
@@ -52,6 +52,8 @@ fn use_feed(partner: TestClient) {
   wait(2h)
   _ = collect(partner)
   for campaign in ["spring", "summer"] { _ = partner.get("/feed/campaigns/{campaign}?limit=1") }
+  _ = partner.post("/imports/night/customers", `{"list":"buyers","customers":["ann"]}`)
+  _ = partner.post("/imports/night/apply", `{"sizes":{"buyers":1}}`)
 }
 
 test "a partner can't tell that another exists, or what it borrows" {

@@ -7,15 +7,31 @@ import ./state { Kind, Placement, PlacementKey, State, Status, Update, Withdrawa
 pub fn only_staff_decide(before: State, after: State, tx: Tx) -> Bool {
   is_staff = access.is_staff(tx)
   after.lists.all_changes(before.lists, (_, _, _) => is_staff)
-    and after.members.all_changes(before.members, (_, _, _) => is_staff)
+    and after.members.all_changes(before.members, ((list, customer), _, row) => {
+      is_staff or is_as_staff_loaded(before, list, customer, row is not none)
+    })
     and after.audiences.all_changes(before.audiences, (_, _, _) => is_staff)
     and after.partners.all_changes(before.partners, (_, _, _) => is_staff)
     and after.consents.all_changes(before.consents, (_, _, _) => is_staff)
     and after.loans.all_changes(before.loans, (_, was, _) => is_staff or was is not none)
-    and after.imports.all_changes(before.imports, (_, was, _) => {
-      is_staff or (was is some(record) and record.stage is not :loading)
+    and after.imports.all_changes(before.imports, (_, was, new_record) => {
+      is_staff
+        or (was is some(earlier)
+          and new_record is some(record)
+          and earlier.stage is not :loading
+          and (earlier.is_open() or not record.is_open()))
     })
-    and after.loaded.all_changes(before.loaded, (_, _, row) => is_staff or row is none)
+    and after.loaded.all_changes(before.loaded, ((name, _, _), _, row) => {
+      is_staff or (row is none and before.imports.read(name, it => it.is_open()) == false)
+    })
+}
+
+// An import's steps have no caller, and only carry out what staff have loaded and applied.
+fn is_as_staff_loaded(state: State, list: Str, customer: Str, is_member: Bool) -> Bool {
+  state.imports
+    .all_with_key(it => it.applying, list)
+    .keys()
+    .any(name => { state.loaded.has((name, list, customer)) == is_member })
 }
 
 pub fn only_partner_confirms(before: State, after: State, tx: Tx) -> Bool {

@@ -2,7 +2,7 @@
 import json { Json }
 import random
 import server/scenarios {
-  Reply, TestClient, as_user, checkpoint, main_host, send_sigterm, start, wait,
+  Reply, TestClient, as_user, becomes_true, checkpoint, main_host, send_sigterm, start, wait,
 }
 import ./main
 
@@ -43,6 +43,11 @@ pub fn change_list(name: Str, add: List<Text> = [], remove: List<Text> = []) -> 
   reply
 }
 
+// Its customers in order, with spaces between them.
+pub fn members_of(list: Str) -> Text {
+  json.decode<List<Text>>(staff().get("/lists/{list}/members").json_at("items")).join(" ")
+}
+
 pub fn open_import(name: Str, lists: List<Text>) -> Reply {
   staff().post("/imports", json.object().put("name", name).put("lists", lists).finish())
 }
@@ -50,6 +55,16 @@ pub fn open_import(name: Str, lists: List<Text>) -> Reply {
 pub fn load(name: Str, list: Str, customers: List<Text>) -> Reply {
   body = json.object().put("list", list).put("customers", customers)
   staff().post("/imports/{name}/customers", body.finish())
+}
+
+pub fn apply_import(name: Str, sizes: List<(Text, Int)>) -> Reply {
+  staff().post("/imports/{name}/apply", json.object().put("sizes", Map.of_pairs(sizes)).finish())
+}
+
+pub fn import_status(name: Str) -> Text { staff().get("/imports/{name}").text_at("status") }
+
+pub fn finish(name: Str) {
+  expect becomes_true(10s, () => import_status(name) == "done")
 }
 
 pub fn cancel_import(name: Str) -> Reply { staff().post("/imports/{name}/cancel", "") }
@@ -152,6 +167,28 @@ pub fn lend_ann_and_bo() -> TestClient {
   grant("acme", ["cy"])
   expect summary(catch_up(acme)) == "1 add 2"
   acme
+}
+
+// Acme has acknowledged update 1, which adds Ann and Bo. They're the buyers who aren't in returns,
+// as Cy is. Di and Ed consent too.
+pub fn lend_keepers(min_batch: Int = 1) -> TestClient {
+  acme = add_partner("acme", min_batch)
+  set_up_buyers(["ann", "bo", "cy"])
+  add_list("returns")
+  _ = change_list("returns", add: ["cy"])
+  _ = define_audience("keepers", `{"difference":[{"list":"buyers"},{"list":"returns"}]}`)
+  expect lend("acme", "spring", "keepers").status() == 201
+  grant("acme", ["ann", "bo", "cy", "di", "ed"])
+  expect summary(catch_up(acme)) == "1 add 2"
+  acme
+}
+
+// Its right sizes are 3 and 1.
+pub fn load_night() {
+  expect open_import("night", ["buyers", "returns"]).status() == 201
+  expect load("night", "buyers", ["bo", "di"]).status() == 200
+  expect load("night", "buyers", ["di", "ed"]).status() == 200
+  expect load("night", "returns", ["ed"]).status() == 200
 }
 
 data Holder is Json { partner: Text, stand_in: Text }

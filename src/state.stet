@@ -153,19 +153,34 @@ pub UpdateIndexes is store.Indexes<(Text, Int), Update> {
 // What an import has done for one of its lists.
 pub data Counts { loaded: Int = 0, added: Int = 0, removed: Int = 0 }
 
-pub type ImportStage = loading | cancelled
+// Staff are shown `comparing` and `changing` as "applying". These `lists` have yet to be compared
+// with what was loaded, and of the first, only the members who sort later than `after`.
+pub type ImportStage =
+  | loading
+  | comparing(lists: List<Text>, after: Text)
+  | changing
+  | done
+  | cancelled
 
-pub data Import { lists: Map<Text, Counts>, stage: ImportStage, next_step_at: Moment? = none }
+pub data Import {
+  lists: Map<Text, Counts>,
+  stage: ImportStage,
+  secret: [u8; 32],  // This shuffles its queue.
+  next_step_at: Moment? = none,
+}
 
-pub fn Import.is_open(self) -> Bool { @stage is not :cancelled }
+pub fn Import.is_open(self) -> Bool { @stage is not (:done | :cancelled) }
 
-// `open` finds the import that a list is in.
-pub data ImportIndexes { open: store.Index<Text>, due: store.Due }
+pub fn Import.is_applying(self) -> Bool { @stage is :comparing(_, _) | :changing }
+
+// `open` and `applying` find the import that a list is in.
+pub data ImportIndexes { open: store.Index<Text>, applying: store.Index<Text>, due: store.Due }
 
 pub ImportIndexes is store.Indexes<Text, Import> {
   fn add_keys(edit self, _name: Text, record: Import) {
-    if record.is_open() {
-      for list, _ in record.lists { @open.add_unique(list) }
+    for list, _ in record.lists {
+      if record.is_open() { @open.add_unique(list) }
+      if record.is_applying() { @applying.add(list) }
     }
 
     @due.add(record.next_step_at)
@@ -174,6 +189,9 @@ pub ImportIndexes is store.Indexes<Text, Import> {
 
 // A set of places on lists, by import, list and customer.
 pub type Places = store.Table<(Text, Text, Text), ()>
+
+// The customers whom each import has yet to change, by import, place in its queue and customer.
+pub type Queue = store.Table<(Text, Text, Text), ()>
 
 pub type State {
   pub lists: store.Table<Text, CustomerList> = store.Table(),
@@ -192,6 +210,7 @@ pub type State {
   pub acknowledgements: store.Table<(Text, Int), Moment> = store.Table(),
   pub imports: store.Table<Text, Import, store.InMemory, ImportIndexes> = store.Table(),
   pub loaded: Places = store.Table(),
+  pub queued: Queue = store.Table(),
 }
 
 pub State is store.Tables
@@ -218,6 +237,7 @@ pub State is saved_state.Stored {
       acknowledgements: _,
       imports: _,
       loaded: _,
+      queued: _,
     } = after
 
     is_history_fixed = audiences.all_old_rows(before.audiences, _ => false)

@@ -1,0 +1,160 @@
+// What applying an import does. The numbered cases are those of the ticket that brought imports.
+import server/scenarios { TestClient, kill, start, stored_rows, wait }
+import ./scenes {
+  acknowledge, add_list, apply_import, cancel_import, catch_up, collect, define_audience, finish,
+  lend, lend_keepers, load, load_night, members_of, open_import, staff, stand_in_of, status,
+  summary, with_server, withdraw,
+}
+
+with scenarios
+
+// Each list's counts, as in "3 +2 -2, 1 +1 -1".
+fn counts(name: Str) -> Text {
+  shown = staff().get("/imports/{name}")
+  List
+    .filled_by(shown.int_at("lists.size"), i => {
+      (loaded, added) = (shown.int_at("lists.{i}.loaded"), shown.int_at("lists.{i}.added"))
+      "{loaded} +{added} -{shown.int_at("lists.{i}.removed")}"
+    })
+    .join(", ")
+}
+
+// The updates that are owed, as in "2 remove ann from spring".
+fn told(acme: TestClient) -> Text {
+  collect(acme)
+    .map(update => {
+      who = ["ann", "bo", "cy", "di", "ed", "fay"].filter(customer => {
+        stand_in_of(customer, "acme") is some(stand_in) and update.stand_ins.has(stand_in)
+      })
+
+      expect who.size == update.stand_ins.size
+      "{update.number} {update.kind} {who.join(" ")} in {update.campaign else ""}"
+    })
+    .join(", ")
+}
+
+fn apply_night(buyers: Int = 3) {
+  expect apply_import("night", [("buyers", buyers), ("returns", 1)]).status() == 200
+  finish("night")
+}
+
+test "case 1: an import changes nothing until it's applied, and then replaces its lists" {
+  with_server(() => {
+    acme = lend_keepers()
+    load_night()
+    kill()
+    start([])
+    expect staff().get("/imports/night").text_at("status") == "loading"
+    expect counts("night") == "3 +0 -0, 1 +0 -0"
+    expect members_of("buyers") == "ann bo cy" and members_of("returns") == "cy"
+    expect told(acme) == ""
+
+    apply_night()
+    expect members_of("buyers") == "bo di ed" and members_of("returns") == "ed"
+    expect told(acme) == "2 remove ann in spring, 3 add di in spring"
+
+    wait(5s)
+    expect stored_rows("loaded").is_empty() and stored_rows("queued").is_empty()
+    expect counts("night") == "3 +2 -2, 1 +1 -1"
+  })
+}
+
+test "case 2: an import is only applied with the right sizes, and only once" {
+  with_server(() => {
+    acme = lend_keepers()
+    load_night()
+    for wrong in [2, 4] {
+      refused = apply_import("night", [("buyers", wrong), ("returns", 1)])
+      expect refused.status() == 409 and refused.text_at("error") == "wrong_size"
+    }
+
+    expect apply_import("night", [("buyers", 3), ("returns", 0)]).status() == 409
+    expect apply_import("night", [("buyers", 4)]).status() == 400
+    expect apply_import("night", [("buyers", 4), ("other", 1)]).status() == 400
+    expect apply_import("night", [("buyers", 3), ("returns", 1), ("other", 0)]).status() == 400
+    expect apply_import("nobody", [("buyers", 3)]).status() == 404
+    expect staff().get("/imports/night").text_at("status") == "loading"
+
+    _ = load("night", "buyers", ["fay"])
+    apply_night(buyers: 4)
+    expect members_of("buyers") == "bo di ed fay"
+    expect told(acme) == "2 remove ann in spring, 3 add di in spring"
+
+    expect load("night", "buyers", ["fay"]).status() == 409
+    expect apply_import("night", [("buyers", 4), ("returns", 1)]).status() == 409
+    expect cancel_import("night").status() == 409
+  })
+}
+
+test "case 4: an import brings back no consent, and a withdrawal awaits its removal" {
+  with_server(() => {
+    acme = lend_keepers()
+    load_night()
+    _ = withdraw("di")
+    apply_night()
+    expect members_of("buyers") == "bo di ed"
+    expect told(acme) == "2 remove ann in spring"
+
+    withdrawal = withdraw("ann")
+    expect status(withdrawal) == "pending" and withdrawal.int_at("partners.0.update") == 2
+    acknowledge(acme, 2)
+    expect status(withdrawal) == "complete"
+  })
+}
+
+test "case 5: an import's additions wait for a full batch" {
+  with_server(() => {
+    acme = lend_keepers(min_batch: 2)
+    load_night()
+    apply_night()
+    expect told(acme) == "2 remove ann in spring"
+    loan = staff().get("/partners/acme/loans/spring")
+    expect loan.int_at("sent") == 1 and loan.int_at("waiting") == 1
+  })
+}
+
+test "case 6: what a cancelled import loaded is dropped, and a size of 0 empties a list" {
+  with_server(() => {
+    acme = lend_keepers()
+    load_night()
+    add_list("new")
+    busy = open_import("other", ["returns"])
+    expect busy.status() == 409 and busy.text_at("error") == "busy"
+    expect open_import("other", each(["unknown"], [], ["new", "new"])).status() == 400
+    expect load("night", "new", ["ann"]).status() == 400
+    for path in ["/imports", "/imports/night"] { expect acme.get(path).status() == 403 }
+    for path in ["", "/night/customers", "/night/apply", "/night/cancel"] {
+      expect acme.post("/imports{path}", `{}`).status() == 403
+    }
+
+    expect staff().get("/imports/nobody").status() == 404
+    expect cancel_import("night").text_at("status") == "cancelled"
+    expect members_of("buyers") == "ann bo cy" and members_of("returns") == "cy"
+    taken = open_import("night", ["buyers", "returns"])
+    expect taken.status() == 409 and taken.text_at("error") == "taken"
+
+    expect open_import("other", ["returns"]).status() == 201
+    expect apply_import("other", [("returns", 0)]).status() == 200
+    finish("other")
+    expect members_of("returns") == ""
+    expect told(acme) == "2 add cy in spring"
+    wait(5s)
+    expect stored_rows("loaded").is_empty() and stored_rows("queued").is_empty()
+  })
+}
+
+test "case 7: a customer who moves between the lists stays in their union" {
+  with_server(() => {
+    acme = lend_keepers()
+    _ = define_audience("everyone", `{"union":[{"list":"buyers"},{"list":"returns"}]}`)
+    _ = lend("acme", "summer", "everyone")
+    expect summary(catch_up(acme)) == "2 add 3"
+
+    _ = open_import("night", ["buyers", "returns"])
+    _ = load("night", "buyers", ["bo", "cy"])
+    _ = load("night", "returns", ["ann", "cy"])
+    _ = apply_import("night", [("buyers", 2), ("returns", 2)])
+    finish("night")
+    expect told(acme) == "3 remove ann in spring"
+  })
+}
