@@ -3,13 +3,12 @@
 // what was loaded.
 import server/jobs
 import server/saved_state { Tx }
-import ./formula { Members }
 import ./lists
 import ./memory { Room }
 import ./pace
 import ./placements
 import ./stand_ins { stand_in_for }
-import ./state { Import, ImportStage, Places, Queue, State, database }
+import ./state { Import, ImportStage, Queue, State, database }
 
 pub fn take_steps() {
   memory.run_steps(
@@ -82,7 +81,7 @@ fn change_some(edit state: State, name: Str, edit record: Import, now: Moment) {
 
   customers = keys.map(key => copy key.2)
   for list in record.lists.keys() {
-    (added, removed) = replace_on_list(edit state.members, state.loaded, name, list, customers, now)
+    (added, removed) = replace_on_list(edit state, name, list, customers, now)
     edit counts = record.lists.get(list) else panic("it's one of the keys")
     counts.added += added
     counts.removed += removed
@@ -94,8 +93,7 @@ fn change_some(edit state: State, name: Str, edit record: Import, now: Moment) {
 
 // Returns how many it added, and how many it removed.
 fn replace_on_list(
-  edit members: Members,
-  loaded: Places,
+  edit state: State,
   name: Str,
   list: Str,
   customers: [Text],
@@ -103,13 +101,14 @@ fn replace_on_list(
 ) -> (Int, Int) {
   var added = 0, removed = 0
   for customer in customers {
-    is_loaded = loaded.has((name, list, customer))
-    if is_loaded == members.has((list, customer)) { continue }
+    if state.edited.has((name, list, customer)) { continue }
+    is_loaded = state.loaded.has((name, list, customer))
+    if is_loaded == state.members.has((list, customer)) { continue }
     if is_loaded {
-      members.insert((list, customer), now)
+      state.members.insert((list, customer), now)
       added += 1
     } else {
-      members.remove((list, customer))
+      state.members.remove((list, customer))
       removed += 1
     }
   }
@@ -122,6 +121,7 @@ fn replace_on_list(
 fn forget_some(edit state: State, name: Str) -> Bool {
   limit = 10 * pace.current().rows_per_step
   forgotten = state.loaded.remove_range(:under(name), limit).size
+    + state.edited.remove_range(:under(name), limit).size
     + state.queued.remove_range(:under(name), limit).size
   forgotten > 0
 }

@@ -1,9 +1,10 @@
 // What applying an import does. The numbered cases are those of the ticket that brought imports.
+import json
 import server/scenarios { TestClient, kill, start, stored_rows, wait }
 import ./scenes {
-  acknowledge, add_list, apply_import, cancel_import, catch_up, collect, define_audience, finish,
-  lend, lend_keepers, load, load_night, members_of, open_import, staff, stand_in_of, status,
-  summary, with_server, withdraw,
+  acknowledge, add_list, apply_import, cancel_import, catch_up, change_list, numbered, collect,
+  define_audience, finish, lend, lend_keepers, load, load_night, members_of, open_import, staff,
+  stand_in_of, status, summary, with_server, withdraw,
 }
 
 with scenarios
@@ -83,6 +84,54 @@ test "case 2: an import is only applied with the right sizes, and only once" {
     expect load("night", "buyers", ["fay"]).status() == 409
     expect apply_import("night", [("buyers", 4), ("returns", 1)]).status() == 409
     expect cancel_import("night").status() == 409
+  })
+}
+
+test "case 3: an edit after the import was opened wins, even one that changed nothing" {
+  with_server(() => {
+    acme = lend_keepers()
+    load_night()
+    _ = change_list("returns", add: ["bo"])
+    _ = change_list("buyers", remove: ["di"])
+    _ = change_list("buyers", add: ["ann"])
+    expect told(acme) == "2 remove bo in spring"
+
+    apply_night()
+    expect members_of("buyers") == "ann bo ed" and members_of("returns") == "bo ed"
+    expect counts("night") == "3 +1 -1, 1 +1 -1"
+    permitted = acme.get("/feed/campaigns/spring")
+    expect permitted.int_at("last_update") == 2 and permitted.int_at("items.size") == 1
+    expect stand_in_of("ann", "acme") == permitted.text_at("items.0")
+    wait(5s)
+    expect stored_rows("edited").is_empty()
+  })
+}
+
+test "an edit doesn't win if it was refused, or came before the import was opened" {
+  with_server(() => {
+    _ = lend_keepers()
+    _ = open_import("earlier", ["buyers"])
+    _ = change_list("buyers", add: ["ann"], remove: ["di"])
+    _ = cancel_import("earlier")
+    load_night()
+
+    too_many = json.object().put("add", numbered(10_000)).put("remove", ["di"]).finish()
+    expect staff().post("/lists/buyers/members", too_many).status() == 413
+    expect staff().post("/lists/buyers/members", `{"add":["ann"],"remove":["ann"]}`).status() == 400
+    apply_night()
+    expect members_of("buyers") == "bo di ed"
+  })
+}
+
+test "an edit wins over what's loaded after it" {
+  with_server(() => {
+    _ = lend_keepers()
+    _ = open_import("night", ["buyers"])
+    _ = change_list("buyers", add: ["ed"], remove: ["ann"])
+    _ = load("night", "buyers", ["ann", "bo"])
+    _ = apply_import("night", [("buyers", 2)])
+    finish("night")
+    expect members_of("buyers") == "bo ed" and counts("night") == "2 +0 -1"
   })
 }
 

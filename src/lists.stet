@@ -88,6 +88,7 @@ fn apply(edit state: State, list: Str, changes: MemberChanges, now: Moment) {
   loans = loans_that_use(state, [list])
   customers = changes.add + changes.remove
   edit_members(edit state.members, list, changes, now)
+  overrule_import(edit state, list, customers)
 
   prove every key: PlacementKey {
     if is_misplaced(state, key) and not is_misplaced(old state, key) {
@@ -113,6 +114,13 @@ fn edit_members(edit members: Members, list: Str, changes: MemberChanges, now: M
   for customer in changes.remove { members.remove((list, customer)) }
   for customer in changes.add {
     if not members.has((list, customer)) { members.insert((list, customer), now) }
+  }
+}
+
+// An edit is newer than the export that an open import was loaded from, even if it changed nothing.
+fn overrule_import(edit state: State, list: Str, customers: [Text]) {
+  for name in state.imports.all_with_key(it => it.open, list).keys() {
+    for customer in customers { state.edited.put((name, list, customer), ()) }
   }
 }
 

@@ -21,17 +21,21 @@ pub fn only_staff_decide(before: State, after: State, tx: Tx) -> Bool {
           and earlier.stage is not :loading
           and (earlier.is_open() or not record.is_open()))
     })
-    and after.loaded.all_changes(before.loaded, ((name, _, _), _, row) => {
-      is_staff or (row is none and before.imports.read(name, it => it.is_open()) == false)
-    })
+    and after.loaded.all_changes(before.loaded, (key, _, _) => is_staff or is_over(before, key.0))
+    and after.edited.all_changes(before.edited, (key, _, _) => is_staff or is_over(before, key.0))
+}
+
+fn is_over(state: State, name: Str) -> Bool {
+  state.imports.read(name, it => it.is_open()) == false
 }
 
 // An import's steps have no caller, and only carry out what staff have loaded and applied.
 fn is_as_staff_loaded(state: State, list: Str, customer: Str, is_member: Bool) -> Bool {
-  state.imports
-    .all_with_key(it => it.applying, list)
-    .keys()
-    .any(name => { state.loaded.has((name, list, customer)) == is_member })
+  names = state.imports.all_with_key(it => it.applying, list).keys()
+  names.any(name => {
+    key = (name, list, customer)
+    state.loaded.has(key) == is_member and not state.edited.has(key)
+  })
 }
 
 pub fn only_partner_confirms(before: State, after: State, tx: Tx) -> Bool {

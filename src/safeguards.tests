@@ -1,6 +1,6 @@
 // These break each rule on purpose. The routes never do, so nothing else would notice if a rule
 // were weakened.
-import ./state { Audience, Feed, Loan, Partner, Scope, Stage }
+import ./state { Audience, Counts, Feed, Import, ImportStage, Loan, Partner, Scope, Stage }
 import ./updates
 
 const start = Moment.epoch()
@@ -54,6 +54,40 @@ fn broken_by(
 test "a partner can't give consent, or change an audience" {
   expect broken_by(state => state.consents.put(("cy", "acme", "ads"), start)).contains("only staff")
   expect broken_by(state => state.audiences.remove("buyers")).contains("never changes")
+}
+
+// The import has Ann and Cy for the buyers, and not Bo.
+fn with_import(stage: ImportStage) -> State {
+  var state = sample()
+  lists: Map<Text, Counts> = Map.of_pairs([("buyers", Counts { loaded: 2 })])
+  state.imports.put("night", Import { lists, stage, secret: [0; 32] })
+  for customer in ["ann", "cy"] { state.loaded.put(("night", "buyers", customer), ()) }
+  state
+}
+
+fn add_cy(edit state: State) { state.members.put(("buyers", "cy"), start) }
+
+test "a step only changes a list as an import that's applying says, and undoes no edit" {
+  var applying = with_import(:changing)
+  expect broken_by(add_cy, before: applying, user: "") == ""
+  expect broken_by(add_cy, before: with_import(each(:loading, :done, :cancelled)), user: "")
+    .contains("only staff")
+  expect broken_by(it => it.members.remove(("buyers", "ann")), before: applying, user: "")
+    .contains("only staff")
+
+  cy = ("night", "buyers", "cy")
+  expect broken_by(it => it.loaded.remove(cy), before: applying, user: "").contains("only staff")
+  applying.edited.put(cy, ())
+  expect broken_by(add_cy, before: applying, user: "").contains("only staff")
+  expect broken_by(it => it.edited.remove(cy), before: applying, user: "").contains("only staff")
+}
+
+test "a step can't apply an import" {
+  expect broken_by(
+    state => _ = state.imports.update("night", record => { record.stage = :changing }),
+    before: with_import(each(:loading, :done, :cancelled)),
+    user: "",
+  ).contains("only staff")
 }
 
 fn acknowledge(edit state: State) {

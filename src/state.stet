@@ -210,6 +210,7 @@ pub type State {
   pub acknowledgements: store.Table<(Text, Int), Moment> = store.Table(),
   pub imports: store.Table<Text, Import, store.InMemory, ImportIndexes> = store.Table(),
   pub loaded: Places = store.Table(),
+  pub edited: Places = store.Table(),  // by ordinary edits, since the import was opened
   pub queued: Queue = store.Table(),
 }
 
@@ -237,6 +238,7 @@ pub State is saved_state.Stored {
       acknowledgements: _,
       imports: _,
       loaded: _,
+      edited: _,
       queued: _,
     } = after
 
