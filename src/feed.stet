@@ -4,6 +4,7 @@ import json { Json }
 import server/http { Request, Response }
 import server/verbs { Verbs }
 import ./access { AsPartner }
+import ./imports
 import ./loans
 import ./memory { Room }
 import ./mirror {
@@ -117,7 +118,7 @@ fn release_additions(edit state: State, name: Str, room: Int, now: Moment) {
     if loan.stage is not :active { continue }
 
     size = batch_size(placements.count(state, key, :waiting), partner.min_batch, room_left)
-    if size == 0 { continue }
+    if size == 0 or imports.holds_back(state, loan) { continue }
     spec earlier = state
     placements.send(edit state, key, size, now)
     proof publishes_again(old state, earlier, state, :add)

@@ -1,11 +1,13 @@
 // What applying an import does. The numbered cases are those of the ticket that brought imports.
 import json
-import server/scenarios { TestClient, kill, start, stored_rows, wait }
+import server/scenarios { TestClient, move_clock, kill, start, stored_rows, wait }
 import ./scenes {
-  acknowledge, add_list, apply_import, cancel_import, catch_up, change_list, numbered, collect,
-  define_audience, finish, lend, lend_keepers, load, load_night, members_of, open_import, staff,
-  stand_in_of, status, summary, with_server, withdraw,
+  acknowledge, add_list, apply_import, cancel_import, catch_up, grant, import_status, change_list,
+  numbered, collect, define_audience, finish, lend, lend_keepers, load, load_night, members_of,
+  open_import, staff, stand_in_of, status, summary, with_server, withdraw,
 }
+
+import ./slow_server { pause, with_slow_server }
 
 with scenarios
 
@@ -205,5 +207,69 @@ test "case 7: a customer who moves between the lists stays in their union" {
     _ = apply_import("night", [("buyers", 2), ("returns", 2)])
     finish("night")
     expect told(acme) == "3 remove ann in spring"
+  })
+}
+
+// The slow server takes one step of each import and loan in this time.
+fn take_step() {
+  move_clock(pause)
+  wait(3s)
+}
+
+test "while an import is applying, only the loans that name none of its lists get additions" {
+  with_slow_server(() => {
+    acme = lend_keepers()
+    add_list("visitors")
+    _ = define_audience("visitors", `{"list":"visitors"}`)
+    _ = lend("acme", "survey", "visitors", purpose: "survey")
+    grant("acme", ["fay"], "survey")
+
+    // The loan only names this list as those whom it leaves out.
+    _ = open_import("night", ["returns"])
+    _ = load("night", "returns", ["fay"])
+    _ = change_list("buyers", add: ["di"])
+    expect summary(catch_up(acme)) == "2 add 1"
+
+    expect apply_import("night", [("returns", 1)]).text_at("status") == "applying"
+    expect open_import("other", ["returns"]).text_at("error") == "busy"
+    expect load("night", "returns", ["ed"]).status() == 409
+    expect apply_import("night", [("returns", 1)]).status() == 409
+    expect cancel_import("night").status() == 409
+
+    _ = change_list("buyers", add: ["ed"])
+    _ = change_list("visitors", add: ["fay"])
+    expect told(acme) == "3 add fay in survey"
+    acknowledge(acme, 3)
+    while import_status("night") == "applying" {
+      expect told(acme) == ""
+      take_step()
+    }
+
+    expect told(acme) == "4 add cy ed in spring"
+  })
+}
+
+test "an edit wins at any point while an import is applying" {
+  steps_before = each(0..7)
+  with_slow_server(() => {
+    _ = lend_keepers()
+    load_night()
+    _ = apply_import("night", [("buyers", 3), ("returns", 1)])
+    for _ in 0..steps_before { take_step() }
+    _ = change_list("buyers", add: ["ann", "fay"], remove: ["bo", "di"])
+    while import_status("night") == "applying" { take_step() }
+    expect members_of("buyers") == "ann ed fay" and members_of("returns") == "ed"
+  })
+}
+
+test "a suspended partner is given an import's removals" {
+  with_server(() => {
+    acme = lend_keepers()
+    _ = withdraw("bo")
+    wait(2h)
+    expect acme.get("/feed").json_at("is_suspended") == "true"
+    load_night()
+    apply_night()
+    expect told(acme) == "2 remove bo in spring, 3 remove ann in spring"
   })
 }

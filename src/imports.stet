@@ -8,7 +8,7 @@ import ./import_steps
 import ./memory
 import ./paging { Page, Wanted }
 import ./placements
-import ./state { Counts, Customers, Import, Name, State, database }
+import ./state { Counts, Customers, Import, Loan, Name, State, database }
 
 pub fn add_routes(edit router: http.Router<Text>) {
   router.write("POST /imports", create)
@@ -110,6 +110,12 @@ fn cancel(caller: Staff<Text>, request: Request, name: Str) -> Response {
     state.imports.put(name, record)
     http.json_of(200, view(name, record))
   })
+}
+
+// Whether the loan's additions have to wait, since an import is partway through one of its lists.
+pub fn holds_back(state: State, loan: Loan) -> Bool {
+  lists = placements.formula_of(state, loan).lists()
+  lists.any(list => state.imports.count_by(it => it.applying, list) > 0)
 }
 
 data ListView { name: Text, loaded: Int, added: Int, removed: Int }
