@@ -116,12 +116,11 @@ fn replace_on_list(
   (added, removed)
 }
 
-// Returns false once there's nothing left. Removing a row is cheap, so this takes as many as a call
-// can load, and keeps up with the next import.
+// Returns false once there's nothing left. Removing a row is cheap, so this takes nearly as many as
+// a call can load, and keeps up with the next import.
 fn forget_some(edit state: State, name: Str) -> Bool {
-  limit = 10 * pace.current().rows_per_step
-  forgotten = state.loaded.remove_range(:under(name), limit).size
-    + state.edited.remove_range(:under(name), limit).size
-    + state.queued.remove_range(:under(name), limit).size
-  forgotten > 0
+  limit = 9 * pace.current().rows_per_step
+  state.loaded.remove_range(:under(name), limit).size > 0
+    or state.queued.remove_range(:under(name), limit).size > 0
+    or state.edited.remove_range(:under(name), limit).size > 0
 }

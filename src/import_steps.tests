@@ -273,3 +273,19 @@ test "a suspended partner is given an import's removals" {
     expect told(acme) == "2 remove bo in spring, 3 remove ann in spring"
   })
 }
+
+test "an import takes more customers than an edit could, for as many loans" {
+  set_time_limit(120s)
+  with_server(() => {
+    acme = lend_keepers()
+    for campaign in numbered(10) { _ = lend("acme", campaign, "keepers") }
+    _ = catch_up(acme)
+    _ = open_import("night", ["buyers"])
+    expect load("night", "buyers", numbered(1_000) + ["bo"]).status() == 200
+    _ = apply_import("night", [("buyers", 1_001)])
+    finish("night")
+    expect counts("night") == "1001 +1000 -2"
+    expect catch_up(acme).map(update => (update.kind, update.stand_ins.size))
+      == List.filled(11, ("remove", 1))
+  })
+}

@@ -2,10 +2,11 @@
 import exec
 import json { Json }
 import settings
+import tasks
 import web
 
 data Registered is Json { key: Text }
-data Update is Json { number: Int, campaign: Text?, kind: Text, stand_ins: List<Text> }
+pub data Update is Json { number: Int, campaign: Text?, kind: Text, stand_ins: List<Text> }
 data Collected is Json { updates: List<Update> }
 pub data Withdrawal is Json { id: Text, status: Text }
 
@@ -45,24 +46,42 @@ pub fn register(name: Str, min_batch: Int) -> web.Client {
 
 // Acknowledges the partner's updates until there are no more, and applies those of one campaign.
 pub fn catch_up(partner: web.Client, campaign: Str, edit held: Set<Text>) {
-  loop {
-    updates = partner.post_json<Collected>("/feed/collect", json.object().finish()).updates
-    last = updates.last() else return
-    for update in updates {
-      if update.kind == "clear" { held = Set() }
-      if update.campaign != campaign { continue }
-      if update.kind == "end" { held = Set() }
-      for stand_in in update.stand_ins {
-        has_changed = if update.kind == "add" {
-          held.add(stand_in)
-        } else {
-          held.swap_remove(stand_in)
-        }
+  while not take_page(partner, campaign, edit held).is_empty() {}
+}
 
-        if not has_changed { panic("an update doesn't fit those before it") }
+// Does the same with one reply, and returns its updates.
+pub fn take_page(partner: web.Client, campaign: Str, edit held: Set<Text>) -> List<Update> {
+  updates = partner.post_json<Collected>("/feed/collect", json.object().finish()).updates
+  last = updates.last() else return []
+  for update in updates {
+    if update.kind == "clear" { held = Set() }
+    if update.campaign != campaign { continue }
+    if update.kind == "end" { held = Set() }
+    for stand_in in update.stand_ins {
+      has_changed = if update.kind == "add" {
+        held.add(stand_in)
+      } else {
+        held.swap_remove(stand_in)
       }
-    }
 
-    post(partner, "/feed/acknowledge", json.object().put("through", last.number))
+      if not has_changed { panic("an update doesn't fit those before it") }
+    }
   }
+
+  post(partner, "/feed/acknowledge", json.object().put("through", last.number))
+  updates
+}
+
+pub data Counts { loaded: Int, added: Int, removed: Int }
+pub data Import is Json { status: Text, lists: List<Counts> }
+
+pub fn show_import(name: Str) -> Import { staff().get_json<Import>("/imports/{name}") }
+
+pub fn wait_until<E>(is_done: fn() -> Bool fails E) {
+  for _ in 0..600 {
+    if is_done() { return }
+    _ = tasks.sleep(100ms)
+  }
+
+  panic("it didn't happen in a minute")
 }

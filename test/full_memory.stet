@@ -2,9 +2,8 @@
 // removal then has to reach the partner, and the memory that this frees has to be usable again.
 import exec
 import json { Json }
-import tasks
 import web
-import ./built_server { Withdrawal, catch_up, post, register, start }
+import ./built_server { Withdrawal, catch_up, post, register, start, wait_until }
 
 type Growth = members | consents | loans
 
@@ -28,15 +27,6 @@ fn loan(campaign: Str, audience: Str, lasts: Duration = 24h) -> json.Writer {
 
 fn wait_for(staff: web.Client, partner: Str, campaign: Str, status: Str) {
   wait_until(() => staff.get_json<Loan>("/partners/{partner}/loans/{campaign}").status == status)
-}
-
-fn wait_until<E>(is_done: fn() -> Bool fails E) {
-  for _ in 0..600 {
-    if is_done() { return }
-    _ = tasks.sleep(100ms)
-  }
-
-  panic("it didn't happen in a minute")
 }
 
 // Returns false if there's no room.

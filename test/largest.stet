@@ -1,12 +1,32 @@
 // Sends the built server its largest requests, with the longest names and the longest formula, and
-// kills it between a withdrawal and its acknowledgement. Then it makes the largest recall.
+// kills it between a withdrawal and its acknowledgement. Then it makes the widest import,
+// and the largest recall.
 import exec
 import json { Json }
 import web
-import ./built_server { Withdrawal, catch_up, post, register, start }
+import ./built_server { Withdrawal, catch_up, post, register, show_import, start, wait_until }
 
 data Partner is Json { last_update: Int }
 data ListPart is Json { list: Text }
+
+// Loads the customers for every list. The last list lacks them, and the first of them has
+// withdrawn.
+fn try_widest_import(partner: web.Client, name: Str, lists: [Text], customers: [Text]) {
+  staff = built_server.staff()
+  post(staff, "/imports", json.object().put("name", name).put("lists", lists))
+  var sizes = json.object()
+  for list in lists {
+    piece = json.object().put("list", list).put("customers", customers)
+    post(staff, "/imports/{name}/customers", piece)
+    sizes = sizes.put(list, customers.size)
+  }
+
+  post(staff, "/imports/{name}/apply", json.object().object("sizes", sizes))
+  wait_until(() => show_import(name).status == "done")
+  var held = Set<Text>()
+  catch_up(partner, name, edit held)
+  if held.size != 9_999 { panic("the partner wasn't sent everyone who was imported") }
+}
 
 // The partner has one open loan, and gets as many more as there may be.
 fn try_largest_recall(partner: web.Client, name: Str) {
@@ -79,6 +99,7 @@ fn main() {
     panic("the withdrawal isn't complete")
   }
 
+  try_widest_import(partner, name, lists, customers)
   try_largest_recall(partner, name)
   if exec.stop(server, :term, 10s) is not :exited(0) { panic("the server didn't stop cleanly") }
 }
