@@ -1,6 +1,10 @@
 import runtime { simulate_memory_shortage }
 import server/scenarios { stored_rows, wait }
-import ./scenes { catch_up, change_list, grant, lend_buyers, staff, summary, with_server, withdraw }
+import ./scenes {
+  add_list, apply_import, cancel_import, import_status, lend_keepers, load, load_night, members_of,
+  open_import, catch_up, change_list, grant, lend_buyers, staff, summary, with_server, withdraw,
+}
+import ./slow_server { pause, with_slow_server }
 
 with scenarios
 
@@ -36,5 +40,42 @@ test "a partner gets its removals when there's no memory to end its loan, and st
     expect summary(catch_up(acme)) == "3 end 0"
     wait(1m)
     expect stored_rows("placements").is_empty()
+  })
+}
+
+test "while memory is short, an import can only be cancelled, and then gives its memory back" {
+  with_server(() => {
+    _ = lend_keepers()
+    add_list("other")
+    load_night()
+
+    simulate_memory_shortage(true)
+    expect open_import("other", ["other"]).status() == 507
+    expect load("night", "buyers", ["fay"]).status() == 507
+    expect apply_import("night", [("buyers", 3), ("returns", 1)]).status() == 507
+    _ = change_list("buyers", remove: ["ann"])
+    expect cancel_import("night").text_at("status") == "cancelled"
+    wait(1m)
+    for name in ["loaded", "edited", "queued"] { expect stored_rows(name).is_empty() }
+  })
+}
+
+test "an import that's applying waits for memory, while removals go on and win over it" {
+  with_slow_server(() => {
+    acme = lend_keepers()
+    load_night()
+    _ = apply_import("night", [("buyers", 3), ("returns", 1)])
+
+    simulate_memory_shortage(true)
+    wait(10 * pause)
+    expect import_status("night") == "applying"
+    _ = withdraw("ann")
+    _ = change_list("buyers", remove: ["bo", "di"])
+    expect staff().post("/lists/buyers/members", `{"add":["cy"]}`).status() == 507
+    expect summary(catch_up(acme)) == "2 remove 1, 3 remove 1"
+
+    simulate_memory_shortage(false)
+    wait(10 * pause)
+    expect import_status("night") == "done" and members_of("buyers") == "ed"
   })
 }
