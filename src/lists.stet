@@ -66,11 +66,16 @@ fn change_members(
     fail error.bad_request("A customer can't be both added and removed.")
   }
 
-  room = memory.measure()
+  (room, reserve) = (memory.measure(), memory.measure_reserve())
   database.write(request, caller, (state, tx) => {
     list = error.found(state.lists.get(name))
-    updates_before = state.updates.size()
+    (updates_before, members_before) = (state.updates.size(), state.members.size())
+    edited_before = state.edited.size()
     apply(edit state, name, changes, tx.now)
+
+    // An open import remembers even a removal that finds nobody, so those could fill the memory.
+    only_adds_data = state.members.size() == members_before and state.edited.size() > edited_before
+    if changes.add.is_empty() and only_adds_data { reserve.check() }
 
     // Joining a list that an audience leaves out, such as those who returned an order, is a
     // removal.

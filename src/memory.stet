@@ -13,6 +13,11 @@ pub fn measure() -> Room {
   if config.has_memory_for_growth(working_room()) { :enough } else { :short }
 }
 
+// For data that a removal adds though it finds nobody. That may have an eighth of the working room.
+pub fn measure_reserve() -> Room {
+  if config.has_memory_for_growth(working_room() * 7 / 8) { :enough } else { :short }
+}
+
 // What the largest removal or collection needs while it runs, or what a small server can spare.
 fn working_room() -> Int { min(64 << 20, (runtime.read(:memory_limit) else 0) / 4) }
 

@@ -54,6 +54,8 @@ test "while memory is short, an import can only be cancelled, and then gives its
     expect load("night", "buyers", ["fay"]).status() == 507
     expect apply_import("night", [("buyers", 3), ("returns", 1)]).status() == 507
     _ = change_list("buyers", remove: ["ann"])
+    _ = change_list("other", remove: ["nobody"])
+    expect staff().post("/lists/buyers/members", `{"remove":["nobody"]}`).status() == 507
     expect cancel_import("night").text_at("status") == "cancelled"
     wait(1m)
     for name in ["loaded", "edited", "queued"] { expect stored_rows(name).is_empty() }

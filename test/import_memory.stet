@@ -64,6 +64,18 @@ fn fill_by_loading(staff: web.Client, acme: web.Client, edit held: Set<Text>) ->
   var batches = 0
   while try_load("huge", batches) { batches += 1 }
   remove_two(staff, acme, edit held, 0)
+
+  // The import has to remember these removals, though they find nobody.
+  var strangers = batches
+  while try_post("/lists/buyers/members", json.object().put("remove", customers(strangers))) {
+    strangers += 1
+  }
+
+  if strangers == batches { panic("a removal was refused as soon as memory was short") }
+  everyone = customers(0) + customers(1)
+  post(staff, "/lists/buyers/members", json.object().put("remove", everyone[4..]))
+  catch_up(acme, "spring", edit held)
+  if held.size != 2 { panic("the partner wasn't sent each removal") }
   post(staff, "/imports/huge/cancel", json.object())
   batches
 }
