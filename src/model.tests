@@ -6,8 +6,9 @@ import random
 import runtime
 import server/scenarios { TestClient, kill, move_clock, start, wait }
 import ./scenes {
-  Received, acknowledge, add_list, add_partner, change_list, collect, define_audience, grant_as_of,
-  lend, now, numbered, pick, recall, staff, stand_in_of, withdraw_as_of,
+  Received, acknowledge, add_list, add_partner, apply_import, cancel_import, load, members_of,
+  open_import, change_list, collect, define_audience, grant_as_of, lend, now, numbered, pick,
+  recall, staff, stand_in_of, withdraw_as_of,
 }
 import ./slow_server { reply_size, with_slow_server }
 
@@ -57,6 +58,16 @@ fn Promise.covers(self, person: Person, company: Company, purpose: Purpose) -> B
   @person == person and (@from else company) == company and (@purpose else purpose) == purpose
 }
 
+// An import that's loading or applying.
+data Night {
+  name: Text,
+  lists: List<Source>,
+  is_applying: Bool = false,
+  loaded: Set<(Source, Person)> = Set(),
+  edited: Set<(Source, Person)> = Set(),
+  changed: Set<(Source, Person)> = Set(),
+}
+
 data Model {
   borrowers: List<Borrower>,
   identifiers: List<Text>,
@@ -66,7 +77,10 @@ data Model {
   minute: Int = 0,
   turns: List<Moment> = [],  // when each action began
   is_memory_short: Bool = false,
+  night: Night? = none,
 }
+
+fn Model.is_applying(self) -> Bool { @night?.is_applying == true }
 
 fn Model.id(self, person: Person) -> Text { @identifiers[Int(person)] }
 
@@ -105,9 +119,22 @@ fn Model.change(edit self, list: Source, people: List<Person>, is_adding: Bool) 
     if is_adding { @members.add((list, person)) } else { @members.swap_remove((list, person)) }
   }
 
-  is_refused = @is_memory_short and is_adding and not @has_lent_the_ineligible()
+  is_news_to_import = @night is some(night)
+    and night.lists.has(list)
+    and people.any(person => not night.edited.has((list, person)))
+  only_adds_data = if is_adding {
+    not @has_lent_the_ineligible()
+  } else {
+    is_news_to_import and @members == members
+  }
+
+  is_refused = @is_memory_short and only_adds_data
   expect status == if is_refused { 507 } else { 200 }
-  if is_refused { @members = members }
+  if is_refused {
+    @members = members
+  } else if edit @night is some(night) {
+    for person in people { night.edited.add((list, person)) }
+  }
 }
 
 fn Model.has_lent_the_ineligible(self) -> Bool {
@@ -208,8 +235,10 @@ fn Model.recall(edit self, company: Company) {
 
 // The `early` partner collects before the server has had time to notice the clock.
 fn Model.pass_time(edit self, early: Company?) {
-  move_clock(1m * tick)
-  @minute += tick
+  // An import's step comes later in a tick than a loan's end, and this keeps them in that order.
+  minutes = if @is_applying() { tick / 2 + 5 } else { tick }
+  move_clock(1m * minutes)
+  @minute += minutes
   for edit borrower in @borrowers {
     for campaign, ends_at in copy borrower.ends_at_minute {
       if ends_at < @minute { borrower.end(campaign, @minute) }
@@ -221,7 +250,99 @@ fn Model.pass_time(edit self, early: Company?) {
   }
 
   wait(3s)
+  if @is_applying() {
+    move_clock(1m * (tick - minutes))
+    @minute += tick - minutes
+    wait(3s)
+    @notice_imported()
+  }
+
   for company in Company.all { @notice_filled(company) }
+}
+
+fn Model.open_import(edit self, lists: List<Source>) {
+  name = "night-{@turns.size}"
+  reply = open_import(name, lists.map(it => "{it.name}"))
+  expect reply.status() == if @is_memory_short { 507 } else { 201 }
+  if not @is_memory_short { @night = Night { name, lists } }
+}
+
+fn Model.work_on_import(edit self, edit rng: random.Rng) {
+  @begin_turn()
+  var night = copy @night else return @open_import(pick(edit rng, [
+    [:buyers],
+    [:returns],
+    [:returns, :buyers],
+    [:buyers, :returns],
+  ]))
+
+  if night.is_applying {
+    if not @is_memory_short { @pass_time(early: none) }
+    return
+  }
+
+  if rng.below(12) == 0 {
+    expect cancel_import(night.name).status() == 200
+    @night = none
+    return
+  }
+
+  reply = if rng.below(3) > 0 {
+    (list, people) = (pick(edit rng, night.lists), Person.all.filter(_ => rng.below(2) == 0))
+    for person in people { night.loaded.add((list, person)) }
+    load(night.name, list.name, people.map(it => @id(it)))
+  } else {
+    night.is_applying = true
+    apply_import(night.name, night.lists.map(list => ("{list.name}", count_on(list, night.loaded))))
+  }
+
+  expect reply.status() == if @is_memory_short { 507 } else { 200 }
+  if not @is_memory_short { @night = night }
+  wait(3s)
+}
+
+fn count_on(list: Source, places: Set<(Source, Person)>) -> Int { places.count(it => it.0 == list) }
+
+// The server chooses who changes when. But each person changes on every list at once, and by the
+// end everyone has.
+fn Model.notice_imported(edit self) {
+  var night = copy @night else panic("one is applying")
+  shown = staff().get("/imports/{night.name}")
+  is_done = shown.text_at("status") == "done"
+  actual = Source.all.map(list => members_of(list.name))
+  for person in Person.all {
+    if not is_done
+        and Source.all.all(
+          it => actual[Int(it)].contains(@id(person)) == @members.has((it, person))
+        ) {
+      continue
+    }
+
+    for list in night.lists {
+      place = (list, person)
+      if night.edited.has(place) or night.loaded.has(place) == @members.has(place) { continue }
+      night.changed.add(place)
+      if night.loaded.has(place) { @members.add(place) } else { @members.swap_remove(place) }
+    }
+  }
+
+  for i, list in night.lists {
+    expect shown.int_at("lists.{i}.loaded") == count_on(list, night.loaded)
+    expect shown.int_at("lists.{i}.added")
+      == count_on(list, night.changed.intersection(night.loaded))
+    expect shown.int_at("lists.{i}.removed")
+      == count_on(list, night.changed.difference(night.loaded))
+  }
+
+  @night = if is_done { none } else { some(night) }
+  @remove_the_ineligible()
+}
+
+fn Model.check_lists(self) {
+  for list in Source.all {
+    people = Person.all.filter(person => @members.has((list, person)))
+    expect members_of(list.name) == people.map(it => @id(it)).sorted().join(" ")
+  }
 }
 
 // The slow server takes one step in each tick, so a loan is full by the second.
@@ -253,7 +374,7 @@ fn Model.collect(edit self, company: Company) {
     waiting = Person.all.filter(it => @may_have(company, campaign, it) and not held.has(it))
     size = largest_batch(waiting.size, company.min_batch, reply_size - size_of(borrower.owed()))
     if is_behind or size == 0 or borrower.filling_since_minute.has(campaign) { continue }
-    if @is_memory_short { continue }
+    if @is_memory_short or @is_applying() { continue }  // Each audience names both lists.
 
     // If they don't all fit, the server chooses who goes.
     sent = received.first_where(it => it.number == borrower.updates.size + 1)?.stand_ins else []
@@ -365,6 +486,16 @@ fn Model.act(edit self, edit rng: random.Rng) {
 
 test "the server agrees with a plain model" (seed: u64) with scenarios {
   set_time_limit(120s)
+  compare_with_model(seed, has_imports: false)
+}
+
+// Imports hold additions back for much of the time, so they get a run of their own.
+test "the server agrees with a plain model while imports come and go" (seed: u64) with scenarios {
+  set_time_limit(120s)
+  compare_with_model(seed, has_imports: true)
+}
+
+fn compare_with_model(seed: u64, has_imports: Bool) {
   with_slow_server(() => {
     for list in Source.all { add_list(list.name) }
     _ = define_audience("keepers", `{"difference":[{"list":"buyers"},{"list":"returns"}]}`)
@@ -397,9 +528,17 @@ test "the server agrees with a plain model" (seed: u64) with scenarios {
       model.set_memory_short(shortage_starts <= turn < shortage_starts + 15)
       if turn == recall_turn { model.recall(pick(edit rng, Company.all)) }
       model.act(edit rng)
+      if has_imports and rng.below(2) == 0 { model.work_on_import(edit rng) }
+      model.check_lists()
       model.check_promises()
     }
 
+    for _ in 0..12 {
+      if model.is_applying() { model.pass_time(early: none) }
+    }
+
+    expect not model.is_applying()
+    model.check_lists()
     for company in Company.all { model.collect(company) }
     stand_ins = model.borrowers.flat_map(borrower => borrower.stand_ins.values())
     expect Set.of(stand_ins).size == stand_ins.size
