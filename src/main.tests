@@ -5,9 +5,9 @@ import server/access_test { Customer }
 import server/request_search
 import server/scenarios { Reply, TestClient, set_disk_fault, wait }
 import ./scenes {
-  acknowledge, add_list, add_partner, apply_import, finish, catch_up, change_list, collect,
-  define_audience, grant, lend, lend_buyers, load, now, open_import, staff, summary, with_server,
-  withdraw, withdraw_as_of,
+  acknowledge, add_list, add_partner, import_status, lend_keepers, load_night, members_of,
+  cancel_import, apply_import, finish, catch_up, change_list, collect, define_audience, grant, lend,
+  lend_buyers, load, now, open_import, staff, summary, with_server, withdraw, withdraw_as_of,
 }
 
 with scenarios
@@ -79,6 +79,73 @@ test "a withdrawal that can't be saved is refused, and works when it's sent agai
     wait(1m)
     expect try_to_withdraw().text_at("status") == "pending"
     expect summary(catch_up(acme)) == "2 remove 1"
+  })
+}
+
+fn try_to_apply() -> Reply { apply_import("night", [("buyers", 3), ("returns", 1)]) }
+
+test "whatever fails, an import that was applied finishes by itself, and only once" {
+  set_time_limit(120s)
+  with_server(() => {
+    acme = lend_keepers()
+    load_night()
+    applied = simulate(() => {
+      reply = try_to_apply()
+      wait(1s)
+      reply
+    })
+
+    if import_status("night") == "loading" {
+      expect applied.end is not :status(200)
+      expect members_of("buyers") == "ann bo cy"
+      expect try_to_apply().status() == 200
+    }
+
+    wait(2m)  // A step that couldn't be saved is tried again within a minute.
+    expect import_status("night") == "done"
+    expect members_of("buyers") == "bo di ed" and members_of("returns") == "ed"
+    expect staff().get("/imports/night").int_at("lists.0.added") == 2
+    expect summary(catch_up(acme)) == "2 remove 1, 3 add 1"
+  })
+}
+
+test "an edit wins over an import that it races, and a partner gets no mixture" {
+  set_time_limit(120s)
+  with_server(() => {
+    acme = lend_keepers()
+    load_night()
+    (_, _, _, early) = simulate(
+      only: [],
+      () => tasks.all(
+        try_to_apply,
+        () => change_list("buyers", add: ["cy"]),
+        () => change_list("returns", add: ["cy"], remove: ["bo"]),
+        () => catch_up(acme),
+      ),
+    )
+
+    finish("night")
+    expect members_of("buyers") == "bo cy di ed" and members_of("returns") == "cy ed"
+    expect summary(early + catch_up(acme)) == "2 remove 1, 3 add 1"
+  })
+}
+
+test "of an apply, a load and a cancel at the same time, the first decides" {
+  set_time_limit(120s)
+  with_server(() => {
+    _ = lend_keepers()
+    load_night()
+    (applied, loaded, cancelled) = simulate(only: [], () => {
+      tasks.all(try_to_apply, () => load("night", "buyers", ["fay"]), () => cancel_import("night"))
+    })
+
+    wait(1s)
+    outcome = (cancelled.status(), import_status("night"), members_of("buyers"))
+    if applied.status() == 200 {
+      expect loaded.status() == 409 and outcome == (409, "done", "bo di ed")
+    } else {
+      expect applied.status() == 409 and outcome == (200, "cancelled", "ann bo cy")
+    }
   })
 }
 

@@ -2,8 +2,9 @@
 import server/scenarios { Reply, TestClient, anonymous, wait }
 import server/two_worlds
 import ./scenes {
-  acknowledge, add_partner, catch_up, change_list, collect, grant, lend, lend_buyers, set_up_buyers,
-  staff, summary, with_server, withdraw,
+  acknowledge, add_partner, apply_import, import_status, numbered, open_import, stand_in_of,
+  catch_up, change_list, collect, grant, lend, lend_buyers, set_up_buyers, staff, summary,
+  with_server, withdraw,
 }
 import ./slow_server { pause, with_slow_server }
 import ./state { Customer }
@@ -27,6 +28,35 @@ test "a partner who collects while a loan fills learns nothing about the order o
     }
 
     expect seen == ["", "", "1 add 2"]
+  })
+}
+
+// Empties the buyers by an import, and returns the customers of each update that this makes.
+fn removals_by_import(acme: TestClient, name: Str, customers: List<Text>) -> List<List<Text>> {
+  _ = change_list("buyers", add: copy customers)
+  _ = catch_up(acme)
+  stand_ins = customers.map(it => (copy it, stand_in_of(it, "acme") else panic("it was sent")))
+  _ = open_import(name, ["buyers"])
+  _ = apply_import(name, [("buyers", 0)])
+  while import_status(name) == "applying" { wait(pause) }
+  catch_up(acme)
+    .map(update => stand_ins.filter(it => update.stand_ins.has(it.1)).map(it => copy it.0))
+}
+
+// An order that depended only on the identifiers would be the same each time.
+test "how an import's removals are split says nothing about the order of identifiers" {
+  with_slow_server(() => {
+    customers = numbered(16).sorted()
+    acme = lend_buyers("acme", [])
+    grant("acme", customers)
+    first = removals_by_import(acme, "monday", customers)
+    second = removals_by_import(acme, "tuesday", customers)
+    for split in [first, second] {
+      in_turn = split.flat_map(update => copy update)
+      expect split.size == 8 and in_turn.sorted() == customers and not in_turn.is_sorted()
+    }
+
+    expect first != second
   })
 }
 
