@@ -178,6 +178,16 @@ pub data ImportIndexes { open: store.Index<Text>, applying: store.Index<Text>, d
 
 pub ImportIndexes is store.Indexes<Text, Import> {
   fn add_keys(edit self, _name: Text, record: Import) {
+    // The proofs find a list's import by these indexes.
+    claim every list: Text {
+      @open.has(list) == ((old @open).has(list) or (record.is_open() and record.lists.has(list)))
+    }
+
+    claim every list: Text {
+      @applying.has(list)
+        == ((old @applying).has(list) or (record.is_applying() and record.lists.has(list)))
+    }
+
     for list, _ in record.lists {
       if record.is_open() { @open.add_unique(list) }
       if record.is_applying() { @applying.add(list) }
