@@ -4,6 +4,7 @@ import json { Json }
 import server/http { Request, Response }
 import server/verbs { Verbs }
 import ./access { AsPartner }
+import ./import_terms { additions_await_imports }
 import ./imports
 import ./loans
 import ./memory { Room }
@@ -64,6 +65,7 @@ fn next_page(
     and result.updates.is_empty() == (feed.acknowledged == feed.last)
 
   claim is_mirrored(old state, state) and updates_are_dated(old state, state, now)
+  claim additions_await_imports(old state, state)
   claim if feeds_have_no_gaps(old state) { additions_are_timely(old state, state, now) }
 
   // While memory is short, a new update could get the whole change refused, and with it the
@@ -106,13 +108,14 @@ fn fit_owed(state: State, name: Str, reply_size: Size) -> (Int, Int) {
 fn release_additions(edit state: State, name: Str, room: Int, now: Moment) {
   claim publishes(old state, state, :add) and misplaces_nobody(old state, state)
   claim stand_ins_are_hashed(old state, state) and updates_are_dated(old state, state, now)
-  claim is_from_active_loans(old state, state, name)
+  claim is_from_active_loans(old state, state, name) and additions_await_imports(old state, state)
 
   partner = state.partners.get(name) else panic("a partner is never removed")
   var room_left = room
   for (key, loan) in state.loans.all_with_key(it => it.open, name).to_list() {
     invariant publishes(old state, state, :add) and misplaces_nobody(old state, state)
     invariant is_from_active_loans(old state, state, name)
+    invariant additions_await_imports(old state, state)
 
     // A loan fills in the order of the real identifiers, which its early batches would show.
     if loan.stage is not :active { continue }

@@ -84,6 +84,8 @@ pub proof fn only_named_lists_matter(
 
 // The lists that it names, once for each mention.
 pub fn Formula.lists(self) -> List<Text> {
+  claim every list: Text { result.has(list) == names(self, list) }
+
   match self {
     :list(name) => [name]
     :union(parts) | :intersection(parts) => parts.flat_map(part => part.lists())

@@ -4,7 +4,10 @@
 import server/jobs
 import server/saved_state { Tx }
 import ./formula { Members, names }
-import ./import_terms { moves_whole_customers }
+import ./import_terms {
+  is_finished, is_member, is_queued, is_step, is_yet_to_compare, moves_whole_customers,
+  overlooks_nobody, steps_keep_the_rules,
+}
 import ./lists
 import ./memory { Room }
 import ./mirror { publishes }
@@ -12,7 +15,9 @@ import ./pace
 import ./placements
 import ./stand_ins { stand_in_for }
 import ./state { Import, ImportStage, PlacementKey, Queue, State, database }
-import ./terms { is_misplaced, misplaces_nobody, stand_ins_are_hashed, updates_are_dated }
+import ./terms {
+  is_misplaced, misplaces_nobody, removes_only_ineligible, stand_ins_are_hashed, updates_are_dated,
+}
 
 pub fn take_steps() {
   memory.run_steps(
@@ -25,22 +30,30 @@ pub fn take_steps() {
 }
 
 fn step(edit state: State, edit tx: Tx, name: Str, room: Room) {
+  // A step that fails is logged, and tried again.
+  is_open = state.imports.read(name, record => record.is_open()) == true
+  if is_open { room.check() } else { tx.allow_when_full() }
+
+  spec before = state
+  advance(edit state, name, tx.now)
+  proof steps_keep_the_rules(before, state, name)
+}
+
+fn advance(edit state: State, name: Str, now: Moment) {
+  claim publishes(old state, state, :remove) and removes_only_ineligible(old state, state)
+  claim stand_ins_are_hashed(old state, state) and updates_are_dated(old state, state, now)
+  claim if succeeds { misplaces_nobody(old state, state) }
+  claim if succeeds { is_step(old state, state, name) }
+
   var record = state.imports.get(name) else panic("a row that's due is there")
-  record.next_step_at = pace.next_step_at(record.next_step_at, tx.now)
+  record.next_step_at = pace.next_step_at(record.next_step_at, now)
   match record.stage {
     :loading => panic("an import has no steps while it's loading")
     :comparing(left, after) => {
-      room.check()  // A step that fails is logged, and tried again.
       record.stage = compare_some(edit state, name, record.secret, left, after)
     }
-    :changing => {
-      room.check()
-      change_some(edit state, name, edit record, tx.now)
-    }
-    :done | :cancelled => {
-      tx.allow_when_full()
-      if not forget_some(edit state, name) { record.next_step_at = none }
-    }
+    :changing => change_some(edit state, name, edit record, now)
+    :done | :cancelled => if not forget_some(edit state, name) { record.next_step_at = none }
   }
 
   state.imports.put(name, record)
@@ -57,15 +70,42 @@ fn compare_some(
   edit state: State,
   name: Str,
   secret: [u8; 32],
-  left: [Text],
+  left: List<Text>,
   after: Str,
 ) -> ImportStage {
+  claim result is :comparing(_, _) | :changing
+  claim every key: (Text, Text, Text) {
+    (old state).queued.row(key) is none or state.queued.row(key) is not none
+  }
+
+  // Whoever it passes is queued, unless they were loaded.
+  claim every list: Text, customer: Text {
+    if is_yet_to_compare(:comparing(lists: left, after), list, customer)
+        and customer != ""
+        and is_member(state, list, customer)
+        and state.loaded.row((name, list, customer)) is none {
+      is_queued(state.queued, name, secret, customer) or is_yet_to_compare(result, list, customer)
+    }
+  }
+
   list = left.first() else return :changing
   rows_per_step = pace.current().rows_per_step
   members = state.members.all().under(list).after((list, after)).limit(rows_per_step).keys()
-  for (_, customer) in members {
+  for done, (_, customer) in members {
+    invariant every key in members[..done] {
+      state.loaded.row((name, list, key.1)) is not none
+        or is_queued(state.queued, name, secret, key.1)
+    }
+
     if not state.loaded.has((name, list, customer)) {
       enqueue(edit state.queued, name, secret, customer)
+    }
+  }
+
+  prove every customer: Text {
+    if is_member(state, list, customer) and customer > after and not members.has((list, customer)) {
+      members.size >= rows_per_step
+        and (rows_per_step == 0 or customer > members[rows_per_step - 1].1)
     }
   }
 
@@ -81,7 +121,21 @@ fn change_some(edit state: State, name: Str, edit record: Import, now: Moment) {
   claim publishes(old state, state, :remove)
   claim stand_ins_are_hashed(old state, state) and updates_are_dated(old state, state, now)
   claim if succeeds { misplaces_nobody(old state, state) }
-  claim moves_whole_customers(old state, state, name, (old record).lists.keys())
+  claim removes_only_ineligible(old state, state)
+  claim moves_whole_customers(old state, state.members, name, (old record).lists)
+  claim record.secret == (old record).secret
+  claim every list: Text { record.lists.has(list) == (old record).lists.has(list) }
+  claim record.stage == (old record).stage or record.stage is :done
+  claim every key: (Text, Text, Text) {
+    key.0 == name or state.queued.row(key) == (old state).queued.row(key)
+  }
+
+  claim if succeeds
+      and (old record).stage is :changing
+      and overlooks_nobody(old state, name, old record) {
+    overlooks_nobody(state, name, record)
+      and (record.stage is :changing or is_finished(state, name, record))
+  }
 
   imported = record.lists.keys()
   loans = lists.loans_that_use(state, imported)
@@ -113,9 +167,22 @@ fn change_some(edit state: State, name: Str, edit record: Import, now: Moment) {
 }
 
 fn dequeue(edit queued: Queue, name: Str, count: Int) -> List<Text> {
+  claim every key: (Text, Text, Text) {
+    queued.row(key) == (old queued).row(key) or (key.0 == name and result.has(key.2))
+  }
+
   keys = queued.all().under(name).limit(count).keys()
-  for key in keys { queued.remove(key) }
-  keys.map(key => copy key.2)
+  var customers = List<Text>()
+  for key in keys {
+    invariant every other: (Text, Text, Text) {
+      queued.row(other) == (old queued).row(other) or (other.0 == name and customers.has(other.2))
+    }
+
+    queued.remove(key)
+    customers.push(key.2)
+  }
+
+  customers
 }
 
 // These customers' places on these lists are now as loaded, unless they were edited. No others have
@@ -174,6 +241,13 @@ fn replace_on_list(
 // Returns false once there's nothing left. Removing a row is cheap, so this takes nearly as many as
 // a call can load, and keeps up with the next import.
 fn forget_some(edit state: State, name: Str) -> Bool {
+  claim every key: (Text, Text, Text) {
+    key.0 == name
+      or (state.loaded.row(key) == (old state).loaded.row(key)
+        and state.queued.row(key) == (old state).queued.row(key)
+        and state.edited.row(key) == (old state).edited.row(key))
+  }
+
   limit = 9 * pace.current().rows_per_step
   state.loaded.remove_range(:under(name), limit).size > 0
     or state.queued.remove_range(:under(name), limit).size > 0

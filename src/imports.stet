@@ -5,6 +5,7 @@ import json { Json }
 import server/http { Created, Reply, Request, Response, Staff }
 import server/verbs { Verbs }
 import ./import_steps
+import ./import_terms { is_held_back }
 import ./memory
 import ./paging { Page, Wanted }
 import ./placements
@@ -114,6 +115,8 @@ fn cancel(caller: Staff<Text>, request: Request, name: Str) -> Response {
 
 // Whether the loan's additions have to wait, since an import is partway through one of its lists.
 pub fn holds_back(state: State, loan: Loan) -> Bool {
+  claim result == is_held_back(state, loan)
+
   lists = placements.formula_of(state, loan).lists()
   lists.any(list => state.imports.count_by(it => it.applying, list) > 0)
 }

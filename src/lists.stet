@@ -4,12 +4,15 @@ import json { Json }
 import server/http { Created, Reply, Request, Response, Staff }
 import server/verbs { Verbs }
 import ./formula { Members, names }
+import ./import_terms { edits_win, is_edited, is_importing, nobody_is_half_changed }
 import ./memory
 import ./mirror { publishes }
 import ./paging { Page, Wanted }
 import ./placements
-import ./state { CustomerList, Customers, LoanKey, Name, PlacementKey, State, database }
-import ./terms { is_misplaced, misplaces_nobody, stand_ins_are_hashed, updates_are_dated }
+import ./state { CustomerList, Customers, LoanKey, Name, PlacementKey, Places, State, database }
+import ./terms {
+  is_misplaced, misplaces_nobody, removes_only_ineligible, stand_ins_are_hashed, updates_are_dated,
+}
 
 pub fn add_routes(edit router: http.Router<Text>) {
   router.write("POST /lists", create)
@@ -89,6 +92,15 @@ fn apply(edit state: State, list: Str, changes: MemberChanges, now: Moment) {
   claim publishes(old state, state, :remove)
   claim stand_ins_are_hashed(old state, state) and updates_are_dated(old state, state, now)
   claim if succeeds { misplaces_nobody(old state, state) }
+  claim removes_only_ineligible(old state, state) and edits_win(old state, state, true)
+  claim nobody_is_half_changed(old state, state)
+
+  // An open import remembers even an edit that changes nothing.
+  claim every name: Text {
+    if is_importing(state, name, list) {
+      every customer in changes.add + changes.remove { is_edited(state, name, list, customer) }
+    }
+  }
 
   loans = loans_that_use(state, [list])
   customers = changes.add + changes.remove
@@ -124,8 +136,39 @@ fn edit_members(edit members: Members, list: Str, changes: MemberChanges, now: M
 
 // An edit is newer than the export that an open import was loaded from, even if it changed nothing.
 fn overrule_import(edit state: State, list: Str, customers: [Text]) {
-  for name in state.imports.all_with_key(it => it.open, list).keys() {
-    for customer in customers { state.edited.put((name, list, customer), ()) }
+  claim every key: (Text, Text, Text) {
+    (state.edited.row(key) is not none)
+      == ((old state).edited.row(key) is not none
+        or (is_importing(state, key.0, list) and key.1 == list and customers.has(key.2)))
+  }
+
+  imports = state.imports.all_with_key(it => it.open, list).keys()
+  for done, name in imports {
+    invariant every key: (Text, Text, Text) {
+      (state.edited.row(key) is not none)
+        == ((old state).edited.row(key) is not none
+          or (imports[..done].has(key.0) and key.1 == list and customers.has(key.2)))
+    }
+
+    add_places(edit state.edited, name, list, customers)
+  }
+}
+
+fn add_places(edit places: Places, name: Str, list: Str, customers: [Text]) {
+  claim every key: (Text, Text, Text) {
+    (places.row(key) is not none)
+      == ((old places).row(key) is not none
+        or (key.0 == name and key.1 == list and customers.has(key.2)))
+  }
+
+  for done, customer in customers {
+    invariant every key: (Text, Text, Text) {
+      (places.row(key) is not none)
+        == ((old places).row(key) is not none
+          or (key.0 == name and key.1 == list and customers[..done].has(key.2)))
+    }
+
+    places.put((name, list, customer), ())
   }
 }
 

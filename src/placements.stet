@@ -6,7 +6,9 @@ import ./formula { Formula }
 import ./mirror { is_drafted, new_update, publishes, publishes_again }
 import ./stand_ins { stand_in_for }
 import ./state { Loan, LoanKey, Placement, PlacementKey, State, Status, Update }
-import ./terms { misplaces_nobody, is_misplaced, stand_ins_are_hashed, updates_are_dated }
+import ./terms {
+  misplaces_nobody, is_misplaced, removes_only_ineligible, stand_ins_are_hashed, updates_are_dated,
+}
 import ./updates
 
 pub fn formula_of(state: State, loan: Loan) -> Formula {
@@ -24,6 +26,7 @@ pub fn is_eligible(state: State, partner: Str, loan: Loan, customer: Str) -> Boo
 pub fn reconcile(edit state: State, loan_key: LoanKey, customers: [Text], now: Moment) {
   claim publishes(old state, state, :remove) and misplaces_nobody(old state, state)
   claim stand_ins_are_hashed(old state, state) and updates_are_dated(old state, state, now)
+  claim removes_only_ineligible(old state, state)
   claim every customer in customers { not is_misplaced(state, (customer, loan_key.0, loan_key.1)) }
 
   (name, campaign) = loan_key
@@ -83,6 +86,7 @@ pub const large_change = http.Options { max_body: 8 << 20, cpu: 5s }
 pub fn reconcile_all(edit state: State, loans: [LoanKey], customers: [Text], now: Moment) {
   claim publishes(old state, state, :remove) and misplaces_nobody(old state, state)
   claim stand_ins_are_hashed(old state, state) and updates_are_dated(old state, state, now)
+  claim removes_only_ineligible(old state, state)
   claim if succeeds {
     every key: PlacementKey {
       if customers.has(key.0) and loans.has((key.1, key.2)) { not is_misplaced(state, key) }

@@ -4,6 +4,7 @@ import server/saved_state { Tx }
 import server/store
 import ./access
 import ./formula { Formula, Members }
+import ./import_terms
 import ./mirror
 import ./safeguards
 import ./terms
@@ -331,6 +332,26 @@ pub State is saved_state.Stored {
       proved require terms.consents_end_for_good(before, after)
       proved require if terms.no_withdrawal_is_undone(before) {
         terms.no_withdrawal_is_undone(after)
+      }
+
+      proved require terms.removes_only_ineligible(before, after)
+      proved require import_terms.imports_only_move_on(before, after)
+      proved require import_terms.additions_await_imports(before, after)
+      proved require if import_terms.lists_have_one_import(before) {
+        import_terms.lists_have_one_import(after)
+      }
+
+      proved require if import_terms.lists_have_one_import(before) {
+        import_terms.edits_win(before, after, access.is_staff(tx))
+      }
+
+      proved require if import_terms.lists_have_one_import(before) {
+        import_terms.nobody_is_half_changed(before, after)
+      }
+
+      proved require if import_terms.lists_have_one_import(before)
+          and import_terms.nobody_is_overlooked(before) {
+        import_terms.nobody_is_overlooked(after) and import_terms.done_means_replaced(before, after)
       }
     }
   }

@@ -119,6 +119,19 @@ pub spec fn misplaces_nobody(before: State, after: State) -> Bool {
   }
 }
 
+// Whoever is taken back from a partner may not be lent as the change leaves things. So nobody is
+// removed because of how the lists stood partway through it.
+pub spec fn removes_only_ineligible(before: State, after: State) -> Bool {
+  every key: PlacementKey {
+    if before.placements.row(key)?.status is some(:sent)
+        and after.placements.row(key) is some(placement)
+        and placement.status is not :sent
+        and after.loans.row((key.1, key.2)) is some(loan) {
+      not may_be_lent(after, key.0, key.1, loan)
+    }
+  }
+}
+
 // Whether a partner that has applied its updates up to this one has yet to drop the customer.
 pub spec fn may_hold(placement: Placement, loan: Loan, applied: Int) -> Bool {
   if placement.status is :sent {

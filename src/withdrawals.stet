@@ -9,8 +9,8 @@ import ./paging { Page, Wanted }
 import ./placements
 import ./state { ConsentKey, Customer, Name, PlacementKey, Scope, State, Withdrawal, database }
 import ./terms {
-  covers_every_clear, covers_every_holder, misplaces_nobody, is_misplaced, stand_ins_are_hashed,
-  takes_back, updates_are_dated,
+  covers_every_clear, covers_every_holder, misplaces_nobody, is_misplaced, removes_only_ineligible,
+  stand_ins_are_hashed, takes_back, updates_are_dated,
 }
 import ./updates
 
@@ -53,6 +53,7 @@ fn carry_out(
 ) -> Withdrawal {
   claim publishes(old state, state, :remove) and misplaces_nobody(old state, state)
   claim stand_ins_are_hashed(old state, state) and updates_are_dated(old state, state, now)
+  claim removes_only_ineligible(old state, state)
   claim every key: ConsentKey {
     state.consents.row(key)
       == if takes_back(result, key) { none } else { (old state).consents.row(key) }
