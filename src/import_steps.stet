@@ -220,9 +220,7 @@ fn replace_on_list(
   claim replaces(old state, state.members, name, [list], customers)
 
   var added = 0, removed = 0
-  for done, customer in customers {
-    invariant replaces(old state, state.members, name, [list], customers[..done])
-
+  for customer in customers {
     if state.edited.has((name, list, customer)) { continue }
     is_loaded = state.loaded.has((name, list, customer))
     if is_loaded == state.members.has((list, customer)) { continue }

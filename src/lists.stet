@@ -161,15 +161,7 @@ fn add_places(edit places: Places, name: Str, list: Str, customers: [Text]) {
         or (key.0 == name and key.1 == list and customers.has(key.2)))
   }
 
-  for done, customer in customers {
-    invariant every key: (Text, Text, Text) {
-      (places.row(key) is not none)
-        == ((old places).row(key) is not none
-          or (key.0 == name and key.1 == list and customers[..done].has(key.2)))
-    }
-
-    places.put((name, list, customer), ())
-  }
+  for customer in customers { places.put((name, list, customer), ()) }
 }
 
 pub fn loans_that_use(state: State, lists: [Text]) -> List<LoanKey> {
