@@ -75,9 +75,9 @@ None.
 - While memory is short, opening, loading and applying an import get 507, and cancelling works. One
   that's `applying` waits, with the removals that it has yet to make, until there's room or the service
   is given more. An import gives its memory back just after it's `done` or `cancelled`.
-- Until then, an import also remembers each customer whom an edit to its lists has named. So a removal
-  takes some memory, even if it changes nothing. It's still accepted while memory is short, but one
-  that finds nobody on the list gets 507 once a few more megabytes are gone.
+- An import that's `loading` or `applying` remembers each customer whom an edit to its lists names, so
+  even a removal that changes nothing takes some memory. One that finds nobody on the list gets 507
+  once memory is short by a few more megabytes. Other removals go on.
 - All staff tokens have the same rights.
 - A name has 1 to 64 lower-case letters, digits, hyphens or underscores. A customer's identifier has
   1 to 128 bytes, and is compared exactly.

@@ -11,7 +11,8 @@ that must always hold, and the service's other rules and limits.
 
 `STAFF_TOKENS` lists the retailer's `name:token` pairs, with commas between them. The service listens
 on `HOST` and `PORT` (127.0.0.1:8080), and saves its data in the folder `DATA` (data). It keeps its
-rows in memory too. A million customers, each on one list and in one loan, took about 240 MB.
+rows in memory too. A million customers, each on one list and in one loan, took about 240 MB, and an
+import of a million newcomers took about 110 MB until it was done.
 `STET_MEMORY` sets its limit, which should be at least 256M. Data stops growing at 70% of that, less
 up to 64 MB, and the rest is kept for removals. NOTES.md says what's refused then.
 
@@ -37,12 +38,39 @@ up to 64 MB, and the rest is kept for removals. NOTES.md says what's refused the
     call $acme /feed/acknowledge '{"through":2}'
     call $staff /withdrawals                         # It's complete.
 
+## A night's import
+
+An import replaces several lists together. **Open it before you take the export.** An ordinary edit
+that's made after it was opened wins over it, for that customer on that list, even if the edit changed
+nothing. One that's made between an earlier export and the opening would be undone.
+
+    call $staff /imports '{"name":"night-2027-01-09","lists":["buyers","returns"]}'
+
+    # Now take the export, and load it, up to 10,000 customers at a time.
+    call $staff /imports/night-2027-01-09/customers '{"list":"buyers","customers":["bo","di"]}'
+    call $staff /imports/night-2027-01-09/customers '{"list":"buyers","customers":["di","ed"]}'
+    call $staff /imports/night-2027-01-09/customers '{"list":"returns","customers":["ed"]}'
+
+    # Take the sizes from the export, and not from the replies, so that a lost piece is noticed.
+    call $staff /imports/night-2027-01-09/apply '{"sizes":{"buyers":3,"returns":1}}'
+    call $staff /imports/night-2027-01-09            # It's applying, and then done.
+
+Nothing changes until it's applied. It then finishes by itself, even after a crash. Each customer
+changes on all of its lists at once, and their removals go at that moment. Loans whose audiences name
+any of its lists get no additions until it's `done`. Changing a quarter of 200,000 buyers and their
+returns, for three partners, took about 12 seconds.
+
 ## Routes for staff
 
 | Route | What it does |
 |-|-|
 | `POST /lists`, `GET /lists` | Makes a list with a `name`, or shows them all |
 | `POST /lists/:name/members`, `GET` the same | Takes customers to `add` and to `remove`, or shows them |
+| `POST /imports` | Opens one with a new `name`, for 1 to 20 `lists`. If one of those is in another that's `loading` or `applying`, the reply is 409, `busy` |
+| `POST /imports/:name/customers` | Loads up to 10,000 `customers` for one `list` of it. Calls add up, and a repeated customer counts once |
+| `POST /imports/:name/apply` | Replaces its lists, if `sizes` gives how many were loaded for each. Otherwise the reply is 409, `wrong_size`. A size of 0 empties a list |
+| `POST /imports/:name/cancel` | Drops what was loaded. This and the two above get 409, `not_loading`, unless it's `loading` |
+| `GET /imports`, `GET /imports/:name` | Shows whether it's `loading`, `applying`, `done` or `cancelled`, and for each list how many were `loaded`, `added` and `removed` |
 | `POST /audiences`, `GET /audiences` | Defines one with a `name` and a `formula`, which is `{"list":name}`, or a `union`, an `intersection` or a `difference` of formulas |
 | `POST /partners` | Registers one with a `name`, `min_batch` and `acknowledge_within_seconds`, and shows its `key` once |
 | `POST /partners/:name/key` | Replaces its key |
@@ -95,7 +123,8 @@ reach it, as on another `PORT`, and let them back after the first step.
    register it again first. Until a partner acknowledges its `clear`, every new withdrawal awaits it,
    whatever its customer or purpose, unless it names another partner. So if a partner has gone for
    good, those stay `pending`.
-2. **Enter the lost withdrawals again,** from your own records. Redo any lost list edits too.
+2. **Enter the lost withdrawals again,** from your own records. Redo any lost list edits and
+   imports too. An import that was `applying` in the backup goes on by itself.
 3. **Only then lend,** under new campaign names. You needn't wait for the partners, since a new loan's
    additions follow the `clear`.
 
@@ -103,7 +132,7 @@ A recall brings nothing back. Whatever was saved after the backup stays lost:
 - Withdrawals, and the record of when partners confirmed them. One that you don't enter again leaves
   the customer's consent in force, so they can be lent again. One that you do is dated anew, so it
   also ends and blocks any consent that they gave in between.
-- Consents, list edits, audiences and loans, and the record of who was sent to whom.
+- Consents, list edits, imports, audiences and loans, and the record of who was sent to whom.
 - Partners. One that's registered again gets a new key and new stand-ins.
 - New keys. A key that was replaced after the backup works again, so replace it again.
 
@@ -136,7 +165,17 @@ store, so nothing checks rows that an earlier version saved.
   recorded as collected.
 - (9) A saved withdrawal awaits every unacknowledged `clear`, unless it names another partner. A
   `clear` only goes out once each of its partner's loans has ended.
-- Only staff change lists, audiences, partners and consents, or start a loan.
+- (10) Unless it's by an edit, a customer who changes on one of an open import's lists is, in the same
+  change, as loaded on all of them but those where they were edited. That only happens while it's
+  `applying`, and what was loaded can't change then. Nobody is sent from a loan whose audience names
+  one of those lists. A `remove` update only names those who, once the change is complete, aren't in
+  the audience or don't consent.
+- (11) An open import remembers each edit that changes one of its lists, and from then on only staff
+  change that customer's place on that list. A list is in at most one open import.
+- When an import becomes `done`, each of its lists is exactly what was loaded, but for the places that
+  it remembers as edited.
+- Only staff change audiences, partners and consents, start a loan, or open, load, apply or cancel an
+  import. Only they change lists, except that an import which they've applied makes them as loaded.
 
 For (4) and (5), each change is proved to meet the conditions in src/mirror.stet and src/terms.stet.
 src/copies.stet proves that those keep a partner's copy right, from one change to the next. It also
@@ -159,6 +198,7 @@ request's values, and sends the answer as JSON, is only tested:
   no others as collected. An acknowledgement is accepted exactly when it goes no further than that
   record. That no other route moves the record is only tested.
 - (9) A recall leaves its partner with no open loan, and with a new `clear` as its last update.
+- (11) An open import remembers each customer whom an edit to its list names, even if nothing changes.
 
 **Checked on every change,** which saves nothing if it fails:
 - (3) Each addition has at least the minimum number of stand-ins.
@@ -168,18 +208,23 @@ request's values, and sends the answer as JSON, is only tested:
 - That everyone who is eligible gets sent, that the pages of a permitted list leave nobody out, that a
   loan ends on time, that a newer consent is accepted, and that a withdrawal awaits no more than it has
   to. A plain model of the spec is compared with the server on generated histories. Those have each
-  kind of formula, old consents, full replies, loans that are filling or run out, recalls and
-  restarts.
+  kind of formula, old consents, full replies, loans that are filling or run out, recalls,
+  imports and restarts.
+- That an import does finish, that its counts and the check of its sizes are right, that it remembers
+  no edit that was refused or came earlier, that other loans go on meanwhile, and that it gives its
+  memory back.
+- (6) That how an import's removals are split doesn't follow the order of identifiers.
 - (6) That no reply to a partner, in its counts, order or refusals, depends on real identifiers or on
   another partner's data. src/privacy.tests compares the replies in worlds that differ only in those.
   Nothing checks how long a reply takes.
 - (6) That a stand-in is 128 bits of an HMAC, that each partner gets a different secret, and that
   sign-in keeps partners apart.
-- (2) That removals and recalls still reach a partner when memory is short.
+- (2) That removals and recalls still reach a partner when memory is short, even if an import filled it.
 - (7) The limit on a withdrawal's `as_of`.
 - (4, 9) A restore itself. src/restores.tests draws histories with backups, restores and recalls, and
   checks them against the partners' own copies.
-- Races, crashes, a failing disk, and the largest requests.
+- Races, crashes, a failing disk, and the largest requests. slow/nightly.stet, which the gate doesn't
+  run, imports 200,000 buyers, and times withdrawals meanwhile.
 
 Nothing here covers the time between a restore and a recall, or can tell whether a partner really
 deleted what it acknowledged. Deadlines go by the machine's clock.
