@@ -1,7 +1,8 @@
 # Notes
 
 ## Open questions about the spec
-None.
+- Should a collection be refused if its `after` skips an update that the partner was never shown? The
+  ticket doesn't say. For now it's answered like any other, and rule 8 is kept when it acknowledges.
 
 ## Rules that must always hold
 1. I'm only lent to a partner if I'm in the audience, and consent to that partner and that purpose.
@@ -17,6 +18,9 @@ None.
 10. I'm never sent to a partner, or removed from one, because of a mixture of an import's old and new
     lists.
 11. An edit made to my place on a list after an import was opened is never undone by that import.
+12. Collecting with `after` acknowledges nothing, and postpones no deadline.
+13. An update that we haven't acknowledged is the same each time that we're shown it, with or without
+    `after`.
 
 ## Other rules
 - A partner's "permitted list" is everyone who is in the audience and consents, less those who still
@@ -26,7 +30,11 @@ None.
 - A partner has "received" a customer once a reply with that addition has been made, even if the reply
   is lost. A partner who asks again gets the same updates, so it can see an addition whose customer has
   since withdrawn. The removal follows it. If the unacknowledged updates fill a reply, that removal is
-  only shown once they're acknowledged.
+  only shown once they're acknowledged, or left out by `after`.
+- A reply whose `after` skips an update that was never shown doesn't count as collected. Its updates
+  can only be acknowledged once they've been collected again, with none skipped.
+- An `after` beyond the partner's newest update gets no updates, and no additions are numbered for it.
+- A collection ignores everything in its body but `after`. A body that isn't a JSON object has none.
 - Removals go at once, however few they are. So one can single a customer out, and two partners who
   compare the removals that they got at one time can pair their stand-ins for that customer.
 - Stand-ins belong to a partner, and not to a campaign, and a new key doesn't change them. So a second
