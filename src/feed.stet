@@ -34,16 +34,30 @@ data UpdateView { number: Int, campaign: Text?, purpose: Text?, kind: Kind, stan
 
 UpdateView is Json { writes_null = true }
 
-// If `last_update` is beyond these updates, more are ready once these are acknowledged.
+// If `last_update` is beyond these updates, more are ready after these.
 data Collected is Json { updates: List<UpdateView>, last_update: Int, is_suspended: Bool }
 
-fn collect_updates(caller: AsPartner, request: Request) -> Response {
+fn collect_updates(caller: AsPartner, request: Request, body: http.Body) -> Response {
+  after = after_in(body.bytes)
   memory_room = memory.measure()
   database.write(request, caller.as_author(), (state, tx) => {
     tx.allow_when_full()
     name = access.partner_of(tx) else panic("only a partner gets here")
-    http.json_of(200, next_page(edit state, name, pace.current().reply_size, memory_room, tx.now))
+    reply_size = pace.current().reply_size
+    http.json_of(200, next_page(edit state, name, after, reply_size, memory_room, tx.now))
   })
+}
+
+// A collection may have any body, or none, so only a bad `after` is refused. 0 leaves nothing out.
+fn after_in(body: [u8]) -> Int {
+  options = json.Options { allow_duplicates: true, keep_deeper_raw: true }
+  sent = json.parse_with(body, options) catch _ { return 0 }
+  after = sent.root().get("after") else return 0
+  if not after.has_value() { return 0 }
+
+  refusal = error.bad_request("after has to be a whole number that isn't negative.")
+  if after.value() is not :number(_) { fail refusal }
+  after.decimal(0, Int.max_value(), places: 0) catch _ { fail refusal }
 }
 
 // An addition is only numbered for the reply that carries it. So a customer who withdraws before
@@ -51,18 +65,26 @@ fn collect_updates(caller: AsPartner, request: Request) -> Response {
 fn next_page(
   edit state: State,
   name: Str,
+  after: Int,
   reply_size: Size,
   memory_room: Room,
   now: Moment,
 ) -> Collected {
   spec was = feed_of(old state, name)
+  spec start = max(was.acknowledged, after)
 
-  // The reply has the oldest updates that are owed, in order, and only those count as collected.
-  claim every at, shown in result.updates { shows(shown, state, name, was.acknowledged + 1 + at) }
+  // The reply has the oldest updates that are owed above `after`, in order. Only those count as
+  // collected, and only if every earlier one does.
+  claim every at, shown in result.updates { shows(shown, state, name, start + 1 + at) }
   claim state.feeds.row(name) is some(feed)
-    and feed.collected == max(was.collected, was.acknowledged + result.updates.size)
+    and feed.collected
+      == (if start <= was.collected {
+        max(was.collected, start + result.updates.size)
+      } else {
+        was.collected
+      })
     and result.last_update == feed.last
-    and result.updates.is_empty() == (feed.acknowledged == feed.last)
+    and result.updates.is_empty() == (start >= feed.last)
 
   claim is_mirrored(old state, state) and updates_are_dated(old state, state, now)
   claim additions_await_imports(old state, state)
@@ -73,32 +95,36 @@ fn next_page(
   may_publish = memory_room is :enough
   if may_publish { loans.end_expired(edit state, name, now) }
   spec ended = state
-  (fitting, room) = fit_owed(state, name, reply_size)
+  left_out = max(feed_of(state, name).acknowledged, after)
+  (fitting, room) = fit_owed(state, name, left_out, reply_size)
   var through = fitting
   is_suspended = updates.is_suspended(state, name, now)
-  if may_publish and through == feed_of(state, name).last and not is_suspended {
+  if may_publish and after <= through == feed_of(state, name).last and not is_suspended {
     release_additions(edit state, name, room, now)
     through = feed_of(state, name).last
   }
 
   proof ends_then_adds(old state, ended, state)
   feed = feed_of(state, name)
-  if through > feed.collected { state.feeds.put(name, Feed { ..feed, collected: through }) }
-  Collected {
-    updates: views(state, name, feed.acknowledged, through),
-    last_update: feed.last,
-    is_suspended,
+
+  // An acknowledgement covers every earlier update too, so the record can't pass one that the
+  // partner has skipped without ever being shown it.
+  if left_out <= feed.collected < through {
+    state.feeds.put(name, Feed { ..feed, collected: through })
   }
+
+  Collected { updates: views(state, name, left_out, through), last_update: feed.last, is_suspended }
 }
 
-// Returns the number of the last update that fits in a reply, and the room that's left. The first
-// always goes, or one that was too large would hold up every later removal.
-fn fit_owed(state: State, name: Str, reply_size: Size) -> (Int, Int) {
+// Returns the number of the last update that fits in a reply that starts above `after`, and the
+// room that's left. The first always goes, or one that was too large would hold up every later
+// removal.
+fn fit_owed(state: State, name: Str, after: Int, reply_size: Size) -> (Int, Int) {
   feed = feed_of(state, name)
   var room: Int = reply_size
-  for number in feed.acknowledged + 1..feed.last + 1 {
-    size = updates.read(state, name, number, update => max(update.stand_ins.size, 1))
-    if size > room and number > feed.acknowledged + 1 { return (number - 1, room) }
+  for previous in after..feed.last {
+    size = updates.read(state, name, previous + 1, update => max(update.stand_ins.size, 1))
+    if size > room and previous > after { return (previous, room) }
     room = max(room - size, 0)
   }
 
@@ -157,9 +183,10 @@ fn views(state: State, name: Str, after: Int, through: Int) -> List<UpdateView> 
   claim every at, shown in result { shows(shown, state, name, after + 1 + at) }
 
   var all = List<UpdateView>()
-  for number in after + 1..through + 1 {
-    invariant all.size == number - after - 1
+  for previous in after..through {
+    invariant all.size == previous - after
 
+    number = previous + 1
     all.push(updates.read(state, name, number, update => view(state, name, number, update)))
   }
 

@@ -1,7 +1,8 @@
-import server/scenarios { move_clock, wait }
+import server/scenarios { Reply, TestClient, kill, move_clock, start, wait }
 import ./scenes {
   acknowledge, add_partner, catch_up, change_list, collect, grant, lend, lend_buyers, numbered,
-  staff, summary, with_server, withdraw,
+  staff, summary, with_server, withdraw, collect_after, set_up_buyers, stand_in_of, status,
+  updates_in,
 }
 
 with scenarios
@@ -155,4 +156,189 @@ test "a partner's idempotency keys aren't kept, so they can't fill the memory" {
     _ = withdraw("ann")
     expect summary(catch_up(acme)) == "2 remove 1"
   })
+}
+
+// Acme has collected update 1, which adds Ann, Bo and Cy, and hasn't acknowledged it. Di consents
+// too, but isn't on the list.
+fn lend_unacknowledged(acknowledge_within: Duration = 24h) -> TestClient {
+  acme = add_partner("acme", acknowledge_within: acknowledge_within)
+  set_up_buyers(["ann", "bo", "cy"])
+  grant("acme", ["ann", "bo", "cy", "di"])
+  expect lend("acme", "spring").status() == 201
+  expect summary(collect(acme)) == "1 add 3"
+  acme
+}
+
+fn shown_in(reply: Reply) -> Text { summary(updates_in(reply)) }
+
+fn has_just(reply: Reply, number: Int, kind: Str, customer: Str) -> Bool {
+  shown_in(reply) == "{number} {kind} 1"
+    and stand_in_of(customer, "acme") == reply.text_at("updates.0.stand_ins.0")
+}
+
+test "collecting ahead shows a removal, acknowledges nothing and postpones no deadline" {
+  with_server(() => {
+    acme = lend_unacknowledged()
+    deadline = acme.get("/feed").text_at("acknowledge_by")
+    wait(1h)
+    withdrawal = withdraw("ann")
+
+    reply = collect_after(acme, 1)
+    expect has_just(reply, 2, "remove", "ann") and reply.int_at("last_update") == 2
+    expect collect_after(acme, 1).body == reply.body
+    feed = acme.get("/feed")
+    expect feed.int_at("acknowledged") == 0 and feed.text_at("acknowledge_by") == deadline
+    expect status(withdrawal) == "pending"
+
+    acknowledge(acme, 2)
+    expect status(withdrawal) == "complete"
+  })
+}
+
+test "collecting ahead brings new additions, which are the same without `after`" {
+  with_server(() => {
+    acme = lend_unacknowledged()
+    expect collect_after(acme, 1).body == `{"updates":[],"last_update":1,"is_suspended":false}`
+    _ = change_list("buyers", add: ["di"])
+    ahead = collect_after(acme, 1)
+    expect has_just(ahead, 2, "add", "di")
+
+    for body in ["", "\{}", `{"after":null}`, `{"after":0}`] {
+      reply = acme.post("/feed/collect", body)
+      expect shown_in(reply) == "1 add 3, 2 add 1"
+      expect reply.json_at("updates.1") == ahead.json_at("updates.0")
+    }
+  })
+}
+
+test "an `after` that's already acknowledged leaves nothing out" {
+  with_server(() => {
+    acme = lend_unacknowledged()
+    acknowledge(acme, 1)
+    _ = withdraw("ann")
+    for after in [0, 1] {
+      expect has_just(collect_after(acme, after), 2, "remove", "ann")
+    }
+  })
+}
+
+test "a suspended partner can collect ahead, and gets no additions" {
+  with_server(() => {
+    acme = lend_unacknowledged(acknowledge_within: 2s)
+    wait(2s)
+    _ = change_list("buyers", add: ["di"])
+    _ = withdraw("ann")
+    behind = collect_after(acme, 1)
+    expect has_just(behind, 2, "remove", "ann") and behind.json_at("is_suspended") == "true"
+
+    acknowledge(acme, 2)
+    caught_up = collect_after(acme, 2)
+    expect has_just(caught_up, 3, "add", "di") and caught_up.json_at("is_suspended") == "false"
+  })
+}
+
+test "an `after` that's negative or isn't a whole number is refused, and changes nothing" {
+  with_server(() => {
+    acme = lend_unacknowledged()
+    _ = change_list("buyers", add: ["di"])
+    for after in ["-1", "1.5", "0.1", `"1"`, `"9007199254740993"`, `""`, "true", "[1]", "\{}"] {
+      expect acme.post("/feed/collect", "\{\"after\":{after}}").status() == 400
+    }
+
+    expect acme.get("/feed").int_at("last_update") == 1
+    loan = staff().get("/partners/acme/loans/spring")
+    expect loan.int_at("sent") == 3 and loan.int_at("waiting") == 1
+  })
+}
+
+test "a collection ignores everything in its body but `after`" {
+  with_server(() => {
+    acme = lend_unacknowledged()
+    _ = withdraw("ann")
+    for body in [`{"limit":1}`, "null", "[1]", "1", "\{", "hello"] {
+      expect shown_in(acme.post("/feed/collect", body)) == "1 add 3, 2 remove 1"
+    }
+
+    for body in [`{"after":1,"limit":0,"limit":0}`, `{"after":1.0}`] {
+      expect shown_in(acme.post("/feed/collect", body)) == "2 remove 1"
+    }
+
+    expect shown_in(acme.post("/feed/collect", `{"after":1}`, :form)) == "2 remove 1"
+  })
+}
+
+test "a partner can't acknowledge an update that it skipped without being shown it" {
+  with_server(() => {
+    acme = lend_unacknowledged()
+    withdrawal = withdraw("ann")
+    _ = withdraw("bo")
+    _ = change_list("buyers", add: ["di"])
+    ahead = collect_after(acme, 2)
+    expect shown_in(ahead) == "3 remove 1, 4 add 1"
+    for through in 2..=4 {
+      expect acme.post("/feed/acknowledge", "\{\"through\":{through}}").status() == 409
+    }
+
+    expect status(withdrawal) == "pending"
+    again = updates_in(collect_after(acme, 1))
+    expect summary(again[..1]) == "2 remove 1" and again[1..] == updates_in(ahead)
+    acknowledge(acme, 4)
+    expect status(withdrawal) == "complete"
+  })
+}
+
+test "an `after` beyond the newest update shows nothing, and numbers no addition" {
+  with_server(() => {
+    acme = lend_unacknowledged()
+    _ = withdraw("ann")
+    _ = change_list("buyers", add: ["di"])
+    for after in [3, 99, Int.max_value()] {
+      expect collect_after(acme, after).body
+        == `{"updates":[],"last_update":2,"is_suspended":false}`
+    }
+
+    expect acme.post("/feed/acknowledge", `{"through":2}`).status() == 409
+    expect withdraw("di").text_at("status") == "complete"
+  })
+}
+
+test "a large loan is collected ahead, and acknowledged all at once after a restart" {
+  set_time_limit(120s)
+  with_server(() => {
+    acme = add_partner("acme", min_batch: 1_000, acknowledge_within: 24h)
+    set_up_buyers([])
+    customers = List.filled_by(25_000, i => "c{i + 1}")
+    for piece in customers.chunks(10_000) {
+      _ = change_list("buyers", add: copy piece)
+      grant("acme", copy piece)
+    }
+
+    _ = lend("acme", "spring")
+    wait(1s)
+    expect staff().get("/partners/acme/loans/spring").text_at("status") == "active"
+    expect shown_in(acme.post("/feed/collect", "\{}")) == "1 add 10000"
+    expect shown_in(collect_after(acme, 1)) == "2 add 10000"
+    expect shown_in(collect_after(acme, 2)) == "3 add 5000"
+    withdrawal = withdraw("c1")
+    expect has_just(collect_after(acme, 3), 4, "remove", "c1")
+
+    kill()
+    start([])
+    (oldest, ahead) = (acme.post("/feed/collect", "\{}"), collect_after(acme, 2))
+    expect shown_in(oldest) == "1 add 10000" and oldest.int_at("last_update") == 4
+    expect shown_in(ahead) == "3 add 5000, 4 remove 1" and ahead.int_at("last_update") == 4
+    acknowledge(acme, 4)
+    expect status(withdrawal) == "complete"
+    expect count_permitted(acme) == 24_999
+  })
+}
+
+fn count_permitted(partner: TestClient) -> Int {
+  var count = 0, from = ""
+  loop {
+    page = partner.get("/feed/campaigns/spring?limit=1000&from={from}")
+    count += page.int_at("items.size")
+    if page.json_at("next") == "null" { return count }
+    from = page.text_at("next")
+  }
 }

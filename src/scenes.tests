@@ -73,12 +73,12 @@ pub fn define_audience(name: Str, formula: Str) -> Reply {
   staff().post("/audiences", "\{\"name\":\"{name}\",\"formula\":{formula}}")
 }
 
-// Returns the partner's client. It has an hour to acknowledge each update.
-pub fn add_partner(name: Str, min_batch: Int = 1) -> TestClient {
+// Returns the partner's client.
+pub fn add_partner(name: Str, min_batch: Int = 1, acknowledge_within: Duration = 1h) -> TestClient {
   terms = json.object()
     .put("name", name)
     .put("min_batch", min_batch)
-    .put("acknowledge_within_seconds", 3_600)
+    .put("acknowledge_within_seconds", acknowledge_within.seconds())
   key = staff().post("/partners", terms.finish()).text_at("key")
   as_user(name).with_header("authorization", "Bearer {key}")
 }
@@ -201,9 +201,16 @@ pub fn stand_in_of(customer: Str, partner: Str) -> Text? {
 
 pub data Received is Json { number: Int, campaign: Text?, kind: Text, stand_ins: List<Text> }
 
+pub fn updates_in(reply: Reply) -> List<Received> {
+  json.try_decode<List<Received>>(reply.json_at("updates")) else panic("these aren't updates")
+}
+
 pub fn collect(partner: TestClient) -> List<Received> {
-  updates = partner.post("/feed/collect", "").json_at("updates")
-  json.try_decode<List<Received>>(updates) else panic("these aren't updates")
+  updates_in(partner.post("/feed/collect", ""))
+}
+
+pub fn collect_after(partner: TestClient, after: Int) -> Reply {
+  partner.post("/feed/collect", json.object().put("after", after).finish())
 }
 
 pub fn acknowledge(partner: TestClient, through: Int) {
