@@ -8,6 +8,7 @@ import ./scenes {
   acknowledge, add_list, add_partner, import_status, lend_keepers, load_night, members_of,
   cancel_import, apply_import, finish, catch_up, change_list, collect, define_audience, grant, lend,
   lend_buyers, load, now, open_import, staff, summary, with_server, withdraw, withdraw_as_of,
+  collect_after, updates_in, status,
 }
 
 with scenarios
@@ -37,6 +38,35 @@ test "withdrawals and acknowledgements at the same time lose no update" {
     removals = collect(acme)
     expect summary(removals) == "2 remove 1, 3 remove 1, 4 remove 1"
     expect removals.flat_map(update => update.stand_ins).sorted() == added
+  })
+}
+
+test "collections ahead that race a withdrawal and an acknowledgement agree on each update" {
+  set_time_limit(120s)
+  with_server(() => {
+    acme = lend_buyers("acme", ["ann"])
+    _ = collect(acme)
+    grant("acme", ["bo"])
+    _ = change_list("buyers", add: ["bo"])
+    (withdrawal, next, skipping, acknowledgement) = simulate(only: [], () => {
+      tasks.all(
+        () => withdraw("ann"),
+        () => updates_in(collect_after(acme, 1)),
+        () => updates_in(collect_after(acme, 2)),
+        () => acme.post("/feed/acknowledge", `{"through":3}`),
+      )
+    })
+
+    // Only the first of those collections can have shown update 2.
+    if acknowledgement.status() == 204 {
+      expect next.size == 2 and status(withdrawal) == "complete"
+    } else {
+      expect acknowledgement.status() == 409 and status(withdrawal) == "pending"
+    }
+
+    all = if acknowledgement.status() == 204 { copy next } else { copy collect(acme)[1..] }
+    expect summary(all) is "2 remove 1, 3 add 1" | "2 add 1, 3 remove 1"
+    for update in next + skipping { expect update == all[update.number - 2] }
   })
 }
 

@@ -8,7 +8,7 @@ import server/scenarios { TestClient, kill, move_clock, start, wait }
 import ./scenes {
   Received, acknowledge, add_list, add_partner, apply_import, cancel_import, load, members_of,
   open_import, change_list, collect, define_audience, grant_as_of, lend, now, numbered, pick,
-  recall, staff, stand_in_of, withdraw_as_of,
+  recall, staff, stand_in_of, withdraw_as_of, collect_after, updates_in,
 }
 import ./slow_server { reply_size, with_slow_server }
 
@@ -358,9 +358,20 @@ fn Model.notice_filled(edit self, company: Company) {
   }
 }
 
-fn Model.collect(edit self, company: Company) {
+// Usually it's the last update that the partner has, but it may be any number.
+fn Model.collect_ahead(edit self, company: Company, edit rng: random.Rng) {
+  borrower = @borrowers[Int(company)]
+  after = if rng.below(2) == 0 { borrower.collected } else { rng.below(borrower.updates.size + 3) }
+  @collect(company, after)
+}
+
+fn Model.collect(edit self, company: Company, after: Int? = none) {
   var borrower = copy @borrowers[Int(company)]
-  received = collect(borrower.client)
+  received = match after {
+    some(number) => updates_in(collect_after(borrower.client, number))
+    none => collect(borrower.client)
+  }
+
   for person in Person.all {
     if not borrower.stand_ins.has(person)
         and stand_in_of(@id(person), company.name) is some(stand_in) {
@@ -372,9 +383,11 @@ fn Model.collect(edit self, company: Company) {
   for campaign in Campaign.all {
     held = copy borrower.open.get(campaign) else continue
     waiting = Person.all.filter(it => @may_have(company, campaign, it) and not held.has(it))
-    size = largest_batch(waiting.size, company.min_batch, reply_size - size_of(borrower.owed()))
+    room = reply_size - size_of(borrower.owed_after(after))
+    size = largest_batch(waiting.size, company.min_batch, room)
     if is_behind or size == 0 or borrower.filling_since_minute.has(campaign) { continue }
-    if @is_memory_short or @is_applying() { continue }  // Each audience names both lists.
+    if @is_memory_short or @is_applying() { continue }      // Each audience names both lists.
+    if (after else 0) > borrower.updates.size { continue }  // The reply would leave it out.
 
     // If they don't all fit, the server chooses who goes.
     sent = received.first_where(it => it.number == borrower.updates.size + 1)?.stand_ins else []
@@ -384,7 +397,7 @@ fn Model.collect(edit self, company: Company) {
     borrower.open[campaign] = held + chosen
   }
 
-  var page = copy borrower.owed()
+  var page = borrower.owed_after(after)
   while size_of(page) > reply_size { _ = page.pop() }
   expect received == page.map(update => Received {
     number: update.number,
@@ -398,11 +411,21 @@ fn Model.collect(edit self, company: Company) {
     expect permitted == json.encode(borrower.disguise(held))
   }
 
-  borrower.collected = borrower.acknowledged + page.size
+  for update in page {
+    if update.number == borrower.collected + 1 { borrower.collected += 1 }
+  }
+
+  feed = borrower.client.get("/feed")
+  expect feed.int_at("acknowledged") == borrower.acknowledged
+  expect feed.int_at("last_update") == borrower.updates.size
   @borrowers[Int(company)] = borrower
 }
 
 fn Borrower.owed(self) -> [Expected] { @updates[@acknowledged..] }
+
+fn Borrower.owed_after(self, after: Int?) -> List<Expected> {
+  @owed().filter(update => update.number > (after else 0))
+}
 
 fn size_of(updates: [Expected]) -> Int {
   updates.sum(update => if update.kind is "end" | "clear" { 1 } else { update.people.size })
@@ -528,6 +551,7 @@ fn compare_with_model(seed: u64, has_imports: Bool) {
       model.set_memory_short(shortage_starts <= turn < shortage_starts + 15)
       if turn == recall_turn { model.recall(pick(edit rng, Company.all)) }
       model.act(edit rng)
+      if rng.below(6) == 0 { model.collect_ahead(pick(edit rng, Company.all), edit rng) }
       if has_imports and rng.below(2) == 0 { model.work_on_import(edit rng) }
       model.check_lists()
       model.check_promises()

@@ -4,7 +4,7 @@ import server/two_worlds
 import ./scenes {
   acknowledge, add_partner, apply_import, import_status, numbered, open_import, stand_in_of,
   catch_up, change_list, collect, grant, lend, lend_buyers, set_up_buyers, staff, summary,
-  with_server, withdraw,
+  with_server, withdraw, collect_after,
 }
 import ./slow_server { pause, with_slow_server }
 import ./state { Customer }
@@ -78,6 +78,7 @@ fn use_feed(partner: TestClient) {
   _ = partner.post("/feed/acknowledge", `{"through":2}`)
   acknowledge(partner, 1)
   _ = withdraw("bo")
+  for after in [-1, 3, 1] { _ = collect_after(partner, after) }
   _ = collect(partner)
   wait(2h)
   _ = collect(partner)

@@ -5,7 +5,8 @@ import random
 import server/scenarios { Reply, TestClient }
 import ./scenes {
   acknowledge, add_partner, back_up, change_list, collect, grant, lend, pick, recall, restore,
-  set_up_buyers, staff, stand_in_of, status, with_server, withdraw,
+  set_up_buyers, staff, stand_in_of, status, with_server, withdraw, collect_after, updates_in,
+  summary, lend_buyers, catch_up,
 }
 
 const customers: List<Text> = ["ann", "bo", "cy"]
@@ -141,5 +142,30 @@ test "whatever a restore loses, a recall puts the partners' copies right" (seed:
       partner.catch_up()
       partner.check_copy()
     }
+  })
+}
+
+test "an `after` from before a restore can hide a clear, but can't get it acknowledged"
+    with scenarios {
+  with_server(() => {
+    acme = lend_buyers("acme", ["ann"])
+    _ = catch_up(acme)
+    backup = back_up()
+    grant("acme", ["bo"])
+    _ = change_list("buyers", add: ["bo"])
+    expect summary(collect(acme)) == "2 add 1"
+    _ = change_list("buyers", remove: ["ann"])
+    expect summary(updates_in(collect_after(acme, 2))) == "3 remove 1"
+
+    restore(backup)
+    _ = recall("acme")
+    withdrawal = withdraw("bo")
+    _ = lend("acme", "summer")
+    expect summary(updates_in(collect_after(acme, 3))) == "4 add 1"
+    expect acme.post("/feed/acknowledge", `{"through":4}`).status() == 409
+    expect status(withdrawal) == "pending"
+
+    expect summary(catch_up(acme)) == "2 end 0, 3 clear 0, 4 add 1"
+    expect status(withdrawal) == "complete"
   })
 }
