@@ -67,6 +67,8 @@
 - An import's `loaded` counts a customer even if an edit has overruled that. Its `added` and `removed`
   count only what the import itself changed.
 - An acknowledged update is deleted, and isn't shown again.
+- An acknowledgement of over 10,000 updates is saved in parts, oldest first. If it's cut short, as by a
+  crash, the earlier parts stay acknowledged, and it can be sent again.
 - A partner's `idempotency-key` is ignored. Staff may send any number, and each takes some memory for
   a day.
 - If a reply can't hold every update, its `last_update` says that there's more.

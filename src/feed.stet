@@ -2,6 +2,7 @@
 import error
 import json { Json }
 import server/http { Request, Response }
+import server/saved_state { Tx }
 import server/verbs { Verbs }
 import ./access { AsPartner }
 import ./import_terms { additions_await_imports }
@@ -228,12 +229,31 @@ spec fn shows(shown: UpdateView, state: State, name: Str, number: Int) -> Bool {
 data Acknowledgement is Json { through: Size }
 
 fn acknowledge_updates(caller: AsPartner, request: Request, sent: Acknowledgement) -> Response {
+  reply_size = pace.current().reply_size
+  while next_part(feed_of(database.state(), caller.name), sent.through, reply_size) is some(part) {
+    database.change(caller.as_author(), (state, tx) => confirm_own(edit state, edit tx, part))
+  }
+
   database.write(request, caller.as_author(), (state, tx) => {
-    tx.allow_when_full()
-    name = access.partner_of(tx) else panic("only a partner gets here")
-    confirm(edit state, name, sent.through, tx.now)
+    confirm_own(edit state, edit tx, sent.through)
     http.empty(204)
   })
+}
+
+// A partner who collects ahead can confirm any number of updates at once, and withdrawals wait for
+// each change. So a change takes no more than a reply can hold. This is none for the last part.
+fn next_part(feed: Feed, through: Size, reply_size: Size) -> Size? {
+  // Nothing is confirmed that the partner didn't ask for, or by a request that's then refused.
+  claim if result is some(part) { part < through <= feed.collected }
+
+  if through > feed.collected or through - feed.acknowledged <= reply_size { return none }
+  feed.acknowledged + reply_size
+}
+
+fn confirm_own(edit state: State, edit tx: Tx, through: Size) {
+  tx.allow_when_full()
+  name = access.partner_of(tx) else panic("only a partner gets here")
+  confirm(edit state, name, through, tx.now)
 }
 
 pub fn confirm(edit state: State, name: Str, through: Size, now: Moment) {

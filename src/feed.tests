@@ -1,9 +1,11 @@
+import tasks
 import server/scenarios { Reply, TestClient, kill, move_clock, start, wait }
 import ./scenes {
   acknowledge, add_partner, catch_up, change_list, collect, grant, lend, lend_buyers, numbered,
   staff, summary, with_server, withdraw, collect_after, set_up_buyers, stand_in_of, status,
   updates_in,
 }
+import ./slow_server { with_slow_server }
 
 with scenarios
 
@@ -341,4 +343,47 @@ fn count_permitted(partner: TestClient) -> Int {
     if page.json_at("next") == "null" { return count }
     from = page.text_at("next")
   }
+}
+
+// Acme has collected ten updates, which is more than two of the slow server's replies can hold. The
+// last is the removal that this withdrawal awaits.
+fn collect_long_backlog() -> (TestClient, Reply) {
+  acme = lend_buyers("acme", ["ann"])
+  _ = collect(acme)
+  for last in [1, 3, 5, 7] {
+    _ = change_list("buyers", remove: ["ann"])
+    _ = change_list("buyers", add: ["ann"])
+    expect shown_in(collect_after(acme, last)) == "{last + 1} remove 1, {last + 2} add 1"
+  }
+
+  withdrawal = withdraw("ann")
+  expect shown_in(collect_after(acme, 9)) == "10 remove 1"
+  (acme, withdrawal)
+}
+
+test "a long acknowledgement is refused as a whole, and can be repeated whatever fails" {
+  set_time_limit(120s)
+  with_slow_server(() => {
+    (acme, withdrawal) = collect_long_backlog()
+    expect acme.post("/feed/acknowledge", `{"through":11}`).status() == 409
+    expect acme.get("/feed").int_at("acknowledged") == 0
+
+    reply = simulate(() => acme.post("/feed/acknowledge", `{"through":10}`))
+    acknowledged = acme.get("/feed").int_at("acknowledged")
+    expect acknowledged is 0 | 4 | 8 | 10
+    if reply.end is :status(204) { expect acknowledged == 10 }
+    expect status(withdrawal) == if acknowledged == 10 { "complete" } else { "pending" }
+
+    acknowledge(acme, 10)
+    expect status(withdrawal) == "complete" and collect(acme).is_empty()
+  })
+}
+
+test "long acknowledgements at the same time confirm no more than they name" {
+  set_time_limit(120s)
+  with_slow_server(() => {
+    (acme, withdrawal) = collect_long_backlog()
+    _ = simulate(only: [], () => tasks.all(() => acknowledge(acme, 9), () => acknowledge(acme, 6)))
+    expect summary(collect(acme)) == "10 remove 1" and status(withdrawal) == "pending"
+  })
 }

@@ -44,6 +44,10 @@ pub fn register(name: Str, min_batch: Int) -> web.Client {
   client_with(staff().post_json<Registered>("/partners", body).key)
 }
 
+pub fn collect(partner: web.Client, take body: json.Writer) -> List<Update> {
+  partner.post_json<Collected>("/feed/collect", body.finish()).updates
+}
+
 // Acknowledges the partner's updates until there are no more, and applies those of one campaign.
 pub fn catch_up(partner: web.Client, campaign: Str, edit held: Set<Text>) {
   while not take_page(partner, campaign, edit held).is_empty() {}
@@ -51,7 +55,7 @@ pub fn catch_up(partner: web.Client, campaign: Str, edit held: Set<Text>) {
 
 // Does the same with one reply, and returns its updates.
 pub fn take_page(partner: web.Client, campaign: Str, edit held: Set<Text>) -> List<Update> {
-  updates = partner.post_json<Collected>("/feed/collect", json.object().finish()).updates
+  updates = collect(partner, json.object())
   last = updates.last() else return []
   for update in updates {
     if update.kind == "clear" { held = Set() }
