@@ -87,6 +87,28 @@ fn next_page(
     and result.last_update == feed.last
     and result.updates.is_empty() == (start >= feed.last)
 
+  // Whatever `after` is, the partner gets no right to acknowledge an update that it wasn't shown,
+  // and isn't taken to have received an addition that the reply leaves out.
+  claim every number in was.collected + 1..feed_of(state, name).collected + 1 {
+    result.updates.get(number - start - 1)?.number == number
+  }
+
+  claim every number: Int {
+    if new_update(old state, state, (name, number))?.kind is some(:add) {
+      result.updates.get(number - start - 1)?.number == number
+    }
+  }
+
+  // Collecting acknowledges nothing, and changes no owed update or terms, which set the deadline.
+  claim feed_of(state, name).acknowledged == was.acknowledged
+  claim every key: (Text, Int) {
+    if (old state).updates.row(key) is some(update) {
+      identical(state.updates.row(key), some(update))
+    }
+  }
+
+  claim identical(state.partners, (old state).partners)
+
   claim is_mirrored(old state, state) and updates_are_dated(old state, state, now)
   claim additions_await_imports(old state, state)
   claim if feeds_have_no_gaps(old state) { additions_are_timely(old state, state, now) }
