@@ -35,6 +35,7 @@
   can only be acknowledged once they've been collected again, with none skipped.
 - An `after` beyond the partner's newest update gets no updates, and no additions are numbered for it.
 - A collection ignores everything in its body but `after`. A body that isn't a JSON object has none.
+  An `after` of 1.0 counts as 1, and one of 2^63 or more gets 400.
 - Removals go at once, however few they are. So one can single a customer out, and two partners who
   compare the removals that they got at one time can pair their stand-ins for that customer.
 - Stand-ins belong to a partner, and not to a campaign, and a new key doesn't change them. So a second

@@ -12,7 +12,8 @@ that must always hold, and the service's other rules and limits.
 `STAFF_TOKENS` lists the retailer's `name:token` pairs, with commas between them. The service listens
 on `HOST` and `PORT` (127.0.0.1:8080), and saves its data in the folder `DATA` (data). It keeps its
 rows in memory too. A million customers, each on one list and in one loan, took about 240 MB, and an
-import of a million newcomers took about 110 MB until it was done.
+import of a million newcomers took about 110 MB until it was done. Collecting a million additions ahead
+took about 215 MB more, and an update's memory is only free again once it's acknowledged.
 `STET_MEMORY` sets its limit, which should be at least 256M. Data stops growing at 70% of that, less
 up to 64 MB, and the rest is kept for removals. NOTES.md says what's refused then.
 
@@ -37,6 +38,29 @@ up to 64 MB, and the rest is kept for removals. NOTES.md says what's refused the
     call $acme /feed/collect '{}'                    # Update 2 removes one.
     call $acme /feed/acknowledge '{"through":2}'
     call $staff /withdrawals                         # It's complete.
+
+## Collecting a large loan
+
+A reply has up to 10,000 stand-ins. To get the next one before you've applied and acknowledged it, pass
+the `number` of its last update as `after`. Don't pass its `last_update`, which may be further on. With
+25,000 customers:
+
+    call $acme /feed/collect '{}'                    # Update 1 adds 10,000.
+    call $acme /feed/collect '{"after":1}'           # Update 2 adds 10,000 more.
+    call $acme /feed/collect '{"after":2}'           # Update 3 adds the last 5,000.
+    call $acme /feed/collect '{"after":3}'           # There are no updates.
+
+    # Keep asking while you apply those, in order.
+    call $acme /feed/collect '{"after":3}'           # Update 4 removes someone who has withdrawn.
+    call $acme /feed/acknowledge '{"through":4}'     # This confirms all four, once they're applied.
+
+Collecting acknowledges nothing. Each update's deadline runs from when it was made, so only collect as
+far ahead as you can apply in time.
+
+**Leave `after` out whenever you've nothing left to acknowledge,** and also if `last_update` is below
+your `after`, or an acknowledgement gets 409, `not_collected`. An `after` can skip an update that you
+were never shown, such as the `clear` that follows a restored backup, and you can't acknowledge past that
+until you've collected it. Once you're shown a `clear`, apply it before you acknowledge anything more.
 
 ## A night's import
 
@@ -95,7 +119,7 @@ before the withdrawal that arrives after it counts as newer.
 
 | Route | What it does |
 |-|-|
-| `POST /feed/collect` | Returns the oldest unacknowledged `updates`, with up to 10,000 stand-ins in all. Each has a `number`, `campaign`, `purpose`, `stand_ins` and a `kind`: `add`, `remove`, `end`, which removes everyone in that campaign, or `clear` (below) |
+| `POST /feed/collect` | Returns the oldest unacknowledged `updates`, with up to 10,000 stand-ins in all. It may have an `after`, and then leaves out those up to that number. An `after` that's negative or isn't a whole number gets 400. Each update has a `number`, `campaign`, `purpose`, `stand_ins` and a `kind`: `add`, `remove`, `end`, which removes everyone in that campaign, or `clear` (below) |
 | `POST /feed/acknowledge` | Confirms that every update `through` this number has been applied |
 | `GET /feed` | Shows the partner's terms, its deadline, and whether it's suspended |
 | `GET /feed/campaigns/:campaign` | Shows the permitted list as of `last_update`, to check or rebuild a copy. Afterward, apply the updates that follow the first page's `last_update` |
@@ -194,11 +218,17 @@ request's values, and sends the answer as JSON, is only tested:
   refusals, don't depend on the lists, audiences, consents or withdrawals, or on another partner's
   terms, loans or updates. This proof leaves out collecting, and the table of who is in which loan.
 - (7) A withdrawal is dated no earlier than its `as_of`, to the millisecond.
-- (8) A collection shows the oldest unacknowledged updates, at least one if there are any, and records
-  no others as collected. An acknowledgement is accepted exactly when it goes no further than that
-  record. That no other route moves the record is only tested.
+- (8) A collection shows the oldest unacknowledged updates above its `after`, at least one if there are
+  any, and records no others as collected, not even those that it skips. Each addition that it makes is
+  in its reply. An acknowledgement is accepted exactly when it goes no further than that record, and
+  the parts of a long one go no further than it does. That no other route moves the record is only
+  tested.
 - (9) A recall leaves its partner with no open loan, and with a new `clear` as its last update.
 - (11) An open import remembers each customer whom an edit to its list names, even if nothing changes.
+- (12) A collection acknowledges nothing, and changes neither a saved update's date nor the partner's
+  terms. Working out the deadline from those is only tested.
+- (13) Whatever its `after`, a collection shows each update with the number, campaign, kind and
+  stand-ins that were saved, which by (4) never change, and with its loan's purpose.
 
 **Checked on every change,** which saves nothing if it fails:
 - (3) Each addition has at least the minimum number of stand-ins.
@@ -209,7 +239,8 @@ request's values, and sends the answer as JSON, is only tested:
   loan ends on time, that a newer consent is accepted, and that a withdrawal awaits no more than it has
   to. A plain model of the spec is compared with the server on generated histories. Those have each
   kind of formula, old consents, full replies, loans that are filling or run out, recalls,
-  imports and restarts.
+  imports, restarts and collections with any `after`.
+- How `after` is read from the request, and that what it leaves out takes none of the reply's room.
 - That an import does finish, that its counts and the check of its sizes are right, that it remembers
   no edit that was refused or came earlier, that other loans go on meanwhile, and that it gives its
   memory back.

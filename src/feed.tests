@@ -243,7 +243,18 @@ test "an `after` that's negative or isn't a whole number is refused, and changes
   with_server(() => {
     acme = lend_unacknowledged()
     _ = change_list("buyers", add: ["di"])
-    for after in ["-1", "1.5", "0.1", `"1"`, `"9007199254740993"`, `""`, "true", "[1]", "\{}"] {
+    for after in [
+      "-1",
+      "1.5",
+      "0.1",
+      "9223372036854775808",
+      `"1"`,
+      `"9007199254740993"`,
+      `""`,
+      "true",
+      "[1]",
+      "\{}",
+    ] {
       expect acme.post("/feed/collect", "\{\"after\":{after}}").status() == 400
     }
 
