@@ -189,7 +189,7 @@ fn fill(edit state: State, key: LoanKey, loan: Loan, after: Str, now: Moment) {
       Loan {
         ..loan,
         stage: :filling(after: customers[rows_per_step - 1]),
-        next_step_at: some(soon(loan, now)),
+        next_step_at: some(min(soon(loan, now), loan.ends_at)),
       }
     },
   )

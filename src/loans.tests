@@ -4,6 +4,7 @@ import ./scenes {
   add_list, add_partner, catch_up, collect, lend_buyers, summary, change_list, define_audience,
   grant, lend, now, numbered, set_up_buyers, staff, with_server, withdraw,
 }
+import ./slow_server { with_slow_server }
 
 with scenarios
 
@@ -155,5 +156,14 @@ test "at most 1,000 loans are open, and one that ends makes room" {
     expect lend("acme", "fall").text_at("error") == "too_many_loans"
     _ = staff().post("/partners/acme/loans/spring/end", "")
     expect lend("acme", "fall").status() == 201
+  })
+}
+
+test "a loan that's still filling ends on time, though its next step would come later" {
+  with_slow_server(() => {
+    _ = lend_buyers("acme", ["ann", "bo", "cy"], lasts: 5m)
+    expect staff().get("/partners/acme/loans/spring").text_at("status") == "filling"
+    wait(6m)
+    expect staff().get("/partners/acme/loans/spring").text_at("status") == "ending"
   })
 }
