@@ -166,6 +166,10 @@ The numbers are those of the rules in NOTES.md. The proofs trust that the store 
 that sign-in names the right caller. They're about the calls that return, and start from an empty
 store, so nothing checks rows that an earlier version saved.
 
+The proofs go by what's saved. **It's only tested that a valid request is accepted, and saved as it was
+sent:** a list edit, a consent with its `as_of`, an import's customers, or the terms of a partner or a
+loan.
+
 **Proved for every route and background step:**
 - (1) Nobody is waiting for an open loan or on its permitted list unless they're in its audience, and
   consent to its partner and purpose.
@@ -178,26 +182,25 @@ store, so nothing checks rows that an earlier version saved.
   changes, and is kept until it's acknowledged.
 - (5) A saved withdrawal leaves no consent that it covers. It awaits each partner whose updates gave
   it the customer for a purpose that it covers, unless that partner has already acknowledged their
-  removal. Once a partner has applied what's awaited of it, its copy lacks the customer, unless a later
-  update adds them again. This makes the same assumption as (4).
-- (6) Each stand-in in an update is one that's worked out from that partner's own
-  secret, which never changes.
-- (7) Each saved consent is newer than every withdrawal that covers it. A consent that has been
-  withdrawn can't be brought back with the same `as_of`, even if the clock was set back. No
-  withdrawal is dated earlier than the change that saved it.
-- (8) Only the partner itself moves its feed on, and it only acknowledges updates that an earlier change
-  recorded as collected.
+  removal. Once a partner has applied what the withdrawal awaits, it no longer has the customer for
+  those purposes, unless a later update adds them again. This makes the same assumption as (4).
+- (6) Each stand-in in an update is worked out from that partner's own secret, which never changes.
+- (7) Each saved consent is dated later than every withdrawal that covers it. A withdrawal is never
+  dated before the change that saved it, or before a consent that it ends, even if the clock was set
+  back.
+- (8) Only a partner's own request records its updates as collected or acknowledged. An update is only
+  acknowledged if it was already recorded as collected.
 - (9) A saved withdrawal awaits every unacknowledged `clear`, unless it names another partner. A
   `clear` only goes out once each of its partner's loans has ended.
-- (10) Unless it's by an edit, a customer who changes on one of an open import's lists is, in the same
-  change, as loaded on all of them but those where they were edited. That only happens while it's
-  `applying`, and what was loaded can't change then. Nobody is sent from a loan whose audience names
-  one of those lists. A `remove` update only names those who, once the change is complete, aren't in
-  the audience or don't consent.
+- (10) An import changes each customer on all of its lists at once, except where an edit has won. It
+  only does that while it's `applying`. During that time, what was loaded can't change, and nobody is
+  sent from a loan whose audience names one of its lists.
+- (10) A `remove` update only names those who, once the change is complete, aren't in the audience or
+  don't consent.
 - (11) An open import remembers each edit that changes one of its lists, and from then on only staff
   change that customer's place on that list. A list is in at most one open import.
-- When an import becomes `done`, each of its lists is exactly what was loaded, but for the places that
-  it remembers as edited.
+- When an import becomes `done`, each of its lists is exactly what was loaded, except where an edit has
+  won.
 - Only staff change audiences, partners and consents, start a loan, or open, load, apply or cancel an
   import. Only they change lists, except that an import which they've applied makes them as loaded.
 
@@ -214,15 +217,16 @@ request's values, and sends the answer as JSON, is only tested:
   complete, unless it ended no consent and awaited nobody. Only a complete one has a `completed_at`.
 - (6) A collection's updates are the partner's own, with their stand-ins in sorted order. A page of a
   permitted list has only stand-ins from that list, in sorted order.
-- (6) A partner's status, its permitted list and the answer to its acknowledgement, with their
-  refusals, don't depend on the lists, audiences, consents or withdrawals, or on another partner's
-  terms, loans or updates. This proof leaves out collecting, and the table of who is in which loan.
+- (6) A partner's status, its permitted list and the answer to its acknowledgement are worked out from
+  just two things: its own terms, loans and updates, and the record of who is in which loan. That record
+  covers every partner, and this proof leaves out collecting, so the rest of their privacy is only
+  tested.
 - (7) A withdrawal is dated no earlier than its `as_of`, to the millisecond.
 - (8) A collection shows the oldest unacknowledged updates above its `after`, at least one if there are
-  any, and records no others as collected, not even those that it skips. Each addition that it makes is
-  in its reply. An acknowledgement is accepted exactly when it goes no further than that record, and
-  the parts of a long one go no further than it does. That no other route moves the record is only
-  tested.
+  any. Each addition that it makes is in its reply, and it records nothing as collected that it doesn't
+  show. That no other route records an update as collected is only tested.
+- (8) An acknowledgement is accepted exactly when every update `through` its number is recorded as
+  collected. A long one is saved in parts, and no part goes beyond that number.
 - (9) A recall leaves its partner with no open loan, and with a new `clear` as its last update.
 - (11) An open import remembers each customer whom an edit to its list names, even if nothing changes.
 - (12) A collection acknowledges nothing, and changes neither a saved update's date nor the partner's
@@ -251,7 +255,9 @@ request's values, and sends the answer as JSON, is only tested:
 - (6) That a stand-in is 128 bits of an HMAC, that each partner gets a different secret, and that
   sign-in keeps partners apart.
 - (2) That removals and recalls still reach a partner when memory is short, even if an import filled it.
-- (7) The limit on a withdrawal's `as_of`.
+- That only staff can end a loan early, recall a partner, or read what the staff's routes show.
+- (7) That sending a withdrawn consent again doesn't bring it back, since that depends on its `as_of`
+  being saved as it was sent. The limit on a withdrawal's `as_of` is only tested too.
 - (4, 9) A restore itself. src/restores.tests draws histories with backups, restores and recalls, and
   checks them against the partners' own copies.
 - Races, crashes, a failing disk, and the largest requests. slow/nightly.stet, which the gate doesn't
