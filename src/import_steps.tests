@@ -4,7 +4,7 @@ import server/scenarios { TestClient, move_clock, kill, start, stored_rows, wait
 import ./scenes {
   acknowledge, add_list, apply_import, cancel_import, catch_up, grant, import_status, change_list,
   numbered, collect, define_audience, finish, lend, lend_keepers, load, load_night, members_of,
-  open_import, staff, stand_in_of, status, summary, with_server, withdraw,
+  open_import, staff, stand_in_of, status, summary, told, with_server, withdraw,
 }
 
 import ./slow_server { pause, with_slow_server }
@@ -18,20 +18,6 @@ fn counts(name: Str) -> Text {
     .filled_by(shown.int_at("lists.size"), i => {
       (loaded, added) = (shown.int_at("lists.{i}.loaded"), shown.int_at("lists.{i}.added"))
       "{loaded} +{added} -{shown.int_at("lists.{i}.removed")}"
-    })
-    .join(", ")
-}
-
-// The updates that are owed, as in "2 remove ann from spring".
-fn told(acme: TestClient) -> Text {
-  collect(acme)
-    .map(update => {
-      who = ["ann", "bo", "cy", "di", "ed", "fay"].filter(customer => {
-        stand_in_of(customer, "acme") is some(stand_in) and update.stand_ins.has(stand_in)
-      })
-
-      expect who.size == update.stand_ins.size
-      "{update.number} {update.kind} {who.join(" ")} in {update.campaign else ""}"
     })
     .join(", ")
 }

@@ -3,6 +3,7 @@ import server/scenarios { stored_rows, wait }
 import ./scenes {
   add_list, apply_import, cancel_import, import_status, lend_keepers, load, load_night, members_of,
   open_import, catch_up, change_list, grant, lend_buyers, staff, summary, with_server, withdraw,
+  add_partner, define_audience, lend, set_up_buyers, told,
 }
 import ./slow_server { pause, with_slow_server }
 
@@ -79,5 +80,42 @@ test "an import that's applying waits for memory, while removals go on and win o
     simulate_memory_shortage(false)
     wait(10 * pause)
     expect import_status("night") == "done" and members_of("buyers") == "ed"
+  })
+}
+
+test "while memory is short, an edit only puts a customer into a loan if it takes them out of one" {
+  with_server(() => {
+    acme = add_partner("acme")
+    set_up_buyers(["ann", "bo", "cy", "ed"])
+    add_list("returns")
+    _ = change_list("returns", add: ["cy", "ed"])
+    grant("acme", ["ann", "bo", "cy", "di"])
+    _ = define_audience("keepers", `{"difference":[{"list":"buyers"},{"list":"returns"}]}`)
+    _ = define_audience("returns", `{"list":"returns"}`)
+    _ = lend("acme", "spring", "keepers")
+    _ = lend("acme", "back", "returns")
+    expect summary(catch_up(acme)) == "1 add 1, 2 add 2"
+
+    simulate_memory_shortage(true)
+    refused = staff().post("/lists/buyers/members", `{"add":["di"],"remove":["bo"]}`)
+    expect refused.status() == 507 and refused.text_at("error") == "memory"
+    expect refused.text_at("message").contains("Removals can be sent on their own")
+    expect members_of("buyers") == "ann bo cy ed" and acme.get("/feed").int_at("last_update") == 2
+
+    _ = change_list("buyers", remove: ["bo"])
+    expect told(acme) == "3 remove bo in spring"
+    _ = change_list("returns", add: ["ann", "zed"])
+    _ = change_list("returns", remove: ["cy"])
+    _ = change_list("returns", remove: ["ed"])
+    expect told(acme) == "3 remove bo in spring, 4 remove ann in spring, 5 remove cy in back"
+  })
+}
+
+test "while memory is short, a customer can't be taken off returns just to be lent" {
+  with_server(() => {
+    _ = lend_keepers()
+    simulate_memory_shortage(true)
+    expect staff().post("/lists/returns/members", `{"remove":["cy"]}`).status() == 507
+    expect members_of("returns") == "cy"
   })
 }

@@ -232,3 +232,17 @@ pub fn catch_up(partner: TestClient) -> List<Received> {
 pub fn summary(updates: [Received]) -> Text {
   updates.map(update => "{update.number} {update.kind} {update.stand_ins.size}").join(", ")
 }
+
+// The updates that are owed, as in "2 remove ann from spring".
+pub fn told(acme: TestClient) -> Text {
+  collect(acme)
+    .map(update => {
+      who = ["ann", "bo", "cy", "di", "ed", "fay"].filter(customer => {
+        stand_in_of(customer, "acme") is some(stand_in) and update.stand_ins.has(stand_in)
+      })
+
+      expect who.size == update.stand_ins.size
+      "{update.number} {update.kind} {who.join(" ")} in {update.campaign else ""}"
+    })
+    .join(", ")
+}

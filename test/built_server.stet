@@ -37,6 +37,16 @@ pub fn post(client: web.Client, path: Url, take body: json.Writer) {
   _ = client.post(path, :json(body.finish()))
 }
 
+// Returns false if there's no room.
+pub fn try_post(path: Url, take body: json.Writer) -> Bool {
+  request = web.Request { method: "POST", body: :json(body.finish()) }
+  match staff().send(path, request).status() {
+    some(200 | 201) => true
+    some(507) => false
+    else => panic("a write was neither saved nor refused for room")
+  }
+}
+
 // Returns the new partner's client.
 pub fn register(name: Str, min_batch: Int) -> web.Client {
   terms = json.object().put("name", name).put("min_batch", min_batch)

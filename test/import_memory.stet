@@ -3,22 +3,14 @@
 import exec
 import json
 import web
-import ./built_server { Withdrawal, catch_up, post, register, show_import, start, wait_until }
+import ./built_server {
+  Withdrawal, catch_up, post, register, show_import, start, try_post, wait_until,
+}
 
 const batch_size = 5_000
 
 fn customers(batch: Int) -> List<Text> {
   List.filled_by(batch_size, i => "{batch}-{i}".pad_start(128, 'c'))
-}
-
-// Returns false if there's no room.
-fn try_post(path: Url, take body: json.Writer) -> Bool {
-  request = web.Request { method: "POST", body: :json(body.finish()) }
-  match built_server.staff().send(path, request).status() {
-    some(200 | 201) => true
-    some(507) => false
-    else => panic("a write was neither saved nor refused for room")
-  }
 }
 
 fn try_open(name: Str, list: Str) -> Bool {
