@@ -111,24 +111,38 @@ fn Model.remove_the_ineligible(edit self) {
   }
 }
 
-fn Model.change(edit self, list: Source, people: List<Person>, is_adding: Bool) {
-  body = json.object().put(if is_adding { "add" } else { "remove" }, people.map(it => @id(it)))
+// Each open loan that each person may be in.
+fn Model.places(self) -> Set<(Person, Company, Campaign)> {
+  var places = Set<(Person, Company, Campaign)>()
+  for company in Company.all {
+    for campaign, _ in @borrowers[Int(company)].open {
+      for person in Person.all {
+        if @may_have(company, campaign, person) { places.add((person, company, campaign)) }
+      }
+    }
+  }
+
+  places
+}
+
+fn Model.change(edit self, list: Source, add: List<Person> = [], remove: List<Person> = []) {
+  body = json.object().put("add", add.map(it => @id(it))).put("remove", remove.map(it => @id(it)))
   status = staff().post("/lists/{list.name}/members", body.finish()).status()
-  members = copy @members
-  for person in people {
-    if is_adding { @members.add((list, person)) } else { @members.swap_remove((list, person)) }
-  }
+  (members, places) = (copy @members, @places())
+  for person in add { @members.add((list, person)) }
+  for person in remove { @members.swap_remove((list, person)) }
 
-  is_news_to_import = @night is some(night)
-    and night.lists.has(list)
-    and people.any(person => not night.edited.has((list, person)))
-  only_adds_data = if is_adding {
-    not @has_lent_the_ineligible()
-  } else {
-    is_news_to_import and @members == members
-  }
+  people = add + remove
+  (entered, left) = (@places().difference(places), places.difference(@places()))
+  only_lends_someone = entered.any(entry => not left.any(exit => exit.0 == entry.0))
+  only_adds = not add.is_empty() and not @has_lent_the_ineligible()
+  news_to_import = people.count(person => {
+    @night is some(night) and night.lists.has(list) and not night.edited.has((list, person))
+  })
 
-  is_refused = @is_memory_short and only_adds_data
+  // The simulated shortage is far more than a few megabytes.
+  mostly_adds = @members.size - members.size + entered.size + news_to_import > 3 * left.size
+  is_refused = @is_memory_short and (only_lends_someone or only_adds or mostly_adds)
   expect status == if is_refused { 507 } else { 200 }
   if is_refused {
     @members = members
@@ -484,7 +498,9 @@ fn Model.act(edit self, edit rng: random.Rng) {
 
   // The simulated shortage is too deep for a loan to end by itself, so no time passes in it.
   match rng.below(if @is_memory_short { 21 } else { 24 }) {
-    0..=3 => @change(list, people, is_adding: (rng.below(3) > 0) == (list is :buyers))
+    0..=2 if (rng.below(3) > 0) == (list is :buyers) => @change(list, add: people)
+    0..=2 => @change(list, remove: people)
+    3 => @change(list, add: Person.all.filter(it => not people.has(it)), remove: people)
     4 | 5 => @consent(people, company, purpose, @turns.size - 1)
     6 | 7 => @consent(people, company, purpose, rng.below(@turns.size))
     8 | 9 => @withdraw(
@@ -532,8 +548,8 @@ fn compare_with_model(seed: u64, has_imports: Bool) {
     }
 
     model.begin_turn()
-    model.change(:buyers, copy Person.all, is_adding: true)
-    model.change(:returns, [:cy], is_adding: true)
+    model.change(:buyers, add: copy Person.all)
+    model.change(:returns, add: [:cy])
     for company in Company.all {
       // A loan that's made before anyone consents has nobody to fill in.
       if rng.below(3) == 0 { model.all_consent(company) }

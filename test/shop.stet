@@ -31,6 +31,11 @@ pub fn named(prefix: Str, from: Int, to: Int) -> List<Text> {
   List.filled_by(to - from, i => "{prefix}{from + i}")
 }
 
+// These are as long as an identifier can be, so they fill the memory soonest.
+pub fn long_names(batch: Int, count: Size) -> List<Text> {
+  List.filled_by(count, i => "{batch}-{i}".pad_end(128, 's'))
+}
+
 // Acme's own copy of each campaign.
 pub data Acme { client: web.Client, held: Map<Text, Set<Text>> = Map() }
 
@@ -58,6 +63,12 @@ pub fn try_edit(list: Str, add: [Text] = [], remove: [Text] = []) -> Bool {
 
 pub fn add(list: Str, customers: [Text]) {
   for piece in customers.chunks(10_000) { check(try_edit(list, add: piece), "the list has room") }
+}
+
+// Adds strangers to a list that no audience names, until memory is short.
+pub fn fill_memory() {
+  var batch = 0
+  while try_edit("other", add: long_names(batch, 5_000)) { batch += 1 }
 }
 
 pub fn grant(customers: [Text]) {

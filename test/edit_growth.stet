@@ -1,0 +1,78 @@
+// Tries each way in which an edit that's let through while memory is short can still add data, for
+// as long as it's accepted. Real removals then have to reach the partner.
+import json
+import ./built_server { post, staff }
+import ./shop {
+  Acme, add, check, fill_memory, grant, kill, lend, long_names, named, stand_ins_of, try_edit,
+  try_lend, try_withdraw,
+}
+
+type Growth =
+  | strangers_beside_a_removal
+  | one_loan_for_many
+  | loans_that_are_stuck_filling
+  | strangers_that_an_import_remembers
+
+const movers = 60_000
+
+fn campaigns() -> List<Text> { named("spring-", 0, 20) }
+
+// Acme holds v0 to v2999 in each campaign.
+fn set_up(growth: Growth) -> Acme {
+  var acme = shop.open()
+  add("buyers", named("v", 0, 3_000))
+  grant(named("v", 0, 3_000))
+  lend(campaigns())
+  if growth is :one_loan_for_many | :loans_that_are_stuck_filling {
+    for list in ["returns", "buyers"] {
+      for piece in named("c", 0, movers).chunks(500) { add(list, piece) }
+    }
+
+    for piece in named("c", 0, movers).chunks(500) { grant(piece) }
+  }
+
+  if growth is :one_loan_for_many { lend(["back"], "returns") }
+  acme.catch_up()
+  match growth {
+    :loans_that_are_stuck_filling => for it in named("all-", 0, 20) { _ = try_lend(it, "everyone") }
+    :strangers_that_an_import_remembers => {
+      add("other", named("o", 0, 10_000))
+      post(staff(), "/imports", json.object().put("name", "night").put("lists", ["other"]))
+    }
+    else => {}
+  }
+
+  fill_memory()
+  acme
+}
+
+// Returns false if there's no room, or nobody left to edit.
+fn grow(growth: Growth, turn: Int) -> Bool {
+  next = named("c", turn * 200, (turn + 1) * 200)
+  match growth {
+    :strangers_beside_a_removal =>
+      turn < 1_999 and try_edit("buyers", add: long_names(turn, 499), remove: ["v{turn}"])
+    :one_loan_for_many => turn * 200 < movers and try_edit("returns", remove: next)
+    :loans_that_are_stuck_filling => turn * 200 < movers and try_edit("buyers", remove: next)
+    :strangers_that_an_import_remembers =>
+      try_edit("other", remove: long_names(-1 - turn, 199) + ["o{turn}"])
+  }
+}
+
+fn main() {
+  for growth in Growth.all {
+    server = shop.start(growth.name)
+    var acme = set_up(growth), turn = 0
+    while grow(growth, turn) { turn += 1 }
+
+    stand_ins = stand_ins_of(named("v", 1_999, 3_000))
+    for piece in named("v", 2_000, 3_000).chunks(200) {
+      check(try_edit("returns", add: piece), "a removal is accepted after {growth}")
+    }
+
+    check(try_withdraw("v1999"), "a withdrawal is accepted after {growth}")
+    acme.catch_up()
+    check(not acme.holds_any(campaigns(), stand_ins), "removals arrive after {growth}")
+    kill(server)
+  }
+}
