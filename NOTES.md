@@ -1,8 +1,9 @@
 # Notes
 
 ## Open questions about the spec
-- Should a collection be refused if its `after` skips an update that the partner was never shown? The
-  ticket doesn't say. For now it's answered like any other, and rule 8 is kept when it acknowledges.
+- Should an edit that takes a customer out of one loan and puts them into many always be accepted while
+  memory is short? Enough of those would leave no room for anyone's removal, so for now rule 14 comes
+  first, and they get 507 once memory is short by a few more megabytes. A withdrawal still works then.
 
 ## Rules that must always hold
 1. I'm only lent to a partner if I'm in the audience, and consent to that partner and that purpose.
@@ -21,6 +22,8 @@
 12. Collecting with `after` acknowledges nothing, and postpones no deadline.
 13. An update that we haven't acknowledged is the same each time that we're shown it, with or without
     `after`.
+14. However many customers were added, by whatever route, my removal still reaches the partner, and the
+    partner can confirm it.
 
 ## Other rules
 - A partner's "permitted list" is everyone who is in the audience and consents, less those who still
@@ -80,15 +83,19 @@
 - Lists, audiences, partners, loans, imports and withdrawals are never deleted. An audience's formula, a
   partner's terms and a loan's end can't be edited, and a campaign's name is used once per partner.
 - While memory is short, loans stop filling, no additions are sent, and a write that only adds data
-  gets 507. A list edit that adds customers is only taken if it removes someone from a partner.
-  Withdrawals, other removals, recalls, the ends of loans and the partners' feeds go on, unless they
-  use up the rest. Acknowledging a loan's end gives its memory back.
+  gets 507. Withdrawals, other removals, recalls, the ends of loans and the partners' feeds go on,
+  unless they use up the rest. Acknowledging a loan's end gives its memory back.
+- While memory is short, a list edit gets 507, and changes nothing, if it would put any customer into a
+  loan without taking that same customer out of one. A customer who waits for a batch counts as in the
+  loan. An edit with an `add` is also refused unless it removes someone from a partner.
+- Once memory is short by a few more megabytes, an edit also gets 507 if it adds more than three places
+  for each place in a loan that it takes away. Those are places in loans, on its list (less those that it
+  removes), and in an import's record of edits.
 - While memory is short, opening, loading and applying an import get 507, and cancelling works. One
   that's `applying` waits, with the removals that it has yet to make, until there's room or the service
   is given more. An import gives its memory back just after it's `done` or `cancelled`.
 - An import that's `loading` or `applying` remembers each customer whom an edit to its lists names, so
-  even a removal that changes nothing takes some memory. One that finds nobody on the list gets 507
-  once memory is short by a few more megabytes. Other removals go on.
+  even a removal that changes nothing takes some memory.
 - All staff tokens have the same rights.
 - A name has 1 to 64 lower-case letters, digits, hyphens or underscores. A customer's identifier has
   1 to 128 bytes, and is compared exactly.

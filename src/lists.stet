@@ -5,10 +5,10 @@ import server/http { Created, Reply, Request, Response, Staff }
 import server/verbs { Verbs }
 import ./formula { Members, names }
 import ./import_terms { edits_win, is_edited, is_importing, nobody_is_half_changed }
-import ./memory
+import ./memory { Room }
 import ./mirror { publishes }
 import ./paging { Page, Wanted }
-import ./placements
+import ./placements { is_eligible }
 import ./state { CustomerList, Customers, LoanKey, Name, PlacementKey, Places, State, database }
 import ./terms {
   is_misplaced, misplaces_nobody, removes_only_ineligible, stand_ins_are_hashed, updates_are_dated,
@@ -72,23 +72,65 @@ fn change_members(
   (room, reserve) = (memory.measure(), memory.measure_reserve())
   database.write(request, caller, (state, tx) => {
     list = error.found(state.lists.get(name))
-    (updates_before, members_before) = (state.updates.size(), state.members.size())
-    edited_before = state.edited.size()
-    apply(edit state, name, changes, tx.now)
-
-    // An open import remembers even a removal that finds nobody, so those could fill the memory.
-    only_adds_data = state.members.size() == members_before and state.edited.size() > edited_before
-    if changes.add.is_empty() and only_adds_data { reserve.check() }
+    before = copy state
+    apply(edit state, name, changes, room, tx.now)
 
     // Joining a list that an audience leaves out, such as those who returned an order, is a
     // removal.
-    is_removal = changes.add.is_empty() or state.updates.size() > updates_before
-    if is_removal { tx.allow_when_full() } else { room.check() }
+    is_removal = changes.add.is_empty() or state.updates.size() > before.updates.size()
+    if room is :short {
+      may_go =
+        is_removal and fits_reserve(before, state, name, changes.add + changes.remove, reserve)
+      if not may_go { fail no_room_for_additions() }
+    }
+
+    if is_removal { tx.allow_when_full() }
     http.json_of(200, view(state, name, list))
   })
 }
 
-fn apply(edit state: State, list: Str, changes: MemberChanges, now: Moment) {
+fn no_room_for_additions() -> error.Error {
+  error.with_client_message(
+    memory.no_room(),
+    "There's no room for what this edit adds. Removals can be sent on their own.",
+  )
+}
+
+// Taking a customer out of one loan may put them on a list, in another loan and in an import's
+// record.
+const rows_per_exit = 3
+
+// Whether this edit may use the memory that's kept for removals.
+fn fits_reserve(before: State, after: State, list: Str, customers: [Text], reserve: Room) -> Bool {
+  var entering = Set<Text>(), leaving = Set<Text>(), entries = 0, exits = 0
+  for key in loans_that_use(after, [list]) {
+    loan = after.loans.get(key) else panic("it has just been found")
+    for customer in Set.of(customers) {
+      match (
+        is_eligible(before, key.0, loan, customer),
+        is_eligible(after, key.0, loan, customer),
+      ) {
+        (false, true) => {
+          entering.add(customer)
+          entries += 1
+        }
+        (true, false) => {
+          leaving.add(customer)
+          exits += 1
+        }
+        else => {}
+      }
+    }
+  }
+
+  // Even a removal can add data, and so could fill the memory if there were little else to it.
+  new_rows = entries
+    + (after.members.size() - before.members.size())
+    + (after.edited.size() - before.edited.size())
+  leaving.has_all(entering) and (reserve is :enough or new_rows <= rows_per_exit * exits)
+}
+
+fn apply(edit state: State, list: Str, changes: MemberChanges, room: Room, now: Moment) {
   claim publishes(old state, state, :remove)
   claim stand_ins_are_hashed(old state, state) and updates_are_dated(old state, state, now)
   claim if succeeds { misplaces_nobody(old state, state) }
@@ -102,6 +144,7 @@ fn apply(edit state: State, list: Str, changes: MemberChanges, now: Moment) {
     }
   }
 
+  before = copy state
   loans = loans_that_use(state, [list])
   customers = changes.add + changes.remove
   edit_members(edit state.members, list, changes, now)
@@ -119,7 +162,11 @@ fn apply(edit state: State, list: Str, changes: MemberChanges, now: Moment) {
     }
   }
 
-  placements.reconcile_all(edit state, loans, customers, now)
+  // Someone who was already in the audience may not have been queued yet, as while a loan is
+  // filling. That can wait for room.
+  placements.reconcile_all(edit state, loans, customers, now, (loan, customer) => {
+    room is :enough or not placements.formula_of(before, loan).includes(before.members, customer)
+  })
 }
 
 fn edit_members(edit members: Members, list: Str, changes: MemberChanges, now: Moment) {

@@ -13,7 +13,7 @@ pub fn measure() -> Room {
   if config.has_memory_for_growth(working_room()) { :enough } else { :short }
 }
 
-// For data that a removal adds though it finds nobody. That may have an eighth of the working room.
+// For a list edit that removes little and adds more. Those may have an eighth of the working room.
 pub fn measure_reserve() -> Room {
   if config.has_memory_for_growth(working_room() * 7 / 8) { :enough } else { :short }
 }
@@ -23,9 +23,11 @@ fn working_room() -> Int { min(64 << 20, (runtime.read(:memory_limit) else 0) / 
 
 // Call this inside the change, so that a repeated request still gets its first reply.
 pub fn Room.check(self) {
-  if self is :short {
-    fail error.new(507, "What's left of the memory is kept for removals.", code: "memory")
-  }
+  if self is :short { fail no_room() }
+}
+
+pub fn no_room() -> error.Error {
+  error.new(507, "What's left of the memory is kept for removals.", code: "memory")
 }
 
 // A background step can't measure the memory, so the steps start again whenever it runs short or

@@ -21,9 +21,18 @@ pub fn is_eligible(state: State, partner: Str, loan: Loan, customer: Str) -> Boo
     and formula_of(state, loan).includes(state.members, customer)
 }
 
+pub fn anyone(_loan: Loan, _customer: Str) -> Bool { true }
+
 // Queues each of these customers who has become eligible, and takes out each who no longer is. If
-// the partner was sent any of those, their removal is published now.
-pub fn reconcile(edit state: State, loan_key: LoanKey, customers: [Text], now: Moment) {
+// the partner was sent any of those, their removal is published now. Whoever `may_queue` passes
+// over has to be looked at again by a later step.
+pub fn reconcile(
+  edit state: State,
+  loan_key: LoanKey,
+  customers: [Text],
+  now: Moment,
+  may_queue: fn(Loan, Str) -> Bool = anyone,
+) {
   claim publishes(old state, state, :remove) and misplaces_nobody(old state, state)
   claim stand_ins_are_hashed(old state, state) and updates_are_dated(old state, state, now)
   claim removes_only_ineligible(old state, state)
@@ -42,6 +51,7 @@ pub fn reconcile(edit state: State, loan_key: LoanKey, customers: [Text], now: M
 
     key = (customer, name, campaign)
     is_wanted = is_eligible(state, name, loan, customer)
+    if is_wanted and not may_queue(loan, customer) { continue }
     var placement = state.placements.get(key) else {
       if is_wanted {
         state.placements.insert(key, Placement {
@@ -83,7 +93,13 @@ const max_pairs = 10_000
 // For a route whose change may be that large. It takes under half a second on an ordinary machine.
 pub const large_change = http.Options { max_body: 8 << 20, cpu: 5s }
 
-pub fn reconcile_all(edit state: State, loans: [LoanKey], customers: [Text], now: Moment) {
+pub fn reconcile_all(
+  edit state: State,
+  loans: [LoanKey],
+  customers: [Text],
+  now: Moment,
+  may_queue: fn(Loan, Str) -> Bool = anyone,
+) {
   claim publishes(old state, state, :remove) and misplaces_nobody(old state, state)
   claim stand_ins_are_hashed(old state, state) and updates_are_dated(old state, state, now)
   claim removes_only_ineligible(old state, state)
@@ -105,7 +121,7 @@ pub fn reconcile_all(edit state: State, loans: [LoanKey], customers: [Text], now
     invariant publishes(old state, state, :remove) and misplaces_nobody(old state, state)
 
     spec earlier = state
-    reconcile(edit state, loan_key, customers, now)
+    reconcile(edit state, loan_key, customers, now, may_queue)
     proof publishes_again(old state, earlier, state, :remove)
   }
 }

@@ -13,24 +13,21 @@ type Growth =
   | loans_that_are_stuck_filling
   | strangers_that_an_import_remembers
 
-const movers = 60_000
+const movers = 28_000
 
 fn campaigns() -> List<Text> { named("spring-", 0, 20) }
 
-// Acme holds v0 to v2999 in each campaign.
+// Acme holds v0 to v1999 in each campaign.
 fn set_up(growth: Growth) -> Acme {
   var acme = shop.open()
-  add("buyers", named("v", 0, 3_000))
-  grant(named("v", 0, 3_000))
-  lend(campaigns())
+  add("buyers", named("v", 0, 2_000))
+  grant(named("v", 0, 2_000))
   if growth is :one_loan_for_many | :loans_that_are_stuck_filling {
-    for list in ["returns", "buyers"] {
-      for piece in named("c", 0, movers).chunks(500) { add(list, piece) }
-    }
-
-    for piece in named("c", 0, movers).chunks(500) { grant(piece) }
+    for list in ["returns", "buyers"] { add(list, named("c", 0, movers)) }
+    grant(named("c", 0, movers))
   }
 
+  lend(campaigns())
   if growth is :one_loan_for_many { lend(["back"], "returns") }
   acme.catch_up()
   match growth {
@@ -51,7 +48,7 @@ fn grow(growth: Growth, turn: Int) -> Bool {
   next = named("c", turn * 200, (turn + 1) * 200)
   match growth {
     :strangers_beside_a_removal =>
-      turn < 1_999 and try_edit("buyers", add: long_names(turn, 499), remove: ["v{turn}"])
+      turn < 1_499 and try_edit("buyers", add: long_names(turn, 499), remove: ["v{turn}"])
     :one_loan_for_many => turn * 200 < movers and try_edit("returns", remove: next)
     :loans_that_are_stuck_filling => turn * 200 < movers and try_edit("buyers", remove: next)
     :strangers_that_an_import_remembers =>
@@ -61,16 +58,16 @@ fn grow(growth: Growth, turn: Int) -> Bool {
 
 fn main() {
   for growth in Growth.all {
-    server = shop.start(growth.name)
+    server = shop.start(growth.name, "200M")
     var acme = set_up(growth), turn = 0
     while grow(growth, turn) { turn += 1 }
 
-    stand_ins = stand_ins_of(named("v", 1_999, 3_000))
-    for piece in named("v", 2_000, 3_000).chunks(200) {
+    stand_ins = stand_ins_of(named("v", 1_499, 2_000))
+    for piece in named("v", 1_500, 2_000).chunks(200) {
       check(try_edit("returns", add: piece), "a removal is accepted after {growth}")
     }
 
-    check(try_withdraw("v1999"), "a withdrawal is accepted after {growth}")
+    check(try_withdraw("v1499"), "a withdrawal is accepted after {growth}")
     acme.catch_up()
     check(not acme.holds_any(campaigns(), stand_ins), "removals arrive after {growth}")
     kill(server)

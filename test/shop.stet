@@ -8,11 +8,11 @@ import ./built_server { collect, post, register, staff, try_post, wait_until }
 data ListPart is Json { list: Text }
 data Loan is Json { status: Text }
 
-// Each name has a data folder of its own.
+// Each name has a data folder of its own, in DATA if that's set.
 pub fn start(name: Str, memory: Str = "256M") -> exec.Child {
   built_server.start(
     env: [
-      exec.Variable { name: "DATA", value: name },
+      exec.Variable { name: "DATA", value: "{Env.get("DATA") else "."}/{name}" },
       exec.Variable { name: "STET_MEMORY", value: memory },
       exec.Variable { name: "STET_CORES", value: "2" },
     ],

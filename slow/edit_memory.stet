@@ -1,8 +1,12 @@
 // Sends list edits that put customers into loans until one is refused. Real removals then have to
 // reach the partner. The numbered cases are those of the ticket about five faults.
+//
+// It takes over a minute, so the gate leaves it out. Run it as slow/nightly.stet says.
 import json { Json }
-import ./built_server { staff }
-import ./shop { Acme, add, check, grant, kill, lend, named, stand_ins_of, try_edit, try_withdraw }
+import /test/built_server { staff }
+import /test/shop {
+  Acme, add, check, grant, kill, lend, named, stand_ins_of, try_edit, try_withdraw,
+}
 
 data Sized is Json { name: Text, size: Int }
 data Lists is Json { items: List<Sized> }
