@@ -71,11 +71,12 @@
 - An import's `loaded` counts a customer even if an edit has overruled that. Its `added` and `removed`
   count only what the import itself changed.
 - An acknowledged update is deleted, and isn't shown again.
-- An acknowledgement of over 10,000 updates is saved in parts, oldest first. If it's cut short, as by a
-  crash, the earlier parts stay acknowledged, and it can be sent again.
+- An acknowledgement of more updates than a reply can have is saved in parts, oldest first. If it's cut
+  short, as by a crash, the earlier parts stay acknowledged, and it can be sent again.
 - A partner's `idempotency-key` is ignored. Staff may send any number, and each takes some memory for
   a day.
-- If a reply can't hold every update, its `last_update` says that there's more.
+- If a reply can't hold every update, its `last_update` says that there's more. While memory is short,
+  it has at most 500 updates.
 - Each recall makes a new `clear`, with the usual deadline, even for a suspended partner. It changes no
   consent, and no withdrawal that's already saved.
 - Looking a customer up shows only the holders that are on record, and not those who owe a `clear`.
@@ -83,8 +84,9 @@
 - Lists, audiences, partners, loans, imports and withdrawals are never deleted. An audience's formula, a
   partner's terms and a loan's end can't be edited, and a campaign's name is used once per partner.
 - While memory is short, loans stop filling, no additions are sent, and a write that only adds data
-  gets 507. Withdrawals, other removals, recalls, the ends of loans and the partners' feeds go on,
-  unless they use up the rest. Acknowledging a loan's end gives its memory back.
+  gets 507. Withdrawals, other removals, recalls and the ends of loans go on, unless they use up the
+  rest. Even then partners can collect and acknowledge, which frees the updates' memory. Acknowledging
+  a loan's end gives its memory back too.
 - While memory is short, a list edit gets 507, and changes nothing, if it would put any customer into a
   loan without taking that same customer out of one. A customer who waits for a batch counts as in the
   loan. An edit with an `add` is also refused unless it removes someone from a partner.

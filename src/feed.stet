@@ -119,7 +119,7 @@ fn next_page(
   if may_publish { loans.end_expired(edit state, name, now) }
   spec ended = state
   left_out = max(feed_of(state, name).acknowledged, after)
-  (fitting, room) = fit_owed(state, name, left_out, reply_size)
+  (fitting, room) = fit_owed(state, name, left_out, reply_size, memory_room.most_updates())
   var through = fitting
   is_suspended = updates.is_suspended(state, name, now)
   if may_publish and after <= through == feed_of(state, name).last and not is_suspended {
@@ -142,12 +142,19 @@ fn next_page(
 // Returns the number of the last update that fits in a reply that starts above `after`, and the
 // room that's left. The first always goes, or one that was too large would hold up every later
 // removal.
-fn fit_owed(state: State, name: Str, after: Int, reply_size: Size) -> (Int, Int) {
+fn fit_owed(
+  state: State,
+  name: Str,
+  after: Int,
+  reply_size: Size,
+  most_updates: Size,
+) -> (Int, Int) {
   feed = feed_of(state, name)
   var room: Int = reply_size
   for previous in after..feed.last {
     size = updates.read(state, name, previous + 1, update => max(update.stand_ins.size, 1))
-    if size > room and previous > after { return (previous, room) }
+    is_full = size > room or previous - after >= most_updates
+    if is_full and previous > after { return (previous, room) }
     room = max(room - size, 0)
   }
 
@@ -251,8 +258,8 @@ spec fn shows(shown: UpdateView, state: State, name: Str, number: Int) -> Bool {
 data Acknowledgement is Json { through: Size }
 
 fn acknowledge_updates(caller: AsPartner, request: Request, sent: Acknowledgement) -> Response {
-  reply_size = pace.current().reply_size
-  while next_part(feed_of(database.state(), caller.name), sent.through, reply_size) is some(part) {
+  part_size = min(pace.current().reply_size, memory.measure().most_updates())
+  while next_part(feed_of(database.state(), caller.name), sent.through, part_size) is some(part) {
     database.change(caller.as_author(), (state, tx) => confirm_own(edit state, edit tx, part))
   }
 
@@ -264,12 +271,12 @@ fn acknowledge_updates(caller: AsPartner, request: Request, sent: Acknowledgemen
 
 // A partner who collects ahead can confirm any number of updates at once, and withdrawals wait for
 // each change. So a change takes no more than a reply can hold. This is none for the last part.
-fn next_part(feed: Feed, through: Size, reply_size: Size) -> Size? {
+fn next_part(feed: Feed, through: Size, part_size: Size) -> Size? {
   // Nothing is confirmed that the partner didn't ask for, or by a request that's then refused.
   claim if result is some(part) { part < through <= feed.collected }
 
-  if through > feed.collected or through - feed.acknowledged <= reply_size { return none }
-  feed.acknowledged + reply_size
+  if through > feed.collected or through - feed.acknowledged <= part_size { return none }
+  feed.acknowledged + part_size
 }
 
 fn confirm_own(edit state: State, edit tx: Tx, through: Size) {

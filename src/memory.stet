@@ -30,6 +30,12 @@ pub fn no_room() -> error.Error {
   error.new(507, "What's left of the memory is kept for removals.", code: "memory")
 }
 
+// How many updates a request may show or delete. On a full server a request only gets about two
+// megabytes, and an update takes far more of that than a stand-in does.
+pub fn Room.most_updates(self) -> Size {
+  if self is :short { 500 } else { 10_000 }
+}
+
 // A background step can't measure the memory, so the steps start again whenever it runs short or
 // comes back.
 pub fn run_steps(steps: fn(Room)) {
