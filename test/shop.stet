@@ -94,6 +94,19 @@ pub fn try_withdraw(customer: Str) -> Bool {
   try_post("/withdrawals", json.object().put("customer", customer))
 }
 
+// Opens an import of one list, and loads these customers.
+pub fn load(name: Str, list: Str, customers: [Text]) {
+  post(staff(), "/imports", json.object().put("name", name).put("lists", [list]))
+  for piece in customers.chunks(10_000) {
+    body = json.object().put("list", list).put("customers", piece)
+    post(staff(), "/imports/{name}/customers", body)
+  }
+}
+
+pub fn try_apply(name: Str, list: Str, size: Int) -> Bool {
+  try_post("/imports/{name}/apply", json.object().object("sizes", json.object().put(list, size)))
+}
+
 // Collects, applies and acknowledges until a reply has no updates. Any refusal ends the script.
 pub fn Acme.catch_up(edit self) {
   loop {
