@@ -1,12 +1,19 @@
 // What applying an import does. The numbered cases are those of the ticket that brought imports.
 import json
+import random
+import settings
+import server/saved_state
 import server/scenarios { TestClient, move_clock, kill, start, stored_rows, wait }
+import server/store
 import ./scenes {
   acknowledge, add_list, apply_import, cancel_import, catch_up, grant, import_status, change_list,
   numbered, collect, define_audience, finish, lend, lend_keepers, load, load_night, members_of,
-  open_import, staff, stand_in_of, status, summary, told, with_server, withdraw,
+  open_import, staff, stand_in_of, status, pick, summary, told, with_server, withdraw,
 }
 
+import ./formula { Formula }
+import ./pace { Pace }
+import ./state { Audience, Counts, Feed, Loan, Partner, Status }
 import ./slow_server { pause, with_slow_server }
 
 with scenarios
@@ -274,4 +281,118 @@ test "an import takes more customers than an edit could, for as many loans" {
     expect catch_up(acme).map(update => (update.kind, update.stand_ins.size))
       == List.filled(11, ("remove", 1))
   })
+}
+
+// The simulated shortage is too deep for a step to save anything, so the rest take the steps on a
+// plain State.
+const people: List<Text> = ["ann", "bo", "cy", "di", "ed", "fay", "gus"]
+const sources: List<Text> = ["buyers", "returns", "visitors"]
+const epoch = Moment.epoch()
+
+fn audiences() -> List<(Text, Formula)> {
+  [
+    ("keepers", :difference(:list("buyers"), :list("returns"))),
+    ("known", :union([:list("buyers"), :list("visitors")])),
+    ("returns", :list("returns")),
+  ]
+}
+
+// Acme has a loan of each audience, and has been sent some of it. An import of the first two lists
+// has just been applied. Returns the lists as they should end up too.
+fn draw_import(edit rng: random.Rng) -> (State, Members) {
+  var state = State {}, wanted: Members = store.Table()
+  partner = Partner { min_batch: 1, acknowledge_within: 1h, key_hash: "", secret: [0; 32] }
+  state.partners.put("acme", partner)
+  state.feeds.put("acme", Feed {})
+  imported = copy sources[..2]
+  record = Import {
+    lists: Map.of(imported, list => (copy list, Counts {})),
+    stage: :comparing(lists: copy imported, after: ""),
+    secret: [u8(rng.below(256)); 32],
+  }
+
+  has_newcomers = rng.below(3) > 0
+  for person in people {
+    if rng.below(6) > 0 { state.consents.put((person, "acme", "ads"), epoch) }
+    for list in sources {
+      is_member = rng.below(3) > 0
+      is_loaded = imported.has(list) and (is_member or has_newcomers) and rng.below(2) == 0
+      is_edited = imported.has(list) and rng.below(8) == 0
+      if is_member { state.members.put((list, person), epoch) }
+      if is_loaded { state.loaded.put(("night", list, person), ()) }
+      if is_loaded and not is_member { enqueue(edit state.queued, "night", record.secret, person) }
+      if is_edited { state.edited.put(("night", list, person), ()) }
+      is_kept = is_edited or not imported.has(list)
+      if (is_kept and is_member) or (not is_kept and is_loaded) {
+        wanted.put((list, person), epoch)
+      }
+    }
+  }
+
+  for (name, formula) in audiences() {
+    state.audiences.put(name, Audience { formula })
+    loan = Loan {
+      audience: name,
+      purpose: "ads",
+      ends_at: epoch,
+      stage: :active,
+      next_step_at: none,
+    }
+
+    state.loans.put(("acme", name), loan)
+    placements.reconcile(edit state, ("acme", name), people, epoch)
+    placements.send(edit state, ("acme", name), rng.below(2 * people.size), epoch)
+  }
+
+  state.imports.put("night", record)
+  (state, wanted)
+}
+
+fn is_applying(state: State) -> Bool { state.imports.get("night")?.is_applying() == true }
+
+// Returns false if the import is done, or has to wait.
+fn try_step(edit state: State, room: Room) -> Bool {
+  if not is_applying(state) { return false }
+  var tx = saved_state.fake_tx("", epoch)
+  with settings.Given = settings.give(Pace { rows_per_step: 2 }) {
+    step(edit state, edit tx, "night", room) catch _ { return false }
+  }
+
+  true
+}
+
+fn placed(state: State, statuses: [Status]) -> Set<PlacementKey> {
+  rows = state.placements.all().to_list()
+  Set.of(rows.filter(row => statuses.has(row.1.status)).map(row => copy row.0))
+}
+
+fn eligible(state: State, members: Members) -> Set<PlacementKey> {
+  Set.of(audiences().flat_map(((name, formula)) => {
+    people
+      .filter(it => state.consents.has((it, "acme", "ads")) and formula.includes(members, it))
+      .map(it => (copy it, "acme", copy name))
+  }))
+}
+
+test "whenever memory runs short, an import makes every removal, and only the rest waits" (
+  seed: u64,
+) {
+  var rng = random.new(seed)
+  (drawn, wanted) = draw_import(edit rng)
+  var state = drawn
+  in_the_end = eligible(state, wanted)
+  stay_on_loan = placed(state, [:sent]).intersection(in_the_end)
+  for _ in 0..rng.below(16) { _ = try_step(edit state, pick(edit rng, Room.all)) }
+
+  (were_placed, members) = (placed(state, [:waiting, :sent]), copy state.members)
+  while try_step(edit state, :short) {}
+  expect placed(state, [:sent]) == stay_on_loan
+  expect were_placed.has_all(placed(state, [:waiting, :sent]))
+
+  adds_nothing = were_placed.has_all(in_the_end) and wanted.all().keys().all(it => members.has(it))
+  if adds_nothing { expect not is_applying(state) }
+
+  while try_step(edit state, :enough) {}
+  expect not is_applying(state) and state.members.all().keys() == wanted.all().keys()
+  expect placed(state, [:waiting, :sent]) == in_the_end and placed(state, [:sent]) == stay_on_loan
 }
