@@ -93,9 +93,13 @@
 - Once memory is short by a few more megabytes, an edit also gets 507 if it adds more than three places
   for each place in a loan that it takes away. Those are places in loans, on its list (less those that it
   removes), and in an import's record of edits.
-- While memory is short, opening, loading and applying an import get 507, and cancelling works. One
-  that's `applying` waits, with the removals that it has yet to make, until there's room or the service
-  is given more. An import gives its memory back just after it's `done` or `cancelled`.
+- While memory is short, opening, loading and applying an import get 507, and cancelling works. An
+  import gives its memory back just after it's `done` or `cancelled`.
+- While memory is short, an import that's `applying` still changes the lists of each customer who is on
+  loan, or who joins no list. So its `added` and `removed` can grow, and it finishes if it adds nothing.
+  Its removals only pause if other removals use up the rest, until partners acknowledge those.
+- The memory that an import's removals may need counts as used until it has made them. So applying a
+  large one can make memory short for a few seconds.
 - An import that's `loading` or `applying` remembers each customer whom an edit to its lists names, so
   even a removal that changes nothing takes some memory.
 - All staff tokens have the same rights.

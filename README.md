@@ -84,6 +84,18 @@ changes on all of its lists at once, and their removals go at that moment. Loans
 any of its lists get no additions until it's `done`. Changing a quarter of 200,000 buyers and their
 returns, for three partners, took about 12 seconds.
 
+**An import's removals don't wait for memory,** so `apply` first checks that they would fit, even if no
+partner acknowledged them. With what's already in use, or promised to other imports, they have to be
+within 70% of `STET_MEMORY`. It allows about 110 bytes for each member who leaves a list, and for each
+customer whose lists change, about 220 for each loan that has them and names one of those lists. Long
+names and identifiers add their lengths, and many small loans can double the latter. With 256M, a list
+of 300,000 in one loan could be emptied, and one of 400,000 couldn't. If they don't fit, or memory is
+already short, the reply is 507, and the import stays `loading`, to be cancelled or applied later.
+
+Its other changes may have to wait for room, while it stays `applying`. **To get it to finish,** restart
+the service with a larger `STET_MEMORY`. Or free some, by cancelling imports that are `loading`, having
+partners acknowledge what they owe, or ending loans, whose memory is free once that's acknowledged.
+
 ## Routes for staff
 
 | Route | What it does |
@@ -92,7 +104,7 @@ returns, for three partners, took about 12 seconds.
 | `POST /lists/:name/members`, `GET` the same | Takes customers to `add` and to `remove`, or shows them |
 | `POST /imports` | Opens one with a new `name`, for 1 to 20 `lists`. If one of those is in another that's `loading` or `applying`, the reply is 409, `busy` |
 | `POST /imports/:name/customers` | Loads up to 10,000 `customers` for one `list` of it. Calls add up, and a repeated customer counts once |
-| `POST /imports/:name/apply` | Replaces its lists, if `sizes` gives how many were loaded for each. Otherwise the reply is 409, `wrong_size`. A size of 0 empties a list |
+| `POST /imports/:name/apply` | Replaces its lists, if `sizes` gives how many were loaded for each. Otherwise the reply is 409, `wrong_size`. A size of 0 empties a list. It gets 507 if there's no room for its removals |
 | `POST /imports/:name/cancel` | Drops what was loaded. This and the two above get 409, `not_loading`, unless it's `loading` |
 | `GET /imports`, `GET /imports/:name` | Shows whether it's `loading`, `applying`, `done` or `cancelled`, and for each list how many were `loaded`, `added` and `removed` |
 | `POST /audiences`, `GET /audiences` | Defines one with a `name` and a `formula`, which is `{"list":name}`, or a `union`, an `intersection` or a `difference` of formulas |

@@ -1,6 +1,6 @@
 // The work of an import that's too much for one change. It queues the customers whom it has to
 // change, then changes them in an order that says nothing of their identifiers, and then forgets
-// what was loaded.
+// what was loaded. While memory is short, it makes its removals, and the rest waits.
 import server/jobs
 import server/saved_state { Tx }
 import ./formula { Members, names }
@@ -11,10 +11,10 @@ import ./import_terms {
 import ./lists
 import ./memory { Room }
 import ./mirror { publishes }
-import ./pace
+import ./pace { Pace }
 import ./placements
 import ./stand_ins { stand_in_for }
-import ./state { Import, ImportStage, PlacementKey, Queue, State, database }
+import ./state { Import, ImportStage, LoanKey, PlacementKey, Queue, QueueKey, State, database }
 import ./terms {
   is_misplaced, misplaces_nobody, removes_only_ineligible, stand_ins_are_hashed, updates_are_dated,
 }
@@ -30,16 +30,19 @@ pub fn take_steps() {
 }
 
 fn step(edit state: State, edit tx: Tx, name: Str, room: Room) {
-  // A step that fails is logged, and tried again.
-  is_open = state.imports.read(name, record => record.is_open()) == true
-  if is_open { room.check() } else { tx.allow_when_full() }
+  record = state.imports.get(name) else panic("a row that's due is there")
+  if not record.is_open() or (room is :short and record.may_owe_removals()) {
+    tx.allow_when_full()
+  } else {
+    room.check()  // A step that fails is logged, and tried again.
+  }
 
   spec before = state
-  advance(edit state, name, tx.now)
+  advance(edit state, name, room, tx.now)
   proof steps_keep_the_rules(before, state, name)
 }
 
-fn advance(edit state: State, name: Str, now: Moment) {
+fn advance(edit state: State, name: Str, room: Room, now: Moment) {
   claim publishes(old state, state, :remove) and removes_only_ineligible(old state, state)
   claim stand_ins_are_hashed(old state, state) and updates_are_dated(old state, state, now)
   claim if succeeds { misplaces_nobody(old state, state) }
@@ -52,7 +55,7 @@ fn advance(edit state: State, name: Str, now: Moment) {
     :comparing(left, after) => {
       record.stage = compare_some(edit state, name, record.secret, left, after)
     }
-    :changing => change_some(edit state, name, edit record, now)
+    :changing => change_some(edit state, name, edit record, room, now)
     :done | :cancelled => if not forget_some(edit state, name) { record.next_step_at = none }
   }
 
@@ -114,10 +117,13 @@ fn compare_some(
 }
 
 // Other changes wait for a step, so it takes fewer customers if they're on many lists or loans.
-const max_pairs = 5_000
+pub fn step_size(at: Pace, loan_count: Size, list_count: Size) -> Size {
+  min(at.rows_per_step, 5_000 / (loan_count + list_count))
+}
 
-// Changes the next customers on all of the lists, and only then looks at their loans.
-fn change_some(edit state: State, name: Str, edit record: Import, now: Moment) {
+// Changes the next customers on all of the lists, and only then looks at their loans. While memory
+// is short it puts nobody into a loan, and whoever that leaves out stays in the queue.
+fn change_some(edit state: State, name: Str, edit record: Import, room: Room, now: Moment) {
   claim publishes(old state, state, :remove)
   claim stand_ins_are_hashed(old state, state) and updates_are_dated(old state, state, now)
   claim if succeeds { misplaces_nobody(old state, state) }
@@ -139,8 +145,13 @@ fn change_some(edit state: State, name: Str, edit record: Import, now: Moment) {
 
   imported = record.lists.keys()
   loans = lists.loans_that_use(state, imported)
-  count = min(pace.current().rows_per_step, max_pairs / (loans.size + imported.size))
-  customers = dequeue(edit state.queued, name, count)
+  count = step_size(pace.current(), loans.size, imported.size)
+  keys = match room {
+    :enough => state.queued.all().under(name).limit(count).keys()
+    :short => next_to_remove(state, name, edit record, loans, count)
+  }
+
+  customers = keys.map(key => copy key.2)
   for done, list in imported {
     invariant replaces(old state, state.members, name, imported[..done], customers)
 
@@ -162,27 +173,43 @@ fn change_some(edit state: State, name: Str, edit record: Import, now: Moment) {
     }
   }
 
-  placements.reconcile_all(edit state, loans, customers, now)
+  placements.reconcile_all(edit state, loans, customers, now, (_, _) => room is :enough)
+  finished = keys.filter(((_, _, customer)) => {
+    room is :enough or not loans.any(key => placements.is_left_out(state, key, customer))
+  })
+
+  dequeue(edit state.queued, finished)
   if state.queued.count_under(name) == 0 { record.stage = :done }
 }
 
-fn dequeue(edit queued: Queue, name: Str, count: Int) -> List<Text> {
-  claim every key: (Text, Text, Text) {
-    queued.row(key) == (old queued).row(key) or (key.0 == name and result.has(key.2))
-  }
+// The next customers in the queue who can't wait for room, because they're on loan, or needn't,
+// because they join no list. Nobody is sent from these loans meanwhile, so one pass finds them all.
+fn next_to_remove(
+  state: State,
+  name: Str,
+  edit record: Import,
+  loans: [LoanKey],
+  count: Size,
+) -> List<QueueKey> {
+  from = record.removals_from else panic("the step would have waited")
+  var keys = state.queued.all().under(name).from((name, from)).limit(count + 1).keys()
+  record.removals_from = if keys.size > count { keys.pop()?.1 } else { none }
+  keys.filter(((_, _, customer)) => {
+    is_on_loan = loans.any(key => placements.status_in(state, key, customer) == :sent)
+    is_on_loan or not record.lists.any((list, _) => will_join(state, name, list, customer))
+  })
+}
 
-  keys = queued.all().under(name).limit(count).keys()
-  var customers = List<Text>()
-  for key in keys {
-    invariant every other: (Text, Text, Text) {
-      queued.row(other) == (old queued).row(other) or (other.0 == name and customers.has(other.2))
-    }
+fn will_join(state: State, name: Str, list: Str, customer: Str) -> Bool {
+  state.loaded.has((name, list, customer))
+    and not state.members.has((list, customer))
+    and not state.edited.has((name, list, customer))
+}
 
-    queued.remove(key)
-    customers.push(key.2)
-  }
+fn dequeue(edit queued: Queue, keys: [QueueKey]) {
+  claim every key: QueueKey { queued.row(key) == (old queued).row(key) or keys.has(key) }
 
-  customers
+  for key in keys { queued.remove(key) }
 }
 
 // These customers' places on these lists are now as loaded, unless they were edited. No others have

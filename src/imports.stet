@@ -4,9 +4,11 @@ import error
 import json { Json }
 import server/http { Created, Reply, Request, Response, Staff }
 import server/verbs { Verbs }
+import ./import_room
 import ./import_steps
 import ./import_terms { is_held_back }
 import ./memory
+import ./pace
 import ./paging { Page, Wanted }
 import ./placements
 import ./state { Counts, Customers, Import, Loan, Name, State, database }
@@ -19,7 +21,10 @@ pub fn add_routes(edit router: http.Router<Text>) {
     placements.large_change,
     group => group.write("POST /imports/:name/customers", add_customers),
   )
-  router.write("POST /imports/:name/apply", apply)
+  router.with(
+    http.Options { cpu: placements.large_change.cpu },
+    group => group.write("POST /imports/:name/apply", apply),
+  )
   router.write("POST /imports/:name/cancel", cancel)
   router.background(import_steps.take_steps)
 }
@@ -84,7 +89,9 @@ fn add_customers(caller: Staff<Text>, request: Request, name: Str, piece: Piece)
 data Meant is Json { sizes: Map<Text, Size> }
 
 fn apply(caller: Staff<Text>, request: Request, name: Str, meant: Meant) -> Response {
-  room = memory.measure()
+  current = pace.current()
+  needed = database.read(request, state => import_room.bytes_for_removals(state, name, current))
+  (room, promisable) = (memory.measure(), memory.measure_promisable())
   database.write(request, caller, (state, tx) => {
     room.check()
     var record = still_loading(state, name)
@@ -97,6 +104,14 @@ fn apply(caller: Staff<Text>, request: Request, name: Str, meant: Meant) -> Resp
       fail error.conflict("A size isn't what was loaded.", code: "wrong_size")
     }
 
+    if memory.promised(state) + needed > promisable {
+      fail error.with_client_message(
+        memory.no_room(),
+        "There's no room for this import's removals.",
+      )
+    }
+
+    record.removal_bytes = needed
     record.stage = :comparing(lists: record.lists.keys(), after: "")
     record.next_step_at = tx.now
     state.imports.put(name, record)

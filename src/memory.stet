@@ -5,17 +5,32 @@ import error
 import runtime
 import tasks
 import server/config
+import ./state { State, database }
 
 // A change can't measure the memory, so this is done just before it.
 pub type Room = enough | short
 
 pub fn measure() -> Room {
-  if config.has_memory_for_growth(working_room()) { :enough } else { :short }
+  if has_room(working_room()) { :enough } else { :short }
 }
 
 // For a list edit that removes little and adds more. Those may have an eighth of the working room.
 pub fn measure_reserve() -> Room {
-  if config.has_memory_for_growth(working_room() * 7 / 8) { :enough } else { :short }
+  if has_room(working_room() * 7 / 8) { :enough } else { :short }
+}
+
+fn has_room(bytes: Int) -> Bool {
+  config.has_memory_for_growth(bytes + promised(database.state()))
+}
+
+// The bytes that imports' removals may still need. Nothing else may grow into those.
+pub fn promised(state: State) -> Size { state.imports.sum_by(it => it.promised, "") }
+
+// The most that may be promised. That takes in the working room, and the store's own reserve is
+// then left for other removals.
+pub fn measure_promisable() -> Int {
+  limit = runtime.read(:memory_limit) else return Int.max_value()
+  limit / 100 * 70 - (runtime.read(:memory_long_lived) else panic("it's known if the limit is"))
 }
 
 // What the largest removal or collection needs while it runs, or what a small server can spare.
@@ -51,8 +66,7 @@ const second_of_filling = 256 << 20
 // Returns when the room is no longer as it was, or the task is canceled.
 fn wait_for_change(was: Room) {
   while measure() == was {
-    is_close =
-      was is :enough and not config.has_memory_for_growth(working_room() + second_of_filling)
+    is_close = was is :enough and not has_room(working_room() + second_of_filling)
     if tasks.sleep(if is_close { 10ms } else { 1s }) is not :woke { return }
   }
 }

@@ -21,6 +21,16 @@ pub fn is_eligible(state: State, partner: Str, loan: Loan, customer: Str) -> Boo
     and formula_of(state, loan).includes(state.members, customer)
 }
 
+pub fn status_in(state: State, loan_key: LoanKey, customer: Str) -> Status {
+  state.placements.read((customer, loan_key.0, loan_key.1), it => it.status) else :out
+}
+
+// Whether the loan may have this customer, but hasn't queued them.
+pub fn is_left_out(state: State, loan_key: LoanKey, customer: Str) -> Bool {
+  loan = state.loans.get(loan_key) else panic("the caller found this loan")
+  status_in(state, loan_key, customer) is :out and is_eligible(state, loan_key.0, loan, customer)
+}
+
 pub fn anyone(_loan: Loan, _customer: Str) -> Bool { true }
 
 // Queues each of these customers who has become eligible, and takes out each who no longer is. If

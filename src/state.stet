@@ -168,14 +168,25 @@ pub data Import {
   stage: ImportStage,
   secret: [u8; 32],  // This shuffles its queue.
   next_step_at: Moment? = none,
+  // While memory is short, its removals go ahead of the rest. This is the place in its queue that
+  // they go on from, or none once they've all been made.
+  removals_from: Text? = some(""),
+  removal_bytes: Size = 0,  // Until then, this much memory is promised to them.
 }
 
 pub fn Import.is_open(self) -> Bool { @stage is not (:done | :cancelled) }
 
 pub fn Import.is_applying(self) -> Bool { @stage is :comparing(_, _) | :changing }
 
-// `open` and `applying` find the import that a list is in.
-pub data ImportIndexes { open: store.Index<Text>, applying: store.Index<Text>, due: store.Due }
+pub fn Import.may_owe_removals(self) -> Bool { @is_applying() and @removals_from is not none }
+
+// `open` and `applying` find the import that a list is in. `promised` has one key, for one total.
+pub data ImportIndexes {
+  open: store.Index<Text>,
+  applying: store.Index<Text>,
+  due: store.Due,
+  promised: store.Index<Text>,
+}
 
 pub ImportIndexes is store.Indexes<Text, Import> {
   fn add_keys(edit self, _name: Text, record: Import) {
@@ -195,6 +206,7 @@ pub ImportIndexes is store.Indexes<Text, Import> {
     }
 
     @due.add(record.next_step_at)
+    if record.may_owe_removals() { @promised.add_amount("", record.removal_bytes) }
   }
 }
 
@@ -202,7 +214,8 @@ pub ImportIndexes is store.Indexes<Text, Import> {
 pub type Places = store.Table<(Text, Text, Text), ()>
 
 // The customers whom each import has yet to change, by import, place in its queue and customer.
-pub type Queue = store.Table<(Text, Text, Text), ()>
+pub type QueueKey = (Text, Text, Text)
+pub type Queue = store.Table<QueueKey, ()>
 
 pub type State {
   pub lists: store.Table<Text, CustomerList> = store.Table(),

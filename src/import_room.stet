@@ -1,0 +1,65 @@
+// Works out how much memory an import's removals may take, if no partner acknowledges any of them.
+// It's an estimate, and is usually about twice what they do take.
+import ./import_steps
+import ./lists
+import ./pace { Pace }
+import ./state { LoanKey, State }
+
+// These were measured on the built server, and leave out names and identifiers.
+const row_bytes = 100      // in the import's queue, or on a list
+const removal_bytes = 200  // for each stand-in in an update, and again for the update itself
+
+data Tally { bytes: Int = 0, customers: Int = 0, removals: Map<LoanKey, Int> }
+
+// This reads the whole of each list, so it's too long for a change.
+pub fn bytes_for_removals(state: State, name: Str, pace: Pace) -> Size {
+  record = state.imports.get(name) else return 0
+  if record.stage is not :loading { return 0 }
+  imported = record.lists.keys()
+  loans = lists.loans_that_use(state, imported)
+
+  var tally = Tally { removals: Map.of(loans, key => (copy key, 0)) }
+  for at, list in imported {
+    for row in state.members.all().under(list) {
+      customer = row.key().1
+      if state.loaded.has((name, list, customer)) { continue }
+      _ = tally.count(state, name, imported[..at], customer)
+      tally.bytes += row_bytes + customer.size
+    }
+
+    for row in state.loaded.all().under((name, list)) {
+      customer = row.key().2
+      if state.members.has((list, customer)) { continue }
+      is_placed = tally.count(state, name, imported[..at], customer)
+      if is_placed { tally.bytes += row_bytes + customer.size }
+    }
+  }
+
+  // Each step makes at most one update for each loan.
+  steps = tally.customers.ceil_div(import_steps.step_size(pace, loans.size, imported.size))
+  for (partner, campaign), count in tally.removals {
+    tally.bytes += (count + min(count, steps)) * (removal_bytes + partner.size + campaign.size)
+  }
+
+  tally.bytes
+}
+
+// Takes a customer who changes to be leaving each of their loans, unless an earlier list has
+// counted them. Returns whether they're in any.
+fn Tally.count(edit self, state: State, name: Str, earlier: [Text], customer: Str) -> Bool {
+  is_new = earlier.all(list => {
+    state.loaded.has((name, list, customer)) == state.members.has((list, customer))
+  })
+
+  if is_new { @customers += 1 }
+  var is_placed = false
+  for row in state.placements.all().under(customer) {
+    if row.value().status is :out { continue }
+    (_, partner, campaign) = row.key()
+    edit count = @removals.get((partner, campaign)) else continue
+    if is_new { count += 1 }
+    is_placed = true
+  }
+
+  is_placed
+}
