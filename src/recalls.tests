@@ -1,10 +1,11 @@
 import runtime
 import tasks
 import time
-import server/scenarios { kill, move_clock, start }
+import server/scenarios { kill, move_clock, start, wait }
 import ./scenes {
   acknowledge, add_partner, back_up, catch_up, change_list, collect, lend, lend_ann_and_bo, now,
-  recall, restore, staff, status, summary, with_server, withdraw,
+  recall, restore, staff, status, summary, with_server, withdraw, collect_after, grant, lend_buyers,
+  set_up_buyers, stand_in_of, updates_in,
 }
 
 with scenarios
@@ -117,5 +118,63 @@ test "a recall that races a withdrawal, a loan and a collection is never split" 
     }
 
     if is_pending { expect withdrawal.int_at("partners.0.update") == clear }
+  })
+}
+
+test "after a restore and a recall, the backup's unacknowledged addition names nobody" {
+  with_server(() => {
+    acme = lend_buyers("acme", ["ann", "bo"])
+    expect summary(collect(acme)) == "1 add 2"
+    backup = back_up()
+    acknowledge(acme, 1)
+    _ = withdraw("ann")
+    expect summary(catch_up(acme)) == "2 remove 1"
+
+    restore(backup)
+    _ = recall("acme")
+    withdrawal = withdraw("ann")
+    expect status(withdrawal) == "pending" and withdrawal.int_at("partners.0.update") == 3
+    first = acme.post("/feed/collect", "")
+    expect first.json_at("updates.0")
+      == `{"number":1,"campaign":"spring","purpose":"ads","kind":"add","stand_ins":[]}`
+    expect summary(updates_in(first)) == "1 add 0, 2 end 0, 3 clear 0"
+
+    expect lend("acme", "summer").text_at("status") == "active"
+    second = collect(acme)
+    expect second[..3] == updates_in(first) and summary(second[3..]) == "4 add 1"
+    expect stand_in_of("bo", "acme") == second[3].stand_ins[0]
+    acknowledge(acme, 4)
+    expect status(withdrawal) == "complete"
+  })
+}
+
+test "a recalled partner gets its clear in the first reply, and another's additions stay" {
+  set_time_limit(120s)
+  with_server(() => {
+    (acme, bolt) = (add_partner("acme"), add_partner("bolt"))
+    set_up_buyers([])
+    for piece in List.filled_by(25_000, i => "c{i + 1}").chunks(10_000) {
+      _ = change_list("buyers", add: copy piece)
+      for name in ["acme", "bolt"] { grant(name, copy piece) }
+    }
+
+    for name in ["acme", "bolt"] { _ = lend(name, "spring") }
+    wait(1s)
+    bolts_first = collect(bolt)
+    for partner in [acme, bolt] {
+      received = [0, 1, 2].flat_map(after => updates_in(collect_after(partner, after)))
+      expect summary(received) == "1 add 10000, 2 add 10000, 3 add 5000"
+    }
+
+    deadline = acme.get("/feed").text_at("acknowledge_by")
+    wait(1m)
+    _ = recall("acme")
+    kill()
+    start([])
+    expect acme.get("/feed").text_at("acknowledge_by") == deadline
+    for name in ["acme", "bolt"] { expect stand_in_of("c1", name) is not none }
+    expect summary(collect(acme)) == "1 add 0, 2 add 0, 3 add 0, 4 end 0, 5 clear 0"
+    expect summary(updates_in(collect_after(acme, 1))) == "2 add 0, 3 add 0, 4 end 0, 5 clear 0"
+    expect collect(bolt) == bolts_first
   })
 }
