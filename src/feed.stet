@@ -17,8 +17,8 @@ import ./paging { Wanted }
 import ./placements
 import ./state { Feed, Kind, PlacementKey, State, Status, Update, database }
 import ./terms {
-  additions_are_timely, feeds_have_no_gaps, misplaces_nobody, stand_ins_are_hashed,
-  updates_are_dated,
+  additions_are_timely, feeds_have_no_gaps, misplaces_nobody, precedes_a_clear,
+  stand_ins_are_hashed, updates_are_dated,
 }
 import ./updates { feed_of }
 
@@ -86,6 +86,13 @@ fn next_page(
       })
     and result.last_update == feed.last
     and result.updates.is_empty() == (start >= feed.last)
+
+  // Nobody is named in an addition from before a recall.
+  claim every shown in result.updates {
+    if shown.kind is :add and precedes_a_clear(old state, name, shown.number) {
+      shown.stand_ins.is_empty()
+    }
+  }
 
   // Whatever `after` is, the partner gets no right to acknowledge an update that it wasn't shown,
   // and isn't taken to have received an addition that the reply leaves out.
@@ -237,7 +244,8 @@ fn view(state: State, name: Str, number: Int, update: Update) -> UpdateView {
   }
 }
 
-// It's this partner's own update, with all of its stand-ins and nothing else, in sorted order.
+// It's this partner's own update, with all of its stand-ins and nothing else, in sorted order. Only
+// an addition from before a recall has none.
 spec fn shows(shown: UpdateView, state: State, name: Str, number: Int) -> Bool {
   update = state.updates.row((name, number)) else return false
   shown.number == number
@@ -251,7 +259,9 @@ spec fn shows(shown: UpdateView, state: State, name: Str, number: Int) -> Bool {
     and shown.kind == update.kind
     and shown.stand_ins.is_sorted()
     and every stand_in: Text {
-      shown.stand_ins.has(stand_in) == update.stand_ins.has(stand_in)
+      shown.stand_ins.has(stand_in)
+        == (update.stand_ins.has(stand_in)
+          and not (update.kind is :add and precedes_a_clear(state, name, number)))
     }
 }
 

@@ -244,6 +244,10 @@ fn Model.recall(edit self, company: Company) {
   expect recall(company.name).status() == 200
   edit borrower = @borrowers[Int(company)]
   for campaign in Campaign.all { borrower.end(campaign, @minute) }
+  for edit update in borrower.updates {
+    if update.kind == "add" { update.people = [] }
+  }
+
   borrower.announce(none, "clear", [], @minute)
 }
 

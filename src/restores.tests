@@ -17,6 +17,7 @@ data Partner {
   client: TestClient,
   stand_ins: Map<Text, Text> = Map(),  // by customer
   applied: Int = 0,
+  recalled_at: Int = 0,  // the number of its latest clear, unless a restore has lost that
   held: Set<(Text, Text)> = Set(),  // campaigns and stand-ins
   // The withdrawals that cover this partner, by customer, until they consent again.
   withdrawals: Map<Text, Reply> = Map(),
@@ -25,6 +26,12 @@ data Partner {
 // Handles up to this many of a reply's updates, and returns the number of the last.
 fn Partner.apply_updates(edit self, most: Size = 99) -> Int? {
   reply = collect(@client)
+  for update in reply {
+    if update.kind == "add" {
+      expect update.stand_ins.is_empty() == (update.number < @recalled_at)
+    }
+  }
+
   updates = reply.first_items(most)
   for update in updates {
     if update.number <= @applied and update.kind != "clear" { continue }
@@ -129,9 +136,10 @@ test "whatever a restore loses, a recall puts the partners' copies right" (seed:
     // The second restore loses a recall too.
     for _ in 0..2 {
       restore(backup)
+      for edit partner in partners { partner.recalled_at = 0 }
       for _ in 0..rng.below(4) { act(edit partners, edit rng) }
       for edit partner in partners {
-        _ = recall(partner.name)
+        partner.recalled_at = recall(partner.name).int_at("last_update")
         partner.withdrawals = Map()
       }
 

@@ -167,6 +167,14 @@ pub spec fn covers_every_clear(state: State, scope: Scope, awaited: Map<Text, In
   }
 }
 
+// A clear can't be acknowledged before the updates that it follows, so it's kept as long as they
+// are.
+pub spec fn precedes_a_clear(state: State, name: Str, number: Int) -> Bool {
+  any later: Int {
+    later > number and state.updates.row((name, later))?.kind is some(:clear)
+  }
+}
+
 pub spec fn withdrawals_await_holders(before: State, after: State) -> Bool {
   every id: Text {
     if before.withdrawals.row(id) is none and after.withdrawals.row(id) is some(withdrawal) {
