@@ -21,9 +21,10 @@
 11. An edit made to my place on a list after an import was opened is never undone by that import.
 12. Collecting with `after` acknowledges nothing, and postpones no deadline.
 13. An update that we haven't acknowledged is the same each time that we're shown it, with or without
-    `after`.
+    `after`. The one exception is rule 15.
 14. However many customers were added, by whatever route, my removal still reaches the partner, and the
     partner can confirm it.
+15. Once a partner is recalled, it's never shown me in an addition from before the recall.
 
 ## Other rules
 - A partner's "permitted list" is everyone who is in the audience and consents, less those who still
@@ -32,8 +33,8 @@
   was agreed with it, whether or not it has collected it.
 - A partner has "received" a customer once a reply with that addition has been made, even if the reply
   is lost. A partner who asks again gets the same updates, so it can see an addition whose customer has
-  since withdrawn. The removal follows it. If the unacknowledged updates fill a reply, that removal is
-  only shown once they're acknowledged, or left out by `after`.
+  since withdrawn, unless it has been recalled. The removal follows it. If the unacknowledged updates
+  fill a reply, that removal is only shown once they're acknowledged, or left out by `after`.
 - A reply whose `after` skips an update that was never shown doesn't count as collected. Its updates
   can only be acknowledged once they've been collected again, with none skipped.
 - An `after` beyond the partner's newest update gets no updates, and no additions are numbered for it.
@@ -71,12 +72,13 @@
 - An import's `loaded` counts a customer even if an edit has overruled that. Its `added` and `removed`
   count only what the import itself changed.
 - An acknowledged update is deleted, and isn't shown again.
-- An acknowledgement of more updates than a reply can have is saved in parts, oldest first. If it's cut
-  short, as by a crash, the earlier parts stay acknowledged, and it can be sent again.
+- An acknowledgement of over 10,000 updates, or 500 while memory is short, is saved in parts, oldest
+  first. If it's cut short, as by a crash, the earlier parts stay acknowledged, and it can be sent again.
 - A partner's `idempotency-key` is ignored. Staff may send any number, and each takes some memory for
   a day.
 - If a reply can't hold every update, its `last_update` says that there's more. While memory is short,
-  it has at most 500 updates.
+  it has at most 500 updates. Otherwise it has at most 50,000 that were already owed, which only
+  additions from before a recall can reach. Any more might not fit in memory (rule 14).
 - Each recall makes a new `clear`, with the usual deadline, even for a suspended partner. It changes no
   consent, and no withdrawal that's already saved.
 - Looking a customer up shows only the holders that are on record, and not those who owe a `clear`.

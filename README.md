@@ -131,7 +131,7 @@ before the withdrawal that arrives after it counts as newer.
 
 | Route | What it does |
 |-|-|
-| `POST /feed/collect` | Returns the oldest unacknowledged `updates`, with up to 10,000 stand-ins in all. It may have an `after`, and then leaves out those up to that number. An `after` that's negative or isn't a whole number gets 400. Each update has a `number`, `campaign`, `purpose`, `stand_ins` and a `kind`: `add`, `remove`, `end`, which removes everyone in that campaign, or `clear` (below) |
+| `POST /feed/collect` | Returns the oldest unacknowledged `updates`, with up to 10,000 stand-ins in all, and fewer updates while memory is short. It may have an `after`, and then leaves out those up to that number. An `after` that's negative or isn't a whole number gets 400. Each update has a `number`, `campaign`, `purpose`, `stand_ins` and a `kind`: `add`, `remove`, `end`, which removes everyone in that campaign, or `clear` (below) |
 | `POST /feed/acknowledge` | Confirms that every update `through` this number has been applied |
 | `GET /feed` | Shows the partner's terms, its deadline, and whether it's suspended |
 | `GET /feed/campaigns/:campaign` | Shows the permitted list as of `last_update`, to check or rebuild a copy. Afterward, apply the updates that follow the first page's `last_update` |
@@ -143,6 +143,11 @@ A `clear` has a null `campaign` and `purpose`, and no stand-ins. It means: drop 
 campaign, even one that the service no longer knows. **Apply a `clear` whatever its number, and count
 on from there,** since numbers are used again after a backup is restored. For the same reason,
 acknowledge the last number in the reply that you've just handled, and not the highest that you've seen.
+
+After a recall, each earlier `add` that you haven't acknowledged is shown with empty `stand_ins`, and
+takes none of the reply's room. The rest of it stays, and so does its deadline. You still count as
+holding those customers until you acknowledge their removal or their loan's `end`. So a `remove` before
+the `clear` may name someone whom you don't have.
 
 A route that lists rows takes `?limit=` (up to 1,000) and `?from=`, which is the previous page's
 `next`. An error is `{"error":code,"message":text}`. A write by staff may carry an

@@ -137,6 +137,10 @@ fn next_page(
   proof ends_then_adds(old state, ended, state)
   feed = feed_of(state, name)
 
+  prove every number: Int {
+    if precedes_a_clear(old state, name, number) { precedes_a_clear(state, name, number) }
+  }
+
   // An acknowledgement covers every earlier update too, so the record can't pass one that the
   // partner has skipped without ever being shown it.
   if left_out <= feed.collected < through {
@@ -157,15 +161,26 @@ fn fit_owed(
   most_updates: Size,
 ) -> (Int, Int) {
   feed = feed_of(state, name)
+  last_clear = updates.last_clear(state, name)
   var room: Int = reply_size
   for previous in after..feed.last {
-    size = updates.read(state, name, previous + 1, update => max(update.stand_ins.size, 1))
+    number = previous + 1
+    size = updates.read(state, name, number, update => {
+      if is_recalled(update, number, last_clear) { 0 } else { max(update.stand_ins.size, 1) }
+    })
+
     is_full = size > room or previous - after >= most_updates
     if is_full and previous > after { return (previous, room) }
     room = max(room - size, 0)
   }
 
   (feed.last, room)
+}
+
+// A restored backup can bring back the addition of someone who has since withdrawn, so one from
+// before a recall is shown without its stand-ins.
+fn is_recalled(update: Update, number: Int, last_clear: Int?) -> Bool {
+  update.kind is :add and last_clear is some(clear) and number < clear
 }
 
 fn release_additions(edit state: State, name: Str, room: Int, now: Moment) {
@@ -218,19 +233,27 @@ fn batch_size(waiting: Size, minimum: Size, room: Size) -> Size {
 fn views(state: State, name: Str, after: Int, through: Int) -> List<UpdateView> {
   claim result.size == max(through - after, 0)
   claim every at, shown in result { shows(shown, state, name, after + 1 + at) }
+  claim every shown in result {
+    if shown.kind is :add and precedes_a_clear(state, name, shown.number) {
+      shown.stand_ins.is_empty()
+    }
+  }
 
+  last_clear = updates.last_clear(state, name)
   var all = List<UpdateView>()
   for previous in after..through {
     invariant all.size == previous - after
 
     number = previous + 1
-    all.push(updates.read(state, name, number, update => view(state, name, number, update)))
+    all.push(
+      updates.read(state, name, number, update => view(state, name, number, update, last_clear))
+    )
   }
 
   all
 }
 
-fn view(state: State, name: Str, number: Int, update: Update) -> UpdateView {
+fn view(state: State, name: Str, number: Int, update: Update, last_clear: Int?) -> UpdateView {
   purpose = update.campaign.map(campaign => {
     state.loans.get((name, campaign))?.purpose else panic("a loan is never removed")
   })
@@ -240,7 +263,12 @@ fn view(state: State, name: Str, number: Int, update: Update) -> UpdateView {
     campaign: update.campaign,
     purpose,
     kind: update.kind,
-    stand_ins: update.stand_ins.keys().sorted(),  // The order of a staff request mustn't show.
+    // They're sorted because the order of a staff request mustn't show.
+    stand_ins: if is_recalled(update, number, last_clear) {
+      []
+    } else {
+      update.stand_ins.keys().sorted()
+    },
   }
 }
 

@@ -81,6 +81,24 @@ test "a full reply leaves enough customers for the next batch" {
   expect batch_size(150, minimum: 100, room: 120) == 0
 }
 
+test "recalled additions take none of a reply's room, but count toward its number of updates" {
+  var state = State {}
+  state.feeds.put("acme", Feed {})
+  for kind in [Kind.add, :add, :remove, :add, :clear, :add] {
+    stand_ins: Set<Text> = if kind is :clear { Set() } else { Set.of(["x", "y"]) }
+    updates.publish(edit state, "acme", Update {
+      campaign: none,
+      kind,
+      stand_ins,
+      at: Moment.epoch(),
+    })
+  }
+
+  expect fit_owed(state, "acme", 0, reply_size: 2, most_updates: 9) == (4, 0)
+  expect fit_owed(state, "acme", 0, reply_size: 5, most_updates: 9) == (6, 0)
+  expect fit_owed(state, "acme", 0, reply_size: 5, most_updates: 2) == (2, 5)
+}
+
 test "a partner who falls behind gets removals but no additions, until it catches up" {
   with_server(() => {
     acme = lend_buyers("acme", ["ann", "bo"])

@@ -46,9 +46,10 @@ pub fn no_room() -> error.Error {
 }
 
 // How many updates a request may show or delete. On a full server a request only gets about two
-// megabytes, and an update takes far more of that than a stand-in does.
+// megabytes, and an update takes far more of that than a stand-in does. With enough memory, only
+// recalled additions can reach this, since they take none of a reply's room.
 pub fn Room.most_updates(self) -> Size {
-  if self is :short { 500 } else { 10_000 }
+  if self is :short { 500 } else { 50_000 }
 }
 
 // A background step can't measure the memory, so the steps start again whenever it runs short or

@@ -1,6 +1,6 @@
 // Each partner's numbered updates. An update is kept, unchanged, until it's acknowledged.
 import ./state { Feed, State, Update }
-import ./terms { feeds_have_no_gaps, has_fallen_behind }
+import ./terms { feeds_have_no_gaps, has_fallen_behind, precedes_a_clear }
 
 pub fn feed_of(state: State, partner: Str) -> Feed {
   state.feeds.get(partner) else panic("every partner has a feed")
@@ -17,6 +17,15 @@ pub fn publish(edit state: State, partner: Str, take update: Update) {
   feed = feed_of(state, partner)
   state.updates.insert((partner, feed.last + 1), update)
   state.feeds.put(partner, Feed { ..feed, last: feed.last + 1 })
+}
+
+// The number of the last clear that the partner has yet to acknowledge, if there is one.
+pub fn last_clear(state: State, name: Str) -> Int? {
+  claim every number: Int {
+    precedes_a_clear(state, name, number) == (result is some(clear) and number < clear)
+  }
+
+  state.updates.all_with_key(it => it.clears, name).reversed().limit(1).keys().first()?.1
 }
 
 // When the partner has to have acknowledged its oldest update, or none if it owes nothing.
