@@ -5,7 +5,7 @@ import server/scenarios { kill, move_clock, start, wait }
 import ./scenes {
   acknowledge, add_partner, back_up, catch_up, change_list, collect, lend, lend_ann_and_bo, now,
   recall, restore, staff, status, summary, with_server, withdraw, collect_after, grant, lend_buyers,
-  set_up_buyers, stand_in_of, updates_in,
+  set_up_buyers, stand_in_of, updates_in, grant_as_of, report,
 }
 
 with scenarios
@@ -66,8 +66,33 @@ test "every new withdrawal awaits a clear, unless it names another partner" {
     expect staff().get("/partners/bolt/withdrawals").int_at("items.size") == 2
 
     acknowledge(bolt, 1)
-    for withdrawal in withdrawals { expect status(withdrawal) == "complete" }
+    for withdrawal in withdrawals { expect status(withdrawal) == "unmatched" }
     expect status(withdraw("zed")) == "unmatched"
+  })
+}
+
+test "once a clear is acknowledged, only a withdrawal that matched something is complete" {
+  with_server(() => {
+    acme = lend_ann_and_bo()
+    _ = withdraw("ann")
+    _ = recall("acme")
+    misspelled = [withdraw("Bo"), withdraw("bo", purpose: "adz")]
+    (consenting, held) = (withdraw("cy"), withdraw("ann"))
+    all = [misspelled[0], misspelled[1], consenting, held]
+    expect all.all(it => status(it) == "pending")
+    expect all.map(it => it.int_at("consents_ended")) == [0, 0, 1, 0]
+
+    expect summary(catch_up(acme)) == "2 remove 1, 3 end 0, 4 clear 0"
+    kill()
+    start([])
+    for withdrawal in misspelled {
+      shown = report(withdrawal)
+      expect shown.text_at("status") == "unmatched" and shown.json_at("completed_at") == "null"
+      expect shown.json_at("partners.0.acknowledged_at") != "null"
+    }
+
+    expect status(consenting) == "complete" and status(held) == "complete"
+    expect grant_as_of(now() - 1h, "acme", ["Bo"]).json_at("withdrawn_since") == `["Bo"]`
   })
 }
 
