@@ -51,6 +51,7 @@ data Promise {
   purpose: Purpose?,
   at: Moment,
   consents_ended: Int = 0,
+  has_holder: Bool = false,
   awaited: List<(Company, Int)> = [],
 }
 
@@ -202,6 +203,7 @@ fn Model.withdraw(edit self, person: Person, from: Company?, purpose: Purpose?, 
       }
 
       if is_awaited { promise.awaited.push((company, update.number)) }
+      if is_awaited and update.kind != "clear" { promise.has_holder = true }
     }
   }
 
@@ -474,11 +476,11 @@ fn Model.acknowledge(edit self, company: Company, count: Int) {
 fn Model.check_promises(self) {
   for promise in @promises {
     is_kept = promise.awaited.all(((it, number)) => @borrowers[Int(it)].acknowledged >= number)
-    is_empty = promise.consents_ended == 0 and promise.awaited.is_empty()
+    is_matched = promise.consents_ended > 0 or promise.has_holder
     report = staff().get("/withdrawals/{promise.id}")
     expect report.int_at("consents_ended") == promise.consents_ended
     expect report.text_at("status")
-      == if is_empty { "unmatched" } else if is_kept { "complete" } else { "pending" }
+      == if not is_kept { "pending" } else if is_matched { "complete" } else { "unmatched" }
   }
 }
 

@@ -335,6 +335,7 @@ pub State is saved_state.Stored {
       proved require mirror.is_mirrored(before, after)
       proved require mirror.is_numbered_in_order(before, after)
       proved require terms.withdrawals_await_holders(before, after)
+      proved require terms.matches_are_real(before, after)
       proved require if terms.feeds_have_no_gaps(before) {
         terms.additions_are_timely(before, after, tx.now)
       }

@@ -184,6 +184,36 @@ pub spec fn withdrawals_await_holders(before: State, after: State) -> Bool {
   }
 }
 
+// Whether it's called complete, and not unmatched, once it has been confirmed.
+pub spec fn counts_as_matched(withdrawal: Withdrawal) -> Bool {
+  withdrawal.consents_ended != 0 or withdrawal.awaited.size > 0
+}
+
+pub spec fn has_holder(state: State, customer: Str, scope: Scope) -> Bool {
+  any partner: Text, campaign: Text {
+    state.placements.row((customer, partner, campaign)) is some(placement)
+      and state.loans.row((partner, campaign)) is some(loan)
+      and state.feeds.row(partner) is some(feed)
+      and scope.covers(partner, loan.purpose)
+      and may_hold(placement, loan, feed.acknowledged)
+  }
+}
+
+// It ended a consent, or a partner is on record as holding the customer within its scope.
+pub spec fn finds_a_match(before: State, after: State, withdrawal: Withdrawal) -> Bool {
+  (any key: ConsentKey {
+    before.consents.row(key) is not none and takes_back(withdrawal, key)
+  }) or has_holder(after, withdrawal.customer, withdrawal.scope)
+}
+
+pub spec fn matches_are_real(before: State, after: State) -> Bool {
+  every id: Text {
+    if before.withdrawals.row(id) is none and after.withdrawals.row(id) is some(withdrawal) {
+      counts_as_matched(withdrawal) == finds_a_match(before, after, withdrawal)
+    }
+  }
+}
+
 // Each consent is newer than every withdrawal that covers it.
 pub spec fn no_withdrawal_is_undone(state: State) -> Bool {
   every id: Text, key: ConsentKey {

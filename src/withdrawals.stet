@@ -10,7 +10,7 @@ import ./placements
 import ./state { ConsentKey, Customer, Name, PlacementKey, Scope, State, Withdrawal, database }
 import ./terms {
   covers_every_clear, covers_every_holder, misplaces_nobody, is_misplaced, removes_only_ineligible,
-  stand_ins_are_hashed, takes_back, updates_are_dated,
+  stand_ins_are_hashed, takes_back, updates_are_dated, counts_as_matched, finds_a_match,
 }
 import ./updates
 
@@ -70,6 +70,8 @@ fn carry_out(
   claim (result.consents_ended != 0) == any key: ConsentKey {
     (old state).consents.row(key) is not none and takes_back(result, key)
   }
+
+  claim counts_as_matched(result) == finds_a_match(old state, state, result)
 
   // Once a partner has acknowledged what's awaited of it, it can't hold the customer.
   claim covers_every_holder(state, customer, scope, result.awaited)
@@ -212,8 +214,7 @@ pub fn view(state: State, id: Str, withdrawal: Withdrawal) -> WithdrawalView {
   claim (result.status is :pending) == not is_confirmed
 
   // Nobody is told that it's done if it did nothing.
-  claim (result.status is :complete)
-    == (is_confirmed and (withdrawal.consents_ended != 0 or withdrawal.awaited.size > 0))
+  claim (result.status is :complete) == (is_confirmed and counts_as_matched(withdrawal))
   claim (result.completed_at is not none) == (result.status is :complete)
 
   partners = withdrawal.awaited.map((name, update) => {
