@@ -25,6 +25,7 @@
 14. However many customers were added, by whatever route, my removal still reaches the partner, and the
     partner can confirm it.
 15. Once a partner is recalled, it's never shown me in an addition from before the recall.
+16. A withdrawal that matched neither a consent nor a holder is never called complete.
 
 ## Other rules
 - A partner's "permitted list" is everyone who is in the audience and consents, less those who still
@@ -56,10 +57,10 @@
   that it ends, so its `at` can be ahead of a clock that was set back.
 - A withdrawal's `completed_at` is its last acknowledgement, by the service's clock, so that can be
   before its `at`. If it's complete at once, the two are the same.
-- A withdrawal is accepted for any customer, even an unknown one, and for any purpose. One that
-  ends no consent and awaits no partner is `unmatched`, and never `complete`. It's still saved, and
-  still blocks older consents. While it awaits a `clear`, even a misspelled one is `pending`, and then
-  `complete`, and only `consents_ended: 0` shows the mistake.
+- A withdrawal is accepted for any customer, even an unknown one, and for any purpose. One that ends no
+  consent, and finds no partner on record as holding the customer within its scope, is `pending` while
+  it awaits a `clear`, and otherwise `unmatched`. It's still saved, and still blocks older consents.
+  One that an earlier version saved while a `clear` was owed still ends as `complete`.
 - A withdrawal also waits for earlier removals of that customer that haven't been acknowledged. Once
   it's complete it stays so, even if the customer consents again.
 - Additions are numbered when the partner collects, so a customer who withdraws before then is never

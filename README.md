@@ -117,7 +117,7 @@ partners acknowledge what they owe, or ending loans, whose memory is free once t
 | `GET /partners/:name/loans`, `…/loans/:campaign` | Shows how many are `waiting` and `sent`, and whether it's `filling`, `active`, `ending` or, once that's acknowledged, `ended` |
 | `POST /partners/:name/loans/:campaign/end` | Ends it now |
 | `POST /withdrawals` | Withdraws all of a `customer`'s consents, or just those for a `partner`, a `purpose` or both. It may have an `as_of`, which is when they withdrew |
-| `GET /withdrawals`, `GET /withdrawals/:id` | Shows whether it's `pending` or `complete`, and when each partner acknowledged it. It's `unmatched` if it ended no consent and awaits no partner, so check its spelling |
+| `GET /withdrawals`, `GET /withdrawals/:id` | Shows whether it's `pending` or `complete`, and when each partner acknowledged it. If it ended no consent and found no holder, it's `unmatched` in place of `complete`, so check its spelling |
 | `GET /partners/:name/withdrawals` | Shows those that this partner has yet to confirm |
 | `GET /customers?id=`, `GET /customers/:id` | Shows their consents and withdrawals, and who may still hold them, under which stand-in. Only the first takes every identifier, such as `..` or one with a tab |
 
@@ -165,7 +165,9 @@ reach it, as on another `PORT`, and let them back after the first step.
    whatever its customer or purpose, unless it names another partner. So if a partner has gone for
    good, those stay `pending`.
 2. **Enter the lost withdrawals again,** from your own records. Redo any lost list edits and
-   imports too. An import that was `applying` in the backup goes on by itself.
+   imports too. An import that was `applying` in the backup goes on by itself. A misspelled withdrawal
+   only shows as `unmatched` once the clears are acknowledged, so look at them again then. So does a
+   right one, if the backup had no consent or holder for it to find.
 3. **Only then lend,** under new campaign names. You needn't wait for the partners, since a new loan's
    additions follow the `clear`.
 

@@ -1,5 +1,6 @@
 // Works out which partners may still hold a customer.
-import ./state { Loan, Placement, PlacementKey, State }
+import ./state { Loan, Placement, PlacementKey, Scope, State }
+import ./terms { has_holder }
 import ./updates
 
 // A partner holds a customer either because they're on loan, or until it acknowledges the update
@@ -21,6 +22,14 @@ pub fn holders_of(state: State, customer: Str) -> List<Holder> {
   }
 
   state.placements.keys_in(:under(customer)).filter_map(key => holder_at(state, key))
+}
+
+pub fn is_held(state: State, customer: Str, scope: Scope) -> Bool {
+  claim result == has_holder(state, customer, scope)
+
+  state.placements.keys_in(:under(customer)).any(key => {
+    holder_at(state, key) is some(holder) and scope.covers(holder.partner, holder.purpose)
+  })
 }
 
 fn holder_at(state: State, key: PlacementKey) -> Holder? {

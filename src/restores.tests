@@ -174,6 +174,6 @@ test "an `after` from before a restore can hide a clear, but can't get it acknow
     expect status(withdrawal) == "pending"
 
     expect summary(catch_up(acme)) == "2 end 0, 3 clear 0, 4 add 1"
-    expect status(withdrawal) == "complete"
+    expect status(withdrawal) == "unmatched"  // The restore lost Bo's consent and addition.
   })
 }

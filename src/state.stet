@@ -71,6 +71,9 @@ pub data Withdrawal {
   consents_ended: Int,
   // Each partner that might have held the customer then, and the update that it has to acknowledge.
   awaited: Map<Text, Int>,
+  // It ended no consent and found no holder, so all that it can await is clears. This is false of
+  // any that was saved before it was recorded.
+  matched_nothing: Bool = false,
 }
 
 pub data WithdrawalIndexes { customer: store.Index<Text>, awaited: store.Index<(Text, Int)> }

@@ -186,7 +186,7 @@ pub spec fn withdrawals_await_holders(before: State, after: State) -> Bool {
 
 // Whether it's called complete, and not unmatched, once it has been confirmed.
 pub spec fn counts_as_matched(withdrawal: Withdrawal) -> Bool {
-  withdrawal.consents_ended != 0 or withdrawal.awaited.size > 0
+  not withdrawal.matched_nothing and (withdrawal.consents_ended != 0 or withdrawal.awaited.size > 0)
 }
 
 pub spec fn has_holder(state: State, customer: Str, scope: Scope) -> Bool {

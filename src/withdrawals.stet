@@ -90,7 +90,14 @@ fn carry_out(
     proof publishes_again(old state, earlier, state, :remove)
   }
 
-  Withdrawal { customer, scope, at, consents_ended, awaited: awaited_from(state, customer, scope) }
+  Withdrawal {
+    customer,
+    scope,
+    at,
+    consents_ended,
+    awaited: awaited_from(state, customer, scope),
+    matched_nothing: consents_ended == 0 and not holders.is_held(state, customer, scope),
+  }
 }
 
 // This is now, unless the clock has been set back. Then a consent that the withdrawal ends could
@@ -186,7 +193,13 @@ fn progress_of(state: State, withdrawal: Withdrawal) -> Progress {
     (partner, update) => updates.feed_of(state, partner).acknowledged >= update
   )
 
-  if is_confirmed { :complete } else { :pending }
+  if not is_confirmed {
+    :pending
+  } else if withdrawal.matched_nothing {
+    :unmatched
+  } else {
+    :complete
+  }
 }
 
 data Confirmation { name: Text, update: Int, acknowledged_at: Moment? }

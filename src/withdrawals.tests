@@ -3,6 +3,7 @@ import ./scenes {
   acknowledge, add_partner, catch_up, change_list, collect, grant, grant_as_of, lend,
   lend_ann_and_bo, lend_buyers, now, report, staff, status, summary, with_server, withdraw,
 }
+import ./state { Feed }
 
 with scenarios
 
@@ -112,4 +113,19 @@ test "a repeated withdrawal is only unmatched once the removal has been acknowle
     expect status(first) == "complete" and status(second) == "complete"
     expect withdraw("ann").text_at("status") == "unmatched"
   })
+}
+
+test "a withdrawal that an earlier version saved keeps its answer" {
+  var state = State {}
+  state.feeds.put("bolt", Feed { acknowledged: 1, collected: 1, last: 1 })
+  saved = Withdrawal {
+    customer: "Ann",
+    scope: Scope { partner: none, purpose: none },
+    at: Moment.epoch(),
+    consents_ended: 0,
+    awaited: Map.of_pairs([("bolt", 1)]),
+  }
+
+  expect progress_of(state, saved) == :complete
+  expect progress_of(state, Withdrawal { ..saved, awaited: Map() }) == :unmatched
 }
