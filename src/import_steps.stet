@@ -5,7 +5,7 @@ import server/jobs
 import server/saved_state { Tx }
 import ./formula { Members, names }
 import ./import_terms {
-  is_finished, is_member, is_queued, is_step, is_yet_to_compare, moves_whole_customers,
+  is_finished, is_member, is_queued, is_settled, is_step, is_yet_to_compare, moves_whole_customers,
   overlooks_nobody, steps_keep_the_rules,
 }
 import ./lists
@@ -178,7 +178,16 @@ fn change_some(edit state: State, name: Str, edit record: Import, room: Room, no
     room is :enough or not loans.any(key => placements.is_left_out(state, key, customer))
   })
 
+  prove every key in finished { key.0 == name and customers.has(key.2) }
   dequeue(edit state.queued, finished)
+  prove if (old record).stage is :changing and overlooks_nobody(old state, name, old record) {
+    every list: Text, customer: Text {
+      if record.lists.has(list) and customer != "" and not is_settled(state, name, list, customer) {
+        is_queued(state.queued, name, record.secret, customer)
+      }
+    }
+  }
+
   if state.queued.count_under(name) == 0 { record.stage = :done }
 }
 
@@ -191,6 +200,8 @@ fn next_to_remove(
   loans: [LoanKey],
   count: Size,
 ) -> List<QueueKey> {
+  claim every key in result { key.0 == name }
+
   from = record.removals_from else panic("the step would have waited")
   var keys = state.queued.all().under(name).from((name, from)).limit(count + 1).keys()
   record.removals_from = if keys.size > count { keys.pop()?.1 } else { none }
