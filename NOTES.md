@@ -90,6 +90,8 @@
   gets 507. Withdrawals, other removals, recalls and the ends of loans go on, unless they use up the
   rest. Even then partners can collect and acknowledge, which frees the updates' memory. Acknowledging
   a loan's end gives its memory back too.
+- Memory is measured as a request arrives, so writes that are already under way when it runs short
+  still go through.
 - While memory is short, a list edit gets 507, and changes nothing, if it would put any customer into a
   loan without taking that same customer out of one. A customer who waits for a batch counts as in the
   loan. An edit with an `add` is also refused unless it removes someone from a partner.

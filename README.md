@@ -196,7 +196,7 @@ loan.
   in the same change. A loan is only marked as ended along with its `end` update, and never reopens.
 - (3) No addition is made for a partner who has fallen behind, or from a loan that's still filling or
   past its end. An update's deadline runs from the change that made it.
-- (4) Applying all of a partner's updates in order gives exactly its permitted list. This assumes that
+- (4) Applying all of a partner's updates in order, as they were saved, gives exactly its permitted list. This assumes that
   no two customers in a loan get the same 128-bit stand-in. No number is skipped, and an update never
   changes, and is kept until it's acknowledged.
 - (5) A saved withdrawal leaves no consent that it covers. It awaits each partner whose updates gave
@@ -218,6 +218,8 @@ loan.
   don't consent.
 - (11) An open import remembers each edit that changes one of its lists, and from then on only staff
   change that customer's place on that list. A list is in at most one open import.
+- (16) A new withdrawal is saved as matched exactly when it ends a consent, or a partner is on record as
+  holding its customer within its scope.
 - When an import becomes `done`, each of its lists is exactly what was loaded, except where an edit has
   won.
 - Only staff change audiences, partners and consents, start a loan, or open, load, apply or cancel an
@@ -226,14 +228,14 @@ loan.
 For (4) and (5), each change is proved to meet the conditions in src/mirror.stet and src/terms.stet.
 src/copies.stet proves that those keep a partner's copy right, from one change to the next. It also
 proves that once a partner applies a `clear`, its copy no longer depends on what it applied before,
-such as updates that a restore has lost.
+such as updates that a restore has lost, or additions that a recall has emptied.
 
 **Proved of the functions that make the replies.** That each route calls its function with the
 request's values, and sends the answer as JSON, is only tested:
 - (3) A partner counts as suspended exactly when it has fallen behind. The size that's chosen for a
   batch is never below the minimum, and a full reply never leaves too few behind to make another.
-- (5) A withdrawal is shown as pending until each partner has acknowledged what it awaits. It's then
-  complete, unless it ended no consent and awaited nobody. Only a complete one has a `completed_at`.
+- (5, 16) A withdrawal is shown as pending until each partner has acknowledged what it awaits. It's then
+  complete exactly if it was saved as matched. Only a complete one has a `completed_at`.
 - (6) A collection's updates are the partner's own, with their stand-ins in sorted order. A page of a
   permitted list has only stand-ins from that list, in sorted order.
 - (6) A partner's status, its permitted list and the answer to its acknowledgement are worked out from
@@ -250,8 +252,9 @@ request's values, and sends the answer as JSON, is only tested:
 - (11) An open import remembers each customer whom an edit to its list names, even if nothing changes.
 - (12) A collection acknowledges nothing, and changes neither a saved update's date nor the partner's
   terms. Working out the deadline from those is only tested.
-- (13) Whatever its `after`, a collection shows each update with the number, campaign, kind and
-  stand-ins that were saved, which by (4) never change, and with its loan's purpose.
+- (13, 15) Whatever its `after`, a collection shows each update with the number, campaign, kind and
+  stand-ins that were saved, which by (4) never change, and with its loan's purpose. The one exception
+  is an addition that a `clear` follows, which is always shown with no stand-ins.
 
 **Checked on every change,** which saves nothing if it fails:
 - (3) Each addition has at least the minimum number of stand-ins.
@@ -263,7 +266,8 @@ request's values, and sends the answer as JSON, is only tested:
   to. A plain model of the spec is compared with the server on generated histories. Those have each
   kind of formula, old consents, full replies, loans that are filling or run out, recalls,
   imports, restarts and collections with any `after`.
-- How `after` is read from the request, and that what it leaves out takes none of the reply's room.
+- How `after` is read from the request, and that what it leaves out takes none of the reply's room. Nor
+  does an addition from before a recall.
 - That an import does finish, that its counts and the check of its sizes are right, that it remembers
   no edit that was refused or came earlier, that other loans go on meanwhile, and that it gives its
   memory back.
@@ -273,14 +277,18 @@ request's values, and sends the answer as JSON, is only tested:
   Nothing checks how long a reply takes.
 - (6) That a stand-in is 128 bits of an HMAC, that each partner gets a different secret, and that
   sign-in keeps partners apart.
-- (2) That removals and recalls still reach a partner when memory is short, even if an import filled it.
+- (2, 14) Everything about memory: which list edits are refused while it's short, that removals and
+  recalls still reach a partner then, that an import makes all of its removals or isn't applied, and that
+  partners can collect and acknowledge when it's full. The scripts in test/ fill the built server in
+  several ways. The sizes that `apply` goes by were measured by hand.
 - That only staff can end a loan early, recall a partner, or read what the staff's routes show.
 - (7) That sending a withdrawn consent again doesn't bring it back, since that depends on its `as_of`
   being saved as it was sent. The limit on a withdrawal's `as_of` is only tested too.
 - (4, 9) A restore itself. src/restores.tests draws histories with backups, restores and recalls, and
   checks them against the partners' own copies.
-- Races, crashes, a failing disk, and the largest requests. slow/nightly.stet, which the gate doesn't
-  run, imports 200,000 buyers, and times withdrawals meanwhile.
+- Races, crashes, a failing disk, and the largest requests. The gate doesn't run the scripts in slow/.
+  One imports 200,000 buyers, and times withdrawals meanwhile. The others fill 256M with list edits,
+  withdrawals and an import.
 
 Nothing here covers the time between a restore and a recall, or can tell whether a partner really
 deleted what it acknowledged. Deadlines go by the machine's clock.
