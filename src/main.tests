@@ -57,14 +57,15 @@ test "collections ahead that race a withdrawal and an acknowledgement agree on e
       )
     })
 
-    // Only the first of those collections can have shown update 2.
+    // Only the first of those collections can have shown update 2, but either may have shown 3.
+    shown = next + skipping.filter(update => not next.has(update))
     if acknowledgement.status() == 204 {
-      expect next.size == 2 and status(withdrawal) == "complete"
+      expect shown.map(update => update.number) == [2, 3] and status(withdrawal) == "complete"
     } else {
       expect acknowledgement.status() == 409 and status(withdrawal) == "pending"
     }
 
-    all = if acknowledgement.status() == 204 { copy next } else { copy collect(acme)[1..] }
+    all = if acknowledgement.status() == 204 { shown } else { copy collect(acme)[1..] }
     expect summary(all) is "2 remove 1, 3 add 1" | "2 add 1, 3 remove 1"
     for update in next + skipping { expect update == all[update.number - 2] }
   })
