@@ -52,8 +52,8 @@ fn try_largest_recall(partner: web.Client, name: Str) {
   held.add("someone")
   catch_up(partner, "forgotten", edit held)
   if not held.is_empty() { panic("the partner wasn't sent the clear") }
-  if staff.get_json<Withdrawal>("/withdrawals/{withdrawal.id}").status != "complete" {
-    panic("the withdrawal isn't complete")
+  if staff.get_json<Withdrawal>("/withdrawals/{withdrawal.id}").status != "unmatched" {
+    panic("the stranger's withdrawal isn't unmatched")
   }
 }
 
