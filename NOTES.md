@@ -1,10 +1,5 @@
 # Notes
 
-## Open questions about the spec
-- Should an edit that takes a customer out of one loan and puts them into many always be accepted while
-  memory is short? Enough of those would leave no room for anyone's removal, so for now rule 14 comes
-  first, and they get 507 once memory is short by a few more megabytes. A withdrawal still works then.
-
 ## Rules that must always hold
 1. I'm only lent to a partner if I'm in the audience, and consent to that partner and that purpose.
 2. When I withdraw, leave the audience or the loan ends, my removal is there for the partner at once.
@@ -97,7 +92,8 @@
   loan. An edit with an `add` is also refused unless it removes someone from a partner.
 - Once memory is short by a few more megabytes, an edit also gets 507 if it adds more than three places
   for each place in a loan that it takes away. Those are places in loans, on its list (less those that it
-  removes), and in an import's record of edits.
+  removes), and in an import's record of edits. So one that takes a customer out of one loan and puts
+  them into many may be refused. A withdrawal still works then.
 - While memory is short, opening, loading and applying an import get 507, and cancelling works. An
   import gives its memory back just after it's `done` or `cancelled`.
 - While memory is short, an import that's `applying` still changes the lists of each customer who is on
