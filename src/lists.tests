@@ -36,6 +36,20 @@ test "members are added and removed, and repeats change nothing" {
   })
 }
 
+test "a page has 100 members, unless a limit from 1 to 1,000 is given" {
+  with_server(() => {
+    add_list("buyers")
+    _ = change_list("buyers", add: List.filled_by(101, i => "c{i}"))
+    first = staff().get("/lists/buyers/members")
+    expect first.int_at("items.size") == 100
+    expect staff().get("/lists/buyers/members?from={first.text_at("next")}").body
+      == `{"items":["c99"],"next":null}`
+    for limit in [0, 1_001] {
+      expect staff().get("/lists/buyers/members?limit={limit}").status() == 400
+    }
+  })
+}
+
 test "a change that's unclear, or is for no list, is refused" {
   with_server(() => {
     add_list("buyers")

@@ -1,9 +1,11 @@
+import json
 import runtime { simulate_memory_shortage }
 import server/scenarios { stored_rows, wait }
 import ./scenes {
   add_list, apply_import, cancel_import, import_status, lend_keepers, load, load_night, members_of,
   open_import, catch_up, change_list, grant, lend_buyers, staff, summary, with_server, withdraw,
-  add_partner, define_audience, lend, set_up_buyers, told,
+  add_partner, define_audience, lend, set_up_buyers, told, lend_uncollected, numbered, status,
+  acknowledge, collect_after, updates_in,
 }
 import ./slow_server { pause, with_slow_server }
 
@@ -117,5 +119,61 @@ test "while memory is short, a customer can't be taken off returns just to be le
     simulate_memory_shortage(true)
     expect staff().post("/lists/returns/members", `{"remove":["cy"]}`).status() == 507
     expect members_of("returns") == "cy"
+  })
+}
+
+test "while memory is short, someone who only waits can leave a list or withdraw, but not join one" {
+  with_server(() => {
+    acme = lend_uncollected()
+    simulate_memory_shortage(true)
+    expect staff().post("/lists/returns/members", `{"add":["ann"]}`).status() == 507
+    expect members_of("returns") == ""
+
+    _ = change_list("buyers", remove: ["bo"])
+    expect staff().get("/partners/acme/loans/spring").int_at("waiting") == 1
+    expect withdraw("ann").text_at("status") == "complete"
+    expect staff().get("/partners/acme/loans/spring").int_at("waiting") == 0
+    expect acme.get("/feed").int_at("last_update") == 0
+  })
+}
+
+test "while memory is short, a reply has 500 updates, and more can be acknowledged at once" {
+  set_time_limit(120s)
+  with_server(() => {
+    customers = List.filled_by(600, i => "c{i}")
+    acme = lend_uncollected(copy customers)
+    expect summary(catch_up(acme)) == "1 add 600"
+    withdrawals = customers.map(customer => withdraw(customer))
+
+    simulate_memory_shortage(true)
+    first = acme.post("/feed/collect", `{}`)
+    expect updates_in(first).map(it => it.number) == List.filled_by(500, i => 2 + i)
+    expect first.int_at("last_update") == 601
+    expect acme.post("/feed/acknowledge", `{"through":502}`).status() == 409
+    expect updates_in(collect_after(acme, 501)).map(it => it.number)
+      == List.filled_by(100, i => 502 + i)
+
+    acknowledge(acme, 601)
+    for withdrawal in withdrawals { expect status(withdrawal) == "complete" }
+  })
+}
+
+test "while memory is short, 507 comes before a conflict, and after a repeat or a bad edit" {
+  with_server(() => {
+    expect summary(catch_up(lend_uncollected())) == "1 add 2"
+    with_key = staff().with_header("idempotency-key", "once")
+    first = with_key.post("/lists", `{"name":"vips"}`)
+    expect first.status() == 201 and open_import("night", ["vips"]).status() == 201
+
+    simulate_memory_shortage(true)
+    repeated = with_key.post("/lists", `{"name":"vips"}`)
+    expect repeated.status() == 201 and repeated.body == first.body
+    expect staff().post("/lists", `{"name":"vips"}`).status() == 507
+    expect apply_import("night", [("vips", 1)]).status() == 507
+
+    expect staff().post("/lists/nobody/members", `{"add":["di"]}`).status() == 404
+    expect staff().post("/lists/buyers/members", `{"add":["di"],"remove":["di"]}`).status() == 400
+    too_many = json.object().put("add", numbered(10_000)).put("remove", ["bo"]).finish()
+    expect staff().post("/lists/buyers/members", too_many).status() == 413
   })
 }

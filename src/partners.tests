@@ -1,5 +1,7 @@
-import server/scenarios { anonymous, as_user, count_writes_containing }
-import ./scenes { add_partner, staff, with_server }
+import server/scenarios { anonymous, as_user, count_writes_containing, wait }
+import ./scenes {
+  acknowledge, add_partner, collect, lend, lend_uncollected, staff, summary, with_server,
+}
 
 with scenarios
 
@@ -32,5 +34,36 @@ test "a partner's name is used once" {
     _ = add_partner("acme")
     body = `{"name":"acme","min_batch":1,"acknowledge_within_seconds":1}`
     expect staff().post("/partners", body).status() == 409
+  })
+}
+
+test "a new key keeps what was collected, the deadline and the stand-ins" {
+  with_server(() => {
+    with_old_key = lend_uncollected()
+    first = collect(with_old_key)
+    deadline = with_old_key.get("/feed").text_at("acknowledge_by")
+    wait(1m)
+    key = staff().post("/partners/acme/key", "").text_at("key")
+    expect with_old_key.post("/feed/acknowledge", `{"through":1}`).status() == 401
+
+    acme = as_user("acme").with_header("authorization", "Bearer {key}")
+    expect acme.get("/feed").text_at("acknowledge_by") == deadline
+    acknowledge(acme, 1)
+    _ = lend("acme", "summer", "keepers")
+    second = collect(acme)
+    expect summary(second) == "2 add 2" and second[0].stand_ins == first[0].stand_ins
+  })
+}
+
+fn try_terms(min_batch: Int, seconds: Int) -> Int {
+  terms = json.object().put("name", "bolt").put("min_batch", min_batch)
+  staff().post("/partners", terms.put("acknowledge_within_seconds", seconds).finish()).status()
+}
+
+test "a partner's minimum is from 1 to 5,000, and it has from a second to 366 days" {
+  with_server(() => {
+    for min_batch in [0, 5_001] { expect try_terms(min_batch, seconds: 86_400) == 400 }
+    for seconds in [0, 31_622_401] { expect try_terms(min_batch: 1, seconds) == 400 }
+    expect try_terms(min_batch: 5_000, seconds: 31_622_400) == 201
   })
 }

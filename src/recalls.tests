@@ -5,7 +5,7 @@ import server/scenarios { kill, move_clock, start, wait }
 import ./scenes {
   acknowledge, add_partner, back_up, catch_up, change_list, collect, lend, lend_ann_and_bo, now,
   recall, restore, staff, status, summary, with_server, withdraw, collect_after, grant, lend_buyers,
-  set_up_buyers, stand_in_of, updates_in, grant_as_of, report,
+  set_up_buyers, stand_in_of, updates_in, grant_as_of, report, lend_uncollected,
 }
 
 with scenarios
@@ -201,5 +201,24 @@ test "a recalled partner gets its clear in the first reply, and another's additi
     expect summary(collect(acme)) == "1 add 0, 2 add 0, 3 add 0, 4 end 0, 5 clear 0"
     expect summary(updates_in(collect_after(acme, 1))) == "2 add 0, 3 add 0, 4 end 0, 5 clear 0"
     expect collect(bolt) == bolts_first
+  })
+}
+
+test "a second recall empties the additions that followed the first" {
+  with_server(() => {
+    acme = lend_uncollected()
+    expect summary(collect(acme)) == "1 add 2"
+    _ = withdraw("ann")
+    _ = recall("acme")
+    _ = lend("acme", "summer", "keepers")
+    expect summary(collect(acme)) == "1 add 0, 2 remove 1, 3 end 0, 4 clear 0, 5 add 1"
+
+    _ = recall("acme")
+    _ = lend("acme", "fall", "keepers")
+    received = updates_in(acme.post("/feed/collect", `{}`))
+    expect summary(received)
+      == "1 add 0, 2 remove 1, 3 end 0, 4 clear 0, 5 add 0, 6 end 0, 7 clear 0, 8 add 1"
+    expect stand_in_of("ann", "acme") == received[1].stand_ins[0]
+    expect stand_in_of("bo", "acme") == received[7].stand_ins[0] and received[7].campaign == "fall"
   })
 }

@@ -183,6 +183,18 @@ pub fn lend_keepers(min_batch: Int = 1) -> TestClient {
   acme
 }
 
+// These buyers all consent, and nobody is in returns. Acme has yet to collect them, and has a day
+// to acknowledge each update.
+pub fn lend_uncollected(buyers: List<Text> = ["ann", "bo"]) -> TestClient {
+  acme = add_partner("acme", acknowledge_within: 24h)
+  set_up_buyers(copy buyers)
+  add_list("returns")
+  _ = define_audience("keepers", `{"difference":[{"list":"buyers"},{"list":"returns"}]}`)
+  grant("acme", buyers)
+  expect lend("acme", "spring", "keepers").status() == 201
+  acme
+}
+
 // Its right sizes are 3 and 1.
 pub fn load_night() {
   expect open_import("night", ["buyers", "returns"]).status() == 201

@@ -1,7 +1,9 @@
+import time
 import server/scenarios { wait }
 import ./scenes {
   acknowledge, add_partner, catch_up, change_list, collect, grant, grant_as_of, lend,
   lend_ann_and_bo, lend_buyers, now, report, staff, status, summary, with_server, withdraw,
+  lend_uncollected, withdraw_as_of,
 }
 import ./state { Feed }
 
@@ -82,6 +84,26 @@ test "a withdrawal by someone whom nobody received is complete at once" {
     withdrawal = withdraw("cy")
     expect withdrawal.text_at("status") == "complete"
     expect withdrawal.text_at("completed_at") == withdrawal.text_at("at")
+  })
+}
+
+test "a withdrawal that's dated ahead is complete at that date, or else when it's acknowledged" {
+  with_server(() => {
+    acme = lend_uncollected()
+    expect summary(catch_up(acme)) == "1 add 2"
+    grant("acme", ["di"])
+    as_of = now() + 1h
+    never_lent = withdraw_as_of(as_of, "di")
+    expect never_lent.text_at("status") == "complete"
+    for field in ["at", "completed_at"] { expect time.parse(never_lent.text_at(field)) == as_of }
+
+    lent = withdraw_as_of(as_of, "ann")
+    expect status(lent) == "pending"
+    expect summary(catch_up(acme)) == "2 remove 1"
+    done = report(lent)
+    expect done.text_at("status") == "complete" and time.parse(done.text_at("at")) == as_of
+    expect done.text_at("completed_at") == done.text_at("partners.0.acknowledged_at")
+    expect time.parse(done.text_at("completed_at")) is some(completed_at) and completed_at < as_of
   })
 }
 
