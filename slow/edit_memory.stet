@@ -3,9 +3,9 @@
 //
 // It takes over a minute, so the gate leaves it out. Run it as slow/nightly.stet says.
 import json { Json }
-import /test/built_server { staff }
 import /test/shop {
-  Acme, add, check, grant, kill, lend, named, stand_ins_of, try_edit, try_withdraw,
+  Partner, add, check, crash, grant, lend_and_fill, named, open_shop, staff, stand_ins_of, start,
+  stop, try_edit, try_withdraw,
 }
 
 data Sized is Json { name: Text, size: Int }
@@ -19,14 +19,14 @@ fn size_of(list: Str) -> Int {
 fn campaigns() -> List<Text> { named("spring-", 0, 20) }
 
 // Acme holds v0 to v1999 in each campaign. The customers c0 to c99999 consent too.
-fn lend_to(edit acme: Acme) {
+fn lend_to(edit acme: Partner) {
   add("buyers", named("v", 0, 2_000))
-  grant(named("v", 0, 2_000) + named("c", 0, 100_000))
-  lend(campaigns())
+  grant("acme", named("v", 0, 2_000) + named("c", 0, 100_000))
+  lend_and_fill("acme", campaigns(), "keepers")
   acme.catch_up()
 }
 
-fn return_500(edit acme: Acme, first: Int) {
+fn return_500(edit acme: Partner, first: Int) {
   customers = named("v", first, first + 500)
   stand_ins = stand_ins_of(customers)
   check(try_edit("returns", add: customers), "a removal is accepted")
@@ -35,7 +35,7 @@ fn return_500(edit acme: Acme, first: Int) {
 }
 
 fn case_1() {
-  var server = shop.start("case-1"), acme = shop.open()
+  var server = start("case-1", memory: "256M"), acme = open_shop()
   for list in ["buyers", "returns"] { add(list, named("c", 0, 100_000)) }
   lend_to(edit acme)
 
@@ -44,16 +44,16 @@ fn case_1() {
   check(size_of("returns") == 100_000 - next, "a refused edit changes nothing")
   return_500(edit acme, 0)
 
-  kill(server)
-  server = shop.start("case-1")
+  crash(server)
+  server = start("case-1", memory: "256M")
   return_500(edit acme, 500)
   check(try_withdraw("v1999"), "a withdrawal is accepted")
-  kill(server)
+  stop(server)
 }
 
 fn case_2() {
-  server = shop.start("case-2")
-  var acme = shop.open()
+  server = start("case-2", memory: "256M")
+  var acme = open_shop()
   lend_to(edit acme)
 
   var edits = 0
@@ -64,7 +64,7 @@ fn case_2() {
   check(size_of("buyers") == 2_000 + edits * 498, "a refused edit changes nothing")
   check(try_edit("buyers", remove: ["v{edits}"]), "its removal is accepted on its own")
   return_500(edit acme, 1_500)
-  kill(server)
+  stop(server)
 }
 
 fn main() {

@@ -2,8 +2,10 @@
 //
 // It takes about two minutes, so the gate leaves it out. Run it as slow/nightly.stet says.
 import json { Json }
-import /test/built_server { Withdrawal, staff }
-import /test/shop { add, check, grant, kill, lend, named, stand_ins_of, try_withdraw }
+import /test/shop {
+  Withdrawal, add, check, crash, grant, lend_and_fill, named, open_shop, staff, stand_ins_of, start,
+  stop, try_withdraw,
+}
 
 data Withdrawals is Json { items: List<Withdrawal>, next: Text? }
 
@@ -18,14 +20,14 @@ fn count_complete() -> Int {
 
 fn main() {
   // The loan only just fits in 256M, and sending it can need a little more.
-  var server = shop.start("case-4", "1G"), acme = shop.open()
+  var server = start("case-4", memory: "1G"), acme = open_shop()
   customers = named("c", 0, 400_000)
   add("buyers", customers)
-  grant(customers)
-  lend(["spring"])
+  grant("acme", customers)
+  lend_and_fill("acme", ["spring"], "keepers")
   acme.catch_up()
-  kill(server)
-  server = shop.start("case-4")
+  crash(server)
+  server = start("case-4", memory: "256M")
 
   var accepted = 0
   while try_withdraw(customers[accepted]) { accepted += 1 }
@@ -34,8 +36,8 @@ fn main() {
 
   acme.catch_up()
   check(not acme.holds_any(["spring"], withdrawn), "each withdrawal reaches the partner")
-  check(acme.held.get("spring")?.size == 400_000 - accepted, "the partner keeps the others")
+  check(acme.count_in("spring") == 400_000 - accepted, "the partner keeps the others")
   check(count_complete() == accepted, "each withdrawal is complete")
   check(try_withdraw(customers[accepted]), "the refused withdrawal is accepted now")
-  kill(server)
+  stop(server)
 }

@@ -1,10 +1,8 @@
 // Tries each way in which an edit that's let through while memory is short can still add data, for
 // as long as it's accepted. Real removals then have to reach the partner.
-import json
-import ./built_server { post, staff }
 import ./shop {
-  Acme, add, check, fill_memory, grant, kill, lend, long_names, named, stand_ins_of, try_edit,
-  try_lend, try_withdraw,
+  Partner, add, check, fill_memory, grant, lend_and_fill, long_names, named, open_import, open_shop,
+  stand_ins_of, start, stop, try_edit, try_lend, try_withdraw,
 }
 
 type Growth =
@@ -18,23 +16,25 @@ const movers = 28_000
 fn campaigns() -> List<Text> { named("spring-", 0, 20) }
 
 // Acme holds v0 to v1999 in each campaign.
-fn set_up(growth: Growth) -> Acme {
-  var acme = shop.open()
+fn set_up(growth: Growth) -> Partner {
+  var acme = open_shop()
   add("buyers", named("v", 0, 2_000))
-  grant(named("v", 0, 2_000))
+  grant("acme", named("v", 0, 2_000))
   if growth is :one_loan_for_many | :loans_that_are_stuck_filling {
     for list in ["returns", "buyers"] { add(list, named("c", 0, movers)) }
-    grant(named("c", 0, movers))
+    grant("acme", named("c", 0, movers))
   }
 
-  lend(campaigns())
-  if growth is :one_loan_for_many { lend(["back"], "returns") }
+  lend_and_fill("acme", campaigns(), "keepers")
+  if growth is :one_loan_for_many { lend_and_fill("acme", ["back"], "returns") }
   acme.catch_up()
   match growth {
-    :loans_that_are_stuck_filling => for it in named("all-", 0, 20) { _ = try_lend(it, "everyone") }
+    :loans_that_are_stuck_filling => for it in named("all-", 0, 20) {
+      _ = try_lend("acme", it, "everyone")
+    }
     :strangers_that_an_import_remembers => {
       add("other", named("o", 0, 10_000))
-      post(staff(), "/imports", json.object().put("name", "night").put("lists", ["other"]))
+      open_import("night", ["other"])
     }
     else => {}
   }
@@ -58,7 +58,7 @@ fn grow(growth: Growth, turn: Int) -> Bool {
 
 fn main() {
   for growth in Growth.all {
-    server = shop.start(growth.name, "200M")
+    server = start(growth.name, memory: "200M")
     var acme = set_up(growth), turn = 0
     while grow(growth, turn) { turn += 1 }
 
@@ -70,6 +70,6 @@ fn main() {
     check(try_withdraw("v1499"), "a withdrawal is accepted after {growth}")
     acme.catch_up()
     check(not acme.holds_any(campaigns(), stand_ins), "removals arrive after {growth}")
-    kill(server)
+    stop(server)
   }
 }
