@@ -3,7 +3,7 @@
 import tasks
 import ./shop {
   Partner, add, add_list, check, define_audience_of, fill_memory, grant, lend, named, open_shop,
-  recall, register, start, stop, try_edit, try_withdraw,
+  recall, register, remove, start, stop, try_withdraw,
 }
 
 // Each removal takes this many customers from each of the partner's loans.
@@ -27,10 +27,7 @@ fn owe_removals(backlog: Backlog) -> Partner {
 
   (added, _) = confirm_at_once(edit partner)
   check(added == backlog.loans * backlog.customers, "everyone is sent")
-  for piece in customers.chunks(backlog.per_removal) {
-    check(try_edit(name, remove: piece), "a removal is accepted")
-  }
-
+  for piece in customers.chunks(backlog.per_removal) { remove(name, piece) }
   _ = recall(edit partner)
   partner
 }

@@ -109,6 +109,10 @@ pub fn add(list: Str, customers: [Text]) {
   for piece in customers.chunks(10_000) { check(try_edit(list, add: piece), "the list has room") }
 }
 
+pub fn remove(list: Str, customers: [Text]) {
+  check(try_edit(list, remove: customers), "a removal is accepted")
+}
+
 // Adds strangers to a list that no audience names, until memory is short.
 pub fn fill_memory() {
   for batch in 0..1_000 {
@@ -187,6 +191,15 @@ pub fn try_withdraw(customer: Str) -> Bool {
 }
 
 pub data Withdrawal is Json { id: Text, status: Text }
+
+pub fn withdraw(customer: Str, partner: Text? = none, as_of: Moment? = none) -> Withdrawal {
+  body = json.object().put("customer", customer).put("partner", partner).put("as_of", as_of)
+  staff().post_json<Withdrawal>("/withdrawals", body.finish())
+}
+
+pub fn status_now(withdrawal: Withdrawal) -> Text {
+  staff().get_json<Withdrawal>("/withdrawals/{withdrawal.id}").status
+}
 
 data Holder { stand_in: Text }
 data Customer is Json { holders: List<Holder> }
