@@ -87,13 +87,14 @@
   a loan's end gives its memory back too.
 - Memory is measured as a request arrives, so writes that are already under way when it runs short
   still go through.
-- While memory is short, a list edit gets 507, and changes nothing, if it would put any customer into a
-  loan without taking that same customer out of one. A customer who waits for a batch counts as in the
-  loan. An edit with an `add` is also refused unless it removes someone from a partner.
-- Once memory is short by a few more megabytes, an edit also gets 507 if it adds more than three places
-  for each place in a loan that it takes away. Those are places in loans, on its list (less those that it
-  removes), and in an import's record of edits. So one that takes a customer out of one loan and puts
-  them into many may be refused. A withdrawal still works then.
+- While memory is short, a list edit gets 507, and changes nothing, for any of three reasons:
+  1. It has an `add`, and takes nobody back from a partner.
+  2. It puts a customer into a loan without taking that same customer out of one. A customer who waits
+     for a batch counts as in the loan.
+  3. Memory is short by a few more megabytes, and the edit adds more than three places for each place in
+     a loan that it takes away. Those are places in loans, on its list (less those that it removes), and
+     in an import's record of edits. So one that takes a customer out of one loan and puts them into many
+     may be refused. A withdrawal still works then.
 - While memory is short, opening, loading and applying an import get 507, and cancelling works. An
   import gives its memory back just after it's `done` or `cancelled`.
 - While memory is short, an import that's `applying` still changes the lists of each customer who is on

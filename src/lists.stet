@@ -3,12 +3,13 @@ import error
 import json { Json }
 import server/http { Created, Reply, Request, Response, Staff }
 import server/verbs { Verbs }
+import ./edit_room
 import ./formula { Members, names }
 import ./import_terms { edits_win, is_edited, is_importing, nobody_is_half_changed }
 import ./memory { Room }
 import ./mirror { publishes }
 import ./paging { Page, Wanted }
-import ./placements { is_eligible }
+import ./placements
 import ./state { CustomerList, Customers, LoanKey, Name, PlacementKey, Places, State, database }
 import ./terms {
   is_misplaced, misplaces_nobody, removes_only_ineligible, stand_ins_are_hashed, updates_are_dated,
@@ -56,7 +57,7 @@ fn show_members(_: Staff<Text>, request: Request, name: Str, wanted: Wanted) -> 
   })
 }
 
-data MemberChanges is Json { add: Customers = [], remove: Customers = [] }
+pub data MemberChanges is Json { add: Customers = [], remove: Customers = [] }
 
 fn change_members(
   caller: Staff<Text>,
@@ -69,65 +70,15 @@ fn change_members(
     fail error.bad_request("A customer can't be both added and removed.")
   }
 
-  (room, reserve) = (memory.measure(), memory.measure_reserve())
+  (room, leeway) = (memory.measure(), memory.measure_leeway())
   database.write(request, caller, (state, tx) => {
     list = error.found(state.lists.get(name))
     before = copy state
     apply(edit state, name, changes, room, tx.now)
-
-    // Joining a list that an audience leaves out, such as those who returned an order, is a
-    // removal.
-    is_removal = changes.add.is_empty() or state.updates.size() > before.updates.size()
-    if room is :short {
-      may_go =
-        is_removal and fits_reserve(before, state, name, changes.add + changes.remove, reserve)
-      if not may_go { fail no_room_for_additions() }
-    }
-
-    if is_removal { tx.allow_when_full() }
+    if room is :short { edit_room.check(before, state, name, changes, leeway) }
+    if not edit_room.has_add_but_no_removal(before, state, changes) { tx.allow_when_full() }
     http.json_of(200, view(state, name, list))
   })
-}
-
-fn no_room_for_additions() -> error.Error {
-  error.with_client_message(
-    memory.no_room(),
-    "There's no room for what this edit adds. Removals can be sent on their own.",
-  )
-}
-
-// Taking a customer out of one loan may put them on a list, in another loan and in an import's
-// record.
-const rows_per_exit = 3
-
-// Whether this edit may use the memory that's kept for removals.
-fn fits_reserve(before: State, after: State, list: Str, customers: [Text], reserve: Room) -> Bool {
-  var entering = Set<Text>(), leaving = Set<Text>(), entries = 0, exits = 0
-  for key in loans_that_use(after, [list]) {
-    loan = after.loans.get(key) else panic("it has just been found")
-    for customer in Set.of(customers) {
-      match (
-        is_eligible(before, key.0, loan, customer),
-        is_eligible(after, key.0, loan, customer),
-      ) {
-        (false, true) => {
-          entering.add(customer)
-          entries += 1
-        }
-        (true, false) => {
-          leaving.add(customer)
-          exits += 1
-        }
-        else => {}
-      }
-    }
-  }
-
-  // Even a removal can add data, and so could fill the memory if there were little else to it.
-  new_rows = entries
-    + (after.members.size() - before.members.size())
-    + (after.edited.size() - before.edited.size())
-  leaving.has_all(entering) and (reserve is :enough or new_rows <= rows_per_exit * exits)
 }
 
 fn apply(edit state: State, list: Str, changes: MemberChanges, room: Room, now: Moment) {

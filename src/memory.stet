@@ -1,6 +1,11 @@
-// Keeps the last of the memory for removals. The store has a reserve too, but any small write by
-// staff may use that up, and within it a large collection is stopped. So whatever only adds data
-// asks here, and is refused sooner.
+// Keeps the last of the memory for removals. As it fills, it passes these points in turn:
+// 1. Only the working room is left below 70% of the limit. Memory is now short, and whatever only
+//    adds data is refused or waits.
+// 2. The leeway, which is the first eighth of the working room, is used up. A list edit that mostly
+//    adds is now refused, even if it removes someone.
+// 3. At 70%, nothing more can be promised to an import's removals.
+// 4. At 75%, the store's own reserve begins. Any small write by staff may use that up, and within
+//    it a large collection is stopped, which is why data is refused sooner.
 import error
 import runtime
 import tasks
@@ -14,9 +19,11 @@ pub fn measure() -> Room {
   if has_room(working_room()) { :enough } else { :short }
 }
 
-// For a list edit that removes little and adds more. Those may have an eighth of the working room.
-pub fn measure_reserve() -> Room {
-  if has_room(working_room() * 7 / 8) { :enough } else { :short }
+// What's left for the list edits that remove a little and add more, while memory is short.
+pub type Leeway = some_left | used_up
+
+pub fn measure_leeway() -> Leeway {
+  if has_room(working_room() * 7 / 8) { :some_left } else { :used_up }
 }
 
 fn has_room(bytes: Int) -> Bool {
@@ -26,11 +33,16 @@ fn has_room(bytes: Int) -> Bool {
 // The bytes that imports' removals may still need. Nothing else may grow into those.
 pub fn promised(state: State) -> Size { state.imports.sum_by(it => it.promised, "") }
 
+// This is where `config.has_memory_for_growth` stops. Only a few percent beyond it, a request can
+// be killed partway through.
+const growth_limit_percent = 70
+
 // The most that may be promised. That takes in the working room, and the store's own reserve is
 // then left for other removals.
 pub fn measure_promisable() -> Int {
   limit = runtime.read(:memory_limit) else return Int.max_value()
-  limit / 100 * 70 - (runtime.read(:memory_long_lived) else panic("it's known if the limit is"))
+  in_use = runtime.read(:memory_long_lived) else panic("it's known if the limit is")
+  limit / 100 * growth_limit_percent - in_use
 }
 
 // What the largest removal or collection needs while it runs, or what a small server can spare.
@@ -47,7 +59,7 @@ pub fn no_room() -> error.Error {
 
 // How many updates a request may show or delete. On a full server a request only gets about two
 // megabytes, and an update takes far more of that than a stand-in does. With enough memory, only
-// recalled additions can reach this, since they take none of a reply's room.
+// recalled additions can reach this, since they take none of a reply's space.
 pub fn Room.most_updates(self) -> Size {
   if self is :short { 500 } else { 50_000 }
 }
