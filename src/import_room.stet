@@ -23,15 +23,22 @@ pub fn bytes_for_removals(state: State, name: Str, pace: Pace) -> Size {
     for row in state.members.all().under(list) {
       customer = row.key().1
       if state.loaded.has((name, list, customer)) { continue }
-      _ = tally.count(state, name, imported[..at], customer)
+      if not changes_on_any(state, name, imported[..at], customer) {
+        tally.count_leaving(tally.loans_that_have(state, customer))
+      }
+
       tally.bytes += row_bytes + customer.size
     }
 
     for row in state.loaded.all().under((name, list)) {
       customer = row.key().2
       if state.members.has((list, customer)) { continue }
-      is_placed = tally.count(state, name, imported[..at], customer)
-      if is_placed { tally.bytes += row_bytes + customer.size }
+      placed_in = tally.loans_that_have(state, customer)
+      if not changes_on_any(state, name, imported[..at], customer) {
+        tally.count_leaving(placed_in)
+      }
+
+      if not placed_in.is_empty() { tally.bytes += row_bytes + customer.size }
     }
   }
 
@@ -44,22 +51,28 @@ pub fn bytes_for_removals(state: State, name: Str, pace: Pace) -> Size {
   tally.bytes
 }
 
-// Takes a customer who changes to be leaving each of their loans, unless an earlier list has
-// counted them. Returns whether they're in any.
-fn Tally.count(edit self, state: State, name: Str, earlier: [Text], customer: Str) -> Bool {
-  is_new = earlier.all(list => {
-    state.loaded.has((name, list, customer)) == state.members.has((list, customer))
-  })
+// A customer is only counted on the first list on which they change.
+fn changes_on_any(state: State, name: Str, earlier: [Text], customer: Str) -> Bool {
+  earlier.any(
+    list => state.loaded.has((name, list, customer)) != state.members.has((list, customer))
+  )
+}
 
-  if is_new { @customers += 1 }
-  var is_placed = false
+// Those of the tally's loans in which the customer waits or has been sent.
+fn Tally.loans_that_have(self, state: State, customer: Str) -> List<LoanKey> {
+  var found = List<LoanKey>()
   for row in state.placements.all().under(customer) {
     if row.value().status is :out { continue }
     (_, partner, campaign) = row.key()
-    edit count = @removals.get((partner, campaign)) else continue
-    if is_new { count += 1 }
-    is_placed = true
+    key: LoanKey = (partner, campaign)
+    if @removals.has(key) { found.push(key) }
   }
 
-  is_placed
+  found
+}
+
+// A customer who changes is taken to be leaving each of their loans.
+fn Tally.count_leaving(edit self, loans: [LoanKey]) {
+  @customers += 1
+  for key in loans { @removals.increment(key) }
 }

@@ -3,7 +3,7 @@
 // what was loaded. While memory is short, it makes its removals, and the rest waits.
 import server/jobs
 import server/saved_state { Tx }
-import ./formula { Members, names }
+import ./formula { Members }
 import ./import_terms {
   is_finished, is_member, is_queued, is_settled, is_step, is_yet_to_compare, moves_whole_customers,
   overlooks_nobody, steps_keep_the_rules,
@@ -14,9 +14,10 @@ import ./mirror { publishes }
 import ./pace { Pace }
 import ./placements
 import ./stand_ins { stand_in_for }
-import ./state { Import, ImportStage, LoanKey, PlacementKey, Queue, QueueKey, State, database }
+import ./state { Counts, Import, ImportStage, Loan, LoanKey, Queue, QueueKey, State, database }
 import ./terms {
-  is_misplaced, misplaces_nobody, removes_only_ineligible, stand_ins_are_hashed, updates_are_dated,
+  covers_loans_that_use, misplaces_nobody, misplaces_only_those_changed, removes_only_ineligible,
+  stand_ins_are_hashed, updates_are_dated,
 }
 
 pub fn take_steps() {
@@ -121,8 +122,7 @@ pub fn step_size(at: Pace, loan_count: Size, list_count: Size) -> Size {
   min(at.rows_per_step, 5_000 / (loan_count + list_count))
 }
 
-// Changes the next customers on all of the lists, and only then looks at their loans. While memory
-// is short it puts nobody into a loan, and whoever that leaves out stays in the queue.
+// Deals with the next customers in the queue, and marks the import done once that's empty.
 fn change_some(edit state: State, name: Str, edit record: Import, room: Room, now: Moment) {
   claim publishes(old state, state, :remove)
   claim stand_ins_are_hashed(old state, state) and updates_are_dated(old state, state, now)
@@ -143,42 +143,13 @@ fn change_some(edit state: State, name: Str, edit record: Import, room: Room, no
       and (record.stage is :changing or is_finished(state, name, record))
   }
 
-  imported = record.lists.keys()
-  loans = lists.loans_that_use(state, imported)
-  count = step_size(pace.current(), loans.size, imported.size)
-  keys = match room {
-    :enough => state.queued.all().under(name).limit(count).keys()
-    :short => next_to_remove(state, name, edit record, loans, count)
+  loans = lists.loans_that_use(state, record.lists.keys())
+  count = step_size(pace.current(), loans.size, record.lists.size)
+  finished = match room {
+    :enough => change_in_order(edit state, name, edit record, loans, count, now)
+    :short => make_removals_first(edit state, name, edit record, loans, count, now)
   }
 
-  customers = keys.map(key => copy key.2)
-  for done, list in imported {
-    invariant replaces(old state, state.members, name, imported[..done], customers)
-
-    (added, removed) = replace_on_list(edit state, name, list, customers, now)
-    edit counts = record.lists.get(list) else panic("it's one of the keys")
-    counts.added += added
-    counts.removed += removed
-  }
-
-  prove every key: PlacementKey {
-    if is_misplaced(state, key) and not is_misplaced(old state, key) {
-      customers.has(key.0) and loans.has((key.1, key.2))
-    }
-  } by {
-    if state.loans.row((key.1, key.2)) is some(loan)
-        and state.audiences.row(loan.audience) is some(audience)
-        and not (customers.has(key.0) and any list in imported { names(audience.formula, list) }) {
-      formula.only_named_lists_matter(audience.formula, (old state).members, state.members, key.0)
-    }
-  }
-
-  placements.reconcile_all(edit state, loans, customers, now, (_, _) => room is :enough)
-  finished = keys.filter(((_, _, customer)) => {
-    room is :enough or not loans.any(key => placements.is_left_out(state, key, customer))
-  })
-
-  prove every key in finished { key.0 == name and customers.has(key.2) }
   dequeue(edit state.queued, finished)
   prove if (old record).stage is :changing and overlooks_nobody(old state, name, old record) {
     every list: Text, customer: Text {
@@ -191,30 +162,99 @@ fn change_some(edit state: State, name: Str, edit record: Import, room: Room, no
   if state.queued.count_under(name) == 0 { record.stage = :done }
 }
 
-// The next customers in the queue who can't wait for room, because they're on loan, or needn't,
-// because they join no list. Nobody is sent from these loans meanwhile, so one pass finds them all.
-fn next_to_remove(
-  state: State,
+// The ordinary step, which changes those at the front of the queue, and returns their keys.
+fn change_in_order(
+  edit state: State,
   name: Str,
   edit record: Import,
   loans: [LoanKey],
   count: Size,
+  now: Moment,
 ) -> List<QueueKey> {
-  claim every key in result { key.0 == name }
+  proved require covers_loans_that_use(state, record.lists.keys(), loans)
+
+  keys = state.queued.all().under(name).limit(count).keys()
+  change_customers(edit state, name, edit record.lists, loans, keys, now, placements.anyone)
+  keys
+}
+
+// The step while memory is short. It goes on through the queue, changes only those who go first,
+// and puts nobody into a loan. Nobody is sent from these loans meanwhile, so one pass finds every
+// removal. Returns the keys of those whom it changed, less any who still have to be put in a loan.
+fn make_removals_first(
+  edit state: State,
+  name: Str,
+  edit record: Import,
+  loans: [LoanKey],
+  count: Size,
+  now: Moment,
+) -> List<QueueKey> {
+  proved require covers_loans_that_use(state, record.lists.keys(), loans)
 
   from = record.removals_from else panic("the step would have waited")
-  var keys = state.queued.all().under(name).from((name, from)).limit(count + 1).keys()
-  record.removals_from = if keys.size > count { keys.pop()?.1 } else { none }
-  keys.filter(((_, _, customer)) => {
-    is_on_loan = loans.any(key => placements.status_in(state, key, customer) == :sent)
-    is_on_loan or not record.lists.any((list, _) => will_join(state, name, list, customer))
-  })
+  (passed, next) = queue_from(state.queued, name, from, count)
+  record.removals_from = next
+  keys = passed.filter(key => goes_first(state, name, record, loans, key.2))
+  change_customers(edit state, name, edit record.lists, loans, keys, now, (_, _) => false)
+  keys.filter(key => not loans.any(loan => placements.is_left_out(state, loan, key.2)))
+}
+
+// Up to `count` keys from this place in the import's queue, and the place of the next, if any.
+fn queue_from(queued: Queue, name: Str, from: Str, count: Size) -> (List<QueueKey>, Text?) {
+  claim every key in result.0 { key.0 == name }
+
+  var keys = queued.all().under(name).from((name, from)).limit(count + 1).keys()
+  next = if keys.size > count { keys.pop()?.1 } else { none }
+  (keys, next)
+}
+
+// Whether the customer can't wait for room, because they're on loan, or needn't, because they join
+// no list.
+fn goes_first(state: State, name: Str, record: Import, loans: [LoanKey], customer: Str) -> Bool {
+  is_on_loan = loans.any(key => placements.status_in(state, key, customer) == :sent)
+  is_on_loan or not record.lists.any((list, _) => will_join(state, name, list, customer))
 }
 
 fn will_join(state: State, name: Str, list: Str, customer: Str) -> Bool {
   state.loaded.has((name, list, customer))
     and not state.members.has((list, customer))
     and not state.edited.has((name, list, customer))
+}
+
+// Changes these customers on all of the import's lists, and only then looks at their loans.
+fn change_customers(
+  edit state: State,
+  name: Str,
+  edit counts: Map<Text, Counts>,
+  loans: [LoanKey],
+  keys: [QueueKey],
+  now: Moment,
+  may_queue: fn(Loan, Str) -> Bool,
+) {
+  proved require covers_loans_that_use(state, counts.keys(), loans)
+  claim publishes(old state, state, :remove) and removes_only_ineligible(old state, state)
+  claim stand_ins_are_hashed(old state, state) and updates_are_dated(old state, state, now)
+  claim if succeeds { misplaces_nobody(old state, state) }
+  claim moves_whole_customers(old state, state.members, name, old counts)
+  claim every list: Text { counts.has(list) == (old counts).has(list) }
+  claim every key in keys {
+    every list: Text {
+      if counts.has(list) { is_settled(state, name, list, key.2) }
+    }
+  }
+
+  (imported, customers) = (counts.keys(), keys.map(key => copy key.2))
+  for done, list in imported {
+    invariant replaces(old state, state.members, name, imported[..done], customers)
+
+    (added, removed) = replace_on_list(edit state, name, list, customers, now)
+    edit of_list = counts.get(list) else panic("it's one of the keys")
+    of_list.added += added
+    of_list.removed += removed
+  }
+
+  proof misplaces_only_those_changed(old state, state, imported, customers, loans)
+  placements.reconcile_all(edit state, loans, customers, now, may_queue)
 }
 
 fn dequeue(edit queued: Queue, keys: [QueueKey]) {

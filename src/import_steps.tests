@@ -13,7 +13,7 @@ import ./scenes {
 
 import ./formula { Formula }
 import ./pace { Pace }
-import ./state { Audience, Counts, Feed, Loan, Partner, Status }
+import ./state { Audience, Counts, Feed, Loan, Partner, PlacementKey, Status }
 import ./slow_server { pause, with_slow_server }
 
 with scenarios

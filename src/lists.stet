@@ -4,15 +4,16 @@ import json { Json }
 import server/http { Created, Reply, Request, Response, Staff }
 import server/verbs { Verbs }
 import ./edit_room
-import ./formula { Members, names }
+import ./formula { Members }
 import ./import_terms { edits_win, is_edited, is_importing, nobody_is_half_changed }
 import ./memory { Room }
 import ./mirror { publishes }
 import ./paging { Page, Wanted }
 import ./placements
-import ./state { CustomerList, Customers, LoanKey, Name, PlacementKey, Places, State, database }
+import ./state { CustomerList, Customers, LoanKey, Name, Places, State, database }
 import ./terms {
-  is_misplaced, misplaces_nobody, removes_only_ineligible, stand_ins_are_hashed, updates_are_dated,
+  covers_loans_that_use, misplaces_nobody, misplaces_only_those_changed, removes_only_ineligible,
+  stand_ins_are_hashed, updates_are_dated,
 }
 
 pub fn add_routes(edit router: http.Router<Text>) {
@@ -101,17 +102,7 @@ fn apply(edit state: State, list: Str, changes: MemberChanges, room: Room, now: 
   edit_members(edit state.members, list, changes, now)
   overrule_import(edit state, list, customers)
 
-  prove every key: PlacementKey {
-    if is_misplaced(state, key) and not is_misplaced(old state, key) {
-      customers.has(key.0) and loans.has((key.1, key.2))
-    }
-  } by {
-    if state.loans.row((key.1, key.2)) is some(loan)
-        and state.audiences.row(loan.audience) is some(audience)
-        and not (customers.has(key.0) and names(audience.formula, list)) {
-      formula.only_named_lists_matter(audience.formula, (old state).members, state.members, key.0)
-    }
-  }
+  proof misplaces_only_those_changed(old state, state, [list], customers, loans)
 
   // Someone who was already in the audience may not have been queued yet, as while a loan is
   // filling. That can wait for room.
@@ -163,14 +154,7 @@ fn add_places(edit places: Places, name: Str, list: Str, customers: [Text]) {
 }
 
 pub fn loans_that_use(state: State, lists: [Text]) -> List<LoanKey> {
-  claim every key: LoanKey {
-    if state.loans.row(key) is some(loan)
-        and loan.is_open()
-        and state.audiences.row(loan.audience) is some(audience)
-        and any list in lists { names(audience.formula, list) } {
-      result.has(key)
-    }
-  }
+  claim covers_loans_that_use(state, lists, result)
 
   state.loans.all_by(it => it.open).to_list().filter_map(((key, loan)) => {
     used = placements.formula_of(state, loan)

@@ -1,5 +1,5 @@
 // The terms that the proofs are stated in. None of this runs.
-import ./formula { takes_in }
+import ./formula { names, only_named_lists_matter, takes_in }
 import ./stand_ins { stand_in_for }
 import ./state { ConsentKey, Loan, LoanKey, Placement, PlacementKey, Scope, State, Withdrawal }
 
@@ -116,6 +116,49 @@ pub proof fn nobody_is_misplaced_at_first() { claim nobody_is_misplaced(State {}
 pub spec fn misplaces_nobody(before: State, after: State) -> Bool {
   every key: PlacementKey {
     if is_misplaced(after, key) { is_misplaced(before, key) }
+  }
+}
+
+// Each open loan whose audience names one of these lists is among these loans.
+pub spec fn covers_loans_that_use(state: State, lists: [Text], loans: [LoanKey]) -> Bool {
+  every key: LoanKey {
+    if state.loans.row(key) is some(loan)
+        and loan.is_open()
+        and state.audiences.row(loan.audience) is some(audience)
+        and any list in lists { names(audience.formula, list) } {
+      loans.has(key)
+    }
+  }
+}
+
+// After these customers have changed on these lists, only their places in those loans need another
+// look.
+pub proof fn misplaces_only_those_changed(
+  before: State,
+  after: State,
+  lists: [Text],
+  customers: [Text],
+  loans: [LoanKey],
+) {
+  require covers_loans_that_use(before, lists, loans)
+  require identical(after.placements, before.placements) and identical(after.loans, before.loans)
+  require identical(after.audiences, before.audiences)
+    and identical(after.consents, before.consents)
+  require every list: Text, customer: Text {
+    after.members.row((list, customer)) == before.members.row((list, customer))
+      or (lists.has(list) and customers.has(customer))
+  }
+
+  claim every key: PlacementKey {
+    if is_misplaced(after, key) and not is_misplaced(before, key) {
+      customers.has(key.0) and loans.has((key.1, key.2))
+    }
+  } by {
+    if after.loans.row((key.1, key.2)) is some(loan)
+        and after.audiences.row(loan.audience) is some(audience)
+        and not (customers.has(key.0) and any list in lists { names(audience.formula, list) }) {
+      only_named_lists_matter(audience.formula, before.members, after.members, key.0)
+    }
   }
 }
 
