@@ -15,7 +15,9 @@ import ./consents
 import ./withdrawals
 import ./loans
 import ./recalls
-import ./feed
+import ./collecting
+import ./acknowledging
+import ./permitted_lists
 import ./customers
 import ./copies   // Nothing calls it, but this has its claims proved.
 import ./privacy  // likewise
@@ -31,7 +33,9 @@ fn add_routes(edit router: http.Router<Text>) {
   withdrawals.add_routes(edit router)
   loans.add_routes(edit router)
   recalls.add_routes(edit router)
-  feed.add_routes(edit router)
+  collecting.add_routes(edit router)
+  acknowledging.add_routes(edit router)
+  permitted_lists.add_routes(edit router)
   customers.add_routes(edit router)
   router.health("/healthz", () => true)
 }

@@ -1,9 +1,10 @@
 // Proves that what a partner is told doesn't depend on the rows that aren't its own. Nothing calls
-// this. For what it collects, see the claims of `feed.next_page`.
+// this. For what it collects, see the claims of `collecting.next_page`.
 import error
-import ./feed { PermittedList }
+import ./acknowledging
 import ./paging { Wanted }
 import ./partners { PartnerView }
+import ./permitted_lists { PermittedList, permitted_list }
 import ./state { State }
 
 // Each of a partner's routes, other than POST /feed/collect. Add a case for each new one.
@@ -18,19 +19,19 @@ fn outcome(state: State, name: Str, ask: Ask, now: Moment) -> Outcome {
 fn reply_to(state: State, name: Str, ask: Ask, now: Moment) -> Outcome {
   match ask {
     :status => :status(partners.view(state, name, now))
-    :permitted_list(campaign, wanted) => :list(feed.permitted_list(state, name, campaign, wanted))
+    :permitted_list(campaign, wanted) => :list(permitted_list(state, name, campaign, wanted))
     :acknowledge(through) => {
       var changed = copy state
 
       // allow(lost-edit): only the reply is compared
-      feed.confirm(edit changed, name, through, now)
+      acknowledging.confirm(edit changed, name, through, now)
       :accepted
     }
   }
 }
 
 // The lists, consents and withdrawals may differ in any way, and so may the other partners. A proof
-// can't compare walks of two tables, so `feed.permitted_list` claims which placements it shows.
+// can't compare walks of two tables, so `permitted_list` claims which placements it shows.
 spec fn have_same_own_rows(one: State, other: State, name: Str) -> Bool {
   identical(one.partners.row(name), other.partners.row(name))
     and identical(one.feeds.row(name), other.feeds.row(name))

@@ -245,6 +245,8 @@ pub fn summary(updates: [Received]) -> Text {
   updates.map(update => "{update.number} {update.kind} {update.stand_ins.size}").join(", ")
 }
 
+pub fn shown_in(reply: Reply) -> Text { summary(updates_in(reply)) }
+
 // The updates that are owed, as in "2 remove ann from spring".
 pub fn told(acme: TestClient) -> Text {
   collect(acme)

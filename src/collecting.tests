@@ -1,11 +1,9 @@
-import tasks
 import server/scenarios { Reply, TestClient, kill, move_clock, start, wait }
 import ./scenes {
   acknowledge, add_partner, catch_up, change_list, collect, grant, lend, lend_buyers, numbered,
   staff, summary, with_server, withdraw, collect_after, set_up_buyers, stand_in_of, status,
-  updates_in,
+  shown_in, updates_in,
 }
-import ./slow_server { with_slow_server }
 
 with scenarios
 
@@ -43,20 +41,6 @@ test "updates are repeated until they're acknowledged, and never afterward" {
     expect collect(acme)[0] == first[0]
     expect acme.post("/feed/acknowledge", `{"through":1}`).status() == 204
     expect summary(collect(acme)) == "2 remove 1"
-  })
-}
-
-test "only what was collected can be acknowledged, and a late acknowledgement undoes nothing" {
-  with_server(() => {
-    acme = lend_buyers("acme", ["ann"])
-    _ = collect(acme)
-    _ = withdraw("ann")
-    expect acme.post("/feed/acknowledge", `{"through":2}`).status() == 409
-    expect acme.post("/feed/acknowledge", `{"through":-1}`).status() == 400
-    _ = catch_up(acme)
-    acknowledge(acme, 1)
-    feed = acme.get("/feed")
-    expect feed.int_at("last_update") == 2 and feed.int_at("acknowledged") == 2
   })
 }
 
@@ -130,25 +114,6 @@ test "a partner who owes nothing is never behind, however long it stays away" {
   })
 }
 
-test "a partner can read its own permitted list in pages, and nobody else's" {
-  with_server(() => {
-    (acme, bolt) = (lend_buyers("acme", numbered(3)), add_partner("bolt"))
-    expect acme.get("/feed/campaigns/spring").json_at("items") == "[]"
-    stand_ins = copy catch_up(acme)[0].stand_ins
-
-    first = acme.get("/feed/campaigns/spring?limit=2")
-    expect first.json_at("items") == json.encode(stand_ins[..2])
-    expect first.text_at("next") == stand_ins[1]
-    second = acme.get("/feed/campaigns/spring?limit=2&from={stand_ins[1]}")
-    expect second.json_at("items") == json.encode(stand_ins[2..])
-      and second.json_at("next") == "null"
-    expect bolt.get("/feed/campaigns/spring").status() == 404
-
-    _ = staff().post("/partners/acme/loans/spring/end", "")
-    expect acme.get("/feed/campaigns/spring").body == `{"last_update":2,"items":[],"next":null}`
-  })
-}
-
 test "a backlog comes a reply at a time, and additions wait behind its removals" {
   set_time_limit(120s)
   with_server(() => {
@@ -188,8 +153,6 @@ fn lend_unacknowledged(acknowledge_within: Duration = 24h) -> TestClient {
   expect summary(collect(acme)) == "1 add 3"
   acme
 }
-
-fn shown_in(reply: Reply) -> Text { summary(updates_in(reply)) }
 
 fn has_just(reply: Reply, number: Int, kind: Str, customer: Str) -> Bool {
   shown_in(reply) == "{number} {kind} 1"
@@ -372,47 +335,4 @@ fn count_permitted(partner: TestClient) -> Int {
     if page.json_at("next") == "null" { return count }
     from = page.text_at("next")
   }
-}
-
-// Acme has collected ten updates, which is more than two of the slow server's replies can hold. The
-// last is the removal that this withdrawal awaits.
-fn collect_long_backlog() -> (TestClient, Reply) {
-  acme = lend_buyers("acme", ["ann"])
-  _ = collect(acme)
-  for last in [1, 3, 5, 7] {
-    _ = change_list("buyers", remove: ["ann"])
-    _ = change_list("buyers", add: ["ann"])
-    expect shown_in(collect_after(acme, last)) == "{last + 1} remove 1, {last + 2} add 1"
-  }
-
-  withdrawal = withdraw("ann")
-  expect shown_in(collect_after(acme, 9)) == "10 remove 1"
-  (acme, withdrawal)
-}
-
-test "a long acknowledgement is refused as a whole, and can be repeated whatever fails" {
-  set_time_limit(120s)
-  with_slow_server(() => {
-    (acme, withdrawal) = collect_long_backlog()
-    expect acme.post("/feed/acknowledge", `{"through":11}`).status() == 409
-    expect acme.get("/feed").int_at("acknowledged") == 0
-
-    reply = simulate(() => acme.post("/feed/acknowledge", `{"through":10}`))
-    acknowledged = acme.get("/feed").int_at("acknowledged")
-    expect acknowledged is 0 | 4 | 8 | 10
-    if reply.end is :status(204) { expect acknowledged == 10 }
-    expect status(withdrawal) == if acknowledged == 10 { "complete" } else { "pending" }
-
-    acknowledge(acme, 10)
-    expect status(withdrawal) == "complete" and collect(acme).is_empty()
-  })
-}
-
-test "long acknowledgements at the same time confirm no more than they name" {
-  set_time_limit(120s)
-  with_slow_server(() => {
-    (acme, withdrawal) = collect_long_backlog()
-    _ = simulate(only: [], () => tasks.all(() => acknowledge(acme, 9), () => acknowledge(acme, 6)))
-    expect summary(collect(acme)) == "10 remove 1" and status(withdrawal) == "pending"
-  })
 }

@@ -1,21 +1,17 @@
-// A partner collects its updates, and acknowledges them once it has applied them.
+// A partner collects its updates, a reply at a time.
 import error
 import json { Json }
 import server/http { Request, Response }
-import server/saved_state { Tx }
 import server/verbs { Verbs }
 import ./access { AsPartner }
 import ./import_terms { additions_await_imports }
 import ./imports
 import ./loans
 import ./memory { Room }
-import ./mirror {
-  ends_then_adds, is_mirrored, is_permitted, is_sent, new_update, publishes, publishes_again,
-}
+import ./mirror { ends_then_adds, is_mirrored, new_update, publishes, publishes_again }
 import ./pace
-import ./paging { Wanted }
 import ./placements
-import ./state { Feed, Kind, PlacementKey, State, Status, Update, database }
+import ./state { Feed, Kind, State, Update, database }
 import ./terms {
   additions_are_timely, feeds_have_no_gaps, misplaces_nobody, precedes_a_clear,
   stand_ins_are_hashed, updates_are_dated,
@@ -27,8 +23,6 @@ pub fn add_routes(edit router: http.Router<Text>) {
     http.Options { cpu: placements.large_change.cpu },
     group => group.write("POST /feed/collect", collect_updates),
   )
-  router.write("POST /feed/acknowledge", acknowledge_updates)
-  router.read("GET /feed/campaigns/:campaign", show_permitted)
 }
 
 data UpdateView { number: Int, campaign: Text?, purpose: Text?, kind: Kind, stand_ins: List<Text> }
@@ -291,119 +285,4 @@ spec fn shows(shown: UpdateView, state: State, name: Str, number: Int) -> Bool {
         == (update.stand_ins.has(stand_in)
           and not (update.kind is :add and precedes_a_clear(state, name, number)))
     }
-}
-
-data Acknowledgement is Json { through: Size }
-
-fn acknowledge_updates(caller: AsPartner, request: Request, sent: Acknowledgement) -> Response {
-  part_size = min(pace.current().reply_size, memory.measure().most_updates())
-  while next_part(feed_of(database.state(), caller.name), sent.through, part_size) is some(part) {
-    database.change(caller.as_author(), (state, tx) => confirm_own(edit state, edit tx, part))
-  }
-
-  database.write(request, caller.as_author(), (state, tx) => {
-    confirm_own(edit state, edit tx, sent.through)
-    http.empty(204)
-  })
-}
-
-// A partner who collects ahead can confirm any number of updates at once, and withdrawals wait for
-// each change. So a change takes no more than a reply can hold. This is none for the last part.
-fn next_part(feed: Feed, through: Size, part_size: Size) -> Size? {
-  // Nothing is confirmed that the partner didn't ask for, or by a request that's then refused.
-  claim if result is some(part) { part < through <= feed.collected }
-
-  if through > feed.collected or through - feed.acknowledged <= part_size { return none }
-  feed.acknowledged + part_size
-}
-
-fn confirm_own(edit state: State, edit tx: Tx, through: Size) {
-  tx.allow_when_full()
-  name = access.partner_of(tx) else panic("only a partner gets here")
-  confirm(edit state, name, through, tx.now)
-}
-
-pub fn confirm(edit state: State, name: Str, through: Size, now: Moment) {
-  spec was = feed_of(old state, name)
-  claim succeeds == (through <= was.collected)
-  claim if succeeds {
-    state.feeds.row(name)?.acknowledged == max(was.acknowledged, through)
-  }
-
-  feed = feed_of(state, name)
-  if through > feed.collected {
-    fail error.conflict("That update hasn't been collected.", code: "not_collected")
-  }
-
-  if through <= feed.acknowledged { return }
-  for (_, update) in state.updates.remove_range(:between((name, 1), (name, through + 1))) {
-    if update.kind is :end and update.campaign is some(campaign) {
-      loans.start_forgetting(edit state, (name, campaign), now)
-    }
-  }
-
-  state.feeds.put(name, Feed { ..feed, acknowledged: through })
-  state.acknowledgements.insert((name, through), now)
-}
-
-// What applying every update up to `last_update` gives.
-pub data PermittedList { last_update: Int, items: List<Text>, next: Text? }
-pub PermittedList is Json { writes_null = true }
-
-// A partner can check its copy against this, or start again from it.
-fn show_permitted(
-  caller: AsPartner,
-  request: Request,
-  campaign: Str,
-  wanted: Wanted,
-) -> PermittedList {
-  database.read(request, state => permitted_list(state, caller.name, campaign, wanted))
-}
-
-pub fn permitted_list(state: State, name: Str, campaign: Str, wanted: Wanted) -> PermittedList {
-  claim succeeds == (state.loans.row((name, campaign)) is not none)
-  claim if succeeds {
-    every stand_in in result.items {
-      any customer: Text {
-        is_permitted(state, (customer, name, campaign))
-          and state.placements.row((customer, name, campaign))?.stand_in == stand_in
-      }
-    }
-  }
-
-  claim if succeeds { result.items.is_sorted() }
-  claim if succeeds { result.next is none or result.next == result.items.last() }
-
-  loan = error.found(state.loans.get((name, campaign)))
-  last_update = feed_of(state, name).last
-  if not loan.is_open() { return PermittedList { last_update, items: [], next: none } }
-
-  items = stand_ins_at(state, next_sent(state, name, campaign, wanted))
-  PermittedList {
-    last_update,
-    next: if items.size == wanted.limit { items.last() } else { none },
-    items,
-  }
-}
-
-// The store's own cursor would show a customer's identifier, so this one is a stand-in.
-fn next_sent(state: State, name: Str, campaign: Str, wanted: Wanted) -> List<PlacementKey> {
-  claim every key in result { key.1 == name and key.2 == campaign and is_sent(state, key) }
-  claim every i in 1..result.size {
-    stand_in_at(state, result[i - 1]) <= stand_in_at(state, result[i])
-  }
-
-  sent = state.placements.all_by(it => it.loan).under((name, campaign, Status.sent.name))
-  sent.after((name, campaign, Status.sent.name, wanted.from)).limit(wanted.limit).keys()
-}
-
-spec fn stand_in_at(state: State, key: PlacementKey) -> Text {
-  state.placements.row(key)?.stand_in else ""
-}
-
-fn stand_ins_at(state: State, keys: [PlacementKey]) -> List<Text> {
-  claim result.size == keys.size
-  claim every i in 0..keys.size { result[i] == stand_in_at(state, keys[i]) }
-
-  keys.map(key => state.placements.get(key)?.stand_in else panic("the index has just found it"))
 }
