@@ -4,18 +4,15 @@ import json { Json }
 import server/http { Request, Response }
 import server/verbs { Verbs }
 import ./access { AsPartner }
+import ./batches
 import ./import_terms { additions_await_imports }
-import ./imports
 import ./loans
 import ./memory { Room }
-import ./mirror { ends_then_adds, is_mirrored, new_update, publishes, publishes_again }
+import ./mirror { ends_then_adds, is_mirrored, new_update }
 import ./pace
 import ./placements
 import ./state { Feed, Kind, State, Update, database }
-import ./terms {
-  additions_are_timely, feeds_have_no_gaps, misplaces_nobody, precedes_a_clear,
-  stand_ins_are_hashed, updates_are_dated,
-}
+import ./terms { additions_are_timely, feeds_have_no_gaps, precedes_a_clear, updates_are_dated }
 import ./updates { feed_of }
 
 pub fn add_routes(edit router: http.Router<Text>) {
@@ -34,12 +31,12 @@ data Collected is Json { updates: List<UpdateView>, last_update: Int, is_suspend
 
 fn collect_updates(caller: AsPartner, request: Request, body: http.Body) -> Response {
   after = after_in(body.bytes)
-  memory_room = memory.measure()
+  room = memory.measure()
   database.write(request, caller.as_author(), (state, tx) => {
     tx.allow_when_full()
     name = access.partner_of(tx) else panic("only a partner gets here")
     reply_size = pace.current().reply_size
-    http.json_of(200, next_page(edit state, name, after, reply_size, memory_room, tx.now))
+    http.json_of(200, next_page(edit state, name, after, reply_size, room, tx.now))
   })
 }
 
@@ -62,7 +59,7 @@ fn next_page(
   name: Str,
   after: Int,
   reply_size: Size,
-  memory_room: Room,
+  room: Room,
   now: Moment,
 ) -> Collected {
   spec was = feed_of(old state, name)
@@ -116,59 +113,65 @@ fn next_page(
 
   // While memory is short, a new update could get the whole change refused, and with it the
   // removals that are owed.
-  may_publish = memory_room is :enough
+  may_publish = room is :enough
   if may_publish { loans.end_expired(edit state, name, now) }
   spec ended = state
-  left_out = max(feed_of(state, name).acknowledged, after)
-  (fitting, room) = fit_owed(state, name, left_out, reply_size, memory_room.most_updates())
-  var through = fitting
+
+  var span = fit_owed(state, name, after, reply_size, room.most_updates())
   is_suspended = updates.is_suspended(state, name, now)
-  if may_publish and after <= through == feed_of(state, name).last and not is_suspended {
-    release_additions(edit state, name, room, now)
-    through = feed_of(state, name).last
-  }
-
+  if may_publish and not is_suspended { top_up(edit state, name, edit span, now) }
   proof ends_then_adds(old state, ended, state)
-  feed = feed_of(state, name)
 
+  record_collected(edit state, name, span)
   prove every number: Int {
     if precedes_a_clear(old state, name, number) { precedes_a_clear(state, name, number) }
   }
 
-  // An acknowledgement covers every earlier update too, so the record can't pass one that the
-  // partner has skipped without ever being shown it.
-  if left_out <= feed.collected < through {
-    state.feeds.put(name, Feed { ..feed, collected: through })
-  }
-
-  Collected { updates: views(state, name, left_out, through), last_update: feed.last, is_suspended }
+  in_reply = views(state, name, span)
+  prove every shown in in_reply { shows(shown, state, name, shown.number) }
+  Collected { updates: in_reply, last_update: feed_of(state, name).last, is_suspended }
 }
 
-// Returns the number of the last update that fits in a reply that starts above `after`, and the
-// room that's left. The first always goes, or one that was too large would hold up every later
-// removal.
-fn fit_owed(
-  state: State,
-  name: Str,
-  after: Int,
-  reply_size: Size,
-  most_updates: Size,
-) -> (Int, Int) {
+// A reply has the updates that are numbered above `start`, up to `through`. It has `space` for that
+// many more stand-ins.
+data Span { start: Int, through: Int, space: Int }
+
+// The oldest updates that are owed above the request's `after`, as many as fit. The first always
+// goes, or one that was too large would hold up every later removal.
+fn fit_owed(state: State, name: Str, after: Int, reply_size: Size, most_updates: Size) -> Span {
   feed = feed_of(state, name)
+  start = max(feed.acknowledged, after)
   last_clear = updates.last_clear(state, name)
-  var room: Int = reply_size
-  for previous in after..feed.last {
+  var space: Int = reply_size
+  for previous in start..feed.last {
     number = previous + 1
     size = updates.read(state, name, number, update => {
       if is_recalled(update, number, last_clear) { 0 } else { max(update.stand_ins.size, 1) }
     })
 
-    is_full = size > room or previous - after >= most_updates
-    if is_full and previous > after { return (previous, room) }
-    room = max(room - size, 0)
+    is_full = size > space or previous - start >= most_updates
+    if is_full and previous > start { return Span { start, through: previous, space } }
+    space = max(space - size, 0)
   }
 
-  (feed.last, room)
+  Span { start, through: feed.last, space }
+}
+
+// Puts new additions in the space that's left, if theirs would be the reply's next numbers.
+fn top_up(edit state: State, name: Str, edit span: Span, now: Moment) {
+  if span.start <= span.through == feed_of(state, name).last {
+    batches.release(edit state, name, span.space, now)
+    span.through = feed_of(state, name).last
+  }
+}
+
+// An acknowledgement covers every earlier update too, so the record can't pass one that the partner
+// has skipped without ever being shown it.
+fn record_collected(edit state: State, name: Str, span: Span) {
+  feed = feed_of(state, name)
+  if span.start <= feed.collected < span.through {
+    state.feeds.put(name, Feed { ..feed, collected: span.through })
+  }
 }
 
 // A restored backup can bring back the addition of someone who has since withdrawn, so one from
@@ -177,66 +180,14 @@ fn is_recalled(update: Update, number: Int, last_clear: Int?) -> Bool {
   update.kind is :add and last_clear is some(clear) and number < clear
 }
 
-fn release_additions(edit state: State, name: Str, room: Int, now: Moment) {
-  claim publishes(old state, state, :add) and misplaces_nobody(old state, state)
-  claim stand_ins_are_hashed(old state, state) and updates_are_dated(old state, state, now)
-  claim is_from_active_loans(old state, state, name) and additions_await_imports(old state, state)
-
-  partner = state.partners.get(name) else panic("a partner is never removed")
-  var room_left = room
-  for (key, loan) in state.loans.all_with_key(it => it.open, name).to_list() {
-    invariant publishes(old state, state, :add) and misplaces_nobody(old state, state)
-    invariant is_from_active_loans(old state, state, name)
-    invariant additions_await_imports(old state, state)
-
-    // A loan fills in the order of the real identifiers, which its early batches would show.
-    if loan.stage is not :active { continue }
-
-    size = batch_size(placements.count(state, key, :waiting), partner.min_batch, room_left)
-    if size == 0 or imports.holds_back(state, loan) { continue }
-    spec earlier = state
-    placements.send(edit state, key, size, now)
-    proof publishes_again(old state, earlier, state, :add)
-    room_left -= size
-  }
-}
-
-spec fn is_from_active_loans(before: State, after: State, name: Str) -> Bool {
-  every key: (Text, Int) {
-    if new_update(before, after, key) is some(update) {
-      key.0 == name
-        and update.campaign is some(campaign)
-        and after.loans.row((name, campaign))?.stage is some(:active)
-    }
-  }
-}
-
-// How many of the waiting customers to send now.
-fn batch_size(waiting: Size, minimum: Size, room: Size) -> Size {
-  claim result == 0 or minimum <= result <= min(waiting, room)
-
-  // Everyone goes if they can, and a full reply never leaves too few behind to make a batch.
-  claim if minimum <= waiting <= room { result == waiting }
-  claim if 0 < result < waiting { waiting - result >= minimum }
-  claim if 0 < minimum <= waiting and 2 * minimum <= room { result > 0 }
-
-  size = if waiting <= room { waiting } else { min(room, waiting - minimum) }
-  if size >= minimum { size } else { 0 }
-}
-
-fn views(state: State, name: Str, after: Int, through: Int) -> List<UpdateView> {
-  claim result.size == max(through - after, 0)
-  claim every at, shown in result { shows(shown, state, name, after + 1 + at) }
-  claim every shown in result {
-    if shown.kind is :add and precedes_a_clear(state, name, shown.number) {
-      shown.stand_ins.is_empty()
-    }
-  }
+fn views(state: State, name: Str, span: Span) -> List<UpdateView> {
+  claim result.size == max(span.through - span.start, 0)
+  claim every at, shown in result { shows(shown, state, name, span.start + 1 + at) }
 
   last_clear = updates.last_clear(state, name)
   var all = List<UpdateView>()
-  for previous in after..through {
-    invariant all.size == previous - after
+  for previous in span.start..span.through {
+    invariant all.size == previous - span.start
 
     number = previous + 1
     all.push(

@@ -60,12 +60,7 @@ test "partners get different stand-ins, in sorted order, and no real identifier"
   })
 }
 
-test "a full reply leaves enough customers for the next batch" {
-  expect batch_size(10_050, minimum: 100, room: 10_000) == 9_950
-  expect batch_size(150, minimum: 100, room: 120) == 0
-}
-
-test "recalled additions take none of a reply's room, but count toward its number of updates" {
+test "recalled additions take none of a reply's space, but count toward its number of updates" {
   var state = State {}
   state.feeds.put("acme", Feed {})
   for kind in [Kind.add, :add, :remove, :add, :clear, :add] {
@@ -78,9 +73,12 @@ test "recalled additions take none of a reply's room, but count toward its numbe
     })
   }
 
-  expect fit_owed(state, "acme", 0, reply_size: 2, most_updates: 9) == (4, 0)
-  expect fit_owed(state, "acme", 0, reply_size: 5, most_updates: 9) == (6, 0)
-  expect fit_owed(state, "acme", 0, reply_size: 5, most_updates: 2) == (2, 5)
+  expect fit_owed(state, "acme", 0, reply_size: 2, most_updates: 9)
+    == Span { start: 0, through: 4, space: 0 }
+  expect fit_owed(state, "acme", 0, reply_size: 5, most_updates: 9)
+    == Span { start: 0, through: 6, space: 0 }
+  expect fit_owed(state, "acme", 0, reply_size: 5, most_updates: 2)
+    == Span { start: 0, through: 2, space: 5 }
 }
 
 test "a partner who falls behind gets removals but no additions, until it catches up" {

@@ -403,8 +403,8 @@ fn Model.collect(edit self, company: Company, after: Int? = none) {
   for campaign in Campaign.all {
     held = copy borrower.open.get(campaign) else continue
     waiting = Person.all.filter(it => @may_have(company, campaign, it) and not held.has(it))
-    room = reply_size - size_of(borrower.owed_after(after))
-    size = largest_batch(waiting.size, company.min_batch, room)
+    space = reply_size - size_of(borrower.owed_after(after))
+    size = largest_batch(waiting.size, company.min_batch, space)
     if is_behind or size == 0 or borrower.filling_since_minute.has(campaign) { continue }
     if @is_memory_short or @is_applying() { continue }      // Each audience names both lists.
     if (after else 0) > borrower.updates.size { continue }  // The reply would leave it out.
@@ -452,8 +452,8 @@ fn size_of(updates: [Expected]) -> Int {
 }
 
 // A batch leaves either nobody behind, or enough for another.
-fn largest_batch(waiting: Int, minimum: Int, room: Int) -> Int {
-  for size in reverse minimum..min(waiting, room) + 1 {
+fn largest_batch(waiting: Int, minimum: Int, space: Int) -> Int {
+  for size in reverse minimum..min(waiting, space) + 1 {
     if size == waiting or waiting - size >= minimum { return size }
   }
 
