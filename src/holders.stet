@@ -1,6 +1,6 @@
 // Works out which partners may still hold a customer.
-import ./state { Loan, Placement, PlacementKey, Scope, State }
-import ./terms { has_holder }
+import ./state { Loan, Placement, PlacementKey, State }
+import ./terms { may_hold }
 import ./updates
 
 // A partner holds a customer either because they're on loan, or until it acknowledges the update
@@ -21,15 +21,15 @@ pub fn holders_of(state: State, customer: Str) -> List<Holder> {
     }
   }
 
+  claim every holder in result {
+    state.placements.row((customer, holder.partner, holder.campaign)) is some(placement)
+      and state.loans.row((holder.partner, holder.campaign)) is some(loan)
+      and state.feeds.row(holder.partner) is some(feed)
+      and holder.purpose == loan.purpose
+      and may_hold(placement, loan, feed.acknowledged)
+  }
+
   state.placements.keys_in(:under(customer)).filter_map(key => holder_at(state, key))
-}
-
-pub fn is_held(state: State, customer: Str, scope: Scope) -> Bool {
-  claim result == has_holder(state, customer, scope)
-
-  state.placements.keys_in(:under(customer)).any(key => {
-    holder_at(state, key) is some(holder) and scope.covers(holder.partner, holder.purpose)
-  })
 }
 
 fn holder_at(state: State, key: PlacementKey) -> Holder? {

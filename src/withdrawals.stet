@@ -10,7 +10,7 @@ import ./placements
 import ./state { ConsentKey, Customer, Name, PlacementKey, Scope, State, Withdrawal, database }
 import ./terms {
   covers_every_clear, covers_every_holder, misplaces_nobody, is_misplaced, removes_only_ineligible,
-  stand_ins_are_hashed, takes_back, updates_are_dated, counts_as_matched, finds_a_match,
+  stand_ins_are_hashed, takes_back, updates_are_dated, counts_as_matched, finds_a_match, has_holder,
 }
 import ./updates
 
@@ -90,14 +90,10 @@ fn carry_out(
     proof publishes_again(old state, earlier, state, :remove)
   }
 
-  Withdrawal {
-    customer,
-    scope,
-    at,
-    consents_ended,
-    awaited: awaited_from(state, customer, scope),
-    matched_nothing: consents_ended == 0 and not holders.is_held(state, customer, scope),
-  }
+  var awaited = removals_to_await(state, customer, scope)
+  matched_nothing = consents_ended == 0 and awaited.is_empty()
+  await_clears(edit awaited, state, scope)
+  Withdrawal { customer, scope, at, consents_ended, awaited, matched_nothing }
 }
 
 // This is now, unless the clock has been set back. Then a consent that the withdrawal ends could
@@ -150,13 +146,16 @@ fn end_consents(edit state: State, customer: Str, scope: Scope) -> Int {
   ended.size
 }
 
-fn awaited_from(state: State, customer: Str, scope: Scope) -> Map<Text, Int> {
+// Each partner that's on record as holding the customer, and its last update that takes them away.
+fn removals_to_await(state: State, customer: Str, scope: Scope) -> Map<Text, Int> {
   claim covers_every_holder(state, customer, scope, result)
-  claim covers_every_clear(state, scope, result)
+  claim result.is_empty() == not has_holder(state, customer, scope)
 
   var awaited = Map<Text, Int>()
   all = holders.holders_of(state, customer)
   for done, holder in all {
+    invariant awaited.is_empty()
+      == every earlier in all[..done] { not scope.covers(earlier.partner, earlier.purpose) }
     invariant every earlier in all[..done] {
       if scope.covers(earlier.partner, earlier.purpose) {
         earlier.hold is :until(number)
@@ -170,7 +169,16 @@ fn awaited_from(state: State, customer: Str, scope: Scope) -> Map<Text, Int> {
     awaited[holder.partner] = max(update, awaited.get(holder.partner) else update)
   }
 
-  // Until a partner acknowledges a clear, it may hold anyone, for any purpose.
+  awaited
+}
+
+// Until a partner acknowledges a clear, it may hold anyone, for any purpose.
+fn await_clears(edit awaited: Map<Text, Int>, state: State, scope: Scope) {
+  claim covers_every_clear(state, scope, awaited)
+  claim every partner, update in old awaited {
+    awaited.get(partner) is some(last) and update <= last
+  }
+
   clears = state.updates.all_by(it => it.clears).keys()
   for done, (partner, update) in clears {
     invariant every key in clears[..done] {
@@ -180,26 +188,29 @@ fn awaited_from(state: State, customer: Str, scope: Scope) -> Map<Text, Int> {
     if scope.partner is some(only) and only != partner { continue }
     awaited[partner] = max(update, awaited.get(partner) else update)
   }
-
-  awaited
 }
 
 // One that's `unmatched` found nothing to do, as when its customer or purpose is misspelled.
 type Progress = pending | complete | unmatched
 
 fn progress_of(state: State, withdrawal: Withdrawal) -> Progress {
-  if withdrawal.consents_ended == 0 and withdrawal.awaited.is_empty() { return :unmatched }
   is_confirmed = withdrawal.awaited.all(
     (partner, update) => updates.feed_of(state, partner).acknowledged >= update
   )
 
   if not is_confirmed {
     :pending
-  } else if withdrawal.matched_nothing {
+  } else if is_unmatched(withdrawal) {
     :unmatched
   } else {
     :complete
   }
+}
+
+// `matched_nothing` is enough for any withdrawal that's saved today. An earlier version didn't
+// record it, so one of its rows is judged as it was then, by whether it ended or awaited anything.
+fn is_unmatched(withdrawal: Withdrawal) -> Bool {
+  withdrawal.matched_nothing or (withdrawal.consents_ended == 0 and withdrawal.awaited.is_empty())
 }
 
 data Confirmation { name: Text, update: Int, acknowledged_at: Moment? }
