@@ -104,18 +104,7 @@ pub fn end_expired(edit state: State, partner: Str, now: Moment) {
   claim updates_are_dated(old state, state, now)
   claim every campaign: Text { not is_overdue(state, (partner, campaign), now) }
 
-  keys = state.loans.all_with_key(it => it.open, partner).keys()
-  for done, key in keys {
-    invariant publishes(old state, state, :end) and misplaces_nobody(old state, state)
-    invariant every other: LoanKey {
-      if other.0 == partner and is_overdue(state, other, now) { keys[done..].has(other) }
-    }
-
-    if now < loan_at(state, key).ends_at { continue }
-    spec earlier = state
-    end(edit state, key, now)
-    proof publishes_again(old state, earlier, state, :end)
-  }
+  end_where(edit state, partner, now, loan => now >= loan.ends_at)
 }
 
 pub fn end_all(edit state: State, partner: Str, now: Moment) {
@@ -129,17 +118,23 @@ pub fn end_all(edit state: State, partner: Str, now: Moment) {
     }
   }
 
+  end_where(edit state, partner, now, _ => true)
+}
+
+// Ends each of the partner's open loans that `should_end`.
+fn end_where(edit state: State, partner: Str, now: Moment, should_end: fn(Loan) -> Bool) {
   keys = state.loans.all_with_key(it => it.open, partner).keys()
   for done, key in keys {
     invariant publishes(old state, state, :end) and misplaces_nobody(old state, state)
     invariant every other: LoanKey {
       if other.0 != partner {
         state.loans.row(other) == (old state).loans.row(other)
-      } else {
-        not is_open(state, other) or keys[done..].has(other)
+      } else if state.loans.row(other) is some(loan) and loan.is_open() and should_end(loan) {
+        keys[done..].has(other)
       }
     }
 
+    if not should_end(loan_at(state, key)) { continue }
     spec earlier = state
     end(edit state, key, now)
     proof publishes_again(old state, earlier, state, :end)
