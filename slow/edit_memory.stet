@@ -1,5 +1,5 @@
 // Sends list edits that put customers into loans until one is refused. Real removals then have to
-// reach the partner. The numbered cases are those of the ticket about five faults.
+// reach the partner.
 //
 // It takes over a minute, so the gate leaves it out. Run it as slow/nightly.stet says.
 import json { Json }
@@ -34,8 +34,9 @@ fn return_500(edit acme: Partner, first: Int) {
   check(not acme.holds_any(campaigns(), stand_ins), "a removal reaches the partner")
 }
 
-fn case_1() {
-  var server = start("case-1", memory: "256M"), acme = open_shop()
+// Taking customers off `returns` only puts them into loans.
+fn forgive_returns() {
+  var server = start("returns", memory: "256M"), acme = open_shop()
   for list in ["buyers", "returns"] { add(list, named("c", 0, 100_000)) }
   lend_to(edit acme)
 
@@ -45,14 +46,15 @@ fn case_1() {
   return_500(edit acme, 0)
 
   crash(server)
-  server = start("case-1", memory: "256M")
+  server = start("returns", memory: "256M")
   return_500(edit acme, 500)
   check(try_withdraw("v1999"), "a withdrawal is accepted")
   stop(server)
 }
 
-fn case_2() {
-  server = start("case-2", memory: "256M")
+// Each edit adds 499 buyers and removes one, as a shop's regular sync might.
+fn sync_buyers() {
+  server = start("buyers", memory: "256M")
   var acme = open_shop()
   lend_to(edit acme)
 
@@ -68,6 +70,6 @@ fn case_2() {
 }
 
 fn main() {
-  case_1()
-  case_2()
+  forgive_returns()
+  sync_buyers()
 }

@@ -1,5 +1,5 @@
-// Case 8 of the ticket that brought imports: a night's import of 200,000 buyers and their returns,
-// which three partners hold. The server is killed just after it's applied.
+// A night's import of 200,000 buyers and their returns, which three partners hold. The server is
+// killed just after it's applied.
 //
 // It takes about a minute, so the gate leaves it out. After `stet build`, run it with a new DATA:
 //

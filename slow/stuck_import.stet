@@ -1,4 +1,5 @@
-// Case 5 of the ticket about five faults: an import has no room for its newcomers.
+// An import has no room for its newcomers. It still makes its removals, and finishes once the
+// server has more memory.
 //
 // It can take over a minute, so the gate leaves it out. Run it as slow/nightly.stet says.
 import /test/shop {
@@ -7,7 +8,7 @@ import /test/shop {
 }
 
 fn main() {
-  var server = start("case-5", memory: "256M"), acme = open_shop()
+  var server = start("stuck", memory: "256M"), acme = open_shop()
   (leavers, newcomers, campaigns) =
     (named("v", 0, 20_000), named("c", 0, 280_000), named("l", 0, 3))
   add("buyers", leavers)
@@ -21,7 +22,7 @@ fn main() {
   apply_import("night", [("buyers", 280_000)])
   acme.catch_up()
   crash(server)
-  server = start("case-5", memory: "256M")
+  server = start("stuck", memory: "256M")
   wait_until(() => {
     acme.catch_up()
     not acme.holds_any(campaigns, stand_ins)
@@ -29,7 +30,7 @@ fn main() {
 
   check(show_import("night").status == "applying", "the newcomers wait for room")
   crash(server)
-  server = start("case-5", memory: "1G")
+  server = start("stuck", memory: "1G")
   wait_for_import("night")
   counts = Counts { loaded: 280_000, added: 280_000, removed: 20_000 }
   check(show_import("night").lists == [counts], "the import's counts are right")

@@ -1,4 +1,4 @@
-// Case 4 of the ticket about five faults: withdrawals use up the memory while the partner is away.
+// Withdrawals use up the memory while the partner is away. It can still collect and confirm them.
 //
 // It takes about two minutes, so the gate leaves it out. Run it as slow/nightly.stet says.
 import json { Json }
@@ -20,14 +20,14 @@ fn count_complete() -> Int {
 
 fn main() {
   // The loan only just fits in 256M, and sending it can need a little more.
-  var server = start("case-4", memory: "1G"), acme = open_shop()
+  var server = start("withdrawals", memory: "1G"), acme = open_shop()
   customers = named("c", 0, 400_000)
   add("buyers", customers)
   grant("acme", customers)
   lend_and_fill("acme", ["spring"], "keepers")
   acme.catch_up()
   crash(server)
-  server = start("case-4", memory: "256M")
+  server = start("withdrawals", memory: "256M")
 
   var accepted = 0
   while try_withdraw(customers[accepted]) { accepted += 1 }

@@ -1,4 +1,4 @@
-// What applying an import does. The numbered cases are those of the ticket that brought imports.
+// What applying an import does.
 import json
 import random
 import settings
@@ -34,7 +34,7 @@ fn apply_night(buyers: Int = 3) {
   finish("night")
 }
 
-test "case 1: an import changes nothing until it's applied, and then replaces its lists" {
+test "an import changes nothing until it's applied, and then replaces its lists" {
   with_server(() => {
     acme = lend_keepers()
     load_night()
@@ -55,7 +55,7 @@ test "case 1: an import changes nothing until it's applied, and then replaces it
   })
 }
 
-test "case 2: an import is only applied with the right sizes, and only once" {
+test "an import is only applied with the right sizes, and only once" {
   with_server(() => {
     acme = lend_keepers()
     load_night()
@@ -82,7 +82,7 @@ test "case 2: an import is only applied with the right sizes, and only once" {
   })
 }
 
-test "case 3: an edit after the import was opened wins, even one that changed nothing" {
+test "an edit after the import was opened wins, even one that changed nothing" {
   with_server(() => {
     acme = lend_keepers()
     load_night()
@@ -130,7 +130,7 @@ test "an edit wins over what's loaded after it" {
   })
 }
 
-test "case 4: an import brings back no consent, and a withdrawal awaits its removal" {
+test "an import brings back no consent, and a withdrawal awaits its removal" {
   with_server(() => {
     acme = lend_keepers()
     load_night()
@@ -146,7 +146,7 @@ test "case 4: an import brings back no consent, and a withdrawal awaits its remo
   })
 }
 
-test "case 5: an import's additions wait for a full batch" {
+test "an import's additions wait for a full batch" {
   with_server(() => {
     acme = lend_keepers(min_batch: 2)
     load_night()
@@ -157,7 +157,7 @@ test "case 5: an import's additions wait for a full batch" {
   })
 }
 
-test "case 6: what a cancelled import loaded is dropped, and a size of 0 empties a list" {
+test "what a cancelled import loaded is dropped, and a size of 0 empties a list" {
   with_server(() => {
     acme = lend_keepers()
     load_night()
@@ -187,7 +187,7 @@ test "case 6: what a cancelled import loaded is dropped, and a size of 0 empties
   })
 }
 
-test "case 7: a customer who moves between the lists stays in their union" {
+test "a customer who moves between the lists stays in their union" {
   with_server(() => {
     acme = lend_keepers()
     _ = define_audience("everyone", `{"union":[{"list":"buyers"},{"list":"returns"}]}`)
