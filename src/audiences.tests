@@ -1,15 +1,14 @@
 import server/scenarios
-import ./scenes { add_list, define_audience, staff, with_server }
+import ./scenes { add_list, define_audience, keepers, staff, with_server }
 
 with scenarios
 
 test "an audience is defined once, and reads back as it was written" {
   with_server(() => {
     for name in ["buyers", "returns"] { add_list(name) }
-    formula = `{"difference":[{"list":"buyers"},{"list":"returns"}]}`
-    expect define_audience("keepers", formula).status() == 201
+    expect define_audience("keepers", keepers).status() == 201
     expect define_audience("keepers", `{"list":"buyers"}`).status() == 409
-    expect staff().get("/audiences").json_at("items.0.formula") == formula
+    expect staff().get("/audiences").json_at("items.0.formula") == keepers
   })
 }
 

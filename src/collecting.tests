@@ -1,8 +1,8 @@
 import server/scenarios { Reply, TestClient, kill, move_clock, start, wait }
 import ./scenes {
-  acknowledge, add_partner, catch_up, change_list, collect, grant, lend, lend_buyers, numbered,
-  staff, summary, with_server, withdraw, collect_after, set_up_buyers, stand_in_of, status,
-  shown_in, updates_in,
+  acknowledge, add_partner, catch_up, change_list, collect, collect_after, grant, lend,
+  lend_25_000_buyers, lend_buyers, numbered, set_up_buyers, shown_in, staff, stand_in_of, status,
+  summary, updates_in, with_server, withdraw,
 }
 
 with scenarios
@@ -298,16 +298,7 @@ test "a large loan is collected ahead, and acknowledged all at once after a rest
   set_time_limit(120s)
   with_server(() => {
     acme = add_partner("acme", min_batch: 1_000, acknowledge_within: 24h)
-    set_up_buyers([])
-    customers = List.filled_by(25_000, i => "c{i + 1}")
-    for piece in customers.chunks(10_000) {
-      _ = change_list("buyers", add: copy piece)
-      grant("acme", copy piece)
-    }
-
-    _ = lend("acme", "spring")
-    wait(1s)
-    expect staff().get("/partners/acme/loans/spring").text_at("status") == "active"
+    lend_25_000_buyers(["acme"])
     expect shown_in(acme.post("/feed/collect", "\{}")) == "1 add 10000"
     expect shown_in(collect_after(acme, 1)) == "2 add 10000"
     expect shown_in(collect_after(acme, 2)) == "3 add 5000"

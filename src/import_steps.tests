@@ -6,9 +6,9 @@ import server/saved_state
 import server/scenarios { TestClient, move_clock, kill, start, stored_rows, wait }
 import server/store
 import ./scenes {
-  acknowledge, add_list, apply_import, cancel_import, catch_up, grant, import_status, change_list,
-  numbered, collect, define_audience, finish, lend, lend_keepers, load, load_night, members_of,
-  open_import, staff, stand_in_of, status, pick, summary, told, with_server, withdraw,
+  acknowledge, add_list, apply_import, cancel_import, catch_up, change_list, define_audience,
+  finish, grant, import_status, keepers, lend, lend_keepers, load, load_night, members_of, numbered,
+  open_import, pick, staff, stand_in_of, status, summary, told, with_server, withdraw,
 }
 
 import ./formula { Formula }
@@ -291,7 +291,7 @@ const epoch = Moment.epoch()
 
 fn audiences() -> List<(Text, Formula)> {
   [
-    ("keepers", :difference(:list("buyers"), :list("returns"))),
+    ("keepers", json.try_decode<Formula>(keepers) else panic("it's a formula")),
     ("known", :union([:list("buyers"), :list("visitors")])),
     ("returns", :list("returns")),
   ]

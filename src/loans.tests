@@ -1,8 +1,8 @@
 import tasks
 import server/scenarios { becomes_true, kill, move_clock, start, stored_rows, wait }
 import ./scenes {
-  add_list, add_partner, catch_up, collect, lend_buyers, summary, change_list, define_audience,
-  grant, lend, now, numbered, set_up_buyers, staff, with_server, withdraw,
+  add_list, add_partner, catch_up, change_list, collect, define_keepers, end_loan, grant, lend,
+  lend_buyers, numbered, set_up_buyers, staff, summary, with_server, withdraw,
 }
 import ./slow_server { with_slow_server }
 
@@ -16,7 +16,7 @@ test "a loan takes those in the audience who consent to its partner and purpose"
     set_up_buyers(["ann", "bo", "cy", "di"])
     add_list("returns")
     _ = change_list("returns", add: ["bo"])
-    _ = define_audience("keepers", `{"difference":[{"list":"buyers"},{"list":"returns"}]}`)
+    define_keepers()
     grant("acme", ["ann", "bo", "stranger"])
     grant("acme", ["cy"], "survey")
     grant("bolt", ["di"])
@@ -116,12 +116,10 @@ test "staff can end a loan early, and doing that twice makes one update" {
   with_server(() => {
     acme = lend_buyers("acme", ["ann"])
     _ = catch_up(acme)
-    for _ in 0..2 {
-      expect staff().post("/partners/acme/loans/spring/end", "").int_at("sent") == 0
-    }
+    for _ in 0..2 { expect end_loan("acme", "spring").int_at("sent") == 0 }
 
     expect summary(collect(acme)) == "2 end 0"
-    expect staff().post("/partners/acme/loans/fall/end", "").status() == 404
+    expect end_loan("acme", "fall").status() == 404
   })
 }
 
@@ -154,7 +152,7 @@ test "at most 1,000 loans are open, and one that ends makes room" {
     _ = lend_buyers("acme", ["ann"])
     for campaign in numbered(999) { expect lend("acme", campaign).status() == 201 }
     expect lend("acme", "fall").text_at("error") == "too_many_loans"
-    _ = staff().post("/partners/acme/loans/spring/end", "")
+    _ = end_loan("acme", "spring")
     expect lend("acme", "fall").status() == 201
   })
 }

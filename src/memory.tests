@@ -2,10 +2,10 @@ import json
 import runtime { simulate_memory_shortage }
 import server/scenarios { stored_rows, wait }
 import ./scenes {
-  add_list, apply_import, cancel_import, import_status, lend_keepers, load, load_night, members_of,
-  open_import, catch_up, change_list, grant, lend_buyers, staff, summary, with_server, withdraw,
-  add_partner, define_audience, lend, set_up_buyers, told, lend_uncollected, numbered, status,
-  acknowledge, collect_after, updates_in,
+  acknowledge, add_list, add_partner, apply_import, cancel_import, catch_up, change_list,
+  collect_after, define_audience, define_keepers, end_loan, grant, import_status, lend, lend_buyers,
+  lend_keepers, lend_uncollected, load, load_night, members_of, numbered, open_import,
+  set_up_buyers, staff, status, summary, told, updates_in, with_server, withdraw,
 }
 import ./slow_server { pause, with_slow_server }
 
@@ -39,7 +39,7 @@ test "a partner gets its removals when there's no memory to end its loan, and st
     wait(6m)
     expect summary(catch_up(acme)) == "2 remove 1"
 
-    _ = staff().post("/partners/acme/loans/spring/end", "")
+    _ = end_loan("acme", "spring")
     expect summary(catch_up(acme)) == "3 end 0"
     wait(1m)
     expect stored_rows("placements").is_empty()
@@ -92,7 +92,7 @@ test "while memory is short, an edit only puts a customer into a loan if it take
     add_list("returns")
     _ = change_list("returns", add: ["cy", "ed"])
     grant("acme", ["ann", "bo", "cy", "di"])
-    _ = define_audience("keepers", `{"difference":[{"list":"buyers"},{"list":"returns"}]}`)
+    define_keepers()
     _ = define_audience("returns", `{"list":"returns"}`)
     _ = lend("acme", "spring", "keepers")
     _ = lend("acme", "back", "returns")

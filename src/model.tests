@@ -6,9 +6,9 @@ import random
 import runtime
 import server/scenarios { TestClient, kill, move_clock, start, wait }
 import ./scenes {
-  Received, acknowledge, add_list, add_partner, apply_import, cancel_import, load, members_of,
-  open_import, change_list, collect, define_audience, grant_as_of, lend, now, numbered, pick,
-  recall, staff, stand_in_of, withdraw_as_of, collect_after, updates_in,
+  Received, acknowledge, add_list, add_partner, apply_import, cancel_import, collect, collect_after,
+  define_audience, define_keepers, end_loan, grant_as_of, lend, load, members_of, now, numbered,
+  open_import, pick, recall, staff, stand_in_of, updates_in, withdraw_as_of,
 }
 import ./slow_server { reply_size, with_slow_server }
 
@@ -238,7 +238,7 @@ fn Borrower.end(edit self, campaign: Campaign, minute: Int) {
 }
 
 fn Model.end(edit self, company: Company, campaign: Campaign) {
-  _ = staff().post("/partners/{company.name}/loans/{campaign.name}/end", "")
+  _ = end_loan(company.name, campaign.name)
   @borrowers[Int(company)].end(campaign, @minute)
 }
 
@@ -543,7 +543,7 @@ test "the server agrees with a plain model while imports come and go" (seed: u64
 fn compare_with_model(seed: u64, has_imports: Bool) {
   with_slow_server(() => {
     for list in Source.all { add_list(list.name) }
-    _ = define_audience("keepers", `{"difference":[{"list":"buyers"},{"list":"returns"}]}`)
+    define_keepers()
     _ = define_audience("everyone", `{"union":[{"list":"buyers"},{"list":"returns"}]}`)
     _ = define_audience("returners", `{"intersection":[{"list":"buyers"},{"list":"returns"}]}`)
     var rng = random.new(seed), identifiers = numbered(Person.all.size)

@@ -1,5 +1,5 @@
 import server/scenarios
-import ./scenes { add_partner, catch_up, lend_buyers, numbered, staff, with_server }
+import ./scenes { add_partner, catch_up, end_loan, lend_buyers, numbered, with_server }
 
 with scenarios
 
@@ -17,7 +17,7 @@ test "a partner can read its own permitted list in pages, and nobody else's" {
       and second.json_at("next") == "null"
     expect bolt.get("/feed/campaigns/spring").status() == 404
 
-    _ = staff().post("/partners/acme/loans/spring/end", "")
+    _ = end_loan("acme", "spring")
     expect acme.get("/feed/campaigns/spring").body == `{"last_update":2,"items":[],"next":null}`
   })
 }

@@ -2,9 +2,9 @@
 import server/scenarios { Reply, TestClient, anonymous, wait }
 import server/two_worlds
 import ./scenes {
-  acknowledge, add_partner, apply_import, import_status, numbered, open_import, stand_in_of,
-  catch_up, change_list, collect, grant, lend, lend_buyers, set_up_buyers, staff, summary,
-  with_server, withdraw, collect_after,
+  acknowledge, add_partner, apply_import, catch_up, change_list, collect, collect_after, end_loan,
+  grant, import_status, lend, lend_buyers, numbered, open_import, set_up_buyers, staff, stand_in_of,
+  summary, with_server, withdraw,
 }
 import ./slow_server { pause, with_slow_server }
 import ./state { Customer }
@@ -67,7 +67,7 @@ fn lend_to_bolt() -> Reply {
   for campaign in ["spring", "summer"] { _ = lend("bolt", campaign) }
   _ = catch_up(bolt)
   _ = withdraw("ann", partner: "bolt")
-  _ = staff().post("/partners/bolt/loans/spring/end", "")
+  _ = end_loan("bolt", "spring")
   _ = collect(bolt)
   lend("bolt", "fall")
 }

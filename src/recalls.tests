@@ -3,9 +3,9 @@ import tasks
 import time
 import server/scenarios { kill, move_clock, start, wait }
 import ./scenes {
-  acknowledge, add_partner, back_up, catch_up, change_list, collect, lend, lend_ann_and_bo, now,
-  recall, restore, staff, status, summary, with_server, withdraw, collect_after, grant, lend_buyers,
-  set_up_buyers, stand_in_of, updates_in, grant_as_of, report, lend_uncollected,
+  acknowledge, add_partner, back_up, catch_up, change_list, collect, collect_after, grant_as_of,
+  lend, lend_25_000_buyers, lend_ann_and_bo, lend_buyers, lend_uncollected, now, recall, report,
+  restore, staff, stand_in_of, status, summary, updates_in, with_server, withdraw,
 }
 
 with scenarios
@@ -177,14 +177,7 @@ test "a recalled partner gets its clear in the first reply, and another's additi
   set_time_limit(120s)
   with_server(() => {
     (acme, bolt) = (add_partner("acme"), add_partner("bolt"))
-    set_up_buyers([])
-    for piece in List.filled_by(25_000, i => "c{i + 1}").chunks(10_000) {
-      _ = change_list("buyers", add: copy piece)
-      for name in ["acme", "bolt"] { grant(name, copy piece) }
-    }
-
-    for name in ["acme", "bolt"] { _ = lend(name, "spring") }
-    wait(1s)
+    lend_25_000_buyers(["acme", "bolt"])
     bolts_first = collect(bolt)
     for partner in [acme, bolt] {
       received = [0, 1, 2].flat_map(after => updates_in(collect_after(partner, after)))

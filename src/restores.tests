@@ -4,9 +4,9 @@ import json { Json }
 import random
 import server/scenarios { Reply, TestClient }
 import ./scenes {
-  acknowledge, add_partner, back_up, change_list, collect, grant, lend, pick, recall, restore,
-  set_up_buyers, staff, stand_in_of, status, with_server, withdraw, collect_after, updates_in,
-  summary, lend_buyers, catch_up,
+  acknowledge, add_partner, back_up, catch_up, change_list, collect, collect_after, end_loan, grant,
+  lend, lend_buyers, pick, recall, restore, set_up_buyers, staff, stand_in_of, status, summary,
+  updates_in, with_server, withdraw,
 }
 
 const customers: List<Text> = ["ann", "bo", "cy"]
@@ -99,7 +99,7 @@ fn act(edit partners: List<Partner>, edit rng: random.Rng) {
       }
     }
     6 | 7 => _ = lend(name, campaign)
-    8 => _ = staff().post("/partners/{name}/loans/{campaign}/end", "")
+    8 => _ = end_loan(name, campaign)
     9 => _ = partners[at].apply_updates()
     10..=12 => if partners[at].apply_updates(most: 1) is some(number) {
       acknowledge(partners[at].client, number)

@@ -73,6 +73,11 @@ pub fn define_audience(name: Str, formula: Str) -> Reply {
   staff().post("/audiences", "\{\"name\":\"{name}\",\"formula\":{formula}}")
 }
 
+// The buyers who haven't returned an order.
+pub const keepers = `{"difference":[{"list":"buyers"},{"list":"returns"}]}`
+
+pub fn define_keepers() { expect define_audience("keepers", keepers).status() == 201 }
+
 // Returns the partner's client.
 pub fn add_partner(name: Str, min_batch: Int = 1, acknowledge_within: Duration = 1h) -> TestClient {
   terms = json.object()
@@ -147,6 +152,25 @@ pub fn lend(
   staff().post("/partners/{partner}/loans", body.put("ends_at", now() + lasts).finish())
 }
 
+pub fn end_loan(partner: Str, campaign: Str) -> Reply {
+  staff().post("/partners/{partner}/loans/{campaign}/end", "")
+}
+
+// Lends c1 to c25000, who all consent, to each of these partners for the campaign "spring".
+pub fn lend_25_000_buyers(partners: List<Text>) {
+  set_up_buyers([])
+  for piece in List.filled_by(25_000, i => "c{i + 1}").chunks(10_000) {
+    _ = change_list("buyers", add: copy piece)
+    for partner in partners { grant(partner, copy piece) }
+  }
+
+  for partner in partners { _ = lend(partner, "spring") }
+  wait(1s)
+  for partner in partners {
+    expect staff().get("/partners/{partner}/loans/spring").text_at("status") == "active"
+  }
+}
+
 // Lends these buyers, who all consent, to a new partner for the campaign "spring".
 pub fn lend_buyers(
   partner: Str,
@@ -176,7 +200,7 @@ pub fn lend_keepers(min_batch: Int = 1) -> TestClient {
   set_up_buyers(["ann", "bo", "cy"])
   add_list("returns")
   _ = change_list("returns", add: ["cy"])
-  _ = define_audience("keepers", `{"difference":[{"list":"buyers"},{"list":"returns"}]}`)
+  define_keepers()
   expect lend("acme", "spring", "keepers").status() == 201
   grant("acme", ["ann", "bo", "cy", "di", "ed"])
   expect summary(catch_up(acme)) == "1 add 2"
@@ -189,7 +213,7 @@ pub fn lend_uncollected(buyers: List<Text> = ["ann", "bo"]) -> TestClient {
   acme = add_partner("acme", acknowledge_within: 24h)
   set_up_buyers(copy buyers)
   add_list("returns")
-  _ = define_audience("keepers", `{"difference":[{"list":"buyers"},{"list":"returns"}]}`)
+  define_keepers()
   grant("acme", buyers)
   expect lend("acme", "spring", "keepers").status() == 201
   acme
@@ -247,7 +271,7 @@ pub fn summary(updates: [Received]) -> Text {
 
 pub fn shown_in(reply: Reply) -> Text { summary(updates_in(reply)) }
 
-// The updates that are owed, as in "2 remove ann from spring".
+// The updates that are owed, as in "2 remove ann in spring, 3 add cy di in spring".
 pub fn told(acme: TestClient) -> Text {
   collect(acme)
     .map(update => {

@@ -1,9 +1,9 @@
 import time
 import server/scenarios { wait }
 import ./scenes {
-  acknowledge, add_partner, catch_up, change_list, collect, grant, grant_as_of, lend,
-  lend_ann_and_bo, lend_buyers, now, report, staff, status, summary, with_server, withdraw,
-  lend_uncollected, withdraw_as_of,
+  acknowledge, add_partner, catch_up, change_list, collect, end_loan, grant, grant_as_of, lend,
+  lend_ann_and_bo, lend_buyers, lend_uncollected, now, report, staff, status, summary, with_server,
+  withdraw, withdraw_as_of,
 }
 import ./state { Feed }
 
@@ -49,7 +49,7 @@ test "a withdrawal waits for an earlier removal that hasn't been acknowledged" {
     _ = catch_up(acme)
     match earlier {
       :left_the_list | :left_and_came_back => _ = change_list("buyers", remove: ["ann"])
-      :loan_ended => _ = staff().post("/partners/acme/loans/spring/end", "")
+      :loan_ended => _ = end_loan("acme", "spring")
       :withdrew => _ = withdraw("ann")
     }
 
