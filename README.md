@@ -1,28 +1,50 @@
 # Audiences on Loan
 
-An HTTP service that lends customer lists to advertising partners under each customer's consent, and
-tracks removals until every partner has confirmed them. SPEC.md describes it. NOTES.md has the rules
-that must always hold, and the service's other rules and limits.
+This is an HTTP service for a retailer who lends lists of customers to advertising partners. It only
+lends a customer who has consented, and it never tells a partner who they are. When a customer
+withdraws, it tells each partner that has them to drop them, and tracks that until all have confirmed it.
+
+SPEC.md is the owner's brief. NOTES.md has the rules that must always hold, and the finer rules that
+this page leaves out. [How we know](#how-we-know) says what's proved and what's only tested.
+
+## The words that it uses
+
+- The retailer's **staff** keep **lists** of customers, such as recent buyers. They also record each
+  customer's **consent**, which is to one partner for one purpose, and each **withdrawal** of consent.
+- An **audience** is a formula over lists, such as buyers minus those who returned an order. It follows
+  the lists as they change.
+- A **loan** lends one audience to one partner, for one campaign and purpose, until a set time. It only
+  takes in those who consent to that partner and purpose.
+- A **stand-in** is the identifier that a partner gets in place of a customer's real one. Each partner
+  gets different ones. Matching them to people happens outside this service, and staff can look them up.
+- An **update** is a numbered message that tells a partner to add some stand-ins to a campaign, or to
+  drop some. The partner **collects** its updates, applies them in order, and then **acknowledges** them.
+- A removal goes at once, but additions wait for a **batch** of the partner's minimum size. A campaign's
+  **permitted list** is what the partner should have: everyone in the loan, less those who still wait.
+- A partner has **fallen behind** when its oldest unacknowledged update has been there for the time that
+  was agreed with it, even if it hasn't collected it. It's then **suspended**, and gets removals but no
+  additions, until it acknowledges the late updates.
+- A **recall** takes everyone back from a partner. It ends the partner's loans, and then sends an update
+  called a **clear**, which says to drop everyone.
 
 ## Running it
 
     stet build
     STAFF_TOKENS=mia:replace-with-a-long-secret tmp/main
 
-`STAFF_TOKENS` lists the retailer's `name:token` pairs, with commas between them. The service listens
-on `HOST` and `PORT` (127.0.0.1:8080), and saves its data in the folder `DATA` (data). It keeps its
-rows in memory too. A million customers, each on one list and in one loan, took about 240 MB, and an
-import of a million newcomers took about 110 MB until it was done. Collecting a million additions ahead
-took about 215 MB more, and an update's memory is only free again once it's acknowledged.
-`STET_MEMORY` sets its limit, which should be at least 256M. Data stops growing at 70% of that, less
-up to 64 MB, and the rest is kept for removals. NOTES.md says what's refused then.
+`STAFF_TOKENS` lists the staff's `name:token` pairs, with commas between them. The service listens on
+`HOST` and `PORT` (127.0.0.1:8080), and saves its data in the folder `DATA` (data). It keeps all of that
+in memory too, so read [Memory](#memory) before you give it real lists.
 
 ## A first loan
+
+The three examples on this page run one after another, in one bash session, against a service that has
+just been started as above with no data. This one lends the buyers who haven't returned an order to a
+partner called acme, and then follows a withdrawal until acme has confirmed it.
 
     call() { curl -s "127.0.0.1:8080$2" -H "Authorization: Bearer $1" ${3:+--json "$3"}; echo; }
     staff=replace-with-a-long-secret
 
-    # Lend buyers who haven't returned an order to acme.
     call $staff /lists '{"name":"buyers"}'
     call $staff /lists '{"name":"returns"}'
     call $staff /lists/buyers/members '{"add":["ann","bo","cy"]}'
@@ -32,30 +54,44 @@ up to 64 MB, and the rest is kept for removals. NOTES.md says what's refused the
     call $staff /consents '{"partner":"acme","purpose":"ads","as_of":"2027-01-01T00:00:00Z","customers":["ann","bo","cy"]}'
     call $staff /partners/acme/loans '{"campaign":"spring","audience":"keepers","purpose":"ads","ends_at":"2099-01-01T00:00:00Z"}'
 
-    call $acme /feed/collect '{}'                    # Update 1 adds two stand-ins.
+    call $acme /feed/collect '{}'                    # Update 1 adds the stand-ins of ann and bo.
     call $acme /feed/acknowledge '{"through":1}'
     call $staff /withdrawals '{"customer":"ann"}'    # It's pending.
-    call $acme /feed/collect '{}'                    # Update 2 removes one.
+    call $acme /feed/collect '{}'                    # Update 2 removes ann's.
     call $acme /feed/acknowledge '{"through":2}'
     call $staff /withdrawals                         # It's complete.
 
 ## Collecting a large loan
 
-A reply has up to 10,000 stand-ins. To get the next one before you've applied and acknowledged it, pass
-the `number` of its last update as `after`. Don't pass its `last_update`, which may be further on. With
-25,000 customers:
+A reply has up to 10,000 stand-ins. A partner can get the next one before it has applied and
+acknowledged the last, by passing the `number` of the last update in it as `after`. It mustn't pass the
+reply's `last_update`, which may be further on. First, staff lend 25,000 visitors to a second partner:
 
-    call $acme /feed/collect '{}'                    # Update 1 adds 10,000.
-    call $acme /feed/collect '{"after":1}'           # Update 2 adds 10,000 more.
-    call $acme /feed/collect '{"after":2}'           # Update 3 adds the last 5,000.
-    call $acme /feed/collect '{"after":3}'           # There are no updates.
+    call $staff /lists '{"name":"visitors"}'
+    call $staff /audiences '{"name":"visitors","formula":{"list":"visitors"}}'
+    bolt=$(call $staff /partners '{"name":"bolt","min_batch":1000,"acknowledge_within_seconds":86400}' | sed 's/.*"key":"\([^"]*\)".*/\1/')
+    for first in 1 5001 10001 15001 20001; do
+      ids=$(seq -f '"v%g"' $first $((first + 4999)) | paste -sd, -)
+      call $staff /lists/visitors/members '{"add":['$ids']}'
+      call $staff /consents '{"partner":"bolt","purpose":"ads","as_of":"2027-01-01T00:00:00Z","customers":['$ids']}'
+    done
+    call $staff /partners/bolt/loans '{"campaign":"summer","audience":"visitors","purpose":"ads","ends_at":"2099-01-01T00:00:00Z"}'
+    until call $staff /partners/bolt/loans/summer | grep '"active"'; do sleep 1; done
 
-    # Keep asking while you apply those, in order.
-    call $acme /feed/collect '{"after":3}'           # Update 4 removes someone who has withdrawn.
-    call $acme /feed/acknowledge '{"through":4}'     # This confirms all four, once they're applied.
+Then bolt collects them. The replies are long, so `cut` shows just the start of each.
 
-Collecting acknowledges nothing. Each update's deadline runs from when it was made, so only collect as
-far ahead as you can apply in time.
+    call $bolt /feed/collect '{}' | cut -c-100             # Update 1 adds 10,000.
+    call $bolt /feed/collect '{"after":1}' | cut -c-100    # Update 2 adds 10,000 more.
+    call $bolt /feed/collect '{"after":2}' | cut -c-100    # Update 3 adds the last 5,000.
+    call $bolt /feed/collect '{"after":3}'                 # There are no updates.
+
+    # Bolt keeps asking while it applies those, since someone may withdraw meanwhile.
+    call $staff /withdrawals '{"customer":"v1"}'
+    call $bolt /feed/collect '{"after":3}'                 # Update 4 removes that customer.
+    call $bolt /feed/acknowledge '{"through":4}'           # This confirms all four.
+
+Collecting acknowledges nothing. Each update's deadline runs from when it was made, so if you're a
+partner, only collect as far ahead as you can apply in time.
 
 **Leave `after` out whenever you've nothing left to acknowledge,** and also if `last_update` is below
 your `after`, or an acknowledgement gets 409, `not_collected`. An `after` can skip an update that you
@@ -64,9 +100,10 @@ until you've collected it. Once you're shown a `clear`, apply it before you ackn
 
 ## A night's import
 
-An import replaces several lists together. **Open it before you take the export.** An ordinary edit
-that's made after it was opened wins over it, for that customer on that list, even if the edit changed
-nothing. One that's made between an earlier export and the opening would be undone.
+An import replaces several lists together, with an export from the retailer's own systems. **Open it
+before you take the export.** An ordinary edit that's made after it was opened wins over it, for that
+customer on that list, even if the edit changed nothing. One that's made between an earlier export and
+the opening would be undone.
 
     call $staff /imports '{"name":"night-2027-01-09","lists":["buyers","returns"]}'
 
@@ -77,24 +114,14 @@ nothing. One that's made between an earlier export and the opening would be undo
 
     # Take the sizes from the export, and not from the replies, so that a lost piece is noticed.
     call $staff /imports/night-2027-01-09/apply '{"sizes":{"buyers":3,"returns":1}}'
-    call $staff /imports/night-2027-01-09            # It's applying, and then done.
+    until call $staff /imports/night-2027-01-09 | grep '"done"'; do sleep 1; done
+    call $staff /lists/buyers/members                # They're now bo, di and ed.
 
 Nothing changes until it's applied. It then finishes by itself, even after a crash. Each customer
 changes on all of its lists at once, and their removals go at that moment. Loans whose audiences name
 any of its lists get no additions until it's `done`. Changing a quarter of 200,000 buyers and their
-returns, for three partners, took about 12 seconds.
-
-**An import's removals don't wait for memory,** so `apply` first checks that they would fit, even if no
-partner acknowledged them. With what's already in use, or promised to other imports, they have to be
-within 70% of `STET_MEMORY`. It allows about 110 bytes for each member who leaves a list, and for each
-customer whose lists change, about 220 for each loan that has them and names one of those lists. Long
-names and identifiers add their lengths, and many small loans can double the latter. With 256M, a list
-of 300,000 in one loan could be emptied, and one of 400,000 couldn't. If they don't fit, or memory is
-already short, the reply is 507, and the import stays `loading`, to be cancelled or applied later.
-
-Its other changes may have to wait for room, while it stays `applying`. **To get it to finish,** restart
-the service with a larger `STET_MEMORY`. Or free some, by cancelling imports that are `loading`, having
-partners acknowledge what they owe, or ending loans, whose memory is free once that's acknowledged.
+returns, for three partners, took about 12 seconds. A large import can be refused, or have to wait, for
+lack of [memory](#imports-and-memory).
 
 ## Routes for staff
 
@@ -119,7 +146,7 @@ partners acknowledge what they owe, or ending loans, whose memory is free once t
 | `POST /withdrawals` | Withdraws all of a `customer`'s consents, or just those for a `partner`, a `purpose` or both. It may have an `as_of`, which is when they withdrew |
 | `GET /withdrawals`, `GET /withdrawals/:id` | Shows whether it's `pending` or `complete`, and when each partner acknowledged it. If it ended no consent and found no holder, it's `unmatched` in place of `complete`, so check its spelling |
 | `GET /partners/:name/withdrawals` | Shows those that this partner has yet to confirm |
-| `GET /customers?id=`, `GET /customers/:id` | Shows their consents and withdrawals, and who may still hold them, under which stand-in. Only the first takes every identifier, such as `..` or one with a tab |
+| `GET /customers?id=`, `GET /customers/:id` | Shows their consents and withdrawals, and who is on record as still holding them, under which stand-in. That leaves out a partner who only owes a `clear`. Only the first takes every identifier, such as `..` or one with a tab |
 
 Give a withdrawal an `as_of` from the clock that dates your consents. Its `at` is then at least that
 late, and no consent as of `at` or earlier can undo it. Whatever its `as_of`, it ends every consent
@@ -131,7 +158,7 @@ before the withdrawal that arrives after it counts as newer.
 
 | Route | What it does |
 |-|-|
-| `POST /feed/collect` | Returns the oldest unacknowledged `updates`, with up to 10,000 stand-ins in all, and fewer updates while memory is short. It may have an `after`, and then leaves out those up to that number. An `after` that's negative or isn't a whole number gets 400. Each update has a `number`, `campaign`, `purpose`, `stand_ins` and a `kind`: `add`, `remove`, `end`, which removes everyone in that campaign, or `clear` (below) |
+| `POST /feed/collect` | Returns the oldest unacknowledged `updates`, with up to 10,000 stand-ins in all. If the reply's `last_update` is beyond them, there are more. It may have an `after`, and then leaves out those up to that number. An `after` that's negative or isn't a whole number gets 400. Each update has a `number`, `campaign`, `purpose`, `stand_ins` and a `kind`: `add`, `remove`, `end`, which removes everyone in that campaign, or `clear` (below) |
 | `POST /feed/acknowledge` | Confirms that every update `through` this number has been applied |
 | `GET /feed` | Shows the partner's terms, its deadline, and whether it's suspended |
 | `GET /feed/campaigns/:campaign` | Shows the permitted list as of `last_update`, to check or rebuild a copy. Afterward, apply the updates that follow the first page's `last_update` |
@@ -145,13 +172,82 @@ on from there,** since numbers are used again after a backup is restored. For th
 acknowledge the last number in the reply that you've just handled, and not the highest that you've seen.
 
 After a recall, each earlier `add` that you haven't acknowledged is shown with empty `stand_ins`, and
-takes none of the reply's room. The rest of it stays, and so does its deadline. You still count as
+takes none of the reply's space. The rest of it stays, and so does its deadline. You still count as
 holding those customers until you acknowledge their removal or their loan's `end`. So a `remove` before
 the `clear` may name someone whom you don't have.
 
 A route that lists rows takes `?limit=` (up to 1,000) and `?from=`, which is the previous page's
 `next`. An error is `{"error":code,"message":text}`. A write by staff may carry an
 `idempotency-key` header. `GET /healthz` needs no token.
+
+## Memory
+
+The service keeps all of its data in memory. `STET_MEMORY` sets its limit, which should be at least
+256M. **Memory is short** once the data reaches 70% of the limit, less 64 MB, or less a quarter of the
+limit if that's smaller. With 256M, that's at about 115 MB. The rest is kept for removals.
+
+### What takes memory
+
+- A million customers, each on one list and in one loan, took about 240 MB.
+- **Customers who have left a loan take memory until it ends,** and its partner acknowledges that.
+  200,000 who passed through three loans filled 256M, though the list was empty by then.
+- An update takes memory until it's acknowledged. A million additions took about 215 MB. So **a partner
+  who collects far ahead can make memory short for everyone,** until it acknowledges. Nothing limits how
+  far ahead it may go.
+- An import of a million newcomers took about 110 MB, which it gave back just after it was `done`. A
+  `cancelled` one gives its memory back too. Until then, an import remembers each customer whom an edit
+  to its lists names, so even a removal that changes nothing takes some memory.
+- Each `idempotency-key` that staff send takes some memory for a day, and they may send any number.
+
+### While memory is short
+
+- A write that only adds data gets 507, and so does opening, loading or applying an import. Memory is
+  measured as a request arrives, so writes that are already under way still go through.
+- Loans stop filling, and no additions are sent. A partner's reply doesn't say that some are waiting.
+- Withdrawals, other removals, recalls, the ends of loans and cancelling an import all go on, unless
+  they use up the rest of the memory. Even then, partners can collect and acknowledge.
+- So that it fits, a reply has at most 500 updates, and a long acknowledgement is saved 500 at a time.
+  At other times a reply has at most 50,000 that were already owed, which only a recall's emptied
+  additions can reach.
+
+A list edit may both add and remove. It gets 507, and changes nothing, for any of three reasons:
+
+1. It has an `add`, and takes nobody back from a partner. So **putting a customer who only waits for a
+   batch on `returns` gets 507, and has to be sent again.** If it isn't, they're lent once there's room.
+2. It puts a customer into a loan without taking that same customer out of one. A customer who waits
+   for a batch counts as in the loan.
+3. Memory is short by a few more megabytes, and the edit adds more than three places for each place in
+   a loan that it takes away. Those are places in loans, on its list (less those that it removes), and
+   in an import's record of edits. So an edit that takes a customer out of one loan and puts them into
+   many may be refused. A withdrawal still works then.
+
+**To make room,** restart the service with a larger `STET_MEMORY`. Or have partners acknowledge what
+they owe, cancel imports that are `loading`, or end loans and have their partners acknowledge that.
+
+### Imports and memory
+
+An import's removals don't wait for memory, so `apply` first checks that they would fit, even if no
+partner acknowledged them. With what's already in use, or promised to other imports, they have to be
+within 70% of `STET_MEMORY`. If they don't fit, the reply is 507, and the import stays `loading`, to be
+cancelled or applied later. If they do, that memory counts as used until they've been made, so applying
+a large import can make memory short for a few seconds.
+
+The check allows about 110 bytes for each member who leaves a list. For each customer whose lists
+change, it allows about 220 for each loan that has them and names one of those lists. Long names and
+identifiers add their lengths, and many small loans can double the latter. With 256M, a list of 300,000
+in one loan could be emptied, and one of 400,000 couldn't.
+
+While memory is short, an import that's `applying` still changes the lists of each customer who is on
+loan, or who joins no list. So its `added` and `removed` can grow, and it finishes if it adds nothing.
+Otherwise it stays `applying` until you make room. Its removals only pause if other removals use up the
+rest of the memory, until partners acknowledge those.
+
+## The data folder
+
+Only one service can use a data folder, and a second one is refused. If the folder is removed or
+swapped while it's in use, or the disk is full, writes get 503 or 507. If its files are overwritten,
+there's no error until the next start, which is refused. So is a start with much of the journal cut
+off, but if just the last change is cut off, the service logs that and starts without it.
 
 ## After a backup is restored
 
@@ -180,6 +276,21 @@ A recall brings nothing back. Whatever was saved after the backup stays lost:
 - New keys. A key that was replaced after the backup works again, so replace it again.
 
 ## How we know
+
+**The four main promises are proved.** That means that a program has checked them for every series of
+requests, and not just for examples. Going by the service's own records:
+- Nobody is on loan unless they're in the audience, and consent to that partner and purpose.
+- When someone on loan withdraws or leaves the audience, their removal is ready for the partner at once.
+- A partner who applies its updates in order has exactly its permitted list.
+- A withdrawal is only complete once each partner that was sent the customer, for a purpose that it
+  covers, has acknowledged their removal.
+
+**Much else is only tested,** on many examples. That includes that requests are saved as they were sent,
+that everyone who may be lent does get lent, that loans end on time, most of what keeps customers
+anonymous, and all that happens after a crash or a restore, or when memory is short. Nothing can show
+that a partner really deleted what it acknowledged.
+
+### In detail
 
 The numbers are those of the rules in NOTES.md. The proofs trust that the store works as it says, and
 that sign-in names the right caller. They're about the calls that return, and start from an empty
@@ -266,7 +377,7 @@ request's values, and sends the answer as JSON, is only tested:
   to. A plain model of the spec is compared with the server on generated histories. Those have each
   kind of formula, old consents, full replies, loans that are filling or run out, recalls,
   imports, restarts and collections with any `after`.
-- How `after` is read from the request, and that what it leaves out takes none of the reply's room. Nor
+- How `after` is read from the request, and that what it leaves out takes none of the reply's space. Nor
   does an addition from before a recall.
 - That an import does finish, that its counts and the check of its sizes are right, that it remembers
   no edit that was refused or came earlier, that other loans go on meanwhile, and that it gives its
@@ -286,9 +397,11 @@ request's values, and sends the answer as JSON, is only tested:
   being saved as it was sent. The limit on a withdrawal's `as_of` is only tested too.
 - (4, 9) A restore itself. src/restores.tests draws histories with backups, restores and recalls, and
   checks them against the partners' own copies.
-- Races, crashes, a failing disk, and the largest requests. The gate doesn't run the scripts in slow/.
-  One imports 200,000 buyers, and times withdrawals meanwhile. The others fill 256M with list edits,
-  withdrawals and an import.
+- Races, crashes, a failing disk, and the largest requests. Of the scripts in slow/, which are run by
+  hand, one imports 200,000 buyers, and times withdrawals meanwhile. The others fill 256M with list
+  edits, withdrawals and an import.
 
-Nothing here covers the time between a restore and a recall, or can tell whether a partner really
-deleted what it acknowledged. Deadlines go by the machine's clock.
+Nothing here covers the time between a restore and a recall. Deadlines go by the machine's clock.
+
+To check all of this, run `stet prove --thorough`, and then `stet test --thorough --scripts`. The top of
+slow/nightly.stet says how to run the scripts in slow/.
