@@ -176,7 +176,7 @@ takes none of the reply's space. The rest of it stays, and so does its deadline.
 holding those customers until you acknowledge their removal or their loan's `end`. So a `remove` before
 the `clear` may name someone whom you don't have.
 
-A route that lists rows takes `?limit=` (up to 1,000) and `?from=`, which is the previous page's
+A route that lists rows takes `?limit=` (100, or from 1 to 1,000) and `?from=`, which is the previous page's
 `next`. An error is `{"error":code,"message":text}`. A write by staff may carry an
 `idempotency-key` header. `GET /healthz` needs no token.
 
@@ -190,7 +190,8 @@ limit if that's smaller. With 256M, that's at about 115 MB. The rest is kept for
 
 - A million customers, each on one list and in one loan, took about 240 MB.
 - **Customers who have left a loan take memory until it ends,** and its partner acknowledges that.
-  200,000 who passed through three loans filled 256M, though the list was empty by then.
+  200,000 who passed through three loans filled 256M, though the list was empty by then. If the partner
+  has gone for good, that memory never comes back.
 - An update takes memory until it's acknowledged. A million additions took about 215 MB. So **a partner
   who collects far ahead can make memory short for everyone,** until it acknowledges. Nothing limits how
   far ahead it may go.
@@ -320,16 +321,16 @@ loan.
   back.
 - (8) Only a partner's own request records its updates as collected or acknowledged. An update is only
   acknowledged if it was already recorded as collected.
-- (9) A saved withdrawal awaits every unacknowledged `clear`, unless it names another partner. A
+- (5) A saved withdrawal awaits every unacknowledged `clear`, unless it names another partner. A
   `clear` only goes out once each of its partner's loans has ended.
-- (10) An import changes each customer on all of its lists at once, except where an edit has won. It
+- (9) An import changes each customer on all of its lists at once, except where an edit has won. It
   only does that while it's `applying`. During that time, what was loaded can't change, and nobody is
   sent from a loan whose audience names one of its lists.
-- (10) A `remove` update only names those who, once the change is complete, aren't in the audience or
+- (9) A `remove` update only names those who, once the change is complete, aren't in the audience or
   don't consent.
-- (11) An open import remembers each edit that changes one of its lists, and from then on only staff
+- (10) An open import remembers each edit that changes one of its lists, and from then on only staff
   change that customer's place on that list. A list is in at most one open import.
-- (16) A new withdrawal is saved as matched exactly when it ends a consent, or a partner is on record as
+- (5) A new withdrawal is saved as matched exactly when it ends a consent, or a partner is on record as
   holding its customer within its scope.
 - When an import becomes `done`, each of its lists is exactly what was loaded, except where an edit has
   won.
@@ -345,7 +346,7 @@ such as updates that a restore has lost, or additions that a recall has emptied.
 request's values, and sends the answer as JSON, is only tested:
 - (3) A partner counts as suspended exactly when it has fallen behind. The size that's chosen for a
   batch is never below the minimum, and a full reply never leaves too few behind to make another.
-- (5, 16) A withdrawal is shown as pending until each partner has acknowledged what it awaits. It's then
+- (5) A withdrawal is shown as pending until each partner has acknowledged what it awaits. It's then
   complete exactly if it was saved as matched. Only a complete one has a `completed_at`.
 - (6) A collection's updates are the partner's own, with their stand-ins in sorted order. A page of a
   permitted list has only stand-ins from that list, in sorted order.
@@ -359,11 +360,11 @@ request's values, and sends the answer as JSON, is only tested:
   show. That no other route records an update as collected is only tested.
 - (8) An acknowledgement is accepted exactly when every update `through` its number is recorded as
   collected. A long one is saved in parts, and no part goes beyond that number.
-- (9) A recall leaves its partner with no open loan, and with a new `clear` as its last update.
-- (11) An open import remembers each customer whom an edit to its list names, even if nothing changes.
-- (12) A collection acknowledges nothing, and changes neither a saved update's date nor the partner's
+- (5) A recall leaves its partner with no open loan, and with a new `clear` as its last update.
+- (10) An open import remembers each customer whom an edit to its list names, even if nothing changes.
+- (11) A collection acknowledges nothing, and changes neither a saved update's date nor the partner's
   terms. Working out the deadline from those is only tested.
-- (13, 15) Whatever its `after`, a collection shows each update with the number, campaign, kind and
+- (12) Whatever its `after`, a collection shows each update with the number, campaign, kind and
   stand-ins that were saved, which by (4) never change, and with its loan's purpose. The one exception
   is an addition that a `clear` follows, which is always shown with no stand-ins.
 
@@ -388,14 +389,14 @@ request's values, and sends the answer as JSON, is only tested:
   Nothing checks how long a reply takes.
 - (6) That a stand-in is 128 bits of an HMAC, that each partner gets a different secret, and that
   sign-in keeps partners apart.
-- (2, 14) Everything about memory: which list edits are refused while it's short, that removals and
+- (2, 13) Everything about memory: which list edits are refused while it's short, that removals and
   recalls still reach a partner then, that an import makes all of its removals or isn't applied, and that
   partners can collect and acknowledge when it's full. The scripts in test/ fill the built server in
   several ways. The sizes that `apply` goes by were measured by hand.
 - That only staff can end a loan early, recall a partner, or read what the staff's routes show.
 - (7) That sending a withdrawn consent again doesn't bring it back, since that depends on its `as_of`
   being saved as it was sent. The limit on a withdrawal's `as_of` is only tested too.
-- (4, 9) A restore itself. src/restores.tests draws histories with backups, restores and recalls, and
+- (4, 5) A restore itself. src/restores.tests draws histories with backups, restores and recalls, and
   checks them against the partners' own copies.
 - Races, crashes, a failing disk, and the largest requests. Of the scripts in slow/, which are run by
   hand, one imports 200,000 buyers, and times withdrawals meanwhile. The others fill 256M with list

@@ -1,6 +1,6 @@
 // Decides which list edits may go on while memory is short. Even a removal can add data, and edits
-// that did little else would use up the memory that's kept for removals. NOTES.md gives the same
-// three reasons to refuse one, in the same order.
+// that did little else would use up the memory that's kept for removals. This keeps rule 13 of
+// NOTES.md. "Memory" in README.md gives the same three reasons to refuse one, in the same order.
 import error
 import ./lists { MemberChanges }
 import ./memory { Leeway }

@@ -67,7 +67,7 @@ pub spec fn imports_only_move_on(before: State, after: State) -> Bool {
   }
 }
 
-// Rule 11. An open import never forgets an edit, and only staff can change that place again.
+// Rule 10. An open import never forgets an edit, and only staff can change that place again.
 pub spec fn edits_win(before: State, after: State, is_by_staff: Bool) -> Bool {
   every name: Text, list: Text, customer: Text {
     if is_importing(before, name, list) and is_edited(before, name, list, customer) {
@@ -78,7 +78,7 @@ pub spec fn edits_win(before: State, after: State, is_by_staff: Bool) -> Bool {
   }
 }
 
-// Rules 10 and 11. A change to an open import's list is remembered as an edit. Or else the import
+// Rules 9 and 10. A change to an open import's list is remembered as an edit. Or else the import
 // is applying, and that customer is now as loaded on all of its lists.
 pub spec fn nobody_is_half_changed(before: State, after: State) -> Bool {
   every name: Text, list: Text, other: Text, customer: Text {
@@ -102,7 +102,7 @@ pub spec fn is_held_back(state: State, loan: Loan) -> Bool {
   }
 }
 
-// Rule 10. Nobody is sent from a loan whose audience names a list of an import that's applying.
+// Rule 9. Nobody is sent from a loan whose audience names a list of an import that's applying.
 pub spec fn additions_await_imports(before: State, after: State) -> Bool {
   every key: (Text, Int) {
     if before.updates.row(key) is none
