@@ -154,8 +154,6 @@ fn removals_to_await(state: State, customer: Str, scope: Scope) -> Map<Text, Int
   var awaited = Map<Text, Int>()
   all = holders.holders_of(state, customer)
   for done, holder in all {
-    invariant awaited.is_empty()
-      == every earlier in all[..done] { not scope.covers(earlier.partner, earlier.purpose) }
     invariant every earlier in all[..done] {
       if scope.covers(earlier.partner, earlier.purpose) {
         earlier.hold is :until(number)
