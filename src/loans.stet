@@ -104,7 +104,8 @@ pub fn end_expired(edit state: State, partner: Str, now: Moment) {
   claim updates_are_dated(old state, state, now)
   claim every campaign: Text { not is_overdue(state, (partner, campaign), now) }
 
-  end_where(edit state, partner, now, loan => now >= loan.ends_at)
+  expired = open_loans_of(state, partner).filter(key => now >= loan_at(state, key).ends_at)
+  end_each(edit state, expired, now)
 }
 
 pub fn end_all(edit state: State, partner: Str, now: Moment) {
@@ -118,23 +119,24 @@ pub fn end_all(edit state: State, partner: Str, now: Moment) {
     }
   }
 
-  end_where(edit state, partner, now, _ => true)
+  end_each(edit state, open_loans_of(state, partner), now)
 }
 
-// Ends each of the partner's open loans that `should_end`.
-fn end_where(edit state: State, partner: Str, now: Moment, should_end: fn(Loan) -> Bool) {
-  keys = state.loans.all_with_key(it => it.open, partner).keys()
+fn open_loans_of(state: State, partner: Str) -> List<LoanKey> {
+  state.loans.all_with_key(it => it.open, partner).keys()
+}
+
+fn end_each(edit state: State, keys: [LoanKey], now: Moment) {
   for done, key in keys {
     invariant publishes(old state, state, :end) and misplaces_nobody(old state, state)
     invariant every other: LoanKey {
-      if other.0 != partner {
+      if keys[..done].has(other) {
+        not is_open(state, other)
+      } else {
         state.loans.row(other) == (old state).loans.row(other)
-      } else if state.loans.row(other) is some(loan) and loan.is_open() and should_end(loan) {
-        keys[done..].has(other)
       }
     }
 
-    if not should_end(loan_at(state, key)) { continue }
     spec earlier = state
     end(edit state, key, now)
     proof publishes_again(old state, earlier, state, :end)
