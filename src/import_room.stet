@@ -9,7 +9,8 @@ import ./state { LoanKey, State }
 const row_bytes = 100      // in the import's queue, or on a list
 const removal_bytes = 200  // for each stand-in in an update, and again for the update itself
 
-data Tally { bytes: Int = 0, customers: Int = 0, removals: Map<LoanKey, Int> }
+// `removals` has a count for each loan that names one of the import's lists, by its position.
+data Tally { bytes: Int = 0, customers: Int = 0, removals: List<Int> }
 
 // This reads the whole of each list, so it's too long for a change.
 pub fn bytes_for_removals(state: State, name: Str, pace: Pace) -> Size {
@@ -17,14 +18,15 @@ pub fn bytes_for_removals(state: State, name: Str, pace: Pace) -> Size {
   if record.stage is not :loading { return 0 }
   imported = record.lists.keys()
   loans = lists.loans_that_use(state, imported)
+  positions = Map.of_pairs(List.filled_by(loans.size, i => (copy loans[i], i)))
 
-  var tally = Tally { removals: Map.of(loans, key => (copy key, 0)) }
+  var tally = Tally { removals: List.filled(loans.size, 0) }
   for at, list in imported {
     for row in state.members.all().under(list) {
       customer = row.key().1
       if state.loaded.has((name, list, customer)) { continue }
       if not changes_on_any(state, name, imported[..at], customer) {
-        tally.count_leaving(tally.loans_that_have(state, customer))
+        tally.count_leaving(loans_that_have(state, positions, customer))
       }
 
       tally.bytes += row_bytes + customer.size
@@ -33,7 +35,7 @@ pub fn bytes_for_removals(state: State, name: Str, pace: Pace) -> Size {
     for row in state.loaded.all().under((name, list)) {
       customer = row.key().2
       if state.members.has((list, customer)) { continue }
-      placed_in = tally.loans_that_have(state, customer)
+      placed_in = loans_that_have(state, positions, customer)
       if not changes_on_any(state, name, imported[..at], customer) {
         tally.count_leaving(placed_in)
       }
@@ -44,7 +46,8 @@ pub fn bytes_for_removals(state: State, name: Str, pace: Pace) -> Size {
 
   // Each step makes at most one update for each loan.
   steps = tally.customers.ceil_div(import_steps.step_size(pace, loans.size, imported.size))
-  for (partner, campaign), count in tally.removals {
+  for position, (partner, campaign) in loans {
+    count = tally.removals[position]
     tally.bytes += (count + min(count, steps)) * (removal_bytes + partner.size + campaign.size)
   }
 
@@ -58,21 +61,20 @@ fn changes_on_any(state: State, name: Str, earlier: [Text], customer: Str) -> Bo
   )
 }
 
-// Those of the tally's loans in which the customer waits or has been sent.
-fn Tally.loans_that_have(self, state: State, customer: Str) -> List<LoanKey> {
-  var found = List<LoanKey>()
+// The positions of the loans in which the customer waits or has been sent.
+fn loans_that_have(state: State, positions: Map<LoanKey, Int>, customer: Str) -> List<Int> {
+  var found = List<Int>()
   for row in state.placements.all().under(customer) {
     if row.value().status is :out { continue }
     (_, partner, campaign) = row.key()
-    key: LoanKey = (partner, campaign)
-    if @removals.has(key) { found.push(key) }
+    if positions.get((partner, campaign)) is some(position) { found.push(position) }
   }
 
   found
 }
 
 // A customer who changes is taken to be leaving each of their loans.
-fn Tally.count_leaving(edit self, loans: [LoanKey]) {
+fn Tally.count_leaving(edit self, positions: [Int]) {
   @customers += 1
-  for key in loans { @removals.increment(key) }
+  for position in positions { @removals[position] += 1 }
 }
