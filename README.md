@@ -176,9 +176,9 @@ takes none of the reply's space. The rest of it stays, and so does its deadline.
 holding those customers until you acknowledge their removal or their loan's `end`. So a `remove` before
 the `clear` may name someone whom you don't have.
 
-A route that lists rows takes `?limit=` (100, or from 1 to 1,000) and `?from=`, which is the previous page's
-`next`. An error is `{"error":code,"message":text}`. A write by staff may carry an
-`idempotency-key` header. `GET /healthz` needs no token.
+A route that lists rows shows 100 at a time. It takes `?limit=`, from 1 to 1,000, and `?from=`, which is
+the previous page's `next`. An error is `{"error":code,"message":text}`. A write by staff may carry an
+`idempotency-key` header, and then a repeat gets the first reply. `GET /healthz` needs no token.
 
 ## Memory
 
